@@ -1,0 +1,146 @@
+// The breeder's verdict on each seedling. Verdicts change only through `Selection.adopt`, so a
+// single cull, a mass cull, an undo and a redo all meet the same rules.
+import json { Json }
+import ./measures { Reading }
+import ./trial { Trial, descends }
+
+// Seedlings that are set aside for a retaste come back in the order of their turns.
+pub table Verdict    | label: Str {
+  waiting            | "Waiting"
+  retaste(turn: Int) | "To retaste"
+  kept               | "Kept"
+  culled             | "Culled"
+}
+
+pub Verdict is Json
+
+pub fn Verdict.is_undecided(self) -> Bool { self is :waiting | :retaste(_) }
+
+pub type Places = Int where it >= 1, "There has to be at least one place."
+
+pub type Selection {
+  pub readonly trial: Trial,
+  pub readonly places: Places,
+  pub readonly verdicts: List<Verdict>,
+}
+  // Kept plants never outnumber the available places.
+  claim @verdicts.count(verdict => verdict == :kept) <= @places
+  claim @verdicts.size == @trial.seedlings.size
+
+pub Selection is Json
+
+pub fn Selection.new(take trial: Trial, places: Places) -> Selection {
+  claim every verdict in result.verdicts { verdict == :waiting }
+
+  verdicts = List.filled(trial.seedlings.size, Verdict.waiting)
+  Selection { trial, places, verdicts }
+}
+
+fn count_kept(verdicts: [Verdict]) -> Size { verdicts.count(verdict => verdict == :kept) }
+
+pub fn Selection.kept(self) -> List<Size> {
+  claim every plant in result { plant < @verdicts.size and @verdicts[plant] == :kept }
+  claim result.size == @verdicts.count(verdict => verdict == :kept)
+  claim every later in 0..result.size {
+    every earlier in 0..later { result[earlier] < result[later] }
+  }
+
+  var kept = List<Size>()
+  for plant, verdict in @verdicts {
+    if verdict == :kept { kept.push(plant) }
+  }
+
+  kept
+}
+
+pub fn Selection.is_full(self) -> Bool { count_kept(@verdicts) == @places }
+
+// Returns false if more plants than that are already kept.
+pub fn Selection.set_places(edit self, places: Places) -> Bool {
+  claim result == (old @verdicts.count(verdict => verdict == :kept) <= places)
+  claim @places == if result { places } else { old @places }
+  claim identical(@verdicts, old @verdicts) and identical(@trial, old @trial)
+
+  if count_kept(@verdicts) > places { return false }
+  @places = places
+  true
+}
+
+pub fn Selection.set_retastes(edit self, plant: Size, take retastes: List<Reading>) {
+  claim identical(@verdicts, old @verdicts)
+
+  @trial.seedlings[plant].retastes = retastes
+}
+
+// A founder survives as long as any seedling that descends from it hasn't been culled.
+pub spec fn survives(trial: Trial, verdicts: [Verdict], founder: Size) -> Bool {
+  any plant in 0..verdicts.size {
+    verdicts[plant] != :culled and descends(trial, plant, founder)
+  }
+}
+
+fn has_survivor(trial: Trial, verdicts: [Verdict], founder: Size) -> Bool {
+  require verdicts.size == trial.seedlings.size
+  claim result == survives(trial, verdicts, founder)
+
+  for plant, is_descendant in trial.descendants_of(founder) {
+    if is_descendant and verdicts[plant] != :culled { return true }
+  }
+
+  false
+}
+
+// The founders that would lose their last surviving descendant if the verdicts became `next`.
+pub fn Selection.founders_lost_by(self, next: [Verdict]) -> List<Size> {
+  require next.size == @verdicts.size
+  claim every founder: Size {
+    result.has(founder)
+      == (@trial.pedigree.is_founder(founder)
+        and survives(@trial, @verdicts, founder)
+        and not survives(@trial, next, founder))
+  }
+
+  @trial.pedigree.founders().filter(founder => {
+    has_survivor(@trial, @verdicts, founder) and not has_survivor(@trial, next, founder)
+  })
+}
+
+// The verdicts as they would be if these plants were all given the same one.
+pub fn Selection.verdicts_with(self, plants: [Size], verdict: Verdict) -> List<Verdict> {
+  claim result.size == @verdicts.size
+  claim every plant in 0..result.size {
+    result[plant] == if plants.has(plant) { verdict } else { @verdicts[plant] }
+  }
+
+  var next = copy @verdicts
+  for plant in plants { next[plant] = verdict }
+  next
+}
+
+pub type Outcome = adopted | no_place | needs_warning
+
+// Replaces the verdicts. `warned_of` has the founders that the breeder has agreed to lose.
+pub fn Selection.adopt(edit self, next: [Verdict], warned_of: [Size]) -> Outcome {
+  require next.size == @verdicts.size
+
+  // No founding variety dies out unless the breeder was warned of that very one.
+  claim every founder: Size {
+    if @trial.pedigree.is_founder(founder) and survives(@trial, old @verdicts, founder) {
+      survives(@trial, @verdicts, founder) or warned_of.has(founder)
+    }
+  }
+
+  // Nothing is refused without cause, and a refusal changes nothing.
+  claim (result == :no_place) == (next.count(verdict => verdict == :kept) > @places)
+  claim if result == :needs_warning {
+    any founder in old @founders_lost_by(next) { not warned_of.has(founder) }
+  }
+
+  claim if result == :adopted { @verdicts == next } else { @verdicts == old @verdicts }
+  claim identical(@trial, old @trial) and @places == old @places
+
+  if count_kept(next) > @places { return :no_place }
+  if @founders_lost_by(next).any(founder => not warned_of.has(founder)) { return :needs_warning }
+  @verdicts = next
+  :adopted
+}
