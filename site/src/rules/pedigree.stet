@@ -4,6 +4,8 @@ import json { Json }
 // A parent is a position in the pedigree, or none if nobody recorded it.
 pub data Parents is Json { mother: Size? = none, father: Size? = none }
 
+pub fn Parents.are_known(self) -> Bool { @mother is not none and @father is not none }
+
 pub fn Parents.are_before(self, position: Int) -> Bool {
   (@mother else -1) < position and (@father else -1) < position
 }

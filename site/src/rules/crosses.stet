@@ -1,0 +1,100 @@
+// Next season's crosses: the least related pairs of kept plants.
+import json { Json }
+import ./kinship { Kinship, KinshipTable }
+import ./pedigree { Parents }
+import ./scores { Score, best_first }
+import ./selection { Selection, Verdict }
+
+pub type Limit = Kinship where 0 < it <= 1, "Give a kinship above 0 and up to 1, such as 0.125."
+pub type Count = Int where it >= 1, "Give a whole number of at least 1."
+
+pub data CrossRules is Json {
+  limit: Limit = 0.125,
+  most_crosses: Count = 12,
+  most_per_parent: Count = 2,
+
+  // An unrecorded parent counts as unrelated to everything, which would put its seedlings at the
+  // top of the list. So they're only crossed if the breeder asks for that.
+  allows_unknown_parents: Bool = false,
+}
+
+pub data Cross { first: Size, second: Size, kinship: Kinship }
+
+// What the breeder relies on: two different kept plants, whose kinship is under the limit.
+pub spec fn is_sound(
+  cross: Cross,
+  selection: Selection,
+  table: KinshipTable,
+  limit: Limit,
+) -> Bool {
+  (seedlings, verdicts) = (selection.trial.seedlings, selection.verdicts)
+  cross.first != cross.second
+    and verdicts.get(cross.first) == some(Verdict.kept)
+    and verdicts.get(cross.second) == some(Verdict.kept)
+    and cross.kinship
+      == table.between(seedlings[cross.first].parents, seedlings[cross.second].parents)
+    and cross.kinship < limit
+}
+
+// Every pair of kept plants that the rules allow.
+pub fn allowed(selection: Selection, table: KinshipTable, rules: CrossRules) -> List<Cross> {
+  claim every cross in result { is_sound(cross, selection, table, rules.limit) }
+
+  seedlings = selection.trial.seedlings
+  kept = selection.kept()
+  var crosses = List<Cross>()
+  for i, first in kept {
+    for second in kept[i + 1..] {
+      (a, b) = (seedlings[first].parents, seedlings[second].parents)
+      if rules.allow(table, a, b) {
+        crosses.push(Cross { first, second, kinship: table.between(a, b) })
+      }
+    }
+  }
+
+  crosses
+}
+
+// Whether two seedlings may be crossed, given the parents of each.
+pub fn CrossRules.allow(self, table: KinshipTable, a: Parents, b: Parents) -> Bool {
+  (@allows_unknown_parents or (a.are_known() and b.are_known())) and table.between(a, b) < @limit
+}
+
+// Takes the least related pairs first, and the better scoring ones where there's a tie.
+pub fn suggest(
+  selection: Selection,
+  table: KinshipTable,
+  scores: [Score?],
+  rules: CrossRules,
+) -> List<Cross> {
+  claim every cross in result { is_sound(cross, selection, table, rules.limit) }
+
+  // Pairs are compared by their plants' places, since a plant with no score has nothing to add up.
+  var places = List.filled(scores.size, 0)
+  for place, plant in best_first(selection.kept(), scores) { places[plant] = place }
+  var candidates = allowed(selection, table, rules)
+  candidates.sort_by(cross => (cross.kinship, places[cross.first] + places[cross.second]))
+  share_out(candidates, rules)
+}
+
+// Goes down the candidates, and passes over any that would use a parent too often.
+fn share_out(candidates: [Cross], rules: CrossRules) -> List<Cross> {
+  claim every cross in result { candidates.has(cross) }
+  claim result.size <= rules.most_crosses
+  claim every plant: Size { times_used(result, plant) <= rules.most_per_parent }
+
+  var chosen = List<Cross>()
+  for cross in candidates {
+    if chosen.size == rules.most_crosses { break }
+    if max(times_used(chosen, cross.first), times_used(chosen, cross.second))
+        < rules.most_per_parent {
+      chosen.push(cross)
+    }
+  }
+
+  chosen
+}
+
+fn times_used(crosses: [Cross], plant: Size) -> Int {
+  crosses.count(cross => cross.first == plant or cross.second == plant)
+}
