@@ -1,0 +1,147 @@
+// Reads one CSV file. Its columns say whether it has parentage, measurements or both.
+import csv
+import unicode
+import ../rules/measures { Amount, Quality, Reading }
+
+// What's wrong with the sheets, in words for the breeder.
+pub data Problem { message: Text }
+
+pub data ParentRow { name: Text, mother: Text?, father: Text? }
+pub data MeasuredRow { name: Text, bench: Text, reading: Reading }
+
+pub data Sheet {
+  parentage: List<ParentRow> = [],
+  measurements: List<MeasuredRow> = [],
+  ignored_columns: List<Text> = [],
+}
+
+// Names match whatever their case, and whether they're typed at full or half width.
+pub fn name_key(name: Str) -> Text { unicode.name_key(unicode.nfkc(name)) }
+
+type Column = plant | mother | father | bench | amount(Quality)
+
+fn column_titled(title: Str) -> Column? {
+  key = name_key(title)
+  match key.cut('(').0.trim() {
+    "name" | "id" | "plant" | "seedling" | "系統名" | "個体番号" => :plant
+    "mother" | "female" | "seed parent" | "母" | "種子親" => :mother
+    "father" | "male" | "pollen parent" | "父" | "花粉親" => :father
+    "bench" | "ベンチ" => :bench
+    "sweetness" | "brix" | "糖度" => :amount(:sweetness)
+    "firmness" | "硬度" => :amount(:firmness)
+    "yield" | "収量" => :amount(:yield)
+    else => none
+  }
+}
+
+const gap_marks = [
+  "", "-", "–", "—", "ー", ".", "?", "na", "n/a", "#n/a", "nan", "unknown", "不明", "欠測",
+]
+
+pub fn read_sheet(text: Str) -> Sheet {
+  separator = csv.guess_separator(text)
+  repaired = csv.repair(text, separator)
+  var reader = csv.reader(repaired, separator)
+  read_rows(edit reader) catch e {
+    match e {
+      Problem(problem) => fail Problem { message: "Line {reader.line}: {problem.message}" }
+      csv.ParseError(error) => fail Problem { message: "Line {error.line} isn't valid CSV." }
+    }
+  }
+}
+
+fn read_rows(edit reader: csv.Reader) -> Sheet {
+  if not reader.next() { fail Problem { message: "The file is empty." } }
+  columns = reader.row.map(title => column_titled(title))
+  check_columns(columns, reader.row)
+  ignored_columns =
+    reader.row.filter(title => not title.is_blank() and column_titled(title) is none)
+  var sheet = Sheet { ignored_columns }
+  while reader.next() {
+    cells = filled_cells(columns, reader.row)
+    if cells.size == 0 { continue }
+    name = cells.get(:plant) else fail Problem { message: "The row has no name." }
+    if columns.has(some(Column.mother)) {
+      sheet.parentage.push(ParentRow {
+        name,
+        mother: parent(cells, :mother),
+        father: parent(cells, :father),
+      })
+    }
+
+    if measured_row(name, cells) is some(row) { sheet.measurements.push(row) }
+  }
+
+  sheet
+}
+
+fn check_columns(columns: [Column?], titles: [Text]) {
+  for i, column in columns {
+    if column is not none and columns[..i].find(column) is some(earlier) {
+      fail Problem {
+        message: "“{titles[earlier]}” and “{titles[i]}” are the same column. Remove one.",
+      }
+    }
+  }
+
+  known = columns.filter_map(column => column)
+  if not known.has(:plant) { fail Problem { message: "There's no “name” column." } }
+  if known.has(:mother) != known.has(:father) {
+    fail Problem { message: "Parentage needs both a “mother” and a “father” column." }
+  }
+
+  needs_bench = known.any(column => column is :amount(_)) or not known.has(:mother)
+  if needs_bench and not known.has(:bench) {
+    fail Problem { message: "There's no “bench” column." }
+  }
+}
+
+// A row's cells by their columns, without those that mark a gap.
+fn filled_cells(columns: [Column?], row: [Text]) -> Map<Column, Text> {
+  var cells = Map<Column, Text>()
+  for i, cell in row {
+    if gap_marks.has(name_key(cell)) { continue }
+    if i >= columns.size {
+      fail Problem { message: "The row has more cells than the header." }
+    }
+
+    if columns[i] is some(column) { cells[column] = unicode.trim(cell) }
+  }
+
+  cells
+}
+
+// Pedigree programs write an unknown parent as 0.
+fn parent(cells: Map<Column, Text>, column: Column) -> Text? {
+  name = try cells.get(column)
+  if name == "0" { none } else { name }
+}
+
+fn measured_row(name: Str, cells: Map<Column, Text>) -> MeasuredRow? {
+  reading = Reading {
+    sweetness: read_amount(cells.get(:amount(:sweetness)) else "", :sweetness),
+    firmness: read_amount(cells.get(:amount(:firmness)) else "", :firmness),
+    yield: read_amount(cells.get(:amount(:yield)) else "", :yield),
+  }
+
+  if cells.get(:bench) is some(bench) { return MeasuredRow { name, bench, reading } }
+  if reading != Reading {} {
+    fail Problem { message: "{name} has measurements, but no bench." }
+  }
+
+  none
+}
+
+// Reads a cell or a typed field. A gap is none, and anything else has to be a possible amount.
+pub fn read_amount(text: Str, quality: Quality) -> Amount? {
+  plain = name_key(text)
+  if gap_marks.has(plain) { return none }
+  number = plain.to_float()
+    else fail Problem { message: "{quality.label} “{text}” isn't a number." }
+  steps = (number * F64(10.pow(quality.decimals))).round().to_int()
+  if steps is some(amount) and number >= 0.0 and quality.least <= amount <= quality.most {
+    return Amount(amount)
+  }
+
+  fail Problem { message: "{quality.label} can't be {text}. Leave it blank if it wasn't measured." }
+}

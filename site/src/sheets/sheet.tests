@@ -1,0 +1,56 @@
+fn problem_in(text: Str) -> Text {
+  _ = read_sheet(text) catch e { return e.message }
+  "none"
+}
+
+test "one sheet can have parentage and measurements, in any order of columns" {
+  sheet = read_sheet(
+    "Yield (g),Name,Father,Mother,Bench,Notes\r\n640,S1,Beni,Aka,A,nice\r\n,Line,0,Aka\r\n,,,\r\n"
+  )
+  expect sheet.parentage == [
+    ParentRow { name: "S1", mother: "Aka", father: "Beni" },
+    ParentRow { name: "Line", mother: "Aka", father: none },
+  ]
+  expect sheet.measurements
+    == [MeasuredRow { name: "S1", bench: "A", reading: Reading { yield: 640 } }]
+  expect sheet.ignored_columns == ["Notes"]
+}
+
+test "Japanese titles, full-width digits and tabs are read" {
+  sheet = read_sheet("系統名\tベンチ\t糖度（Brix）\t硬度\nS1\t1\t１１．２\t2.046\n")
+  expect sheet.measurements[0].reading == Reading { sweetness: 112, firmness: 205 }
+}
+
+test "a gap is missing, and only a written zero is zero" {
+  expect read_amount(each("", " ", "NA", "n/a", "-", "?", "欠測"), :yield) is none
+  expect read_amount("0", :yield) == 0
+}
+
+test "an impossible amount is refused" {
+  expect read_amount(
+    each("0", "-9", "101", "inf", "1e99", "sweet", "11,2"),
+    :sweetness,
+  ) fails Problem { .. }
+  expect read_amount("-0.2", :yield) fails Problem { .. }
+}
+
+test "an amount reads back as it's shown" (amount: Amount, quality: Quality) {
+  if quality.least <= amount <= quality.most {
+    expect read_amount(quality.number(amount), quality) == amount
+  }
+}
+
+test "a problem says where it is" {
+  expect problem_in("") == "Line 1: The file is empty."
+  expect problem_in("bench,yield") == "Line 1: There's no “name” column."
+  expect problem_in("name,yield") == "Line 1: There's no “bench” column."
+  expect problem_in("name,mother").contains("needs both")
+  expect problem_in("name,bench,Brix,sweetness").contains("“Brix” and “sweetness” are the same")
+  expect problem_in("name,bench,yield\nS1,A,5\n\nS2,A,lots")
+    == "Line 4: Yield “lots” isn't a number."
+  expect problem_in("name,bench,yield\nS1,A,1,200")
+    == "Line 2: The row has more cells than the header."
+  expect problem_in("name,bench,yield\nS1,,5") == "Line 2: S1 has measurements, but no bench."
+  expect problem_in("name,bench\n,A") == "Line 2: The row has no name."
+  expect problem_in("name,bench\n\"S1,A") == "Line 2 isn't valid CSV."
+}
