@@ -1,0 +1,69 @@
+// Turns rows of parentage, which may come in any order, into a pedigree.
+import ../rules/pedigree { Ancestor, Parents, Pedigree }
+import ./sheet { ParentRow, Problem, name_key }
+
+// Both maps go by `name_key`. A plant has a position once it's known to be someone's ancestor.
+pub type Family {
+  rows: Map<Text, ParentRow>,
+  positions: Map<Text, Size> = Map(),
+  ancestors: List<Ancestor> = [],
+}
+
+pub fn Family.new(parentage: [ParentRow]) -> Family {
+  var rows = Map<Text, ParentRow>()
+  for row in parentage {
+    edit known = rows.get_or_insert(name_key(row.name), row)
+
+    // A plant that's measured twice may have its parents on just one of its rows.
+    if not has_parents(known) {
+      known = row
+    } else if has_parents(row) and parent_keys(row) != parent_keys(known) {
+      fail Problem { message: "{row.name} is listed twice, with different parents." }
+    }
+  }
+
+  Family { rows }
+}
+
+fn has_parents(row: ParentRow) -> Bool { row.mother is not none or row.father is not none }
+
+fn parent_keys(row: ParentRow) -> (Text, Text) {
+  (name_key(row.mother else ""), name_key(row.father else ""))
+}
+
+pub fn Family.lists(self, name: Str) -> Bool { @rows.has(name_key(name)) }
+
+pub fn Family.has_parents_for(self, name: Str) -> Bool {
+  @rows.get(name_key(name)) is some(row) and has_parents(row)
+}
+
+pub fn Family.is_ancestor(self, name: Str) -> Bool { @positions.has(name_key(name)) }
+
+pub fn Family.pedigree(self) -> Pedigree { Pedigree { ancestors: @ancestors } }
+
+// Adds all of a plant's ancestors to the pedigree, and returns where its parents are. `path` has
+// the descendants that led here.
+pub fn Family.trace(edit self, name: Str, path: [Text] = []) -> Parents fails Problem | TooDeep {
+  max_depth 400
+
+  key = name_key(name)
+  if path.has(key) {
+    fail Problem { message: "{name} is listed as its own ancestor." }
+  }
+
+  row = copy (@rows.get(key) else return Parents {})
+  longer = path + [key]
+  mother = @place(row.mother, longer)
+  father = @place(row.father, longer)
+  Parents { mother, father }
+}
+
+fn Family.place(edit self, parent: Text?, path: [Text]) -> Size? fails Problem | TooDeep {
+  name = try parent
+  key = name_key(name)
+  if @positions.get(key) is some(position) { return position }
+  parents = @trace(name, path)
+  @positions[key] = @ancestors.size
+  @ancestors.push(Ancestor { name: @rows.get(key)?.name else name, parents })
+  @ancestors.size - 1
+}
