@@ -1,0 +1,42 @@
+// What the page keeps in the browser, and the figures that follow from it.
+import json { Json }
+import storage
+import ./rules/scores { Weights, score_all }
+import ./rules/queue { QueueOrder, line_up }
+import ./rules/selection { Outcome, Selection, Verdict }
+import ./sheets/sample
+
+pub data Season is Json {
+  selection: Selection,
+  is_sample: Bool = false,
+  weights: Weights = Weights {},
+  order: QueueOrder = :by_score,
+}
+
+live saved =
+  storage.slot("season", Season { selection: sample.under_way, is_sample: true }, area: :unsent)
+
+pub live selection = @saved.value.selection
+pub live is_sample = @saved.value.is_sample
+pub live weights = @saved.value.weights
+pub live order = @saved.value.order
+
+pub live trial = @selection.trial
+pub live pedigree = @trial.pedigree
+pub live scores = score_all(@trial, @weights)
+pub live queue = line_up(@selection, @order, @scores)
+pub live kept = @selection.kept()
+
+pub fn name(plant: Size) -> Text { @trial.seedlings[plant].name }
+
+// `seen` is the selection that `next` was made from. If another tab has changed it since, this
+// changes nothing and returns none.
+pub fn adopt(seen: Selection, next: [Verdict], warned_of: [Size]) -> Outcome? {
+  @saved.change(it => if it.selection == seen {
+    some(it.selection.adopt(next, warned_of))
+  } else {
+    none
+  })
+}
+
+pub fn set_order(chosen: QueueOrder) { @saved.change(it => it.order = chosen) }

@@ -1,0 +1,40 @@
+.seedling-card {
+  padding: 0;
+  animation: arrive 180ms ease-out;
+
+  /* The edges of the cards that are still to come show underneath. */
+  box-shadow:
+    0 10px 0 -5px var(--card), 0 10px 0 -4px var(--border),
+    0 20px 0 -10px var(--card), 0 20px 0 -9px var(--border);
+  margin-bottom: 10px;
+}
+
+@keyframes arrive {
+  from { opacity: 0.4; translate: 0 10px; }
+}
+
+@media (prefers-reduced-motion: reduce) {
+  .seedling-card { animation: none; }
+}
+
+header {
+  display: flex;
+  flex-wrap: wrap;
+  align-items: center;
+  gap: 0.5rem 0.9rem;
+  padding: 0.9rem 1.25rem;
+  border-bottom: 1px solid var(--border);
+  --berry-size: 3.2rem;
+}
+
+hgroup { display: grid; gap: 0; }
+.seedling-name { font-size: 1.9rem; line-height: 1.15; overflow-wrap: anywhere; }
+.origin { color: var(--muted-foreground); }
+
+.score { display: grid; margin-inline-start: auto; text-align: end; }
+.score b { font-size: 1.35rem; }
+
+@media (max-width: 40rem) {
+  hgroup { flex: 1; }
+  .score { width: 100%; text-align: start; }
+}

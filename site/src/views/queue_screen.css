@@ -1,0 +1,17 @@
+.deck { display: grid; grid-template-columns: minmax(0, 1fr); gap: 0.6rem; align-content: start; }
+.queue-progress select { width: auto; }
+
+.choices {
+  position: sticky;
+  bottom: 0;
+  display: grid;
+  grid-template-columns: repeat(3, 1fr);
+  gap: 0.6rem;
+  padding-block: 0.6rem;
+  background: var(--paper);
+}
+
+.choices > button { height: 3.2rem; font-size: 1.1rem; font-weight: 600; }
+.cull { color: var(--destructive); background: var(--destructive-soft); }
+.retaste { color: var(--warning); background: var(--warning-soft); }
+:is(.cull, .retaste):hover:enabled { border-color: currentColor; }

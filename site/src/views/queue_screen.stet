@@ -1,0 +1,61 @@
+// The screen where the cards arrive.
+import icons { Icon }
+import ../judging
+import ../rules/queue { QueueOrder }
+import ../season
+import ./card { Card }
+
+pub view QueueScreen() {
+  <div class="queue-screen">
+    <div class="deck">
+      <Progress/>
+      if judging.current is some(plant) {
+        <Card key={plant} plant={plant}/>
+        <Choices plant={plant}/>
+      } else {
+        <p class="empty">"Every seedling has been judged."</p>
+      }
+    </div>
+  </div>
+}
+
+view Progress() {
+  live retastes = season.selection.verdicts.count(verdict => verdict is :retaste(_))
+
+  <div class="row queue-progress">
+    <p class="left-to-judge">
+      <b>"{season.queue.size} left to judge"</b>
+      if @retastes > 0 { ", {@retastes} of them to retaste" }
+    </p>
+    <p class="muted last-change" role="status">{judging.last_change}</p>
+    <select
+      class="end"
+      aria-label="Order of the queue"
+      value={season.order}
+      on.change={season.set_order(value)}
+    >
+      for order in QueueOrder.all { <option value={order.name}>{order.label}</option> }
+    </select>
+  </div>
+}
+
+view Choices(plant: Size) {
+  live verdict = season.selection.verdicts[plant]
+
+  <div class="choices">
+    <button class="cull" aria-label="Cull" disabled={@verdict == :culled} on.click={judging.cull()}>
+      <Icon name={icons.scissors}/>"Cull"
+    </button>
+    <button class="retaste" aria-label="Retaste" on.click={judging.retaste()}>
+      <Icon name={icons.rotate_ccw}/>"Retaste"
+    </button>
+    <button
+      class="primary"
+      aria-label="Keep"
+      disabled={@verdict == :kept or season.selection.is_full()}
+      on.click={judging.keep()}
+    >
+      <Icon name={icons.sprout}/>"Keep"
+    </button>
+  </div>
+}
