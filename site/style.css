@@ -21,3 +21,17 @@ body { background: var(--paper); }
 .places progress { width: 100%; }
 
 .panel { padding: 1rem 1.25rem; background: var(--card); border: 1px solid var(--border); border-radius: 14px; }
+
+.eyebrow { font: 600 0.75rem var(--font-sans); letter-spacing: 0.07em; text-transform: uppercase; color: var(--muted-foreground); }
+
+.legend { display: flex; flex-wrap: wrap; gap: 0.2rem 0.9rem; font-size: 0.78rem; color: var(--muted-foreground); }
+.legend > span { display: inline-flex; align-items: center; gap: 0.3rem; }
+
+/* A verdict has the same color as a dot in a strip, in a legend and on the bench map. */
+.dot { fill: var(--dot); stroke: var(--dot-edge, none); background: var(--dot); border: 1px solid var(--dot-edge, transparent); border-radius: 50%; }
+i.dot { display: inline-block; width: 0.65rem; height: 0.65rem; }
+.dot.own { --dot: var(--berry); }
+.dot.kept { --dot: light-dark(#23844a, #55c47f); }
+.dot.waiting { --dot: light-dark(#b9b09f, #77705f); }
+.dot.retaste { --dot: light-dark(#eba117, #f2b84b); }
+.dot.culled { --dot: transparent; --dot-edge: light-dark(#cdc5b6, #57524a); }

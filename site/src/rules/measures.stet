@@ -68,3 +68,11 @@ pub proof fn gaps_are_left_out(
 pub fn Quality.number(self, amount: Int) -> Text {
   (F64(amount) / F64(10.pow(@decimals))).to_fixed(@decimals)
 }
+
+pub fn Quality.with_unit(self, amount: Int) -> Text { "{@number(amount)} {@unit}" }
+
+// Writes a lead with its sign, as in "+1.2 °Bx".
+pub fn Quality.signed(self, amount: Int) -> Text {
+  sign = if amount > 0 { "+" } else if amount < 0 { "−" } else { "±" }
+  "{sign}{@with_unit(amount.abs())}"
+}

@@ -5,11 +5,11 @@ import ./measures { Reading }
 import ./trial { Trial, descends }
 
 // Seedlings that are set aside for a retaste come back in the order of their turns.
-pub table Verdict    | label: Str {
-  waiting            | "Waiting"
-  retaste(turn: Int) | "To retaste"
-  kept               | "Kept"
-  culled             | "Culled"
+pub table Verdict    | label: Str   | style: Literal {
+  waiting            | "Waiting"    | "waiting"
+  retaste(turn: Int) | "To retaste" | "retaste"
+  kept               | "Kept"       | "kept"
+  culled             | "Culled"     | "culled"
 }
 
 pub Verdict is Json

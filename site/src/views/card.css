@@ -38,3 +38,5 @@ hgroup { display: grid; gap: 0; }
   hgroup { flex: 1; }
   .score { width: 100%; text-align: start; }
 }
+
+.halves { display: grid; grid-template-columns: repeat(auto-fit, minmax(min(21rem, 100%), 1fr)); gap: 1.5rem 2.25rem; padding: 1rem 1.25rem; }

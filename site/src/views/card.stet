@@ -4,6 +4,7 @@ import ../rules/scores { rank }
 import ../season
 import ../words
 import ./berry { Berry }
+import ./neighbors { Neighbors }
 
 pub view Card(plant: Size) {
   live seedling = season.trial.seedlings[plant]
@@ -19,6 +20,9 @@ pub view Card(plant: Size) {
       </hgroup>
       <ScoreSummary plant={plant}/>
     </header>
+    <div class="halves">
+      <Neighbors plant={plant}/>
+    </div>
   </article>
 }
 
