@@ -67,7 +67,7 @@ fn last_of_their_lines(founders: [Size], next: [Verdict]) -> List<Text> {
 fn agrees_to_lose(founders: [Size], descendants: [Text]) -> Bool {
   claim if result { dialog.confirm returned true }
 
-  names = words.listed(founders.map(founder => season.pedigree.name(founder)))
+  names = season.founder_names(founders)
   subject = match descendants {
     [only] => "{only} is the last surviving descendant"
     else => "{words.listed(descendants, most: 6)} are the last surviving descendants"

@@ -1,10 +1,13 @@
 // What the page keeps in the browser, and the figures that follow from it.
 import json { Json }
 import storage
+import ./rules/ancestry { Ancestry, Mix }
+import ./rules/kinship { Kinship, KinshipTable }
 import ./rules/scores { Weights, score_all }
 import ./rules/queue { QueueOrder, line_up }
 import ./rules/selection { Outcome, Selection, Verdict }
 import ./sheets/sample
+import ./words
 
 pub data Season is Json {
   selection: Selection,
@@ -23,11 +26,27 @@ pub live order = @saved.value.order
 
 pub live trial = @selection.trial
 pub live pedigree = @trial.pedigree
+pub live kinships = KinshipTable(@pedigree)
+pub live ancestry = Ancestry(@pedigree)
 pub live scores = score_all(@trial, @weights)
 pub live queue = line_up(@selection, @order, @scores)
 pub live kept = @selection.kept()
 
 pub fn name(plant: Size) -> Text { @trial.seedlings[plant].name }
+
+pub fn founder_names(founders: [Size]) -> Text {
+  words.listed(founders.map(founder => @pedigree.name(founder)))
+}
+
+pub fn mix_of(plants: [Size]) -> Mix { @ancestry.mix_of(@trial.parents_of(plants)) }
+
+pub fn kinship(a: Size, b: Size) -> Kinship {
+  @kinships.between(@trial.seedlings[a].parents, @trial.seedlings[b].parents)
+}
+
+pub fn average_kinship(plants: [Size]) -> Kinship? {
+  @kinships.average_within(@trial.parents_of(plants))
+}
 
 // `seen` is the selection that `next` was made from. If another tab has changed it since, this
 // changes nothing and returns none.

@@ -27,3 +27,10 @@ pub fn ordinal(number: Int) -> Text {
 
 expect [1, 2, 3, 4, 11, 21, 112].map(ordinal)
   == ["1st", "2nd", "3rd", "4th", "11th", "21st", "112th"]
+
+// A share that's too small to round to 1% still isn't called 0%.
+pub fn percent(share: F64) -> Text {
+  if 0.0 < share < 0.005 { "<1%" } else { "{(share * 100.0).round().to_fixed(0)}%" }
+}
+
+expect [0.0, 0.004, 0.125].map(percent) == ["0%", "<1%", "13%"]

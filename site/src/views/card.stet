@@ -5,6 +5,7 @@ import ../season
 import ../words
 import ./berry { Berry }
 import ./neighbors { Neighbors }
+import ./stock_effect { StockEffect }
 
 pub view Card(plant: Size) {
   live seedling = season.trial.seedlings[plant]
@@ -22,6 +23,7 @@ pub view Card(plant: Size) {
     </header>
     <div class="halves">
       <Neighbors plant={plant}/>
+      <StockEffect plant={plant}/>
     </div>
   </article>
 }

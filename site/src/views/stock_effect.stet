@@ -1,0 +1,110 @@
+// The half of a card that shows what keeping the seedling does to the breeding stock.
+import ../rules/ancestry { Mix, lineage_of }
+import ../season
+import ../words
+import ./mix_bar { MixBar, Swatch }
+
+pub view StockEffect(plant: Size) {
+  // A plant that's already kept is compared with the rest of the stock.
+  live others = season.kept.filter(other => other != plant)
+
+  <section class="stock-effect">
+    <h3 class="eyebrow">"What keeping it does"</h3>
+    <Shift plant={plant} others={@others}/>
+    if not @others.is_empty() { <Relatives plant={plant} others={@others}/> }
+    <Cautions plant={plant}/>
+  </section>
+}
+
+table Effect | words: Str                               | tone: Literal {
+  narrows    | "Narrows the stock's ancestry"           | "danger"
+  broadens   | "Broadens the stock's ancestry"          | "success"
+  holds      | "Leaves the ancestry as broad as it was" | "muted"
+  starts     | "Starts the stock's ancestry"            | "success"
+  unknown    | "Its ancestry is unknown"                | "warning"
+}
+
+fn effect_of(own: Mix, without: Mix, along: Mix) -> Effect {
+  if own.breadth() is none { return :unknown }
+  (some(from), some(to)) = (without.breadth(), along.breadth()) else return :starts
+  if to < from { :narrows } else if to > from { :broadens } else { :holds }
+}
+
+view Shift(plant: Size, others: [Size]) {
+  live own = season.mix_of([plant])
+  live without = season.mix_of(others)
+  live along = season.mix_of(others + [plant])
+  live effect = effect_of(@own, @without, @along)
+
+  <div>
+    <p class="effect {@effect.tone}">{@effect.words}</p>
+    if @along.breadth() is some(to) {
+      <p
+        class="breadth muted"
+        title="How many founders would give the same variety, if their shares were equal"
+      >
+        "Effective founders: "
+        if @without.breadth() is some(from) { "{from} → " }
+        "{to}"
+      </p>
+    }
+  </div>
+  <div class="mixes">
+    <span>"This one"</span>
+    <MixBar mix={@own} class="own-mix"/>
+    if not others.is_empty() {
+      <span>"Stock without"</span>
+      <MixBar mix={@without} class="mix-without"/>
+      <span>"Stock with it"</span>
+      <MixBar mix={@along} class="mix-with"/>
+    }
+  </div>
+  <p class="legend shifts">
+    for i, founder in season.ancestry.founders if @own.shares[i] > 0.0 key founder {
+      <span>
+        <Swatch index={i}/>
+        "{season.pedigree.name(founder)} {words.percent(@without.shares[i])} → {words.percent(@along.shares[i])}"
+      </span>
+    }
+  </p>
+}
+
+const relatives_shown = 3
+
+view Relatives(plant: Size, others: [Size]) {
+  live relatives = others
+    .map(other => (other, season.kinship(plant, other)))
+    .filter(pair => pair.1 > 0)
+    .sorted_by(pair => -pair.1.units)
+
+  <dl class="facts">
+    <dt>"Average kinship of the stock"</dt>
+    <dd class="average-kinship">
+      if season.average_kinship(others) is some(from) { "{from} → " }
+      if season.average_kinship(others + [plant]) is some(to) { "{to}" }
+    </dd>
+    <dt>"Closest kept kin"</dt>
+    <dd class="relatives">
+      if @relatives.is_empty() { "None is related" }
+      for i, (other, kinship) in @relatives if i < relatives_shown key other {
+        <span class="badge">"{season.name(other)} {kinship}"</span>
+      }
+    </dd>
+  </dl>
+}
+
+view Cautions(plant: Size) {
+  live last_of = season.ancestry.founders.filter(founder => {
+    season.trial.descendants_of(founder)[plant]
+      and lineage_of(season.selection, founder).surviving() == 1
+  })
+
+  if season.selection.verdicts[plant] != :culled and not @last_of.is_empty() {
+    <p class="alert danger">
+      "This is the last surviving descendant of {season.founder_names(@last_of)}."
+    </p>
+  }
+  if not season.trial.seedlings[plant].parents.are_known() {
+    <p class="alert warning">"A parent is unknown, so its true kinship may be higher."</p>
+  }
+}
