@@ -9,7 +9,7 @@
   --radius: 10px;
 }
 
-body { background: var(--paper); }
+html, body { background: var(--paper); }
 
 .page { max-width: 88rem; margin-inline: auto; padding: 0 clamp(0.75rem, 2vw, 1.5rem) 1rem; }
 
@@ -17,7 +17,7 @@ body { background: var(--paper); }
 .top-bar h1 { display: flex; align-items: center; gap: 0.4rem; font-size: 1.35rem; }
 .berry { width: var(--berry-size, 2rem); flex: none; }
 
-.places { margin-inline-start: auto; gap: 0.2rem; font-weight: 400; }
+.places { margin: 0; margin-inline-start: auto; gap: 0.2rem; font-weight: 400; }
 .places progress { width: 100%; }
 
 .panel { padding: 1rem 1.25rem; background: var(--card); border: 1px solid var(--border); border-radius: 14px; }

@@ -6,8 +6,17 @@ import ./rules/selection { Verdict }
 import ./season
 import ./words
 
-pub live current = season.queue.first()
+// A card that was opened out of turn. It goes by name, since another tab may load another trial.
+var opened: Text? = none
+
+pub live current =
+  season.trial.seedlings.find_where(seedling => @opened == seedling.name) else season.queue.first()
+
 pub var last_change = ""
+
+pub fn open_card(plant: Size) { @opened = season.name(plant) }
+
+pub fn resume_queue() { @opened = none }
 
 pub action keep() {
   skip if running
@@ -31,8 +40,17 @@ pub action retaste() {
   await judge([plant], verdict, "{season.name(plant)} will come back for a retaste.")
 }
 
+pub action put_back() {
+  skip if running
+
+  plant = copy (@current else return)
+  await judge([plant], :waiting, "Put {season.name(plant)} back in the queue.")
+}
+
 fn judge(plants: [Size], verdict: Verdict, description: Str) {
-  if await propose(season.selection.verdicts_with(plants, verdict)) { @last_change = description }
+  if not await propose(season.selection.verdicts_with(plants, verdict)) { return }
+  @last_change = description
+  resume_queue()
 }
 
 // Every change to the verdicts comes through here. Returns whether it was made.

@@ -15,3 +15,10 @@
 .cull { color: var(--destructive); background: var(--destructive-soft); }
 .retaste { color: var(--warning); background: var(--warning-soft); }
 :is(.cull, .retaste):hover:enabled { border-color: currentColor; }
+
+.queue-screen { display: grid; grid-template-columns: minmax(0, 1fr) 20rem; gap: 1.25rem; }
+aside { display: grid; grid-template-columns: repeat(auto-fit, minmax(17rem, 1fr)); gap: 0.75rem; align-content: start; }
+
+@media (max-width: 68rem) {
+  .queue-screen { grid-template-columns: minmax(0, 1fr); }
+}

@@ -4,18 +4,37 @@ import ../judging
 import ../rules/queue { QueueOrder }
 import ../season
 import ./card { Card }
+import ./greenhouse { BenchMap, Founders }
 
 pub view QueueScreen() {
   <div class="queue-screen">
     <div class="deck">
       <Progress/>
       if judging.current is some(plant) {
+        if season.queue.first() != plant { <OutOfTurn plant={plant}/> }
         <Card key={plant} plant={plant}/>
         <Choices plant={plant}/>
       } else {
         <p class="empty">"Every seedling has been judged."</p>
       }
     </div>
+    <aside><BenchMap/><Founders/></aside>
+  </div>
+}
+
+view OutOfTurn(plant: Size) {
+  live verdict = season.selection.verdicts[plant]
+
+  <div class="row">
+    <span class="badge" class.success={@verdict == :kept} class.danger={@verdict == :culled}>
+      {@verdict.label}
+    </span>
+    if not @verdict.is_undecided() {
+      <button class="small" on.click={judging.put_back()}>"Put back in the queue"</button>
+    }
+    <button class="small ghost end" on.click={judging.resume_queue()}>
+      "Close this card"<Icon name={icons.x}/>
+    </button>
   </div>
 }
 

@@ -1,4 +1,5 @@
 .stock-effect { display: grid; gap: 0.7rem; align-content: start; }
+.breadth { margin: 0; }
 .effect { font-size: 1.2rem; font-weight: 700; }
 
 .mixes { display: grid; grid-template-columns: auto 1fr; align-items: center; gap: 0.3rem 0.7rem; font-size: 0.82rem; }
