@@ -1,6 +1,8 @@
 import widgets/dialog
 import widgets/toasts
-import ./judging
+import ./commands
+import ./founder_warning { agrees_to_lose }
+import ./rules/selection { Selection }
 import ./season
 import ./views/berry { Berry }
 import ./views/queue_screen { QueueScreen }
@@ -8,11 +10,13 @@ import ./views/queue_screen { QueueScreen }
 // The rules let a founder die out only if it's in `warned_of`. No handler passes them a founder
 // there until the breeder has said yes to a warning about it.
 claim before season.adopt(_, _, warned_of) {
-  warned_of.is_empty() or judging.agrees_to_lose(warned_of, _) returned true
+  warned_of.is_empty() or agrees_to_lose(warned_of, _) returned true
 }
 
+claim never uses Selection.adopt except [season.adopt]
+
 view Page() {
-  <div class="page">
+  <div class="page" on.keydown={commands.press(event)}>
     <header class="top-bar">
       <h1><Berry/>"Keep or Cull"</h1>
       <Places/>

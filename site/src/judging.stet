@@ -1,10 +1,11 @@
 // The card that's up, and the breeder's verdicts on it.
+import extra/undo { History }
 import widgets/dialog
 import widgets/toasts
+import ./founder_warning { agrees_to_lose }
 import ./rules/queue { next_retaste }
 import ./rules/selection { Verdict }
 import ./season
-import ./words
 
 // A card that was opened out of turn. It goes by name, since another tab may load another trial.
 var opened: Text? = none
@@ -13,6 +14,15 @@ pub live current =
   season.trial.seedlings.find_where(seedling => @opened == seedling.name) else season.queue.first()
 
 pub var last_change = ""
+pub var history = History<List<Verdict>>.new()
+
+// Undo mustn't erase another tab's work, or bring one trial's verdicts into another.
+task forget_history {
+  restart on season.replacements
+
+  @history.clear()
+  @last_change = ""
+}
 
 pub fn open_card(plant: Size) { @opened = season.name(plant) }
 
@@ -47,8 +57,52 @@ pub action put_back() {
   await judge([plant], :waiting, "Put {season.name(plant)} back in the queue.")
 }
 
+pub action cull_the_rest() {
+  skip if running
+
+  rest = season.queue.size.with_noun("seedling", "seedlings")
+  (plants, replacements) = (copy season.queue, season.replacements)
+  if not await dialog.confirm(
+    "Cull the remaining {rest}?",
+    accept: "Cull them",
+    is_destructive: true,
+  ) {
+    return
+  }
+
+  if season.replacements != replacements { return report_other_tab() }
+  await judge(plants, :culled, "Culled {rest}.")
+}
+
+// Undo and redo are proposed like any other change, since they too can cull a last descendant or
+// overfill the places.
+pub action undo() {
+  skip if running
+
+  var steps = copy @history, verdicts = copy season.selection.verdicts
+  if steps.undo(edit verdicts) { await travel(steps, verdicts, "Undone.") }
+}
+
+pub action redo() {
+  skip if running
+
+  var steps = copy @history, verdicts = copy season.selection.verdicts
+  if steps.redo(edit verdicts) { await travel(steps, verdicts, "Redone.") }
+}
+
+fn travel(steps: History<List<Verdict>>, next: [Verdict], description: Str) {
+  changed = season.selection.changed_by(next)
+  if not await propose(next) { return }
+  @history = steps
+  @last_change = description
+  if changed is [plant] { open_card(plant) } else { resume_queue() }
+}
+
 fn judge(plants: [Size], verdict: Verdict, description: Str) {
-  if not await propose(season.selection.verdicts_with(plants, verdict)) { return }
+  earlier = copy season.selection.verdicts
+  next = season.selection.verdicts_with(plants, verdict)
+  if next == earlier or not await propose(next) { return }
+  @history.record(earlier)
   @last_change = description
   resume_queue()
 }
@@ -57,46 +111,19 @@ fn judge(plants: [Size], verdict: Verdict, description: Str) {
 fn propose(next: [Verdict]) -> Bool {
   seen = copy season.selection
   lost = seen.founders_lost_by(next)
-  if not lost.is_empty() and not await agrees_to_lose(lost, last_of_their_lines(lost, next)) {
-    return false
-  }
+  if not lost.is_empty() and not await agrees_to_lose(lost, next) { return false }
 
   match season.adopt(seen, next, lost) {
     some(:adopted) => return true
     some(:no_place) =>
       toasts.show("Every place is taken. Release a kept plant first.", kind: :warning)
     some(:needs_warning) => panic("the warning named every founder that would be lost")
-    none => toasts.show("Another tab changed the selection, so nothing was done.", kind: :warning)
+    none => report_other_tab()
   }
 
   false
 }
 
-// The names of these founders' descendants that `next` would cull.
-fn last_of_their_lines(founders: [Size], next: [Verdict]) -> List<Text> {
-  lines = founders.map(founder => season.trial.descendants_of(founder))
-  season.trial.plants()
-    .filter(
-      plant => next[plant] != season.selection.verdicts[plant] and lines.any(line => line[plant])
-    )
-    .map(plant => season.name(plant))
-}
-
-fn agrees_to_lose(founders: [Size], descendants: [Text]) -> Bool {
-  claim if result { dialog.confirm returned true }
-
-  names = season.founder_names(founders)
-  subject = match descendants {
-    [only] => "{only} is the last surviving descendant"
-    else => "{words.listed(descendants, most: 6)} are the last surviving descendants"
-  }
-
-  variety = if founders.size == 1 { "this founding variety" } else { "these founding varieties" }
-  await dialog.confirm(
-    "Lose {names} for good?",
-    detail: "{subject} of {names}. After this cull, no seedling will carry anything of {variety}.",
-    accept: "Cull anyway",
-    decline: "Don't cull",
-    is_destructive: true,
-  )
+fn report_other_tab() {
+  toasts.show("Another tab changed the selection, so nothing was done.", kind: :warning)
 }

@@ -58,3 +58,74 @@ test "two tabs share the places" {
   other.click("Keep")
   expect tab.is_disabled("Keep")
 }
+
+test "undo brings a card back, and redo judges it again" {
+  tab = open_small_trial()
+  expect tab.is_disabled("Undo")
+  tab.click("Keep")
+  tab.click("Cull")
+  tab.click("Undo")
+  expect card_name(tab) == "S1" and tab.is_visible("S1: Waiting")
+  tab.press("ctrl+z")
+  expect card_name(tab) == "S3" and places_filled(tab) == "0 of 3 places filled"
+  tab.click("Redo")
+  expect tab.is_visible("S3: Kept")
+}
+
+test "an undo that would cull a last descendant warns, and stays on offer if it's declined" {
+  tab = open_small_trial(verdicts: [:waiting, :waiting, :culled, :culled])
+  tab.click("S3: Culled")
+  tab.click("Put back in the queue")
+  tab.click("Undo")
+  tab.click("Don't cull")
+  expect tab.is_visible("S3: Waiting")
+  tab.click("Undo")
+  tab.click("Cull anyway")
+  expect tab.is_visible("S3: Culled")
+}
+
+test "undo can't erase another tab's verdict" {
+  tab = open_small_trial()
+  tab.click("Keep")
+  open_tab("/").click("Keep")
+  expect tab.is_disabled("Undo")
+}
+
+test "keys judge one card each, even if they're held, and can't overfill the places" {
+  tab = open_small_trial(places: 1)
+  tab.press("k")
+  tab.press("k")
+  expect tab.is_visible("Every place is taken. Release a kept plant first.")
+  tab.key_down("c")
+  tab.key_repeat("c")
+  tab.key_up("c")
+  tab.press("r")
+  expect ["S3: Kept", "S1: Culled", "S2: To retaste", "S4: Waiting"].all(pot => tab.is_visible(pot))
+}
+
+test "hurried keys can't get past the warning" {
+  tab = open_small_trial(verdicts: [:kept, :waiting, :waiting, :culled])
+  for key in ["c", "c", "k", "enter"] { tab.press(key) }
+  expect tab.count(css("dialog")) == 0 and tab.is_visible("S3: Waiting")
+}
+
+test "culling the rest names the last descendants among them, and is undone in one step" {
+  tab = open_small_trial(verdicts: [:kept, :waiting, :waiting, :retaste(1)], places: 1)
+  tab.click("Cull the rest")
+  expect tab.is_visible("Cull the remaining 3 seedlings?")
+  tab.click("Cull them")
+  expect tab.has_text(css("dialog"), "S3 and S4 are the last surviving descendants of Wild.")
+  tab.click("Cull anyway")
+  expect tab.is_visible("Every seedling has been judged.")
+  tab.click("Undo")
+  expect tab.texts(css(".left-to-judge")) == ["3 left to judge, 1 of them to retaste"]
+}
+
+test "culling the rest spares a plant that another tab kept meanwhile" {
+  tab = open_small_trial(verdicts: [:waiting, :waiting, :kept, :waiting], places: 1)
+  other = open_tab("/")
+  tab.click("Cull the rest")
+  for target in ["S3: Kept", "Retaste", "Keep"] { other.click(target) }
+  tab.click("Cull them")
+  expect tab.is_visible("S1: Kept")
+}

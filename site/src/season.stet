@@ -16,8 +16,15 @@ pub data Season is Json {
   order: QueueOrder = :by_score,
 }
 
-live saved =
-  storage.slot("season", Season { selection: sample.under_way, is_sample: true }, area: :unsent)
+// How many times the season has been replaced, by another tab or by loading a trial.
+pub var replacements = 0
+
+live saved = storage.slot(
+  "season",
+  Season { selection: sample.under_way, is_sample: true },
+  area: :unsent,
+  on.outside_change: @replacements += 1,
+)
 
 pub live selection = @saved.value.selection
 pub live is_sample = @saved.value.is_sample

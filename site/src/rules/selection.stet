@@ -117,6 +117,10 @@ pub fn Selection.verdicts_with(self, plants: [Size], verdict: Verdict) -> List<V
   next
 }
 
+pub fn Selection.changed_by(self, next: [Verdict]) -> List<Size> {
+  @trial.plants().filter(plant => next[plant] != @verdicts[plant])
+}
+
 pub type Outcome = adopted | no_place | needs_warning
 
 // Replaces the verdicts. `warned_of` has the founders that the breeder has agreed to lose.

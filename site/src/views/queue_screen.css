@@ -12,6 +12,7 @@
 }
 
 .choices > button { height: 3.2rem; font-size: 1.1rem; font-weight: 600; }
+.choices kbd { margin-inline-start: 0.4rem; border: 1px solid; background: none; box-shadow: none; color: inherit; opacity: 0.7; }
 .cull { color: var(--destructive); background: var(--destructive-soft); }
 .retaste { color: var(--warning); background: var(--warning-soft); }
 :is(.cull, .retaste):hover:enabled { border-color: currentColor; }

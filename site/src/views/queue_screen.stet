@@ -10,6 +10,7 @@ pub view QueueScreen() {
   <div class="queue-screen">
     <div class="deck">
       <Progress/>
+      if season.selection.is_full() and not season.queue.is_empty() { <PlacesFull/> }
       if judging.current is some(plant) {
         if season.queue.first() != plant { <OutOfTurn plant={plant}/> }
         <Card key={plant} plant={plant}/>
@@ -19,6 +20,15 @@ pub view QueueScreen() {
       }
     </div>
     <aside><BenchMap/><Founders/></aside>
+  </div>
+}
+
+view PlacesFull() {
+  <div class="alert warning row">
+    <span>
+      "Every place is taken. To keep another seedling, release a kept plant or add places."
+    </span>
+    <button class="small end" on.click={judging.cull_the_rest()}>"Cull the rest"</button>
   </div>
 }
 
@@ -47,8 +57,17 @@ view Progress() {
       if @retastes > 0 { ", {@retastes} of them to retaste" }
     </p>
     <p class="muted last-change" role="status">{judging.last_change}</p>
+    <button
+      class="ghost small end"
+      disabled={not judging.history.can_undo()}
+      on.click={judging.undo()}
+    >
+      <Icon name={icons.undo_2}/>"Undo"
+    </button>
+    <button class="ghost small" disabled={not judging.history.can_redo()} on.click={judging.redo()}>
+      <Icon name={icons.redo_2}/>"Redo"
+    </button>
     <select
-      class="end"
       aria-label="Order of the queue"
       value={season.order}
       on.change={season.set_order(value)}
@@ -63,10 +82,10 @@ view Choices(plant: Size) {
 
   <div class="choices">
     <button class="cull" aria-label="Cull" disabled={@verdict == :culled} on.click={judging.cull()}>
-      <Icon name={icons.scissors}/>"Cull"
+      <Icon name={icons.scissors}/>"Cull"<kbd class="wide-only">"C"</kbd>
     </button>
     <button class="retaste" aria-label="Retaste" on.click={judging.retaste()}>
-      <Icon name={icons.rotate_ccw}/>"Retaste"
+      <Icon name={icons.rotate_ccw}/>"Retaste"<kbd class="wide-only">"R"</kbd>
     </button>
     <button
       class="primary"
@@ -74,7 +93,7 @@ view Choices(plant: Size) {
       disabled={@verdict == :kept or season.selection.is_full()}
       on.click={judging.keep()}
     >
-      <Icon name={icons.sprout}/>"Keep"
+      <Icon name={icons.sprout}/>"Keep"<kbd class="wide-only">"K"</kbd>
     </button>
   </div>
 }

@@ -1,0 +1,33 @@
+// The warning that comes before a founding variety loses its last descendant.
+import widgets/dialog
+import ./rules/selection { Verdict }
+import ./season
+import ./words
+
+// Asks whether to go ahead with the verdicts `next`, which would lose these founders.
+pub fn agrees_to_lose(founders: [Size], next: [Verdict]) -> Bool {
+  claim if result { dialog.confirm returned true }
+
+  names = season.founder_names(founders)
+  descendants = last_of_their_lines(founders, next)
+  subject = match descendants {
+    [only] => "{only} is the last surviving descendant"
+    else => "{words.listed(descendants, most: 6)} are the last surviving descendants"
+  }
+
+  variety = if founders.size == 1 { "this founding variety" } else { "these founding varieties" }
+  await dialog.confirm(
+    "Lose {names} for good?",
+    detail: "{subject} of {names}. After this cull, no seedling will carry anything of {variety}.",
+    accept: "Cull anyway",
+    decline: "Don't cull",
+    is_destructive: true,
+  )
+}
+
+// The names of these founders' descendants that `next` would cull.
+fn last_of_their_lines(founders: [Size], next: [Verdict]) -> List<Text> {
+  lines = founders.map(founder => season.trial.descendants_of(founder))
+  doomed = season.selection.changed_by(next).filter(plant => lines.any(line => line[plant]))
+  doomed.map(plant => season.name(plant))
+}
