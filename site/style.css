@@ -35,3 +35,6 @@ i.dot { display: inline-block; width: 0.65rem; height: 0.65rem; }
 .dot.waiting { --dot: light-dark(#b9b09f, #77705f); }
 .dot.retaste { --dot: light-dark(#eba117, #f2b84b); }
 .dot.culled { --dot: transparent; --dot-edge: light-dark(#cdc5b6, #57524a); }
+
+.fields { display: grid; grid-template-columns: repeat(auto-fit, minmax(7.5rem, 1fr)); align-items: end; gap: 0.75rem; }
+.fields > label { margin: 0; }

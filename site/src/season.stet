@@ -8,6 +8,7 @@ import ./rules/queue { QueueOrder, line_up }
 import ./rules/selection { Outcome, Selection, Verdict }
 import ./sheets/sample
 import ./words
+import ./rules/measures { Reading }
 
 pub data Season is Json {
   selection: Selection,
@@ -66,3 +67,11 @@ pub fn adopt(seen: Selection, next: [Verdict], warned_of: [Size]) -> Outcome? {
 }
 
 pub fn set_order(chosen: QueueOrder) { @saved.change(it => it.order = chosen) }
+
+pub fn add_retaste(plant: Size, reading: Reading) {
+  @saved.change(it => it.selection.add_retaste(plant, reading))
+}
+
+pub fn remove_retaste(plant: Size, reading: Reading) {
+  @saved.change(it => it.selection.remove_retaste(plant, reading))
+}

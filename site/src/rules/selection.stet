@@ -26,6 +26,7 @@ pub type Selection {
   // Kept plants never outnumber the available places.
   claim @verdicts.count(verdict => verdict == :kept) <= @places
   claim @verdicts.size == @trial.seedlings.size
+  claim every method except [adopt] { @verdicts == old @verdicts }
 
 pub Selection is Json
 
@@ -59,17 +60,20 @@ pub fn Selection.is_full(self) -> Bool { count_kept(@verdicts) == @places }
 pub fn Selection.set_places(edit self, places: Places) -> Bool {
   claim result == (old @verdicts.count(verdict => verdict == :kept) <= places)
   claim @places == if result { places } else { old @places }
-  claim identical(@verdicts, old @verdicts) and identical(@trial, old @trial)
+  claim identical(@trial, old @trial)
 
   if count_kept(@verdicts) > places { return false }
   @places = places
   true
 }
 
-pub fn Selection.set_retastes(edit self, plant: Size, take retastes: List<Reading>) {
-  claim identical(@verdicts, old @verdicts)
+pub fn Selection.add_retaste(edit self, plant: Size, reading: Reading) {
+  @trial.seedlings[plant].retastes.push(reading)
+}
 
-  @trial.seedlings[plant].retastes = retastes
+pub fn Selection.remove_retaste(edit self, plant: Size, reading: Reading) {
+  at = @trial.seedlings[plant].retastes.find(reading) else return
+  _ = @trial.seedlings[plant].retastes.remove(at)
 }
 
 // A founder survives as long as any seedling that descends from it hasn't been culled.

@@ -1,12 +1,28 @@
 // The half of a card that compares the seedling with the others on its bench.
+import ../judging
 import ../rules/measures { Quality, average }
 import ../rules/scores { rank }
 import ../season
 import ../words
+import ./readings { ReadingsDialog }
 
 pub view Neighbors(plant: Size) {
+  var is_entering = false
+
+  fn enter_reading() {
+    // A new reading changes the score, which would otherwise swap the card for a better one.
+    judging.open_card(plant)
+    @is_entering = true
+  }
+
   <section class="neighbors">
-    <h3 class="eyebrow">"Beside its bench neighbors"</h3>
+    <div class="row">
+      <h3 class="eyebrow">"Beside its bench neighbors"</h3>
+      <button class="link end" on.click={enter_reading()}>"Add a reading"</button>
+    </div>
+    if @is_entering {
+      <ReadingsDialog plant={plant} on.close={@is_entering = false}/>
+    }
     for quality in Quality.all { <Comparison plant={plant} quality={quality}/> }
     <p class="legend">
       <span><i class="dot own"></i>"This one"</span>

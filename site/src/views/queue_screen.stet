@@ -13,7 +13,7 @@ pub view QueueScreen() {
       if season.selection.is_full() and not season.queue.is_empty() { <PlacesFull/> }
       if judging.current is some(plant) {
         if season.queue.first() != plant { <OutOfTurn plant={plant}/> }
-        <Card key={plant} plant={plant}/>
+        <Card key={season.name(plant)} plant={plant}/>
         <Choices plant={plant}/>
       } else {
         <p class="empty">"Every seedling has been judged."</p>
