@@ -38,3 +38,6 @@ i.dot { display: inline-block; width: 0.65rem; height: 0.65rem; }
 
 .fields { display: grid; grid-template-columns: repeat(auto-fit, minmax(7.5rem, 1fr)); align-items: end; gap: 0.75rem; }
 .fields > label { margin: 0; }
+
+.top-bar [role="tablist"] { border: 0; box-shadow: none; }
+[role="tabpanel"] { padding: 0; }

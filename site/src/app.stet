@@ -1,11 +1,14 @@
 import widgets/dialog
+import widgets/tabs
 import widgets/toasts
 import ./commands
 import ./founder_warning { agrees_to_lose }
 import ./rules/selection { Selection }
+import ./screens { Screen }
 import ./season
 import ./views/berry { Berry }
 import ./views/queue_screen { QueueScreen }
+import ./views/seedling_table { SeedlingsScreen }
 
 // The rules let a founder die out only if it's in `warned_of`. No handler passes them a founder
 // there until the breeder has said yes to a warning about it.
@@ -16,12 +19,28 @@ claim before season.adopt(_, _, warned_of) {
 claim never uses Selection.adopt except [season.adopt]
 
 view Page() {
-  <div class="page" on.keydown={commands.press(event)}>
-    <header class="top-bar">
+  <div class="page" on.keydown={if screens.showing == :queue { commands.press(event) }}>
+    <header id="top" class="top-bar">
       <h1><Berry/>"Keep or Cull"</h1>
+      <tabs.Tabs
+        id="screens"
+        aria-label="Screens"
+        items={Screen.all}
+        selected={screens.showing}
+        on.select={screens.show(value)}
+      >
+        view label(screen) { {screen.label} }
+      </tabs.Tabs>
       <Places/>
     </header>
-    <main><QueueScreen/></main>
+    <main>
+      <tabs.Panel id="screens">
+        match screens.showing {
+          :queue => <QueueScreen/>
+          :seedlings => <SeedlingsScreen/>
+        }
+      </tabs.Panel>
+    </main>
     <dialog.ConfirmDialog/>
     <toasts.ToastList/>
   </div>

@@ -1,6 +1,7 @@
 // The whole trial at a glance: every pot on every bench, and how each founder's line is faring.
 import ../judging
 import ../rules/ancestry { lineage_of }
+import ../screens
 import ../season
 import ./mix_bar { Swatch }
 
@@ -27,7 +28,7 @@ view Pot(plant: Size) {
     aria-label={@label}
     title={@label}
     aria-current={if judging.current == plant { "true" }}
-    on.click={judging.open_card(plant)}
+    on.click={screens.show_card(plant)}
   ></button>
 }
 
@@ -64,7 +65,7 @@ view FounderName(founder: Size) {
     <button
       class="link"
       title="Open its next descendant's card"
-      on.click={judging.open_card(plant)}
+      on.click={screens.show_card(plant)}
     >
       {season.pedigree.name(founder)}
     </button>

@@ -1,0 +1,30 @@
+import test_tabs { css, role }
+import ../opening { card_name, open_small_trial, places_filled }
+
+with test_tabs
+
+test "the table has every seedling's leads, best first, and names each gap" {
+  tab = open_small_trial(verdicts: [:kept, :culled, :retaste(1), :waiting])
+  tab.click("Seedlings")
+  expect tab.texts(css("tbody td")).chunks(8).map(row => row.join(" | ")) == [
+    "S3 | Aka × Line | Shade | +2.0 °Bx | not measured | no standard | 60.7 | To retaste",
+    "S1 | Aka × Beni | Sun | +1.0 °Bx | −0.10 N | +100 g | 50.9 | Kept",
+    "S2 | Aka × Beni | Sun | −1.0 °Bx | +0.10 N | −100 g | 45.5 | Culled",
+    "S4 | Line × unknown | Shade | not measured | not measured | not measured | no score | Waiting",
+  ]
+}
+
+test "a gap sorts last, and not where a zero would" {
+  tab = open_small_trial()
+  tab.click("Seedlings")
+  tab.click(role(:button, "Yield"))
+  expect tab.texts(css("tbody .link"))[2..] == ["S3", "S4"]
+}
+
+test "keys don't judge a card that's out of sight, and a name opens its card" {
+  tab = open_small_trial()
+  tab.click("Seedlings")
+  tab.press("k")
+  tab.click("S2")
+  expect card_name(tab) == "S2" and places_filled(tab) == "0 of 3 places filled"
+}
