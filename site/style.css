@@ -41,3 +41,11 @@ i.dot { display: inline-block; width: 0.65rem; height: 0.65rem; }
 
 .top-bar [role="tablist"] { border: 0; box-shadow: none; }
 [role="tabpanel"] { padding: 0; }
+
+.stock-mix { --mix-height: 2.2rem; }
+
+@media print {
+  html, body { background: none; }
+  .top-bar, .screen-only { display: none; }
+  .panel { padding: 0; border: 0; }
+}

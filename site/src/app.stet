@@ -7,6 +7,7 @@ import ./rules/selection { Selection }
 import ./screens { Screen }
 import ./season
 import ./views/berry { Berry }
+import ./views/keep_list { KeepListScreen }
 import ./views/queue_screen { QueueScreen }
 import ./views/seedling_table { SeedlingsScreen }
 
@@ -38,6 +39,7 @@ view Page() {
         match screens.showing {
           :queue => <QueueScreen/>
           :seedlings => <SeedlingsScreen/>
+          :keep_list => <KeepListScreen/>
         }
       </tabs.Panel>
     </main>

@@ -1,4 +1,5 @@
 // Opens the page on the small trial, whose figures can all be worked out by hand.
+import csv
 import json
 import test_tabs { BrowserTab, css, open_tab }
 import ./rules/selection { Places, Selection, Verdict }
@@ -20,3 +21,8 @@ pub fn open_small_trial(
 pub fn card_name(tab: BrowserTab) -> Text { tab.texts(css(".seedling-name")).join("") }
 
 pub fn places_filled(tab: BrowserTab) -> Text { tab.texts(css(".places")).join("") }
+
+// The rows of the file that was downloaded, without whatever quotes its writer chose to add.
+pub fn downloaded_rows(tab: BrowserTab) -> List<Text> {
+  csv.rows(tab.downloads()[0].text(), ',').map(row => row.join(","))
+}

@@ -4,6 +4,7 @@ import ./judging
 pub table Screen | label: Str {
   queue          | "Queue"
   seedlings      | "Seedlings"
+  keep_list      | "Keep list"
 }
 
 pub var showing = Screen.queue

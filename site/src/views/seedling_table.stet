@@ -1,10 +1,13 @@
 // The table of all the seedlings. The keep list shares its rows and cells.
 import fields
+import icons { Icon }
 import extra/data_table { Column, DataTable, column }
+import ../csv_files { download_csv }
 import ../rules/measures { Quality }
 import ../rules/scores { Score }
 import ../screens
 import ../season
+import ../sheets/reports
 
 // The three qualities hold leads over the standard.
 pub data SeedlingRow {
@@ -51,6 +54,11 @@ pub view SeedlingsScreen() {
   live columns = shared_columns() + [column("verdict", "Verdict", filter: true)]
   live table = data_table.table(@rows, row => row.name, @columns, default_sort: "-score")
 
+  fn download() {
+    plants = @table.matching_rows().map(row => row.plant)
+    download_csv("seedlings.csv", reports.seedlings(season.selection, season.scores, plants))
+  }
+
   <section class="panel stack">
     <hgroup>
       <h2>"All the seedlings"</h2>
@@ -58,7 +66,11 @@ pub view SeedlingsScreen() {
         "Measurements are leads over {season.trial.standard} on the same bench. The average seedling scores 50."
       </p>
     </hgroup>
-    <DataTable table={@table} label="All the seedlings" cell={SeedlingCell}/>
+    <DataTable table={@table} label="All the seedlings" cell={SeedlingCell}>
+      view buttons() {
+        <button on.click={download()}><Icon name={icons.download}/>"Download CSV"</button>
+      }
+    </DataTable>
   </section>
 }
 

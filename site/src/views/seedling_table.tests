@@ -1,5 +1,5 @@
 import test_tabs { css, role }
-import ../opening { card_name, open_small_trial, places_filled }
+import ../opening { card_name, downloaded_rows, open_small_trial, places_filled }
 
 with test_tabs
 
@@ -27,4 +27,12 @@ test "keys don't judge a card that's out of sight, and a name opens its card" {
   tab.press("k")
   tab.click("S2")
   expect card_name(tab) == "S2" and places_filled(tab) == "0 of 3 places filled"
+}
+
+test "every verdict can be downloaded" {
+  tab = open_small_trial(verdicts: [:kept, :culled, :retaste(1), :waiting])
+  tab.click("Seedlings")
+  tab.click("Download CSV")
+  verdicts = downloaded_rows(tab).map(line => "{line.cut_last(',').1 else ""}")
+  expect verdicts == ["verdict", "To retaste", "Kept", "Culled", "Waiting"]
 }

@@ -1,0 +1,42 @@
+// The sheets that the page gives back. What's missing is a blank cell.
+import csv
+import ../rules/measures { Quality }
+import ../rules/scores { Score }
+import ../rules/selection { Selection }
+
+pub fn seedlings(selection: Selection, scores: [Score?], plants: [Size]) -> Text {
+  trial = selection.trial
+  var sheet = csv.Writer.for_people(',', [:words, :words, :words, :words])
+  for title in ["name", "mother", "father", "bench"] { sheet.write_cell(title) }
+  for quality in Quality.all {
+    sheet.write_cell("{quality.name} ({quality.unit})")
+    sheet.write_cell("{quality.name} vs {trial.standard}")
+  }
+
+  for title in ["score", "verdict"] { sheet.write_cell(title) }
+  for plant in plants {
+    sheet.write_row(seedling_row(selection, plant, scores[plant]))
+  }
+
+  sheet.take_text()
+}
+
+fn seedling_row(selection: Selection, plant: Size, score: Score?) -> List<Text> {
+  trial = selection.trial
+  seedling = trial.seedlings[plant]
+  var cells: List<Text> = [
+    seedling.name,
+    trial.pedigree.name(seedling.parents.mother),
+    trial.pedigree.name(seedling.parents.father),
+    trial.benches[seedling.bench].name,
+  ]
+  for quality in Quality.all {
+    for figure in [seedling.measured(quality), trial.lead(plant, quality)] {
+      cells.push(figure.map(amount => quality.number(amount)) else "")
+    }
+  }
+
+  cells.push(score?.text() else "")
+  cells.push(selection.verdicts[plant].label)
+  cells
+}

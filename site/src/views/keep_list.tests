@@ -1,0 +1,33 @@
+import test_tabs { css }
+import ../opening { downloaded_rows, open_small_trial }
+
+with test_tabs
+
+test "the keep list has just the kept plants, best first, and sums up their ancestry" {
+  tab = open_small_trial(verdicts: [:kept, :culled, :kept, :waiting])
+  tab.click("Keep list")
+  expect tab.texts(css("tbody .link")) == ["S3", "S1"]
+  expect tab.texts(css(".stats dd")) == ["2 of 3", "3 of 3", "2.46", "0.1875"]
+  expect tab.texts(css(".legend > span")) == ["Aka 50%", "Beni 38%", "Wild 13%"]
+}
+
+test "the downloaded list leaves a gap blank" {
+  tab = open_small_trial(verdicts: [:kept, :culled, :kept, :kept])
+  tab.click("Keep list")
+  tab.click("Download CSV")
+  expect tab.downloads()[0].body.starts_with("\u{feff}")
+  expect downloaded_rows(tab) == [
+    "name,mother,father,bench,sweetness (°Bx),sweetness vs Aka,firmness (N),firmness vs Aka,yield (g),yield vs Aka,score,verdict",
+    "S3,Aka,Line,Shade,11.0,2.0,,,700,,60.7,Kept",
+    "S1,Aka,Beni,Sun,12.0,1.0,1.90,-0.10,600,100,50.9,Kept",
+    "S4,Line,unknown,Shade,,,,,,,,Kept",
+  ]
+}
+
+test "a list of one plant, or of none, says so" {
+  tab = open_small_trial(verdicts: [:waiting, :waiting, :culled, :waiting])
+  tab.click("Keep list")
+  expect tab.is_disabled("Download CSV") and tab.has_text(css(".empty"), "Nothing is kept yet.")
+  for target in ["Queue", "Keep", "Keep list"] { tab.click(target) }
+  expect tab.texts(css(".stats dd")) == ["1 of 3", "2 of 3", "2.00", "No pair yet"]
+}
