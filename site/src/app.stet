@@ -7,6 +7,7 @@ import ./rules/selection { Selection }
 import ./screens { Screen }
 import ./season
 import ./views/berry { Berry }
+import ./views/crosses_screen { CrossesScreen }
 import ./views/keep_list { KeepListScreen }
 import ./views/queue_screen { QueueScreen }
 import ./views/seedling_table { SeedlingsScreen }
@@ -40,6 +41,7 @@ view Page() {
           :queue => <QueueScreen/>
           :seedlings => <SeedlingsScreen/>
           :keep_list => <KeepListScreen/>
+          :crosses => <CrossesScreen/>
         }
       </tabs.Panel>
     </main>

@@ -5,6 +5,7 @@ pub table Screen | label: Str {
   queue          | "Queue"
   seedlings      | "Seedlings"
   keep_list      | "Keep list"
+  crosses        | "Crosses"
 }
 
 pub var showing = Screen.queue

@@ -2,6 +2,7 @@
 import json { Json }
 import storage
 import ./rules/ancestry { Ancestry, Mix }
+import ./rules/crosses { CrossRules }
 import ./rules/kinship { Kinship, KinshipTable }
 import ./rules/scores { Weights, score_all }
 import ./rules/queue { QueueOrder, line_up }
@@ -15,6 +16,7 @@ pub data Season is Json {
   is_sample: Bool = false,
   weights: Weights = Weights {},
   order: QueueOrder = :by_score,
+  cross_rules: CrossRules = CrossRules {},
 }
 
 // How many times the season has been replaced, by another tab or by loading a trial.
@@ -31,6 +33,7 @@ pub live selection = @saved.value.selection
 pub live is_sample = @saved.value.is_sample
 pub live weights = @saved.value.weights
 pub live order = @saved.value.order
+pub live cross_rules = @saved.value.cross_rules
 
 pub live trial = @selection.trial
 pub live pedigree = @trial.pedigree
@@ -75,3 +78,5 @@ pub fn add_retaste(plant: Size, reading: Reading) {
 pub fn remove_retaste(plant: Size, reading: Reading) {
   @saved.change(it => it.selection.remove_retaste(plant, reading))
 }
+
+pub fn set_cross_rules(rules: CrossRules) { @saved.change(it => it.cross_rules = rules) }

@@ -1,10 +1,12 @@
 // The sheets that the page gives back. What's missing is a blank cell.
 import csv
+import ../rules/crosses { Cross }
 import ../rules/measures { Quality }
 import ../rules/scores { Score }
 import ../rules/selection { Selection }
+import ../rules/trial { Trial }
 
-pub fn seedlings(selection: Selection, scores: [Score?], plants: [Size]) -> Text {
+pub fn seedling_list(selection: Selection, scores: [Score?], plants: [Size]) -> Text {
   trial = selection.trial
   var sheet = csv.Writer.for_people(',', [:words, :words, :words, :words])
   for title in ["name", "mother", "father", "bench"] { sheet.write_cell(title) }
@@ -39,4 +41,18 @@ fn seedling_row(selection: Selection, plant: Size, score: Score?) -> List<Text> 
   cells.push(score?.text() else "")
   cells.push(selection.verdicts[plant].label)
   cells
+}
+
+pub fn cross_list(trial: Trial, suggested: [Cross]) -> Text {
+  var sheet = csv.Writer.for_people(',', [:words, :words])
+  sheet.write_row(["first parent", "second parent", "kinship"])
+  for cross in suggested {
+    sheet.write_row([
+      trial.seedlings[cross.first].name,
+      trial.seedlings[cross.second].name,
+      "{cross.kinship}",
+    ])
+  }
+
+  sheet.take_text()
 }

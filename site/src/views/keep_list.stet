@@ -13,7 +13,7 @@ pub view KeepListScreen() {
   live plants = best_first(season.kept, season.scores)
 
   fn download() {
-    download_csv("keep-list.csv", reports.seedlings(season.selection, season.scores, @plants))
+    download_csv("keep-list.csv", reports.seedling_list(season.selection, season.scores, @plants))
   }
 
   <section class="panel stack">

@@ -56,7 +56,7 @@ pub view SeedlingsScreen() {
 
   fn download() {
     plants = @table.matching_rows().map(row => row.plant)
-    download_csv("seedlings.csv", reports.seedlings(season.selection, season.scores, plants))
+    download_csv("seedlings.csv", reports.seedling_list(season.selection, season.scores, plants))
   }
 
   <section class="panel stack">

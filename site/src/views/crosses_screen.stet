@@ -1,0 +1,120 @@
+// Next season's crosses, and the rules that they're chosen by.
+import icons { Icon }
+import ../csv_files { download_csv }
+import ../rules/crosses { Cross, CrossRules, allowed, suggest }
+import ../screens
+import ../season
+import ../sheets/reports
+import ../words
+import ./kinship_chart { KinshipChart }
+import ./mix_bar { MixBar }
+
+pub view CrossesScreen() {
+  live suggested = suggest(season.selection, season.kinships, season.scores, season.cross_rules)
+
+  <div class="crosses-screen">
+    <section class="panel stack">
+      <div class="row">
+        <hgroup>
+          <h2>"Next season's crosses"</h2>
+          <p>"The least related pairs of kept plants come first."</p>
+        </hgroup>
+        <button
+          class="primary end screen-only"
+          disabled={@suggested.is_empty()}
+          on.click={download_csv("crosses.csv", reports.cross_list(season.trial, @suggested))}
+        >
+          <Icon name={icons.download}/>"Download CSV"
+        </button>
+      </div>
+      <Rules/>
+      <Tally/>
+      <ol class="crosses">
+        for i, cross in @suggested key i { <CrossRow number={i + 1} cross={cross}/> }
+      </ol>
+    </section>
+    if season.kept.size >= 2 { <KinshipChart suggested={@suggested}/> }
+  </div>
+}
+
+view Rules() {
+  live rules = season.cross_rules
+  live doubtful = season.kept.filter(plant => not season.trial.seedlings[plant].parents.are_known())
+
+  <div class="fields">
+    <label>
+      "Kinship limit"
+      <input
+        inputmode="decimal"
+        value={@rules.limit}
+        on.change={season.set_cross_rules(CrossRules { ..@rules, limit: value })}
+      />
+    </label>
+    <label>
+      "Crosses wanted"
+      <input
+        inputmode="numeric"
+        value={@rules.most_crosses}
+        on.change={season.set_cross_rules(CrossRules { ..@rules, most_crosses: value })}
+      />
+    </label>
+    <label>
+      "Most per parent"
+      <input
+        inputmode="numeric"
+        value={@rules.most_per_parent}
+        on.change={season.set_cross_rules(CrossRules { ..@rules, most_per_parent: value })}
+      />
+    </label>
+  </div>
+  <small class="muted">
+    "Full siblings have a kinship of 0.25, half siblings 0.125 and first cousins 0.0625."
+  </small>
+  if not @doubtful.is_empty() {
+    <label>
+      <input
+        type="checkbox"
+        checked={@rules.allows_unknown_parents}
+        on.change={season.set_cross_rules(CrossRules { ..@rules, allows_unknown_parents: checked })}
+      />
+      "Also cross {words.listed(@doubtful.map(plant => season.name(plant)), most: 4)}, though an unknown parent may hide some kinship"
+    </label>
+  }
+}
+
+view Tally() {
+  live pairs = season.kept.size * (season.kept.size - 1) / 2
+  live fitting = allowed(season.selection, season.kinships, season.cross_rules).size
+
+  if @pairs == 0 {
+    <p class="empty tally">
+      "Keep at least two seedlings, and their crosses will be suggested here."
+    </p>
+  } else if @fitting == 0 {
+    <p class="empty tally">
+      "No pair is known to be under the limit. Raise it, or keep less related seedlings."
+    </p>
+  } else {
+    <p class="tally">"Pairs that may be crossed: {@fitting} of {@pairs}"</p>
+  }
+}
+
+view CrossRow(number: Int, cross: Cross) {
+  <li>
+    <span class="cross-number">"{number}"</span>
+    <Parent plant={cross.first}/>
+    <span class="muted">"×"</span>
+    <Parent plant={cross.second}/>
+    <div class="offspring">
+      <small class="muted">"Kinship "<b class="kinship">"{cross.kinship}"</b></small>
+      <MixBar mix={season.mix_of([cross.first, cross.second])}/>
+    </div>
+  </li>
+}
+
+view Parent(plant: Size) {
+  <div class="parent">
+    <button class="link" on.click={screens.show_card(plant)}>{season.name(plant)}</button>
+    <small class="muted">{season.pedigree.cross_name(season.trial.seedlings[plant].parents)}</small>
+  </div>
+}

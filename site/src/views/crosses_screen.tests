@@ -1,0 +1,68 @@
+import test_tabs { BrowserTab, css, role }
+import ../opening { downloaded_rows, open_small_trial }
+
+with test_tabs
+
+fn open_crosses() -> BrowserTab {
+  tab = open_small_trial(verdicts: [:kept, :kept, :kept, :kept], places: 4)
+  tab.click("Crosses")
+  tab
+}
+
+fn enter(tab: BrowserTab, field: Str, text: Str) {
+  tab.type(field, text)
+  tab.press("enter")
+}
+
+fn listed(tab: BrowserTab) -> List<Text> {
+  tab.texts(css(".crosses :is(.link, .kinship)")).chunks(3).map(cross => cross.join(" "))
+}
+
+test "the crosses follow the limit, which is remembered" {
+  tab = open_crosses()
+  expect listed(tab) == []
+    and tab.has_text(css(".tally"), "No pair is known to be under the limit.")
+  enter(tab, "Kinship limit", "0.25")
+  tab.reload()
+  tab.click("Crosses")
+  expect listed(tab) == ["S1 S3 0.1875", "S2 S3 0.1875"]
+  expect tab.is_visible("Pairs that may be crossed: 2 of 6")
+  tab.click("Download CSV")
+  expect downloaded_rows(tab)[1..] == ["S1,S3,0.1875", "S2,S3,0.1875"]
+}
+
+test "a limit that makes no sense is ignored" {
+  tab = open_crosses()
+  enter(tab, "Kinship limit", "0.25")
+  for typed in ["25", "-1", "", "low"] {
+    enter(tab, "Kinship limit", typed)
+    expect listed(tab).size == 2
+  }
+}
+
+test "the other rules shape the list" {
+  tab = open_crosses()
+  enter(tab, "Kinship limit", "0.25")
+  tab.click(role(:checkbox))
+  enter(tab, "Most per parent", "1")
+  expect listed(tab) == ["S1 S4 0.0625", "S2 S3 0.1875"]
+  enter(tab, "Crosses wanted", "1")
+  expect listed(tab) == ["S1 S4 0.0625"]
+}
+
+test "the chart colors each pair, and marks a cross where its plants meet" {
+  tab = open_crosses()
+  enter(tab, "Kinship limit", "0.25")
+  enter(tab, "Crosses wanted", "1")
+  expect ["over", "under", "doubtful"].map(kind => tab.count(css("rect.{kind}"))) == [2, 4, 6]
+
+  // S1 has the first column, and S3 the third row.
+  expect tab.attribute(css("circle.chosen"), "cx") == "74"
+  expect tab.attribute(css("circle.chosen"), "cy") == "114"
+}
+
+test "with nothing kept, the screen says what to do" {
+  tab = open_small_trial()
+  tab.click("Crosses")
+  expect tab.has_text(css(".tally"), "Keep at least two seedlings")
+}

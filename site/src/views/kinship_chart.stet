@@ -1,0 +1,78 @@
+// A grid with a square for each pair of kept plants, which is darker the closer they're related.
+import ../rules/crosses { Cross }
+import ../season
+
+// With more plants than this, the squares would be too small to read.
+const most_plants = 72
+
+const side = 20
+const margin = 64
+
+pub view KinshipChart(suggested: [Cross]) {
+  // Siblings sit together, so that each family shows as a block.
+  live plants = season.kept.sorted_by(
+    plant => season.pedigree.cross_name(season.trial.seedlings[plant].parents)
+  )
+
+  <section class="panel stack">
+    <h2>"Kinship among the kept plants"</h2>
+    if @plants.size > most_plants {
+      <p class="empty">"The chart has room for {most_plants} plants."</p>
+    } else {
+      <Grid plants={@plants} suggested={suggested}/>
+      <p class="legend">
+        <span><i class="key chosen"></i>"Suggested"</span>
+        <span><i class="key under"></i>"Under the limit"</span>
+        <span><i class="key over"></i>"At or over it, and stronger for closer kin"</span>
+        <span><i class="key doubtful"></i>"Left out for an unknown parent"</span>
+      </p>
+    }
+  </section>
+}
+
+view Grid(plants: [Size], suggested: [Cross]) {
+  size = margin + side * plants.size
+
+  <svg
+    viewBox="0 0 {size} {size}"
+    style.max-width="{size * 3 / 2}px"
+    role="img"
+    aria-label="The kinship of each pair of kept plants"
+  >
+    for row, plant in plants key plant {
+      <text x={margin - 4} y={center(row)} text-anchor="end">{season.name(plant)}</text>
+      <text transform="translate({center(row)} {margin - 4}) rotate(-90)">
+        {season.name(plant)}
+      </text>
+      for column, other in plants if other != plant key other {
+        <Square first={plant} second={other} x={center(column)} y={center(row)}/>
+      }
+    }
+    for i, cross in suggested key i {
+      (some(a), some(b)) = (plants.find(cross.first), plants.find(cross.second)) else continue
+      <circle class="chosen" cx={center(min(a, b))} cy={center(max(a, b))} r="9"/>
+      <text class="number" x={center(min(a, b))} y={center(max(a, b))}>"{i + 1}"</text>
+    }
+  </svg>
+}
+
+fn center(position: Int) -> Int { margin + side * position + side / 2 }
+
+view Square(first: Size, second: Size, x: Int, y: Int) {
+  kinship = season.kinship(first, second)
+  (a, b) = (season.trial.seedlings[first].parents, season.trial.seedlings[second].parents)
+  is_over = kinship >= season.cross_rules.limit
+  is_allowed = season.cross_rules.allow(season.kinships, a, b)
+
+  <rect
+    class={if is_over { "over" } else if is_allowed { "under" } else { "doubtful" }}
+    x={x - 9}
+    y={y - 9}
+    width="18"
+    height="18"
+    rx="3"
+    fill-opacity={if is_over { min(1.0, 0.1 + F64(kinship.units) / 5000.0) } else { 1.0 }}
+  >
+    <title>"{season.name(first)} × {season.name(second)}: {kinship}"</title>
+  </rect>
+}
