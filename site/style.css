@@ -49,3 +49,7 @@ i.dot { display: inline-block; width: 0.65rem; height: 0.65rem; }
   .top-bar, .screen-only { display: none; }
   .panel { padding: 0; border: 0; }
 }
+
+.notice { margin: 0 0 0.6rem; }
+.wide-dialog { width: 40rem; }
+.findings ul { margin: 0.5rem 0 0; font-size: 0.85rem; color: var(--muted-foreground); }

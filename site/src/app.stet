@@ -1,3 +1,4 @@
+import icons { Icon }
 import widgets/dialog
 import widgets/tabs
 import widgets/toasts
@@ -9,6 +10,7 @@ import ./season
 import ./views/berry { Berry }
 import ./views/crosses_screen { CrossesScreen }
 import ./views/keep_list { KeepListScreen }
+import ./views/load_dialog { LoadDialog }
 import ./views/queue_screen { QueueScreen }
 import ./views/seedling_table { SeedlingsScreen }
 
@@ -34,8 +36,10 @@ view Page() {
         view label(screen) { {screen.label} }
       </tabs.Tabs>
       <Places/>
+      <Tools/>
     </header>
     <main>
+      <Notice/>
       <tabs.Panel id="screens">
         match screens.showing {
           :queue => <QueueScreen/>
@@ -57,4 +61,26 @@ view Places() {
     </span>
     <progress max={season.selection.places} value={season.kept.size}></progress>
   </label>
+}
+
+view Tools() {
+  var is_loading = false
+
+  <div class="row">
+    <button on.click={@is_loading = true}><Icon name={icons.upload}/>"Load trial"</button>
+  </div>
+  if @is_loading { <LoadDialog on.close={@is_loading = false}/> }
+}
+
+view Notice() {
+  if season.is_unreadable {
+    <p class="notice alert danger">
+      "The trial that was saved in this browser couldn't be read, so this is the sample."
+    </p>
+  } else if season.is_sample {
+    <p class="notice muted">
+      "Fill the places with the best strawberry seedlings, without letting their ancestry narrow. "
+      "This is a made-up trial to try it on. Your own never leaves this browser."
+    </p>
+  }
 }

@@ -31,6 +31,7 @@ live saved = storage.slot(
 
 pub live selection = @saved.value.selection
 pub live is_sample = @saved.value.is_sample
+pub live is_unreadable = @saved.is_unreadable
 pub live weights = @saved.value.weights
 pub live order = @saved.value.order
 pub live cross_rules = @saved.value.cross_rules
@@ -80,3 +81,9 @@ pub fn remove_retaste(plant: Size, reading: Reading) {
 }
 
 pub fn set_cross_rules(rules: CrossRules) { @saved.change(it => it.cross_rules = rules) }
+
+// The breeder's weights and rules for crosses stay as they were.
+pub fn begin(fresh: Selection) {
+  @saved.set(Season { ..@saved.value, selection: fresh, is_sample: false })
+  @replacements += 1
+}

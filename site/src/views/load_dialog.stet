@@ -1,0 +1,101 @@
+// The dialog in which a breeder's own sheets become the trial.
+import widgets/dialog { AlertDialog }
+import ../judging
+import ../rules/selection { Places, Selection }
+import ../screens
+import ../season
+import ../sheets/intake { Intake, assemble, guess_standard, standard_choices }
+import ../sheets/sheet { Sheet }
+import ./sheet_picker { ChosenFile, SheetPicker }
+
+type Preview = incomplete(Text) | faulty(Text) | ready(Intake)
+
+fn preview_of(chosen: [ChosenFile], standard: Str) -> Preview {
+  sheets = chosen.map(file => file.sheet)
+  if chosen.any(file => file.problem is not none) {
+    return :faulty("Correct or remove the file that can't be read.")
+  }
+
+  if sheets.all(sheet => sheet.parentage.is_empty()) {
+    return :incomplete("Add the parentage too.")
+  }
+
+  if sheets.all(sheet => sheet.measurements.is_empty()) {
+    return :incomplete("Add the measurements too.")
+  }
+
+  if standard.is_empty() { return :incomplete("Choose the standard variety.") }
+  :ready(assemble(sheets, standard) catch e { return :faulty(e.message) })
+}
+
+pub view LoadDialog(on.close) {
+  var chosen = List<ChosenFile>()
+  var picked_standard = ""
+  var places: Places? = season.selection.places
+
+  live sheets: List<Sheet> = @chosen.map(file => file.sheet)
+  live choices = standard_choices(@sheets)
+  live standard = if @choices.has(@picked_standard) {
+    @picked_standard
+  } else {
+    guess_standard(@sheets) else ""
+  }
+
+  live preview = preview_of(@chosen, @standard)
+
+  fn start() {
+    (:ready(intake), some(count)) = (@preview, @places) else return
+    season.begin(Selection(intake.trial, count))
+    judging.resume_queue()
+    screens.show(:queue)
+    on.close()
+  }
+
+  <AlertDialog class="wide-dialog" aria-label="Load a trial" on.close={on.close()}>
+    <form on.submit={start()}>
+      <h2>"Load a trial"</h2>
+      <SheetPicker chosen={edit @chosen}/>
+      <div class="fields">
+        <label>
+          "Standard variety"
+          <select
+            disabled={@choices.is_empty()}
+            value={@standard}
+            on.change={@picked_standard = value}
+          >
+            <option value="">"Choose one"</option>
+            for name in @choices { <option value={name}>{name}</option> }
+          </select>
+        </label>
+        <label>"Available places" <input required inputmode="numeric" value={edit @places}/></label>
+      </div>
+      if not @chosen.is_empty() { <Findings preview={@preview}/> }
+      if not season.is_sample {
+        <p class="warning">"This replaces the trial that's open, and can't be undone."</p>
+      }
+      <footer>
+        <button type="button" on.click={on.close()}>"Cancel"</button>
+        <button class="primary" disabled={@preview is not :ready(_)}>"Start judging"</button>
+      </footer>
+    </form>
+  </AlertDialog>
+}
+
+view Findings(preview: Preview) {
+  <div class="findings" role="status">
+    match preview {
+      :incomplete(step) => <p class="alert">{step}</p>
+      :faulty(problem) => <p class="alert danger">{problem}</p>
+      :ready(Intake { trial, notes }) => {
+        <p class="alert success">
+          "{trial.seedlings.size.with_noun("seedling", "seedlings")} on "
+          "{trial.benches.size.with_noun("bench", "benches")}, from "
+          "{trial.pedigree.founders().size.with_noun("founding variety", "founding varieties")}."
+        </p>
+        <ul>
+          for note in notes { <li>{note}</li> }
+        </ul>
+      }
+    }
+  </div>
+}

@@ -1,0 +1,88 @@
+import test_tabs { BrowserTab, css, open_tab }
+import ../opening { card_name, open_small_trial, places_filled }
+
+with test_tabs
+
+const parentage = "name,mother,father\nP1,Aka,Beni\nP2,Aka,Beni\nAka,,"
+
+const measurements =
+  "name,bench,sweetness,firmness,yield\nAka,1,10,2,500\nAka,2,12,2,500\nP1,1,11,2,500\nP2,2,12.5,2,"
+
+fn drop(tab: BrowserTab, name: Str, contents: [u8]) {
+  tab.add_file(name, "text/csv", contents)
+  tab.drop_files(css(".drop-zone"), [name])
+}
+
+fn findings(tab: BrowserTab) -> List<Text> { tab.texts(css(".findings :is(p, li)")) }
+
+test "two sheets become the trial, and undo can't reach back into the old one" {
+  tab = open_small_trial()
+  tab.click("Keep")
+  tab.click("Load trial")
+  drop(tab, "p.csv", parentage)
+  expect findings(tab) == ["Add the measurements too."] and tab.is_disabled("Start judging")
+  drop(tab, "m.csv", measurements)
+  expect findings(tab) == [
+    "2 seedlings on 2 benches, from 2 founding varieties.",
+    "Named only as a parent, so taken as a founding variety: Beni.",
+    "Yield wasn't measured: P2.",
+  ]
+  tab.type("Available places", "1")
+  tab.click("Start judging")
+  expect tab.is_disabled("Undo")
+  tab.reload()
+
+  // P2 is sweeter, but it grew on the sweeter bench.
+  expect card_name(tab) == "P1" and places_filled(tab) == "0 of 1 place filled"
+}
+
+test "a faulty file blocks the start until it's chosen again, and canceling changes nothing" {
+  tab = open_small_trial()
+  tab.click("Load trial")
+  drop(tab, "p.csv", parentage)
+  drop(tab, "m.csv", measurements.replace("12.5", "12..5"))
+  expect tab.is_visible("Line 5: Sweetness “12..5” isn't a number.")
+    and tab.is_disabled("Start judging")
+  drop(tab, "m.csv", measurements)
+  expect tab.is_enabled("Start judging")
+  tab.click("Cancel")
+  expect card_name(tab) == "S3"
+}
+
+test "with one bench, the breeder has to name the standard" {
+  tab = open_small_trial()
+  tab.click("Load trial")
+  drop(tab, "both.csv", "name,mother,father,bench,yield\nP1,Aka,Beni,1,0\nAka,,,1,500")
+  expect findings(tab) == ["Choose the standard variety."]
+  tab.type("Standard variety", "Aka")
+  tab.click("Start judging")
+  expect tab.texts(css(".figures strong")) == ["−500 g"]
+}
+
+test "Shift JIS is read, and a workbook is turned away" {
+  tab = open_small_trial()
+  tab.click("Load trial")
+  mother_and_father: [u8] = [0x95, 0xea, ',', 0x95, 0x83]
+  drop(tab, "p.csv", concat(["name,", mother_and_father, "\nP1,Aka,Beni"]))
+  drop(tab, "m.xlsx", ['P', 'K', 3, 4, 0, 0xff])
+  expect tab.texts(css(".chosen-files small")) == [
+    "1 row of parentage, 0 of measurements.",
+    "It isn't a CSV file. In Excel, save it as “CSV UTF-8”.",
+  ]
+}
+
+test "the page opens on the sample, whose example files load as they are" {
+  tab = open_tab("/")
+  expect tab.has_text(css(".notice"), "made-up") and places_filled(tab) == "8 of 24 places filled"
+  for target in ["Load trial", "parentage", "measurements"] { tab.click(target) }
+  for file in tab.downloads() { drop(tab, file.name, file.body) }
+  tab.click("Start judging")
+  expect tab.count(css(".notice")) == 0 and tab.is_visible("240 left to judge")
+}
+
+test "saved work that can't be read isn't passed over in silence" {
+  tab = open_tab("/")
+  tab.store(:unsent, "season", "damaged")
+  tab.reload()
+  expect tab.has_text(css(".notice.danger"), "couldn't be read")
+}
