@@ -13,6 +13,7 @@ import ./views/keep_list { KeepListScreen }
 import ./views/load_dialog { LoadDialog }
 import ./views/queue_screen { QueueScreen }
 import ./views/seedling_table { SeedlingsScreen }
+import ./views/settings_dialog { SettingsDialog }
 
 // The rules let a founder die out only if it's in `warned_of`. No handler passes them a founder
 // there until the breeder has said yes to a warning about it.
@@ -65,10 +66,15 @@ view Places() {
 
 view Tools() {
   var is_loading = false
+  var is_configuring = false
 
   <div class="row">
+    <button on.click={@is_configuring = true}>
+      <Icon name={icons.sliders_horizontal}/>"Settings"
+    </button>
     <button on.click={@is_loading = true}><Icon name={icons.upload}/>"Load trial"</button>
   </div>
+  if @is_configuring { <SettingsDialog on.close={@is_configuring = false}/> }
   if @is_loading { <LoadDialog on.close={@is_loading = false}/> }
 }
 

@@ -74,6 +74,20 @@ pub action cull_the_rest() {
   await judge(plants, :culled, "Culled {rest}.")
 }
 
+pub action start_over() {
+  skip if running
+
+  detail = "Every seedling goes back in the queue."
+  if await dialog.confirm(
+    "Clear all verdicts?",
+    detail: detail,
+    accept: "Clear them",
+    is_destructive: true,
+  ) {
+    await judge(season.trial.plants(), :waiting, "Cleared all verdicts.")
+  }
+}
+
 // Undo and redo are proposed like any other change, since they too can cull a last descendant or
 // overfill the places.
 pub action undo() {

@@ -6,7 +6,7 @@ import ./rules/crosses { CrossRules }
 import ./rules/kinship { Kinship, KinshipTable }
 import ./rules/scores { Weights, score_all }
 import ./rules/queue { QueueOrder, line_up }
-import ./rules/selection { Outcome, Selection, Verdict }
+import ./rules/selection { Outcome, Places, Selection, Verdict }
 import ./sheets/sample
 import ./words
 import ./rules/measures { Reading }
@@ -67,6 +67,15 @@ pub fn adopt(seen: Selection, next: [Verdict], warned_of: [Size]) -> Outcome? {
     some(it.selection.adopt(next, warned_of))
   } else {
     none
+  })
+}
+
+// Returns false, and changes nothing, if more plants are kept than there would be places.
+pub fn configure(places: Places, chosen: Weights) -> Bool {
+  @saved.change(it => {
+    if not it.selection.set_places(places) { return false }
+    it.weights = chosen
+    true
   })
 }
 
