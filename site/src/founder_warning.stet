@@ -9,7 +9,7 @@ pub fn agrees_to_lose(founders: [Size], next: [Verdict]) -> Bool {
   claim if result { dialog.confirm returned true }
 
   names = season.founder_names(founders)
-  descendants = last_of_their_lines(founders, next)
+  descendants = season.selection.last_of_their_lines(next).map(plant => season.name(plant))
   subject = match descendants {
     [only] => "{only} is the last surviving descendant"
     else => "{words.listed(descendants, most: 6)} are the last surviving descendants"
@@ -23,11 +23,4 @@ pub fn agrees_to_lose(founders: [Size], next: [Verdict]) -> Bool {
     decline: "Don't cull",
     is_destructive: true,
   )
-}
-
-// The names of these founders' descendants that `next` would cull.
-fn last_of_their_lines(founders: [Size], next: [Verdict]) -> List<Text> {
-  lines = founders.map(founder => season.trial.descendants_of(founder))
-  doomed = season.selection.changed_by(next).filter(plant => lines.any(line => line[plant]))
-  doomed.map(plant => season.name(plant))
 }

@@ -3,6 +3,7 @@ import extra/undo { History }
 import widgets/dialog
 import widgets/toasts
 import ./founder_warning { agrees_to_lose }
+import ./rules/carry_over { sparing_founders }
 import ./rules/queue { next_retaste }
 import ./rules/selection { Verdict }
 import ./season
@@ -10,9 +11,7 @@ import ./season
 // A card that was opened out of turn. It goes by name, since another tab may load another trial.
 var opened: Text? = none
 
-pub live current =
-  season.trial.seedlings.find_where(seedling => @opened == seedling.name) else season.queue.first()
-
+pub live current = season.trial.plant_named(@opened else "") else season.queue.first()
 pub var last_change = ""
 pub var history = History<List<Verdict>>.new()
 
@@ -86,6 +85,14 @@ pub action start_over() {
   ) {
     await judge(season.trial.plants(), :waiting, "Cleared all verdicts.")
   }
+}
+
+// Gives a newly loaded trial its earlier verdicts. The harmless ones go first, so that they stay
+// even if the breeder says no to losing a founder.
+pub action restore(verdicts: List<Verdict>) {
+  skip if running
+
+  if await propose(sparing_founders(season.selection, verdicts)) { _ = await propose(verdicts) }
 }
 
 // Undo and redo are proposed like any other change, since they too can cull a last descendant or

@@ -125,6 +125,12 @@ pub fn Selection.changed_by(self, next: [Verdict]) -> List<Size> {
   @trial.plants().filter(plant => next[plant] != @verdicts[plant])
 }
 
+// The plants that `next` would cull, and that descend from a founder that it would lose.
+pub fn Selection.last_of_their_lines(self, next: [Verdict]) -> List<Size> {
+  lines = @founders_lost_by(next).map(founder => @trial.descendants_of(founder))
+  @changed_by(next).filter(plant => lines.any(line => line[plant]))
+}
+
 pub type Outcome = adopted | no_place | needs_warning
 
 // Replaces the verdicts. `warned_of` has the founders that the breeder has agreed to lose.

@@ -41,6 +41,10 @@ pub fn Trial.lead(self, plant: Size, quality: Quality) -> Int? {
 
 pub fn Trial.plants(self) -> List<Size> { List.filled_by(@seedlings.size, plant => Size(plant)) }
 
+pub fn Trial.plant_named(self, name: Str) -> Size? {
+  @seedlings.find_where(seedling => seedling.name == name)
+}
+
 pub fn Trial.plants_on(self, bench: Size) -> List<Size> {
   @plants().filter(plant => @seedlings[plant].bench == bench)
 }

@@ -1,6 +1,7 @@
 // The dialog in which a breeder's own sheets become the trial.
 import widgets/dialog { AlertDialog }
 import ../judging
+import ../rules/carry_over { earlier_verdicts, with_earlier_retastes }
 import ../rules/selection { Places, Selection }
 import ../screens
 import ../season
@@ -32,6 +33,7 @@ pub view LoadDialog(on.close) {
   var chosen = List<ChosenFile>()
   var picked_standard = ""
   var places: Places? = season.selection.places
+  var carries_over = false
 
   live sheets: List<Sheet> = @chosen.map(file => file.sheet)
   live choices = standard_choices(@sheets)
@@ -42,10 +44,24 @@ pub view LoadDialog(on.close) {
   }
 
   live preview = preview_of(@chosen, @standard)
+  live places_needed = if @carries_over and @preview is :ready(intake) {
+    earlier_verdicts(intake.trial, season.selection).count(verdict => verdict == :kept)
+  } else {
+    0
+  }
+
+  live lacks_places = @places is some(count) and count < @places_needed
 
   fn start() {
     (:ready(intake), some(count)) = (@preview, @places) else return
-    season.begin(Selection(intake.trial, count))
+    if @carries_over {
+      verdicts = earlier_verdicts(intake.trial, season.selection)
+      season.begin(Selection(with_earlier_retastes(intake.trial, season.trial), count))
+      judging.restore(verdicts)
+    } else {
+      season.begin(Selection(intake.trial, count))
+    }
+
     judging.resume_queue()
     screens.show(:queue)
     on.close()
@@ -71,11 +87,22 @@ pub view LoadDialog(on.close) {
       </div>
       if not @chosen.is_empty() { <Findings preview={@preview}/> }
       if not season.is_sample {
-        <p class="warning">"This replaces the trial that's open, and can't be undone."</p>
+        <label>
+          <input type="checkbox" checked={edit @carries_over}/>
+          "It's the same trial, so carry over my verdicts and retastes by name"
+        </label>
+        if not @carries_over {
+          <p class="warning">"This erases the open trial and its verdicts, and can't be undone."</p>
+        }
+      }
+      if @lacks_places {
+        <p class="alert danger">"The {@places_needed} plants that are kept need a place each."</p>
       }
       <footer>
         <button type="button" on.click={on.close()}>"Cancel"</button>
-        <button class="primary" disabled={@preview is not :ready(_)}>"Start judging"</button>
+        <button class="primary" disabled={@preview is not :ready(_) or @lacks_places}>
+          "Start judging"
+        </button>
       </footer>
     </form>
   </AlertDialog>

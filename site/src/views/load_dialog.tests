@@ -1,4 +1,4 @@
-import test_tabs { BrowserTab, css, open_tab }
+import test_tabs { BrowserTab, css, open_tab, role }
 import ../opening { card_name, open_small_trial, places_filled }
 
 with test_tabs
@@ -85,4 +85,43 @@ test "saved work that can't be read isn't passed over in silence" {
   tab.store(:unsent, "season", "damaged")
   tab.reload()
   expect tab.has_text(css(".notice.danger"), "couldn't be read")
+}
+
+// Next to the small trial, S1 is gone, S5 is new, and S2 turns out to be a child of Rare.
+fn load_corrected_sheet(tab: BrowserTab) {
+  tab.click("Load trial")
+  drop(
+    tab,
+    "all.csv",
+    "name,mother,father,bench,yield\nS5,Aka,Beni,1\nS3,Aka,Beni,1,700\nS4,Aka,Beni,1\nS2,Aka,Rare,2\nAka,,,1,500\nAka,,,2",
+  )
+  tab.click(role(:checkbox))
+}
+
+test "verdicts and retastes carry over by name, if there are places for them" {
+  tab = open_small_trial(verdicts: [:kept, :waiting, :waiting, :kept])
+  tab.click("Add a reading")
+  tab.type("Yield (g)", "800")
+  for target in ["Add this reading", "Keep"] { tab.click(target) }
+  load_corrected_sheet(tab)
+  tab.type("Available places", "1")
+  expect tab.is_disabled("Start judging")
+  expect tab.is_visible("The 2 plants that are kept need a place each.")
+  tab.type("Available places", "2")
+  tab.click("Start judging")
+  expect places_filled(tab) == "2 of 2 places filled" and tab.is_visible("S5: Waiting")
+  tab.click("S3: Kept")
+  expect tab.texts(css(".figures strong")) == ["+250 g"]
+}
+
+test "a carried cull that now ends a line warns, and declining it keeps the other verdicts" {
+  tab = open_small_trial(verdicts: [:waiting, :culled, :kept, :culled])
+  load_corrected_sheet(tab)
+  tab.click("Start judging")
+  expect tab.has_text(css("dialog"), "S2 is the last surviving descendant of Rare.")
+  (answer, verdict) = each(("Don't cull", "Waiting"), ("Cull anyway", "Culled"))
+  tab.click(answer)
+  expect tab.is_visible("S2: {verdict}")
+    and tab.is_visible("S3: Kept")
+    and tab.is_visible("S4: Culled")
 }
