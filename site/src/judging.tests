@@ -129,3 +129,13 @@ test "culling the rest spares a plant that another tab kept meanwhile" {
   tab.click("Cull them")
   expect tab.is_visible("S1: Kept")
 }
+
+test "the last card says that it's a retaste, and the end leads on to the crosses" {
+  tab = open_small_trial(verdicts: [:kept, :culled, :retaste(1), :culled])
+  expect tab.texts(css(".verdict")) == ["To retaste"]
+  tab.click("Keep")
+  tab.press("c")
+  expect tab.is_visible("You kept 2 of 4.")
+  tab.click("Plan the crosses")
+  expect tab.is_visible("Next season's crosses")
+}

@@ -56,6 +56,10 @@ pub fn kinship(a: Size, b: Size) -> Kinship {
   @kinships.between(@trial.seedlings[a].parents, @trial.seedlings[b].parents)
 }
 
+pub fn may_cross(a: Size, b: Size) -> Bool {
+  @cross_rules.allow(@kinships, @trial.seedlings[a].parents, @trial.seedlings[b].parents)
+}
+
 pub fn average_kinship(plants: [Size]) -> Kinship? {
   @kinships.average_within(@trial.parents_of(plants))
 }

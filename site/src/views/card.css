@@ -27,7 +27,7 @@ header {
   --berry-size: 3.2rem;
 }
 
-hgroup { display: grid; gap: 0; }
+.title { flex: 1; }
 .seedling-name { font-size: 1.9rem; line-height: 1.15; overflow-wrap: anywhere; }
 .origin { color: var(--muted-foreground); }
 
@@ -35,7 +35,6 @@ hgroup { display: grid; gap: 0; }
 .score b { font-size: 1.35rem; }
 
 @media (max-width: 40rem) {
-  hgroup { flex: 1; }
   .score { width: 100%; text-align: start; }
 }
 

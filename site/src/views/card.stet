@@ -9,16 +9,22 @@ import ./stock_effect { StockEffect }
 
 pub view Card(plant: Size) {
   live seedling = season.trial.seedlings[plant]
+  live verdict = season.selection.verdicts[plant]
 
   <article class="panel seedling-card" aria-label="Card of {@seedling.name}">
     <header>
       <Berry/>
-      <hgroup>
-        <h2 class="seedling-name">{@seedling.name}</h2>
+      <div class="title">
+        <div class="row">
+          <h2 class="seedling-name">{@seedling.name}</h2>
+          if @verdict != :waiting {
+            <span class="badge verdict"><i class="dot {@verdict.style}"></i>{@verdict.label}</span>
+          }
+        </div>
         <p class="origin">
           "{season.pedigree.cross_name(@seedling.parents)} · Bench {season.trial.benches[@seedling.bench].name}"
         </p>
-      </hgroup>
+      </div>
       <ScoreSummary plant={plant}/>
     </header>
     <div class="halves">

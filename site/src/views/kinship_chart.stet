@@ -60,9 +60,8 @@ fn center(position: Int) -> Int { margin + side * position + side / 2 }
 
 view Square(first: Size, second: Size, x: Int, y: Int) {
   kinship = season.kinship(first, second)
-  (a, b) = (season.trial.seedlings[first].parents, season.trial.seedlings[second].parents)
   is_over = kinship >= season.cross_rules.limit
-  is_allowed = season.cross_rules.allow(season.kinships, a, b)
+  is_allowed = season.may_cross(first, second)
 
   <rect
     class={if is_over { "over" } else if is_allowed { "under" } else { "doubtful" }}

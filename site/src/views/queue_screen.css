@@ -23,3 +23,7 @@ aside { display: grid; grid-template-columns: repeat(auto-fit, minmax(17rem, 1fr
 @media (max-width: 68rem) {
   .queue-screen { grid-template-columns: minmax(0, 1fr); }
 }
+
+.finished { display: grid; justify-items: center; gap: 1rem; padding-block: 4rem; text-align: center; --berry-size: 6rem; }
+.finished h2 { font: 700 1.7rem var(--font-heading); }
+.final-mix { width: min(28rem, 100%); }

@@ -2,9 +2,12 @@
 import icons { Icon }
 import ../judging
 import ../rules/queue { QueueOrder }
+import ../screens
 import ../season
+import ./berry { Berry }
 import ./card { Card }
 import ./greenhouse { BenchMap, Founders }
+import ./mix_bar { MixBar }
 
 pub view QueueScreen() {
   <div class="queue-screen">
@@ -16,11 +19,26 @@ pub view QueueScreen() {
         <Card key={season.name(plant)} plant={plant}/>
         <Choices plant={plant}/>
       } else {
-        <p class="empty">"Every seedling has been judged."</p>
+        <Finished/>
       }
     </div>
     <aside><BenchMap/><Founders/></aside>
   </div>
+}
+
+view Finished() {
+  <section class="panel finished">
+    <Berry/>
+    <h2>"Every seedling has been judged."</h2>
+    <p class="muted">"You kept {season.kept.size} of {season.trial.seedlings.size}."</p>
+    if not season.kept.is_empty() {
+      <MixBar mix={season.mix_of(season.kept)} class="final-mix"/>
+    }
+    <div class="row">
+      <button on.click={screens.show(:keep_list)}>"See the keep list"</button>
+      <button class="primary" on.click={screens.show(:crosses)}>"Plan the crosses"</button>
+    </div>
+  </section>
 }
 
 view PlacesFull() {
@@ -36,9 +54,7 @@ view OutOfTurn(plant: Size) {
   live verdict = season.selection.verdicts[plant]
 
   <div class="row">
-    <span class="badge" class.success={@verdict == :kept} class.danger={@verdict == :culled}>
-      {@verdict.label}
-    </span>
+    <span class="muted">"This card is open out of turn."</span>
     if not @verdict.is_undecided() {
       <button class="small" on.click={judging.put_back()}>"Put back in the queue"</button>
     }
@@ -51,6 +67,11 @@ view OutOfTurn(plant: Size) {
 view Progress() {
   live retastes = season.selection.verdicts.count(verdict => verdict is :retaste(_))
 
+  fn reorder(order: QueueOrder) {
+    season.set_order(order)
+    judging.resume_queue()
+  }
+
   <div class="row queue-progress">
     <p class="left-to-judge">
       <b>"{season.queue.size} left to judge"</b>
@@ -60,18 +81,20 @@ view Progress() {
     <button
       class="ghost small end"
       disabled={not judging.history.can_undo()}
+      aria-label="Undo"
       on.click={judging.undo()}
     >
-      <Icon name={icons.undo_2}/>"Undo"
+      <Icon name={icons.undo_2}/><span class="wide-only">"Undo"</span>
     </button>
-    <button class="ghost small" disabled={not judging.history.can_redo()} on.click={judging.redo()}>
-      <Icon name={icons.redo_2}/>"Redo"
-    </button>
-    <select
-      aria-label="Order of the queue"
-      value={season.order}
-      on.change={season.set_order(value)}
+    <button
+      class="ghost small"
+      disabled={not judging.history.can_redo()}
+      aria-label="Redo"
+      on.click={judging.redo()}
     >
+      <Icon name={icons.redo_2}/><span class="wide-only">"Redo"</span>
+    </button>
+    <select aria-label="Order of the queue" value={season.order} on.change={reorder(value)}>
       for order in QueueOrder.all { <option value={order.name}>{order.label}</option> }
     </select>
   </div>

@@ -90,6 +90,10 @@ view Relatives(plant: Size, others: [Size]) {
         <span class="badge">"{season.name(other)} {kinship}"</span>
       }
     </dd>
+    <dt>"Could be crossed with"</dt>
+    <dd class="partners">
+      "{others.count(other => season.may_cross(plant, other))} of {others.size} kept"
+    </dd>
   </dl>
 }
 

@@ -30,3 +30,12 @@ test "the first plant starts the stock, and an unknown parent is pointed out" {
   expect tab.attribute(css(".own-mix .unknown"), "title") == "Unknown 50%"
   expect tab.is_visible("A parent is unknown, so its true kinship may be higher.")
 }
+
+test "a card counts the kept plants that are under the kinship limit with it" {
+  tab = open_small_trial(verdicts: [:kept, :waiting, :kept, :waiting])
+  expect tab.texts(css(".partners")) == ["0 of 2 kept"]
+  tab.click("Crosses")
+  tab.type("Kinship limit", "0.2")
+  tab.click("Queue")
+  expect tab.texts(css(".partners")) == ["1 of 2 kept"]
+}
