@@ -69,10 +69,12 @@ view Tools() {
   var is_configuring = false
 
   <div class="row">
-    <button on.click={@is_configuring = true}>
-      <Icon name={icons.sliders_horizontal}/>"Settings"
+    <button aria-label="Settings" on.click={@is_configuring = true}>
+      <Icon name={icons.sliders_horizontal}/><span class="wide-only">"Settings"</span>
     </button>
-    <button on.click={@is_loading = true}><Icon name={icons.upload}/>"Load trial"</button>
+    <button aria-label="Load trial" on.click={@is_loading = true}>
+      <Icon name={icons.upload}/><span class="wide-only">"Load trial"</span>
+    </button>
   </div>
   if @is_configuring { <SettingsDialog on.close={@is_configuring = false}/> }
   if @is_loading { <LoadDialog on.close={@is_loading = false}/> }

@@ -17,7 +17,7 @@ pub fn agrees_to_lose(founders: [Size], next: [Verdict]) -> Bool {
 
   variety = if founders.size == 1 { "this founding variety" } else { "these founding varieties" }
   await dialog.confirm(
-    "Lose {names} for good?",
+    "Lose {names} from the stock?",
     detail: "{subject} of {names}. After this cull, no seedling will carry anything of {variety}.",
     accept: "Cull anyway",
     decline: "Don't cull",

@@ -35,7 +35,23 @@ header {
 .score b { font-size: 1.35rem; }
 
 @media (max-width: 40rem) {
-  .score { width: 100%; text-align: start; }
+  /* The name stays in sight, since the buttons do. */
+  header {
+    position: sticky;
+    top: 0;
+    z-index: 1;
+    border-radius: 14px 14px 0 0;
+    background: var(--card);
+  }
+
+  header :global(.berry) { display: none; }
+  .score { max-width: 45%; }
 }
 
-.halves { display: grid; grid-template-columns: repeat(auto-fit, minmax(min(21rem, 100%), 1fr)); gap: 1.5rem 2.25rem; padding: 1rem 1.25rem; }
+.halves {
+  display: grid;
+  grid-template-columns: repeat(auto-fit, minmax(min(21rem, 100%), 1fr));
+  gap: 1.5rem 2.25rem;
+  padding: 1rem 1.25rem;
+  min-height: 26rem;
+}

@@ -21,7 +21,8 @@ pub view KeepListScreen() {
       <hgroup>
         <h2>"Keep list"</h2>
         <p>
-          "Measurements are leads over {season.trial.standard}. To release a plant, open its card by its name."
+          "Measurements are leads over {season.trial.standard}."
+          <span class="screen-only">" To release a plant, open its card by its name."</span>
         </p>
       </hgroup>
       <button class="end screen-only" disabled={@plants.is_empty()} on.click={Window.print()}>

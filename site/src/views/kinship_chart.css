@@ -4,7 +4,15 @@ text.number { text-anchor: middle; font-weight: 700; fill: var(--primary-foregro
 circle, text.number { pointer-events: none; }
 
 rect, circle { fill: var(--square); }
-.key { width: 0.7rem; height: 0.7rem; border-radius: 3px; background: var(--square); print-color-adjust: exact; }
+
+.key {
+  width: 0.7rem;
+  height: 0.7rem;
+  border-radius: 3px;
+  background: var(--square);
+  print-color-adjust: exact;
+}
+
 .chosen { --square: var(--primary); border-radius: 50%; }
 .under { --square: light-dark(#cde7cf, #27452f); }
 .over { --square: var(--berry); }

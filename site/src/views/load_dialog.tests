@@ -65,10 +65,8 @@ test "Shift JIS is read, and a workbook is turned away" {
   mother_and_father: [u8] = [0x95, 0xea, ',', 0x95, 0x83]
   drop(tab, "p.csv", concat(["name,", mother_and_father, "\nP1,Aka,Beni"]))
   drop(tab, "m.xlsx", ['P', 'K', 3, 4, 0, 0xff])
-  expect tab.texts(css(".chosen-files small")) == [
-    "1 row of parentage, 0 of measurements.",
-    "It isn't a CSV file. In Excel, save it as “CSV UTF-8”.",
-  ]
+  expect tab.texts(css(".chosen-files small"))
+    == ["1 row of parentage.", "It isn't a CSV file. In Excel, save it as “CSV UTF-8”."]
 }
 
 test "the page opens on the sample, whose example files load as they are" {

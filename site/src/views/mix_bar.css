@@ -1,6 +1,22 @@
-.mix-bar { display: flex; height: var(--mix-height, 1.25rem); min-width: 7rem; overflow: hidden; border-radius: 5px; print-color-adjust: exact; }
+.mix-bar {
+  display: flex;
+  height: var(--mix-height, 1.25rem);
+  min-width: 7rem;
+  overflow: hidden;
+  border-radius: 5px;
+  print-color-adjust: exact;
+}
+
 .mix-bar > span + span { border-inline-start: 1px solid var(--card); }
-.swatch { display: inline-block; flex: none; width: 0.7rem; height: 0.7rem; border-radius: 3px; print-color-adjust: exact; }
+
+.swatch {
+  display: inline-block;
+  flex: none;
+  width: 0.7rem;
+  height: 0.7rem;
+  border-radius: 3px;
+  print-color-adjust: exact;
+}
 
 .unknown { background: repeating-linear-gradient(135deg, var(--input) 0 1px, transparent 1px 5px); }
 .color-0 { background: #cf4457; }
@@ -15,3 +31,7 @@
 .color-9 { background: #9cd3e6; }
 .color-10 { background: #7b8430; }
 .color-11 { background: #434f8f; }
+
+@media print {
+  .mix-bar { min-width: 3rem; }
+}

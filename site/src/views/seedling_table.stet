@@ -42,7 +42,7 @@ pub fn row_of(plant: Size) -> SeedlingRow {
 pub fn shared_columns() -> List<Column> {
   [
     column("name", "Seedling"),
-    column("parents", "Parents", filter: true),
+    column("parents", "Parents", filter: true, width: 220, cell_class: "wrap"),
     column("bench", "Bench", filter: true),
   ]
     + Quality.all.map(quality => column(quality.name, quality.label, searchable: false))

@@ -78,7 +78,15 @@ fn open(file: File) -> ChosenFile {
 }
 
 fn summarize(contents: Sheet) -> Text {
-  rows = "{contents.parentage.size.with_noun("row", "rows")} of parentage, {contents.measurements.size} of measurements."
+  var parts = List<Text>()
+  for (count, kind) in [
+    (contents.parentage.size, "parentage"),
+    (contents.measurements.size, "measurements"),
+  ] {
+    if count > 0 { parts.push("{count.with_noun("row", "rows")} of {kind}") }
+  }
+
+  rows = if parts.is_empty() { "It has no rows." } else { "{words.listed(parts)}." }
   if contents.ignored_columns.is_empty() { return rows }
   "{rows} Columns not read: {words.listed(contents.ignored_columns)}."
 }
