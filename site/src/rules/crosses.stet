@@ -36,15 +36,43 @@ pub spec fn is_sound(
     and cross.kinship < limit
 }
 
+// A pair is listed with its earlier plant first.
+pub spec fn is_eligible(
+  cross: Cross,
+  selection: Selection,
+  table: KinshipTable,
+  rules: CrossRules,
+) -> Bool {
+  seedlings = selection.trial.seedlings
+  cross.first < cross.second
+    and is_sound(cross, selection, table, rules.limit)
+    and (rules.allows_unknown_parents
+      or (seedlings[cross.first].parents.are_known()
+        and seedlings[cross.second].parents.are_known()))
+}
+
 // Every pair of kept plants that the rules allow.
 pub fn allowed(selection: Selection, table: KinshipTable, rules: CrossRules) -> List<Cross> {
   claim every cross in result { is_sound(cross, selection, table, rules.limit) }
+  claim every cross: Cross {
+    if is_eligible(cross, selection, table, rules) { result.has(cross) }
+  }
 
   seedlings = selection.trial.seedlings
-  kept = selection.kept()
   var crosses = List<Cross>()
-  for i, first in kept {
-    for second in kept[i + 1..] {
+  for first, verdict in selection.verdicts {
+    invariant every cross: Cross {
+      if cross.first < first and is_eligible(cross, selection, table, rules) { crosses.has(cross) }
+    }
+
+    if verdict != :kept { continue }
+    for second in first + 1..seedlings.size {
+      invariant every cross: Cross {
+        is_done = cross.first < first or (cross.first == first and cross.second < second)
+        if is_done and is_eligible(cross, selection, table, rules) { crosses.has(cross) }
+      }
+
+      if selection.verdicts[second] != :kept { continue }
       (a, b) = (seedlings[first].parents, seedlings[second].parents)
       if rules.allow(table, a, b) {
         crosses.push(Cross { first, second, kinship: table.between(a, b) })
@@ -69,6 +97,13 @@ pub fn suggest(
 ) -> List<Cross> {
   claim every cross in result { is_sound(cross, selection, table, rules.limit) }
 
+  // If any pair may be crossed, the list begins with one that's no more related.
+  claim every cross: Cross {
+    if is_eligible(cross, selection, table, rules) {
+      result.size > 0 and result[0].kinship <= cross.kinship
+    }
+  }
+
   // Pairs are compared by their plants' places, since a plant with no score has nothing to add up.
   var places = List.filled(scores.size, 0)
   for place, plant in best_first(selection.kept(), scores) { places[plant] = place }
@@ -80,6 +115,7 @@ pub fn suggest(
 // Goes down the candidates, and passes over any that would use a parent too often.
 fn share_out(candidates: [Cross], rules: CrossRules) -> List<Cross> {
   claim every cross in result { candidates.has(cross) }
+  claim result.first() == candidates.first()
   claim result.size <= rules.most_crosses
   claim every plant: Size { times_used(result, plant) <= rules.most_per_parent }
 
