@@ -1,4 +1,9 @@
+import json
 import test_tabs { css, open_tab }
+import ./opening { card_name, open_small_trial, places_filled }
+import ./rules/selection { Selection }
+import ./rules/small_trial { small_trial }
+import ./season { Season }
 
 with test_tabs
 
@@ -10,4 +15,29 @@ test "every screen fits a phone" {
     tab.click(screen)
     expect not tab.overflows_horizontally(css("html"))
   }
+}
+
+test "no screen breaks when another tab loads a smaller trial" {
+  set_time_limit(120s)
+  tab = open_tab("/")
+  tab.click("H-30: Waiting")
+  tab.click(each("Queue", "Seedlings", "Keep list", "Crosses"))
+  tab.store(:unsent, "season", json.encode(Season { selection: Selection(small_trial(), 2) }))
+  tab.click("Queue")
+  expect card_name(tab) == "S3" and places_filled(tab) == "0 of 2 places filled"
+}
+
+test "when the browser's storage is full, the page says so and the judging goes on" {
+  tab = open_small_trial()
+  tab.set_storage_full(true)
+  tab.click("Keep")
+  tab.click("Keep")
+  expect places_filled(tab) == "2 of 3 places filled"
+  expect tab.screen().contains("save")
+}
+
+test "random use never breaks the page" {
+  set_time_limit(120s)
+  tab = open_small_trial(verdicts: [:kept, :waiting, :waiting, :culled], places: 2)
+  tab.run_random_steps(150)
 }

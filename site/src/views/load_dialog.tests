@@ -123,3 +123,33 @@ test "a carried cull that now ends a line warns, and declining it keeps the othe
     and tab.is_visible("S3: Kept")
     and tab.is_visible("S4: Culled")
 }
+
+fn large_sheet() -> Text {
+  var sheet = "name,mother,father,bench,yield\n"
+  for i in 30..200 {
+    sheet += "Line {i},Line {i * 7 % 29},Line {i - 1 - i % 20}\n"
+  }
+
+  for bench in 0..20 { sheet += "Standard,,,{bench},500\n" }
+  for i in 0..1000 {
+    sheet += "P{i},Line {150 + i % 50},Line {100 + i % 40},{i / 50},{i}\n"
+  }
+
+  sheet
+}
+
+test "a thousand seedlings with a deep pedigree can be judged and crossed" {
+  set_time_limit(120s)
+  tab = open_small_trial(places: 40)
+  tab.click("Load trial")
+  drop(tab, "large.csv", large_sheet())
+  tab.click("Start judging")
+  for _ in 0..41 { tab.press("k") }
+
+  // P960 and up are kept. P958 and P959 both score 65.9, and a tie keeps the sheet's order.
+  expect card_name(tab) == "P958" and places_filled(tab) == "40 of 40 places filled"
+  tab.click("Keep list")
+  expect tab.count(css("tbody .link")) == 40
+  tab.click("Crosses")
+  expect tab.count(css(".crosses li")) == 12
+}
