@@ -77,6 +77,7 @@ fn read_rows(edit reader: csv.Reader) -> Sheet {
 
 fn check_columns(columns: [Column?], titles: [Text]) {
   for i, column in columns {
+    if column is some(:amount(quality)) { check_unit(titles[i], quality) }
     if column is not none and columns[..i].find(column) is some(earlier) {
       fail Problem {
         message: "“{titles[earlier]}” and “{titles[i]}” are the same column. Remove one.",
@@ -93,6 +94,21 @@ fn check_columns(columns: [Column?], titles: [Text]) {
   needs_bench = known.any(column => column is :amount(_)) or not known.has(:mother)
   if needs_bench and not known.has(:bench) {
     fail Problem { message: "There's no “bench” column." }
+  }
+}
+
+// A yield of 0.4 kg would otherwise be read as grams, and rounded to nothing.
+fn check_unit(title: Str, quality: Quality) {
+  key = name_key(title)
+  unit = (key.cut('(').1 else return).trim()
+  is_right = match quality {
+    :sweetness => true
+    :firmness => unit.starts_with("n")
+    :yield => unit.starts_with("g")
+  }
+
+  if not is_right {
+    fail Problem { message: "“{title}” has to be converted to {quality.unit}." }
   }
 }
 

@@ -54,3 +54,9 @@ test "a problem says where it is" {
   expect problem_in("name,bench\n,A") == "Line 2: The row has no name."
   expect problem_in("name,bench\n\"S1,A") == "Line 2 isn't valid CSV."
 }
+
+test "a column in another unit is refused" {
+  expect problem_in("name,bench,Yield (kg)") == "Line 1: “Yield (kg)” has to be converted to g."
+  expect problem_in("name,bench,firmness (gf)").contains("converted to N")
+  expect problem_in("name,bench,firmness (N),yield (g/plant),brix (%)") == "none"
+}
