@@ -85,10 +85,13 @@ i.dot { display: inline-block; width: 0.65rem; height: 0.65rem; }
 
 .stock-mix { --mix-height: 2.2rem; }
 
-@media (max-width: 40rem) {
+@media (max-width: 58rem) {
   .top-bar { gap: 0.25rem 0.6rem; }
-  .top-bar h1 { font-size: 1.05rem; --berry-size: 1.5rem; }
   .top-bar [role="tablist"] { order: 1; width: 100%; }
+}
+
+@media (max-width: 40rem) {
+  .top-bar h1 { font-size: 1.05rem; --berry-size: 1.5rem; }
   .places { font-size: 0.75rem; }
 }
 

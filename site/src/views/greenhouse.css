@@ -1,4 +1,11 @@
-.bench-map { display: grid; grid-template-columns: fit-content(5rem) 1fr; gap: 0.35rem 0.6rem; }
+.bench-map {
+  display: grid;
+  grid-template-columns: fit-content(5rem) 1fr;
+  gap: 0.35rem 0.6rem;
+  max-height: 32rem;
+  overflow-y: auto;
+}
+
 .bench-map h2 { grid-column: 1 / -1; }
 
 .bench {

@@ -1,4 +1,8 @@
 svg { width: 100%; overflow: visible; }
+
+/* This leaves room under the squares for the zoom buttons. */
+.zoomed svg { padding-bottom: 3rem; }
+
 text { font-size: 10px; dominant-baseline: central; fill: var(--muted-foreground); }
 text.number { text-anchor: middle; font-weight: 700; fill: var(--primary-foreground); }
 circle, text.number { pointer-events: none; }

@@ -1,9 +1,13 @@
 // A grid with a square for each pair of kept plants, which is darker the closer they're related.
+import extra/zoomable { Zoomable }
 import ../rules/crosses { Cross }
 import ../season
 
-// With more plants than this, the squares would be too small to read.
-const most_plants = 72
+// With more plants than this, there would be too many squares to draw quickly.
+const most_plants = 100
+
+// Beyond this many, the names are too small to read without zooming in.
+const most_at_a_glance = 30
 
 const side = 20
 const margin = 64
@@ -19,7 +23,13 @@ pub view KinshipChart(suggested: [Cross]) {
     if @plants.size > most_plants {
       <p class="empty">"The chart has room for {most_plants} plants."</p>
     } else {
-      <Grid plants={@plants} suggested={suggested}/>
+      if @plants.size > most_at_a_glance {
+        <Zoomable class="zoomed" label="Kinship chart">
+          <Grid plants={@plants} suggested={suggested}/>
+        </Zoomable>
+      } else {
+        <Grid plants={@plants} suggested={suggested}/>
+      }
       <p class="legend">
         <span><i class="key chosen"></i>"Suggested"</span>
         <span><i class="key under"></i>"Under the limit"</span>
