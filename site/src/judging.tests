@@ -136,6 +136,7 @@ test "the last card says that it's a retaste, and the end leads on to the crosse
   tab.click("Keep")
   tab.press("c")
   expect tab.is_visible("You kept 2 of 4.")
+  expect tab.attribute(css(".final-mix .color-0"), "title") == "Aka 50%"
   tab.click("Plan the crosses")
   expect tab.is_visible("Next season's crosses")
 }

@@ -48,6 +48,7 @@ test "the other rules shape the list" {
   expect listed(tab) == ["S1 S4 0.0625", "S2 S3 0.1875"]
   enter(tab, "Crosses wanted", "1")
   expect listed(tab) == ["S1 S4 0.0625"]
+  expect tab.attribute(css(".offspring .color-0"), "title") == "Aka 25%"
 }
 
 test "the chart colors each pair, and marks a cross where its plants meet" {

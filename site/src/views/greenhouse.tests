@@ -18,6 +18,7 @@ test "a pot opens its card, where a verdict can be changed, and then the queue g
 test "a card can be looked at and left as it is" {
   tab = open_small_trial()
   tab.click("S1: Waiting")
+  expect tab.attribute(css(".pot[aria-current]"), "title") == "S1: Waiting"
   tab.click("Close this card")
   expect card_name(tab) == "S3"
 }

@@ -9,6 +9,7 @@ test "the keep list has just the kept plants, best first, and sums up their ance
   expect tab.texts(css("tbody .link")) == ["S3", "S1"]
   expect tab.texts(css(".stats dd")) == ["2 of 3", "3 of 3", "2.46", "0.1875"]
   expect tab.texts(css(".legend > span")) == ["Aka 50%", "Beni 38%", "Wild 13%"]
+  expect tab.attribute(css("tbody .color-2"), "title") == "Wild 25%"
 }
 
 test "the downloaded list leaves a gap blank" {
