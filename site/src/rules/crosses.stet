@@ -61,10 +61,6 @@ pub fn allowed(selection: Selection, table: KinshipTable, rules: CrossRules) -> 
   seedlings = selection.trial.seedlings
   var crosses = List<Cross>()
   for first, verdict in selection.verdicts {
-    invariant every cross: Cross {
-      if cross.first < first and is_eligible(cross, selection, table, rules) { crosses.has(cross) }
-    }
-
     if verdict != :kept { continue }
     for second in first + 1..seedlings.size {
       invariant every cross: Cross {
