@@ -37,6 +37,11 @@ pub fn Family.has_parents_for(self, name: Str) -> Bool {
   @rows.get(name_key(name)) is some(row) and has_parents(row)
 }
 
+// The names of the plants that have a recorded parent.
+pub fn Family.bred_plants(self) -> List<Text> {
+  @rows.values().filter(has_parents).map(row => row.name)
+}
+
 pub fn Family.is_ancestor(self, name: Str) -> Bool { @positions.has(name_key(name)) }
 
 pub fn Family.pedigree(self) -> Pedigree { Pedigree { ancestors: @ancestors } }

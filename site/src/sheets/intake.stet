@@ -1,7 +1,7 @@
 // Puts the sheets together as a trial, and says what the breeder should know about it.
-import ../rules/measures { Quality }
 import ../rules/trial { Bench, Seedling, Trial }
 import ./family { Family }
+import ./intake_notes { founder_notes, gap_notes, left_out_notes }
 import ./sheet { MeasuredRow, Problem, Sheet, name_key }
 
 pub data Intake { trial: Trial, notes: List<Text> }
@@ -31,8 +31,7 @@ fn rows_by_plant(sheets: [Sheet]) -> Map<Text, List<MeasuredRow>> {
 fn count_benches(rows: [MeasuredRow]) -> Int { Set.of(rows.map(row => name_key(row.bench))).size }
 
 pub fn assemble(sheets: [Sheet], standard: Str) -> Intake fails Problem {
-  parentage = sheets.flat_map(sheet => sheet.parentage)
-  var family = Family(parentage)
+  var family = Family(sheets.flat_map(sheet => sheet.parentage))
   benches = benches_of(sheets, standard)
   plants = rows_by_plant(sheets)
   var seedlings = List<Seedling>()
@@ -46,19 +45,8 @@ pub fn assemble(sheets: [Sheet], standard: Str) -> Intake fails Problem {
   seedlings.retain(seedling => not family.is_ancestor(seedling.name))
   check_seedlings(seedlings, plants)
   trial = Trial { standard, pedigree: family.pedigree(), benches: benches.values(), seedlings }
-
-  used = Set.of(trial.seedlings.map(seedling => name_key(seedling.name)) + [name_key(standard)])
-  others = plants.values().map(rows => rows[0].name).filter(name => not used.has(name_key(name)))
-  unbenched = parentage.map(row => row.name).filter(name => {
-    family.has_parents_for(name) and not family.is_ancestor(name) and not plants.has(name_key(name))
-  })
-
-  unlisted =
-    trial.pedigree.ancestors.map(ancestor => ancestor.name).filter(name => not family.lists(name))
-  notes = note("Named only as a parent, so taken as a founding variety", unlisted)
-    + note("Left out, as a parent or a second check variety", others)
-    + note("Left out, for want of a bench", unbenched)
-    + gap_notes(trial)
+  measured = plants.values().map(rows => rows[0].name)
+  notes = founder_notes(trial, family) + left_out_notes(trial, family, measured) + gap_notes(trial)
   Intake { trial, notes }
 }
 
@@ -100,29 +88,4 @@ fn check_seedlings(seedlings: [Seedling], plants: Map<Text, List<MeasuredRow>>) 
       fail Problem { message: "{seedling.name} is on several benches, but isn't the standard." }
     }
   }
-}
-
-fn gap_notes(trial: Trial) -> List<Text> {
-  orphans = trial.seedlings.filter(seedling => not seedling.parents.are_known())
-  var notes = note("A parent is unknown", orphans.map(seedling => seedling.name))
-  for quality in Quality.all {
-    unmeasured = trial.seedlings.filter(seedling => seedling.measured(quality) is none)
-    notes += note("{quality.label} wasn't measured", unmeasured.map(seedling => seedling.name))
-    bare = trial.benches.filter(bench => measures.average(bench.standard, quality) is none)
-    notes += note(
-      "{quality.label} can't be adjusted, since the standard has no reading",
-      bare.map(bench => "bench {bench.name}"),
-    )
-  }
-
-  notes
-}
-
-const names_in_a_note = 5
-
-// There's no note if there are no names.
-fn note(about: Str, names: [Text]) -> List<Text> {
-  if names.is_empty() { return [] }
-  if names.size <= names_in_a_note { return ["{about}: {names.join(", ")}."] }
-  ["{about}: {names[..names_in_a_note].join(", ")} and {names.size - names_in_a_note} more."]
 }

@@ -1,0 +1,50 @@
+// What the breeder is told about a trial before it's loaded.
+import ../rules/measures { Quality }
+import ../rules/trial { Trial }
+import ./family { Family }
+import ./sheet { name_key }
+
+// A misspelled parent shows up here.
+pub fn founder_notes(trial: Trial, family: Family) -> List<Text> {
+  names = trial.pedigree.ancestors.map(ancestor => ancestor.name)
+  unlisted = names.filter(name => not family.lists(name))
+  note("Named only as a parent, so taken as a founding variety", unlisted)
+}
+
+// `measured` names every plant that's on a bench.
+pub fn left_out_notes(trial: Trial, family: Family, measured: [Text]) -> List<Text> {
+  used = Set.of(trial.seedlings.map(it => name_key(it.name)) + [name_key(trial.standard)])
+  others = measured.filter(name => not used.has(name_key(name)))
+  benched = Set.of(measured.map(name => name_key(name)))
+  unbenched = family.bred_plants().filter(name => {
+    not family.is_ancestor(name) and not benched.has(name_key(name))
+  })
+
+  note("Left out, as a parent or a second check variety", others)
+    + note("Left out, for want of a bench", unbenched)
+}
+
+pub fn gap_notes(trial: Trial) -> List<Text> {
+  orphans = trial.seedlings.filter(seedling => not seedling.parents.are_known())
+  var notes = note("A parent is unknown", orphans.map(seedling => seedling.name))
+  for quality in Quality.all {
+    unmeasured = trial.seedlings.filter(seedling => seedling.measured(quality) is none)
+    notes += note("{quality.label} wasn't measured", unmeasured.map(seedling => seedling.name))
+    bare = trial.benches.filter(bench => measures.average(bench.standard, quality) is none)
+    notes += note(
+      "{quality.label} can't be adjusted, since the standard has no reading",
+      bare.map(bench => "bench {bench.name}"),
+    )
+  }
+
+  notes
+}
+
+const names_in_a_note = 5
+
+// There's no note if there are no names.
+fn note(about: Str, names: [Text]) -> List<Text> {
+  if names.is_empty() { return [] }
+  if names.size <= names_in_a_note { return ["{about}: {names.join(", ")}."] }
+  ["{about}: {names[..names_in_a_note].join(", ")} and {names.size - names_in_a_note} more."]
+}
