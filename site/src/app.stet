@@ -17,7 +17,7 @@ import ./views/settings_dialog { SettingsDialog }
 
 // The rules let a founder die out only if it's in `warned_of`. No handler passes them a founder
 // there until the breeder has said yes to a warning about it.
-claim before season.adopt(_, _, warned_of) {
+claim before Selection.adopt(_, _, warned_of) {
   warned_of.is_empty() or agrees_to_lose(warned_of, _) returned true
 }
 
