@@ -5,10 +5,11 @@ import ../rules/measures { Quality }
 import ../rules/scores { Score }
 import ../rules/selection { Selection }
 import ../rules/trial { Trial }
+import ./marks { name_column }
 
 pub fn seedling_list(selection: Selection, scores: [Score?], plants: [Size]) -> Text {
   trial = selection.trial
-  var sheet = csv.Writer.for_people(',', [:words, :words, :words, :words])
+  var sheet = csv.Writer.for_people(',', List.filled(4, name_column))
   for title in ["name", "mother", "father", "bench"] { sheet.write_cell(title) }
   for quality in Quality.all {
     sheet.write_cell("{quality.name} ({quality.unit})")
@@ -44,7 +45,7 @@ fn seedling_row(selection: Selection, plant: Size, score: Score?) -> List<Text> 
 }
 
 pub fn cross_list(trial: Trial, suggested: [Cross]) -> Text {
-  var sheet = csv.Writer.for_people(',', [:words, :words])
+  var sheet = csv.Writer.for_people(',', List.filled(2, name_column))
   sheet.write_row(["first parent", "second parent", "kinship"])
   for cross in suggested {
     sheet.write_row([

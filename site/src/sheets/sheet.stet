@@ -2,6 +2,7 @@
 import csv
 import unicode
 import ../rules/measures { Amount, Quality, Reading }
+import ./marks { unmarked }
 
 // What's wrong with the sheets, in words for the breeder.
 pub data Problem { message: Text }
@@ -121,10 +122,18 @@ fn filled_cells(columns: [Column?], row: [Text]) -> Map<Column, Text> {
       fail Problem { message: "The row has more cells than the header." }
     }
 
-    if columns[i] is some(column) { cells[column] = unicode.trim(cell) }
+    column = columns[i] else continue
+    text = unicode.trim(cell)
+    cells[column] = if column is :amount(_) { text } else { read_name(text) }
   }
 
   cells
+}
+
+// No name is a gap's mark, so '- didn't come from a download.
+fn read_name(cell: Str) -> Text {
+  name = unmarked(cell)
+  if gap_marks.has(name_key(name)) { cell } else { name }
 }
 
 // Pedigree programs write an unknown parent as 0.

@@ -21,6 +21,36 @@ test "Japanese titles, full-width digits and tabs are read" {
   expect sheet.measurements[0].reading == Reading { sweetness: 112, firmness: 205 }
 }
 
+test "a download's apostrophe comes off each name, even in a sheet that it was pasted into" {
+  rows = "bench,father,mother,name\n'3-4,'007, '=A1 ,'26-1"
+  sheet = read_sheet(rows.replace(",", each(",", ";", "\t")))
+  expect sheet.parentage == [ParentRow { name: "26-1", mother: "=A1", father: "007" }]
+  expect sheet.measurements == [MeasuredRow { name: "26-1", bench: "3-4", reading: Reading {} }]
+}
+
+test "an apostrophe that no download would have added belongs to the name" {
+  name = each(
+    "'Akihime'",
+    "'Fukuoka S6'",
+    "'26-1'",
+    "'E-12'",
+    "'007'",
+    "'Line 14",
+    "'12",
+    "'0",
+    "'-",
+    "' 26-1",
+    "'",
+  )
+  sheet = read_sheet("name,mother,father,bench\n{name},{name},{name},{name}")
+  expect sheet.parentage == [ParentRow { name, mother: name, father: name }]
+  expect sheet.measurements[0].bench == name
+}
+
+test "an amount with an apostrophe isn't a number" {
+  expect problem_in("name,bench,yield\nS1,A,'007") == "Line 2: Yield “'007” isn't a number."
+}
+
 test "a gap is missing, and only a written zero is zero" {
   expect read_amount(each("", " ", "NA", "n/a", "-", "?", "欠測"), :yield) is none
   expect read_amount("0", :yield) == 0
