@@ -1,11 +1,20 @@
 // Sheets get loaded again as the harvest goes on. These match the seedlings of the earlier trial to
 // those of the new one by name, so that the breeder's work isn't lost.
+import ../sheets/marks { marked }
 import ./selection { Selection, Verdict }
 import ./trial { Trial }
 
+// A saved trial may have a name with a download's apostrophe still on it, which the same sheet now
+// gives without.
+fn find_namesake(name: Str, trial: Trial, earlier: Trial) -> Size? {
+  if earlier.plant_named(name) is some(plant) { return plant }
+  saved_name = marked(name)
+  if trial.plant_named(saved_name) is none { earlier.plant_named(saved_name) } else { none }
+}
+
 pub fn with_earlier_retastes(take trial: Trial, earlier: Trial) -> Trial {
   for plant in trial.plants() {
-    namesake = earlier.plant_named(trial.seedlings[plant].name) else continue
+    namesake = find_namesake(trial.seedlings[plant].name, trial, earlier) else continue
     trial.seedlings[plant].retastes = earlier.seedlings[namesake].retastes
   }
 
@@ -14,7 +23,7 @@ pub fn with_earlier_retastes(take trial: Trial, earlier: Trial) -> Trial {
 
 pub fn earlier_verdicts(trial: Trial, earlier: Selection) -> List<Verdict> {
   trial.seedlings.map(seedling => {
-    namesake = earlier.trial.plant_named(seedling.name) else return Verdict.waiting
+    namesake = find_namesake(seedling.name, trial, earlier.trial) else return Verdict.waiting
     earlier.verdicts[namesake]
   })
 }

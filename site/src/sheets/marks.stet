@@ -6,7 +6,7 @@ import unicode
 pub const name_column = csv.ColumnFormat.words
 
 // The cell that a download has for this name.
-fn marked(name: Str) -> Text {
+pub fn marked(name: Str) -> Text {
   var writer = csv.Writer.for_people(',', [name_column])
   writer.write_row([name, ""])  // With two cells, the row isn't a blank line even if the name is.
   rows = csv.rows(writer.take_text(), ',') catch _ { panic("the writer's CSV is valid") }
