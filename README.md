@@ -18,6 +18,16 @@ The page opens on a made-up trial of 240 seedlings.
 3. **Settings** has the number of places, and the weights of the score.
 4. **Seedlings**, **Keep list** and **Crosses** can each be downloaded as CSV.
 
+## Loading a download
+
+**A keep list has only one generation of parentage,** which is each plant's mother and father. So when it's next season's parentage, load the older parentage with it. Otherwise those mothers and fathers are taken for unrelated founding varieties, and kinship can come out too low. A keep list has last season's benches and measurements too, so a plant on it that has no offspring in the new trial is queued again. To avoid that, load just its first three columns.
+
+**The apostrophe.** A download writes names such as 26-1, E-12, 007 and =A1 as `'26-1`, `'E-12`, `'007` and `'=A1`, so that a spreadsheet doesn't turn them into dates or numbers, or run them as formulas. Leave it there. Loading takes it off a plant, a mother, a father or a bench, in rows pasted into your own sheet too.
+
+An apostrophe comes off only where a download would have added it, so the quotes in `'Akihime'` and `'Fukuoka S6'` stay. If you type `'26-1` yourself, that can't be told from a download's, and is read as 26-1.
+
+If the open trial shows a download's apostrophes, it was saved that way. Load its sheets again, and carry your verdicts over.
+
 ## What the figures mean
 
 - A **lead** is a seedling's average reading, less the standard's average on the same bench.
@@ -35,6 +45,8 @@ The page opens on a made-up trial of 240 seedlings.
 
 **A missing measurement is never treated as zero.** It's proved that a gap doesn't change an average of readings or the weighted average in a score, and that a lead is missing exactly when the plant or its standard has no reading. Reading gaps from a sheet, scaling the leads, ranking, sorting, drawing and downloading are only tested.
 
+**A name in a keep list or a list of seedlings is read back as the same name.** This is only tested, on generated names made of whatever a spreadsheet treats specially. So is that crosses stay under the limit when the parentage came from a download.
+
 The founders' shares, and all that the screens show, are only tested. The page tests read them back from a trial of four seedlings that was worked out by hand.
 
 ## Where the brief was silent
@@ -45,6 +57,7 @@ The founders' shares, and all that the screens show, are only tested. The page t
 - Crosses are picked least related first, with a cap on how often a parent is used. That needn't give the lowest total.
 - A seedling with a gap is scored on its other qualities, and its card says so. If a bench's standard has no reading of a quality, nothing there is adjusted for it.
 - A yield of 0 is a real zero. A sweetness or a firmness of 0 is refused, since it must stand for a gap.
+- A mother or father written as 0 is unknown, even if a plant has that name.
 - A plant that's an ancestor of a seedling isn't queued, even if it was measured.
 
 ## The code
