@@ -1,30 +1,41 @@
 // Sheets get loaded again as the harvest goes on. These match the seedlings of the earlier trial to
 // those of the new one by name, so that the breeder's work isn't lost.
-import ../sheets/marks { marked }
+import ../sheets/marks { unmarked }
+import ../sheets/sheet { name_key }
 import ./selection { Selection, Verdict }
 import ./trial { Trial }
 
-// A saved trial may have a name with a download's apostrophe still on it, which the same sheet now
-// gives without.
-fn find_namesake(name: Str, trial: Trial, earlier: Trial) -> Size? {
-  if earlier.plant_named(name) is some(plant) { return plant }
-  saved_name = marked(name)
-  if trial.plant_named(saved_name) is none { earlier.plant_named(saved_name) } else { none }
+// Where each name is among the earlier ones. Names match as they do within the sheets.
+fn namesakes(names: [Text], earlier: [Text]) -> List<Size?> {
+  keys = names.map(name => name_key(name))
+  earlier_keys = earlier.map(name => name_key(name))
+
+  // A saved trial may have a name with a download's apostrophe still on it, which the same sheet
+  // now gives without.
+  unmarked_keys = earlier.map(name => name_key(unmarked(name)))
+  keys.map(key => {
+    if earlier_keys.find(key) is some(position) { return some(position) }
+    position = try unmarked_keys.find(key)
+    if keys.has(earlier_keys[position]) { none } else { some(position) }
+  })
+}
+
+// Where each seedling was in the earlier trial.
+fn earlier_plants(trial: Trial, earlier: Trial) -> List<Size?> {
+  namesakes(trial.seedlings.map(it => it.name), earlier.seedlings.map(it => it.name))
 }
 
 pub fn with_earlier_retastes(take trial: Trial, earlier: Trial) -> Trial {
-  for plant in trial.plants() {
-    namesake = find_namesake(trial.seedlings[plant].name, trial, earlier) else continue
-    trial.seedlings[plant].retastes = earlier.seedlings[namesake].retastes
+  for plant, namesake in earlier_plants(trial, earlier) {
+    trial.seedlings[plant].retastes = earlier.seedlings[namesake else continue].retastes
   }
 
   trial
 }
 
 pub fn earlier_verdicts(trial: Trial, earlier: Selection) -> List<Verdict> {
-  trial.seedlings.map(seedling => {
-    namesake = find_namesake(seedling.name, trial, earlier.trial) else return Verdict.waiting
-    earlier.verdicts[namesake]
+  earlier_plants(trial, earlier.trial).map(namesake => {
+    if namesake is some(plant) { earlier.verdicts[plant] } else { Verdict.waiting }
   })
 }
 
