@@ -18,6 +18,12 @@ pub fn open_small_trial(
   tab
 }
 
+// Drops a file on the dialog that loads a trial.
+pub fn drop(tab: BrowserTab, name: Str, contents: [u8]) {
+  tab.add_file(name, "text/csv", contents)
+  tab.drop_files(css(".drop-zone"), [name])
+}
+
 pub fn card_name(tab: BrowserTab) -> Text { tab.texts(css(".seedling-name")).join("") }
 
 pub fn places_filled(tab: BrowserTab) -> Text { tab.texts(css(".places")).join("") }

@@ -39,6 +39,12 @@ pub fn earlier_verdicts(trial: Trial, earlier: Selection) -> List<Verdict> {
   })
 }
 
+// The earlier trial's plants that the new one lacks.
+pub fn dropped_plants(trial: Trial, earlier: Trial) -> List<Size> {
+  found = earlier_plants(trial, earlier)
+  earlier.plants().filter(plant => not found.has(some(plant)))
+}
+
 // The verdicts `next`, without the culls that would end a founder's line.
 pub fn sparing_founders(selection: Selection, next: [Verdict]) -> List<Verdict> {
   var spared: List<Verdict> = copy next

@@ -1,12 +1,14 @@
 // The dialog in which a breeder's own sheets become the trial.
 import widgets/dialog { AlertDialog }
 import ../judging
-import ../rules/carry_over { earlier_verdicts, with_earlier_retastes }
+import ../rules/carry_over { dropped_plants, earlier_verdicts, with_earlier_retastes }
 import ../rules/selection { Places, Selection }
+import ../rules/trial { Trial }
 import ../screens
 import ../season
 import ../sheets/intake { Intake, assemble, guess_standard, standard_choices }
 import ../sheets/sheet { Sheet }
+import ../words
 import ./sheet_picker { ChosenFile, SheetPicker }
 
 type Preview = incomplete(Text) | faulty(Text) | ready(Intake)
@@ -93,6 +95,8 @@ pub view LoadDialog(on.close) {
         </label>
         if not @carries_over {
           <p class="warning">"This erases the open trial and its verdicts, and can't be undone."</p>
+        } else if @preview is :ready(intake) {
+          <Dropped trial={intake.trial}/>
         }
       }
       if @lacks_places {
@@ -125,4 +129,25 @@ view Findings(preview: Preview) {
       }
     }
   </div>
+}
+
+// The plants that carrying over to this trial would drop. Every kept one is named.
+view Dropped(trial: Trial) {
+  live plants = dropped_plants(trial, season.trial)
+  live kept = @plants.filter(plant => season.kept.has(plant))
+  live others = @plants.filter(plant => not season.kept.has(plant))
+
+  if not @plants.is_empty() {
+    <div class="alert warning dropped" role="status">
+      <p>
+        "The new trial lacks {@plants.size.with_noun("seedling", "seedlings")} of the open one, whose verdicts and retastes will be erased."
+      </p>
+      if not @kept.is_empty() {
+        <p><b>"Kept: {words.listed(@kept.map(plant => season.name(plant)))}."</b></p>
+      }
+      if not @others.is_empty() {
+        <p>"Not kept: {words.listed(@others.map(plant => season.name(plant)), most: 6)}."</p>
+      }
+    </div>
+  }
 }
