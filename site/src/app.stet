@@ -3,7 +3,8 @@ import widgets/dialog
 import widgets/tabs
 import widgets/toasts
 import ./commands
-import ./founder_warning { agrees_to_lose }
+import ./founder_warning { agrees_to_drop, agrees_to_lose }
+import ./rules/carry_over { dropped_founders }
 import ./rules/selection { Selection }
 import ./screens { Screen }
 import ./season
@@ -22,6 +23,12 @@ claim before Selection.adopt(_, _, warned_of) {
 }
 
 claim never uses Selection.adopt except [season.adopt]
+
+// Nor does carrying over drop a founder's last descendants until the breeder has said yes.
+claim before season.renew(seen, newer, _) {
+  lost = dropped_founders(newer, seen)
+  lost.is_empty() or agrees_to_drop(lost, _) returned true
+}
 
 view Page() {
   <div class="page" on.keydown={if screens.showing == :queue { commands.press(event) }}>

@@ -2,10 +2,11 @@
 import extra/undo { History }
 import widgets/dialog
 import widgets/toasts
-import ./founder_warning { agrees_to_lose }
-import ./rules/carry_over { sparing_founders }
+import ./founder_warning { agrees_to_drop, agrees_to_lose }
+import ./rules/carry_over { dropped_founders, earlier_verdicts, sparing_founders }
 import ./rules/queue { next_retaste }
-import ./rules/selection { Verdict }
+import ./rules/selection { Places, Verdict }
+import ./rules/trial { Trial }
 import ./season
 
 // A card that was opened out of turn. It goes by name, since another tab may load another trial.
@@ -87,9 +88,23 @@ pub action start_over() {
   }
 }
 
+// Moves the breeder's work to newer sheets of the same trial. Returns whether it did.
+pub fn carry_over_to(newer: Trial, places: Places) -> Bool {
+  seen = copy season.selection
+  lost = dropped_founders(newer, seen)
+  if not lost.is_empty() and not await agrees_to_drop(lost, newer) { return false }
+  if not season.renew(seen, newer, places) {
+    report_other_tab()
+    return false
+  }
+
+  restore(earlier_verdicts(newer, seen))
+  true
+}
+
 // Gives a newly loaded trial its earlier verdicts. The harmless ones go first, so that they stay
 // even if the breeder says no to losing a founder.
-pub action restore(verdicts: List<Verdict>) {
+action restore(verdicts: List<Verdict>) {
   skip if running
 
   if await propose(sparing_founders(season.selection, verdicts)) { _ = await propose(verdicts) }

@@ -1,6 +1,7 @@
 // Carrying the breeder's work over to newer sheets of the small trial.
-import test_tabs { BrowserTab, css, role }
+import test_tabs { BrowserTab, css, open_tab, role }
 import ./opening { drop, open_small_trial, places_filled }
+import ./rules/selection { Verdict }
 
 with test_tabs
 
@@ -30,4 +31,59 @@ test "a retyped name isn't taken for a missing plant" {
   expect tab.count(css(".dropped")) == 0
   tab.click("Start judging")
   expect ["s1: Kept", "S2: Waiting", "Ｓ３: Kept", "s４: Culled"].all(pot => tab.is_visible(pot))
+}
+
+const without_wild: [Str] = ["S1,Aka,Beni", "S2,Aka,Beni"]
+
+const warning = "S3 is the last surviving descendant of Wild. If you load these sheets, no seedling will carry anything of this founding variety."
+
+test "dropping a founder's last descendant brings a warning, and declining it changes nothing" {
+  tab = open_small_trial(verdicts: [:kept, :waiting, each(Verdict.kept, :waiting), :culled])
+  saved = tab.stored(:unsent, "season")
+  choose_newer_sheet(tab, without_wild)
+  tab.click("Start judging")
+  expect tab.is_visible("Lose Wild from the stock?") and tab.is_visible(warning)
+  tab.click("Don't load")
+  expect tab.stored(:unsent, "season") == saved
+  for target in ["Start judging", "Load anyway"] { tab.click(target) }
+  expect tab.count(css("dialog")) == 0 and tab.count(css(".pot")) == 2
+  expect tab.is_visible("S1: Kept") and tab.stored(:unsent, "season") != saved
+}
+
+test "the warning comes first even if the sheets still have a culled descendant" {
+  tab = open_small_trial(verdicts: [:kept, :waiting, :kept, :culled])
+  choose_newer_sheet(tab, without_wild + ["S4,Line,"])
+  tab.click("Start judging")
+  expect tab.is_visible(warning)
+  tab.click("Load anyway")
+  expect tab.has_text(css("dialog"), "S4 is the last surviving descendant of Wild.")
+  tab.click("Don't cull")
+  expect tab.is_visible("S4: Waiting") and tab.is_visible("S1: Kept")
+}
+
+test "there's no warning if a new seedling carries the founder on" {
+  tab = open_small_trial(verdicts: [:kept, :waiting, :kept, :culled])
+  choose_newer_sheet(tab, without_wild + ["S5,Aka,ＷＩＬＤ"])
+  tab.click("Start judging")
+  expect tab.count(css("dialog")) == 0 and tab.is_visible("S5: Waiting")
+}
+
+test "a yes that comes after another tab has judged a card erases nothing" {
+  tab = open_small_trial(verdicts: [:kept, :waiting, :kept, :culled])
+  other = open_tab("/")
+  choose_newer_sheet(tab, without_wild)
+  tab.click("Start judging")
+  other.click("Keep")
+  tab.click("Load anyway")
+  expect tab.is_visible("Another tab changed the selection, so nothing was done.")
+  expect places_filled(other) == "3 of 3 places filled"
+}
+
+test "verdicts carry over when the browser's storage is full, and undo can't reach back" {
+  tab = open_small_trial()
+  tab.click("Keep")
+  tab.set_storage_full(true)
+  choose_newer_sheet(tab, ["S5,Aka,Beni", "S3,Aka,Line"])
+  tab.click("Start judging")
+  expect tab.is_visible("S5: Waiting") and tab.is_visible("S3: Kept") and tab.is_disabled("Undo")
 }

@@ -2,11 +2,13 @@
 import json { Json }
 import storage
 import ./rules/ancestry { Ancestry, Mix }
+import ./rules/carry_over { with_earlier_retastes }
 import ./rules/crosses { CrossRules }
 import ./rules/kinship { Kinship, KinshipTable }
 import ./rules/scores { Weights, score_all }
 import ./rules/queue { QueueOrder, line_up }
 import ./rules/selection { Outcome, Places, Selection, Verdict }
+import ./rules/trial { Trial }
 import ./sheets/sample
 import ./words
 import ./rules/measures { Reading }
@@ -95,8 +97,22 @@ pub fn remove_retaste(plant: Size, reading: Reading) {
 
 pub fn set_cross_rules(rules: CrossRules) { @saved.change(it => it.cross_rules = rules) }
 
-// The breeder's weights and rules for crosses stay as they were.
-pub fn begin(fresh: Selection) {
-  @saved.set(Season { ..@saved.value, selection: fresh, is_sample: false })
+// Erases the open trial. The breeder's weights and rules for crosses stay as they were.
+pub fn begin(fresh: Trial, places: Places) {
+  @saved.set(Season { ..@saved.value, selection: Selection(fresh, places), is_sample: false })
   @replacements += 1
+}
+
+// Swaps in newer sheets of the trial, with its retastes but as yet no verdicts. If another tab has
+// changed the selection since it was `seen`, this changes nothing and returns false.
+pub fn renew(seen: Selection, newer: Trial, places: Places) -> Bool {
+  is_renewed = @saved.change(it => {
+    if it.selection != seen { return false }
+    it.selection = Selection(with_earlier_retastes(newer, seen.trial), places)
+    it.is_sample = false
+    true
+  })
+
+  if is_renewed { @replacements += 1 }
+  is_renewed
 }

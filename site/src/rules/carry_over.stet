@@ -2,7 +2,8 @@
 // those of the new one by name, so that the breeder's work isn't lost.
 import ../sheets/marks { unmarked }
 import ../sheets/sheet { name_key }
-import ./selection { Selection, Verdict }
+import ./pedigree { Pedigree }
+import ./selection { Selection, Verdict, has_survivor }
 import ./trial { Trial }
 
 // Where each name is among the earlier ones. Names match as they do within the sheets.
@@ -25,6 +26,11 @@ fn earlier_plants(trial: Trial, earlier: Trial) -> List<Size?> {
   namesakes(trial.seedlings.map(it => it.name), earlier.seedlings.map(it => it.name))
 }
 
+// Where each ancestor was in the earlier pedigree.
+fn earlier_ancestors(pedigree: Pedigree, earlier: Pedigree) -> List<Size?> {
+  namesakes(pedigree.ancestors.map(it => it.name), earlier.ancestors.map(it => it.name))
+}
+
 pub fn with_earlier_retastes(take trial: Trial, earlier: Trial) -> Trial {
   for plant, namesake in earlier_plants(trial, earlier) {
     trial.seedlings[plant].retastes = earlier.seedlings[namesake else continue].retastes
@@ -43,6 +49,23 @@ pub fn earlier_verdicts(trial: Trial, earlier: Selection) -> List<Verdict> {
 pub fn dropped_plants(trial: Trial, earlier: Trial) -> List<Size> {
   found = earlier_plants(trial, earlier)
   earlier.plants().filter(plant => not found.has(some(plant)))
+}
+
+// The earlier founders that lose a surviving descendant with the dropped plants, and are left with
+// none in the new trial.
+pub fn dropped_founders(trial: Trial, earlier: Selection) -> List<Size> {
+  dropped = dropped_plants(trial, earlier.trial)
+  verdicts = earlier_verdicts(trial, earlier)
+  var living = List<Size>()
+  for ancestor, namesake in earlier_ancestors(trial.pedigree, earlier.trial.pedigree) {
+    if namesake is some(founder) and has_survivor(trial, verdicts, ancestor) {
+      living.push(founder)
+    }
+  }
+
+  earlier.trial.pedigree.founders().filter(founder => {
+    not living.has(founder) and not earlier.survivors_among(dropped, [founder]).is_empty()
+  })
 }
 
 // The verdicts `next`, without the culls that would end a founder's line.

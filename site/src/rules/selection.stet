@@ -83,7 +83,7 @@ pub spec fn survives(trial: Trial, verdicts: [Verdict], founder: Size) -> Bool {
   }
 }
 
-fn has_survivor(trial: Trial, verdicts: [Verdict], founder: Size) -> Bool {
+pub fn has_survivor(trial: Trial, verdicts: [Verdict], founder: Size) -> Bool {
   require verdicts.size == trial.seedlings.size
   claim result == survives(trial, verdicts, founder)
 
@@ -125,10 +125,15 @@ pub fn Selection.changed_by(self, next: [Verdict]) -> List<Size> {
   @trial.plants().filter(plant => next[plant] != @verdicts[plant])
 }
 
+// Those of the plants that haven't been culled, and descend from one of the founders.
+pub fn Selection.survivors_among(self, plants: [Size], founders: [Size]) -> List<Size> {
+  lines = founders.map(founder => @trial.descendants_of(founder))
+  plants.filter(plant => @verdicts[plant] != :culled and lines.any(line => line[plant]))
+}
+
 // The plants that `next` would cull, and that descend from a founder that it would lose.
 pub fn Selection.last_of_their_lines(self, next: [Verdict]) -> List<Size> {
-  lines = @founders_lost_by(next).map(founder => @trial.descendants_of(founder))
-  @changed_by(next).filter(plant => lines.any(line => line[plant]))
+  @survivors_among(@changed_by(next), @founders_lost_by(next))
 }
 
 pub type Outcome = adopted | no_place | needs_warning

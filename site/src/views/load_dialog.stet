@@ -1,8 +1,8 @@
 // The dialog in which a breeder's own sheets become the trial.
 import widgets/dialog { AlertDialog }
 import ../judging
-import ../rules/carry_over { dropped_plants, earlier_verdicts, with_earlier_retastes }
-import ../rules/selection { Places, Selection }
+import ../rules/carry_over { dropped_plants, earlier_verdicts }
+import ../rules/selection { Places }
 import ../rules/trial { Trial }
 import ../screens
 import ../season
@@ -56,21 +56,19 @@ pub view LoadDialog(on.close) {
 
   fn start() {
     (:ready(intake), some(count)) = (@preview, @places) else return
-    if @carries_over {
-      verdicts = earlier_verdicts(intake.trial, season.selection)
-      season.begin(Selection(with_earlier_retastes(intake.trial, season.trial), count))
-      judging.restore(verdicts)
-    } else {
-      season.begin(Selection(intake.trial, count))
+    if not @carries_over {
+      season.begin(intake.trial, count)
+    } else if not await judging.carry_over_to(intake.trial, count) {
+      return
     }
 
     judging.resume_queue()
     screens.show(:queue)
-    on.close()
+    await on.close()
   }
 
   <AlertDialog class="wide-dialog" aria-label="Load a trial" on.close={on.close()}>
-    <form on.submit={start()}>
+    <form on.submit={await start()}>
       <h2>"Load a trial"</h2>
       <SheetPicker chosen={edit @chosen}/>
       <div class="fields">
