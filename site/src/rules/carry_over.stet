@@ -3,11 +3,39 @@
 import ../sheets/marks { unmarked }
 import ../sheets/sheet { name_key }
 import ./pedigree { Pedigree }
-import ./selection { Selection, Verdict, has_survivor }
-import ./trial { Trial }
+import ./selection { Selection, Verdict, has_survivor, survives }
+import ./trial { Seedling, Trial, descends }
 
 // Where each name is among the earlier ones. Names match as they do within the sheets.
 fn namesakes(names: [Text], earlier: [Text]) -> List<Size?> {
+  claim result.size == names.size
+
+  // A name is found however it's retyped, and is never taken for a different one.
+  claim every i, name in names {
+    if any other in earlier { name_key(other) == name_key(name) } {
+      result[i] is some(found)
+        and found < earlier.size
+        and name_key(earlier[found]) == name_key(name)
+    }
+  }
+
+  claim every i, name in names {
+    if result[i] is some(found) {
+      found < earlier.size
+        and (name_key(name) == name_key(earlier[found])
+          or name_key(name) == name_key(unmarked(earlier[found])))
+    }
+  }
+
+  // Two different names never get the same namesake.
+  claim every j in 0..names.size {
+    every i in 0..j {
+      if result[i] is not none and result[i] == result[j] {
+        name_key(names[i]) == name_key(names[j])
+      }
+    }
+  }
+
   keys = names.map(name => name_key(name))
   earlier_keys = earlier.map(name => name_key(name))
 
@@ -32,6 +60,18 @@ fn earlier_ancestors(pedigree: Pedigree, earlier: Pedigree) -> List<Size?> {
 }
 
 pub fn with_earlier_retastes(take trial: Trial, earlier: Trial) -> Trial {
+  spec found = earlier_plants(old trial, earlier)
+  claim result.pedigree == (old trial).pedigree and result.benches == (old trial).benches
+  claim result.seedlings.size == (old trial).seedlings.size
+  claim every plant, seedling in (old trial).seedlings {
+    result.seedlings[plant]
+      == if found[plant] is some(namesake) {
+        Seedling { ..seedling, retastes: earlier.seedlings[namesake].retastes }
+      } else {
+        seedling
+      }
+  }
+
   for plant, namesake in earlier_plants(trial, earlier) {
     trial.seedlings[plant].retastes = earlier.seedlings[namesake else continue].retastes
   }
@@ -40,6 +80,15 @@ pub fn with_earlier_retastes(take trial: Trial, earlier: Trial) -> Trial {
 }
 
 pub fn earlier_verdicts(trial: Trial, earlier: Selection) -> List<Verdict> {
+  claim result.size == trial.seedlings.size
+  claim every plant, namesake in earlier_plants(trial, earlier.trial) {
+    if namesake is some(found) {
+      result[plant] == earlier.verdicts[found]
+    } else {
+      result[plant] == :waiting
+    }
+  }
+
   earlier_plants(trial, earlier.trial).map(namesake => {
     if namesake is some(plant) { earlier.verdicts[plant] } else { Verdict.waiting }
   })
@@ -47,6 +96,12 @@ pub fn earlier_verdicts(trial: Trial, earlier: Selection) -> List<Verdict> {
 
 // The earlier trial's plants that the new one lacks.
 pub fn dropped_plants(trial: Trial, earlier: Trial) -> List<Size> {
+  // Each earlier plant is either carried over or listed here.
+  claim every plant: Size {
+    result.has(plant)
+      == (plant < earlier.seedlings.size and not earlier_plants(trial, earlier).has(some(plant)))
+  }
+
   found = earlier_plants(trial, earlier)
   earlier.plants().filter(plant => not found.has(some(plant)))
 }
@@ -54,7 +109,41 @@ pub fn dropped_plants(trial: Trial, earlier: Trial) -> List<Size> {
 // The earlier founders that lose a surviving descendant with the dropped plants, and are left with
 // none in the new trial.
 pub fn dropped_founders(trial: Trial, earlier: Selection) -> List<Size> {
+  claim every founder: Size {
+    result.has(founder)
+      == (earlier.trial.pedigree.is_founder(founder)
+        and not carried_on(trial, earlier).has(founder)
+        and any plant in dropped_plants(trial, earlier.trial) {
+          earlier.verdicts[plant] != :culled and descends(earlier.trial, plant, founder)
+        })
+  }
+
   dropped = dropped_plants(trial, earlier.trial)
+  living = carried_on(trial, earlier)
+  earlier.trial.pedigree.founders().filter(founder => {
+    not living.has(founder) and include_survivor(dropped, earlier, founder)
+  })
+}
+
+fn include_survivor(plants: [Size], selection: Selection, founder: Size) -> Bool {
+  claim result == any plant in plants {
+    selection.verdicts.get(plant) != some(Verdict.culled)
+      and descends(selection.trial, plant, founder)
+  }
+
+  line = selection.trial.descendants_of(founder)
+  plants.any(plant => selection.verdicts[plant] != :culled and line[plant])
+}
+
+// The earlier ancestors that have a surviving descendant once the verdicts are carried over.
+fn carried_on(trial: Trial, earlier: Selection) -> List<Size> {
+  claim every founder: Size {
+    result.has(founder)
+      == any ancestor, namesake in earlier_ancestors(trial.pedigree, earlier.trial.pedigree) {
+        namesake == some(founder) and survives(trial, earlier_verdicts(trial, earlier), ancestor)
+      }
+  }
+
   verdicts = earlier_verdicts(trial, earlier)
   var living = List<Size>()
   for ancestor, namesake in earlier_ancestors(trial.pedigree, earlier.trial.pedigree) {
@@ -63,13 +152,21 @@ pub fn dropped_founders(trial: Trial, earlier: Selection) -> List<Size> {
     }
   }
 
-  earlier.trial.pedigree.founders().filter(founder => {
-    not living.has(founder) and not earlier.survivors_among(dropped, [founder]).is_empty()
-  })
+  living
 }
 
 // The verdicts `next`, without the culls that would end a founder's line.
 pub fn sparing_founders(selection: Selection, next: [Verdict]) -> List<Verdict> {
+  require next.size == selection.verdicts.size
+  claim result.size == next.size
+  claim every plant, verdict in next { verdict == :culled or result[plant] == verdict }
+  claim every founder: Size {
+    if selection.trial.pedigree.is_founder(founder)
+        and survives(selection.trial, selection.verdicts, founder) {
+      survives(selection.trial, result, founder)
+    }
+  }
+
   var spared: List<Verdict> = copy next
   for plant in selection.last_of_their_lines(next) { spared[plant] = selection.verdicts[plant] }
   spared

@@ -27,6 +27,11 @@ pub type Selection {
   claim @verdicts.count(verdict => verdict == :kept) <= @places
   claim @verdicts.size == @trial.seedlings.size
   claim every method except [adopt] { @verdicts == old @verdicts }
+  // Nor can a line be ended by a change of parentage.
+  claim every method {
+    @trial.pedigree == old @trial.pedigree
+      and @trial.seedlings.map(it => it.parents) == (old @trial).seedlings.map(it => it.parents)
+  }
 
 pub Selection is Json
 
@@ -127,12 +132,28 @@ pub fn Selection.changed_by(self, next: [Verdict]) -> List<Size> {
 
 // Those of the plants that haven't been culled, and descend from one of the founders.
 pub fn Selection.survivors_among(self, plants: [Size], founders: [Size]) -> List<Size> {
+  claim every plant: Size {
+    result.has(plant)
+      == (plants.has(plant)
+        and @verdicts.get(plant) != some(Verdict.culled)
+        and any founder in founders { descends(@trial, plant, founder) })
+  }
+
   lines = founders.map(founder => @trial.descendants_of(founder))
   plants.filter(plant => @verdicts[plant] != :culled and lines.any(line => line[plant]))
 }
 
 // The plants that `next` would cull, and that descend from a founder that it would lose.
 pub fn Selection.last_of_their_lines(self, next: [Verdict]) -> List<Size> {
+  require next.size == @verdicts.size
+  claim every plant in result { plant < next.size }
+  claim every plant, verdict in next {
+    result.has(plant)
+      == (verdict == :culled
+        and @verdicts[plant] != :culled
+        and any founder in @founders_lost_by(next) { descends(@trial, plant, founder) })
+  }
+
   @survivors_among(@changed_by(next), @founders_lost_by(next))
 }
 
