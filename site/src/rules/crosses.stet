@@ -1,9 +1,12 @@
 // Next season's crosses: the least related pairs of kept plants.
 import json { Json }
+import ./coancestry
 import ./kinship { Kinship, KinshipTable }
+import ./kinship_rounding { shown_kinship, shown_kinship_is_right }
 import ./pedigree { Parents }
 import ./scores { Score, best_first }
 import ./selection { Selection, Verdict }
+import ./trial { Trial }
 
 pub type Limit = Kinship where 0 < it <= 1, "Give a kinship above 0 and up to 1, such as 0.125."
 pub type Count = Int where it >= 1, "Give a whole number of at least 1."
@@ -21,31 +24,41 @@ pub data CrossRules is Json {
 pub data Cross { first: Size, second: Size, kinship: Kinship }
 
 // What the breeder relies on: two different kept plants, whose kinship is under the limit.
-pub spec fn is_sound(
-  cross: Cross,
-  selection: Selection,
-  table: KinshipTable,
-  limit: Limit,
-) -> Bool {
+pub spec fn is_sound(cross: Cross, selection: Selection, limit: Limit) -> Bool {
   (seedlings, verdicts) = (selection.trial.seedlings, selection.verdicts)
   cross.first != cross.second
     and verdicts.get(cross.first) == some(Verdict.kept)
     and verdicts.get(cross.second) == some(Verdict.kept)
-    and cross.kinship
-      == table.between(seedlings[cross.first].parents, seedlings[cross.second].parents)
+    and cross.kinship.units == shown_kinship(
+      selection.trial.pedigree,
+      seedlings[cross.first].parents,
+      seedlings[cross.second].parents,
+    )
     and cross.kinship < limit
 }
 
+// Whether the pair's exact kinship is under the limit, whatever figure was worked out for it.
+spec fn is_truly_under(cross: Cross, trial: Trial, limit: Limit) -> Bool {
+  (some(a), some(b)) =
+    (trial.seedlings.get(cross.first), trial.seedlings.get(cross.second)) else return false
+  exact = coancestry.of_seedlings(trial.pedigree, a.parents, b.parents)
+  exact.top * 10_000 < limit.units * exact.bottom
+}
+
+// No rounding lets a pair in that's really at or over the limit, however deep the pedigree is.
+pub proof fn sound_crosses_are_truly_under(cross: Cross, selection: Selection, limit: Limit) {
+  require is_sound(cross, selection, limit)
+  claim is_truly_under(cross, selection.trial, limit)
+
+  Trial { pedigree, seedlings, .. } = selection.trial
+  shown_kinship_is_right(pedigree, seedlings[cross.first].parents, seedlings[cross.second].parents)
+}
+
 // A pair is listed with its earlier plant first.
-pub spec fn is_eligible(
-  cross: Cross,
-  selection: Selection,
-  table: KinshipTable,
-  rules: CrossRules,
-) -> Bool {
+pub spec fn is_eligible(cross: Cross, selection: Selection, rules: CrossRules) -> Bool {
   seedlings = selection.trial.seedlings
   cross.first < cross.second
-    and is_sound(cross, selection, table, rules.limit)
+    and is_sound(cross, selection, rules.limit)
     and (rules.allows_unknown_parents
       or (seedlings[cross.first].parents.are_known()
         and seedlings[cross.second].parents.are_known()))
@@ -53,9 +66,10 @@ pub spec fn is_eligible(
 
 // Every pair of kept plants that the rules allow.
 pub fn allowed(selection: Selection, table: KinshipTable, rules: CrossRules) -> List<Cross> {
-  claim every cross in result { is_sound(cross, selection, table, rules.limit) }
+  proved require table.pedigree == selection.trial.pedigree
+  claim every cross in result { is_sound(cross, selection, rules.limit) }
   claim every cross: Cross {
-    if is_eligible(cross, selection, table, rules) { result.has(cross) }
+    if is_eligible(cross, selection, rules) { result.has(cross) }
   }
 
   seedlings = selection.trial.seedlings
@@ -65,7 +79,7 @@ pub fn allowed(selection: Selection, table: KinshipTable, rules: CrossRules) -> 
     for second in first + 1..seedlings.size {
       invariant every cross: Cross {
         is_done = cross.first < first or (cross.first == first and cross.second < second)
-        if is_done and is_eligible(cross, selection, table, rules) { crosses.has(cross) }
+        if is_done and is_eligible(cross, selection, rules) { crosses.has(cross) }
       }
 
       if selection.verdicts[second] != :kept { continue }
@@ -91,11 +105,12 @@ pub fn suggest(
   scores: [Score?],
   rules: CrossRules,
 ) -> List<Cross> {
-  claim every cross in result { is_sound(cross, selection, table, rules.limit) }
+  proved require table.pedigree == selection.trial.pedigree
+  claim every cross in result { is_sound(cross, selection, rules.limit) }
 
   // If any pair may be crossed, the list begins with one that's no more related.
   claim every cross: Cross {
-    if is_eligible(cross, selection, table, rules) {
+    if is_eligible(cross, selection, rules) {
       result.size > 0 and result[0].kinship <= cross.kinship
     }
   }

@@ -1,13 +1,10 @@
 // The kinship of two plants is the chance that a gene picked from each is the same one, inherited
 // from a shared ancestor. It's 0.25 for full siblings, 0.125 for half siblings and 0.0625 for first
 // cousins. Founders, and parents that nobody recorded, count as unrelated to each other.
+import ./kinship_rounding { certain, rounded, shown_kinship }
 import ./pedigree { Parents, Pedigree }
 
 pub type Kinship = Decimal(4)
-
-// Chances are counted in parts of this, which stays exact through 19 generations on each side.
-// Beyond that, a half is rounded up, so that a cross never looks safer than it is.
-const certain = 1 << 40
 
 type Chance = Int where 0 <= it <= certain
 
@@ -18,32 +15,46 @@ fn halfway(a: Chance, b: Chance) -> Chance {
 }
 
 // Each ancestor has a row, with its kinship to every earlier ancestor and then to itself.
-pub type KinshipTable { rows: List<List<Chance>> }
+// `pedigree` lets a proof tell which trial the table belongs to.
+pub type KinshipTable { pub readonly pedigree: ProofOnly<Pedigree>, rows: List<List<Chance>> }
+  claim @rows.size == @pedigree.ancestors.size and are_rows_of(@rows, @pedigree)
+
+spec fn are_rows_of(rows: [List<Chance>], pedigree: Pedigree) -> Bool {
+  every a in 0..rows.size {
+    rows[a].size == a + 1 and every b in 0..=a { rows[a][b] == rounded(pedigree, a, b) }
+  }
+}
 
 pub fn KinshipTable.new(pedigree: Pedigree) -> KinshipTable {
-  var table = KinshipTable { rows: [] }
+  claim result.pedigree == pedigree
+
+  var rows = List<List<Chance>>()
   for position, ancestor in pedigree.ancestors {
+    invariant rows.size == position and are_rows_of(rows, pedigree)
+
     parents = ancestor.parents
-    var row = List.filled_by(position, earlier => table.child_with(parents, Size(earlier)))
-    row.push(halfway(certain, table.lookup(parents.mother, parents.father)))
-    table.rows.push(row)
+    var row = List.filled_by(position, earlier => child_with(rows, parents, Size(earlier)))
+    row.push(halfway(certain, lookup(rows, parents.mother, parents.father)))
+    rows.push(row)
   }
 
-  table
+  KinshipTable { pedigree: proof_only(pedigree), rows }
 }
 
-fn KinshipTable.lookup(self, first: Size?, second: Size?) -> Chance {
+fn lookup(rows: [List<Chance>], first: Size?, second: Size?) -> Chance {
   (some(a), some(b)) = (first, second) else return 0
-  @rows[max(a, b)][min(a, b)]
+  rows[max(a, b)][min(a, b)]
 }
 
-fn KinshipTable.child_with(self, parents: Parents, other: Size?) -> Chance {
-  halfway(@lookup(parents.mother, other), @lookup(parents.father, other))
+fn child_with(rows: [List<Chance>], parents: Parents, other: Size?) -> Chance {
+  halfway(lookup(rows, parents.mother, other), lookup(rows, parents.father, other))
 }
 
 // The kinship of two different seedlings, given the parents of each.
 pub fn KinshipTable.between(self, a: Parents, b: Parents) -> Kinship {
-  to_kinship(halfway(@child_with(a, b.mother), @child_with(a, b.father)))
+  claim result.units == shown_kinship(@pedigree, a, b)
+
+  to_kinship(halfway(child_with(@rows, a, b.mother), child_with(@rows, a, b.father)))
 }
 
 fn to_kinship(chance: Chance) -> Kinship {
