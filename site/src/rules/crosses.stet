@@ -56,18 +56,49 @@ pub proof fn sound_crosses_are_truly_under(cross: Cross, selection: Selection, l
 
 // A pair is listed with its earlier plant first.
 pub spec fn is_eligible(cross: Cross, selection: Selection, rules: CrossRules) -> Bool {
-  seedlings = selection.trial.seedlings
   cross.first < cross.second
     and is_sound(cross, selection, rules.limit)
     and (rules.allows_unknown_parents
-      or (seedlings[cross.first].parents.are_known()
-        and seedlings[cross.second].parents.are_known()))
+      or (has_both_parents(selection.trial, cross.first)
+        and has_both_parents(selection.trial, cross.second)))
+}
+
+spec fn has_both_parents(trial: Trial, plant: Size) -> Bool {
+  trial.seedlings.get(plant)?.parents is some(Parents { mother: some(_), father: some(_) })
+}
+
+spec fn has_no_repeats(crosses: [Cross]) -> Bool {
+  every j in 0..crosses.size {
+    every i in 0..j {
+      crosses[i].first != crosses[j].first or crosses[i].second != crosses[j].second
+    }
+  }
+}
+
+spec fn is_least_related_first(crosses: [Cross]) -> Bool {
+  every j in 0..crosses.size {
+    every i in 0..j { crosses[i].kinship <= crosses[j].kinship }
+  }
+}
+
+// Whether pairs that are no more related have filled the list, or used up one of this one's
+// parents.
+spec fn is_crowded_out(cross: Cross, chosen: [Cross], rules: CrossRules) -> Bool {
+  ahead = chosen.filter(other => other.kinship <= cross.kinship)
+  ahead.size >= rules.most_crosses
+    or uses(ahead, cross.first) >= rules.most_per_parent
+    or uses(ahead, cross.second) >= rules.most_per_parent
+}
+
+spec fn uses(crosses: [Cross], plant: Size) -> Int {
+  crosses.count(cross => cross.first == plant or cross.second == plant)
 }
 
 // Every pair of kept plants that the rules allow.
 pub fn allowed(selection: Selection, table: KinshipTable, rules: CrossRules) -> List<Cross> {
   proved require table.pedigree == selection.trial.pedigree
-  claim every cross in result { is_sound(cross, selection, rules.limit) }
+  claim every cross in result { is_eligible(cross, selection, rules) }
+  claim has_no_repeats(result)
   claim every cross: Cross {
     if is_eligible(cross, selection, rules) { result.has(cross) }
   }
@@ -75,8 +106,14 @@ pub fn allowed(selection: Selection, table: KinshipTable, rules: CrossRules) -> 
   seedlings = selection.trial.seedlings
   var crosses = List<Cross>()
   for first, verdict in selection.verdicts {
+    invariant every cross in crosses { cross.first < first }
+
     if verdict != :kept { continue }
     for second in first + 1..seedlings.size {
+      invariant every cross in crosses {
+        cross.first < first or (cross.first == first and cross.second < second)
+      }
+
       invariant every cross: Cross {
         is_done = cross.first < first or (cross.first == first and cross.second < second)
         if is_done and is_eligible(cross, selection, rules) { crosses.has(cross) }
@@ -106,7 +143,18 @@ pub fn suggest(
   rules: CrossRules,
 ) -> List<Cross> {
   proved require table.pedigree == selection.trial.pedigree
-  claim every cross in result { is_sound(cross, selection, rules.limit) }
+  claim every cross in result { is_eligible(cross, selection, rules) }
+  claim has_no_repeats(result)
+  claim is_least_related_first(result)
+  claim result.size <= rules.most_crosses
+  claim every plant: Size { uses(result, plant) <= rules.most_per_parent }
+
+  // Only a cap keeps out a pair that may be crossed.
+  claim every cross: Cross {
+    if is_eligible(cross, selection, rules) {
+      result.has(cross) or is_crowded_out(cross, result, rules)
+    }
+  }
 
   // If any pair may be crossed, the list begins with one that's no more related.
   claim every cross: Cross {
@@ -125,10 +173,13 @@ pub fn suggest(
 
 // Goes down the candidates, and passes over any that would use a parent too often.
 fn share_out(candidates: [Cross], rules: CrossRules) -> List<Cross> {
+  proved require has_no_repeats(candidates) and is_least_related_first(candidates)
+  claim has_no_repeats(result) and is_least_related_first(result)
   claim every cross in result { candidates.has(cross) }
+  claim every cross in candidates { result.has(cross) or is_crowded_out(cross, result, rules) }
   claim result.first() == candidates.first()
   claim result.size <= rules.most_crosses
-  claim every plant: Size { times_used(result, plant) <= rules.most_per_parent }
+  claim every plant: Size { uses(result, plant) <= rules.most_per_parent }
 
   var chosen = List<Cross>()
   for cross in candidates {
