@@ -28,9 +28,16 @@ pub fn Reading.get(self, quality: Quality) -> Amount? {
   }
 }
 
+// Whether `mean` is within half a step of the true average of what was measured.
+pub spec fn is_average(mean: Int, readings: [Reading], quality: Quality) -> Bool {
+  measured = readings.filter_map(reading => reading.get(quality))
+  -measured.size <= 2 * (mean * measured.size - measured.sum()) <= measured.size
+}
+
 // The average of the readings that measured this quality, to the nearest step.
 pub fn average(readings: [Reading], quality: Quality) -> Int? {
   claim (result is none) == (every reading in readings { reading.get(quality) is none })
+  claim if result is some(mean) { is_average(mean, readings, quality) }
 
   // A gap can't drag the average below everything that was really measured.
   claim if result is some(mean) {

@@ -1,6 +1,6 @@
 // One season's seedlings, with their parentage and their measurements.
 import json { Json }
-import ./measures { Quality, Reading }
+import ./measures { Quality, Reading, is_average }
 import ./pedigree { Parents, Pedigree, is_in_line }
 
 // `standard` has the readings of the standard variety's plants on this bench.
@@ -17,7 +17,14 @@ pub data Seedling is Json {
 
 pub fn Seedling.all_readings(self) -> List<Reading> { @readings + @retastes }
 
+spec fn lack(readings: [Reading], quality: Quality) -> Bool {
+  every reading in readings { reading.get(quality) is none }
+}
+
 pub fn Seedling.measured(self, quality: Quality) -> Int? {
+  claim (result is none) == (lack(@readings, quality) and lack(@retastes, quality))
+  claim if result is some(mean) { is_average(mean, @readings + @retastes, quality) }
+
   measures.average(@all_readings(), quality)
 }
 
@@ -33,8 +40,24 @@ fn are_placed(seedlings: [Seedling], benches: Size, ancestors: Size) -> Bool {
   seedlings.all(seedling => seedling.bench < benches and seedling.parents.are_before(ancestors))
 }
 
+// Whether both the seedling and the standard on its bench were ever measured for this quality.
+pub spec fn has_lead(trial: Trial, plant: Size, quality: Quality) -> Bool {
+  seedling = trial.seedlings.get(plant) else return false
+  not (lack(seedling.readings, quality) and lack(seedling.retastes, quality))
+    and not lack(trial.benches[seedling.bench].standard, quality)
+}
+
 // A seedling's adjusted measurement, which is its lead over the standard on its own bench.
 pub fn Trial.lead(self, plant: Size, quality: Quality) -> Int? {
+  require plant < @seedlings.size
+  spec own = @seedlings[plant]
+  spec standard = @benches[own.bench].standard
+  claim (result is none) == not has_lead(self, plant, quality)
+  claim if (own.measured(quality), measures.average(standard, quality))
+      is (some(amount), some(usual)) {
+    result == some(amount - usual)
+  }
+
   seedling = @seedlings[plant]
   measures.lead(seedling.all_readings(), @benches[seedling.bench].standard, quality)
 }
