@@ -139,7 +139,7 @@ fn read_name(cell: Str) -> Text {
 // Pedigree programs write an unknown parent as 0.
 fn parent(cells: Map<Column, Text>, column: Column) -> Text? {
   name = try cells.get(column)
-  if name == "0" { none } else { name }
+  if name_key(name) == "0" { none } else { name }
 }
 
 fn measured_row(name: Str, cells: Map<Column, Text>) -> MeasuredRow? {

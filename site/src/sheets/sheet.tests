@@ -21,6 +21,11 @@ test "Japanese titles, full-width digits and tabs are read" {
   expect sheet.measurements[0].reading == Reading { sweetness: 112, firmness: 205 }
 }
 
+test "a parent written as 0 is unknown at either width" {
+  expect read_sheet("name,mother,father\nS1,0,０").parentage
+    == [ParentRow { name: "S1", mother: none, father: none }]
+}
+
 test "a download's apostrophe comes off each name, even in a sheet that it was pasted into" {
   rows = "bench,father,mother,name\n'3-4,'007, '=A1 ,'26-1"
   sheet = read_sheet(rows.replace(",", each(",", ";", "\t")))
