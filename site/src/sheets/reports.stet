@@ -4,7 +4,7 @@ import ../rules/crosses { Cross }
 import ../rules/measures { Quality }
 import ../rules/scores { Score }
 import ../rules/selection { Selection }
-import ../rules/trial { Trial }
+import ../rules/trial { Trial, has_lead }
 import ./marks { name_column }
 
 pub fn seedling_list(selection: Selection, scores: [Score?], plants: [Size]) -> Text {
@@ -25,6 +25,18 @@ pub fn seedling_list(selection: Selection, scores: [Score?], plants: [Size]) -> 
 }
 
 fn seedling_row(selection: Selection, plant: Size, score: Score?) -> List<Text> {
+  require plant < selection.verdicts.size
+  claim result.size == 12
+  claim every i, quality in Quality.all {
+    if selection.trial.seedlings[plant].measured(quality) is none { result[4 + 2 * i] == "" }
+  }
+
+  claim every i, quality in Quality.all {
+    if not has_lead(selection.trial, plant, quality) { result[5 + 2 * i] == "" }
+  }
+
+  claim if score is none { result[10] == "" }
+
   trial = selection.trial
   seedling = trial.seedlings[plant]
   var cells: List<Text> = [

@@ -159,6 +159,12 @@ fn measured_row(name: Str, cells: Map<Column, Text>) -> MeasuredRow? {
 
 // Reads a cell or a typed field. A gap is none, and anything else has to be a possible amount.
 pub fn read_amount(text: Str, quality: Quality) -> Amount? {
+  claim if gap_marks.has(name_key(text)) { succeeds and result is none }
+  claim if succeeds and not gap_marks.has(name_key(text)) { result is not none }
+
+  // Only a yield can be zero. For the others, a zero could only stand for a gap.
+  claim if succeeds and quality != :yield { result != 0 }
+
   plain = name_key(text)
   if gap_marks.has(plain) { return none }
   number = plain.to_float()
