@@ -87,3 +87,13 @@ test "verdicts carry over when the browser's storage is full, and undo can't rea
   tab.click("Start judging")
   expect tab.is_visible("S5: Waiting") and tab.is_visible("S3: Kept") and tab.is_disabled("Undo")
 }
+
+test "Enter can't carry over to fewer places than there are kept plants" {
+  tab = open_small_trial(verdicts: [:kept, :waiting, :kept, :waiting])
+  choose_newer_sheet(tab, ["S1,Aka,Beni", "S3,Aka,Line"])
+  for (places, filled) in [("1", "2 of 3 places filled"), ("2", "2 of 2 places filled")] {
+    tab.type("Available places", places)
+    tab.press("enter")
+    expect places_filled(tab) == filled
+  }
+}

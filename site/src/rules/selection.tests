@@ -25,3 +25,14 @@ test "a saved selection that keeps too many plants can't be read" {
   expect json.try_decode<Selection>(saved) == selection
   expect json.try_decode<Selection>(saved.replace(`"places":2`, `"places":1`)) is none
 }
+
+test "nor can one that breaks anything else that the proofs rely on" {
+  (sound, damaged) = each(
+    (`"mother":1,"father":2`, `"mother":1,"father":3`),  // Line is its own father.
+    (`"mother":0,"father":3`, `"mother":0,"father":4`),  // S3's father isn't in the pedigree.
+    (`"bench":1`, `"bench":2`),
+    (`"verdicts":["waiting",`, `"verdicts":[`),
+  )
+  saved = json.encode(Selection(small_trial(), 2))
+  expect json.try_decode<Selection>(saved.replace(sound, damaged)) is none
+}

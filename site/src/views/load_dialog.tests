@@ -227,7 +227,7 @@ fn large_sheet() -> Text {
   sheet
 }
 
-test "a thousand seedlings with a deep pedigree can be judged and crossed" {
+test "a thousand seedlings with a deep pedigree can be judged, crossed and carried over" {
   set_time_limit(120s)
   tab = open_small_trial(places: 40)
   tab.click("Load trial")
@@ -241,4 +241,9 @@ test "a thousand seedlings with a deep pedigree can be judged and crossed" {
   expect tab.count(css("tbody .link")) == 40
   tab.click("Crosses")
   expect tab.count(css(".crosses li")) == 12
+  choose_sheets(tab, [large_sheet().replace("P999,", "Q1,").replace("P", "ｐ")])
+  tab.click(css("dialog [type=checkbox]"))
+  expect tab.is_visible("Kept: P999.")
+  tab.click("Start judging")
+  expect places_filled(tab) == "39 of 40 places filled"
 }

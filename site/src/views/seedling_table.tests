@@ -18,7 +18,10 @@ test "a gap sorts last, and not where a zero would" {
   tab = open_small_trial()
   tab.click("Seedlings")
   tab.click(role(:button, "Yield"))
-  expect tab.texts(css("tbody .link"))[2..] == ["S3", "S4"]
+  sorted = tab.texts(css("tbody .link"))
+  expect sorted[2..] == ["S3", "S4"]
+  tab.click(role(:button, "Yield"))
+  expect tab.texts(css("tbody .link")) == [sorted[1], sorted[0], "S3", "S4"]
 }
 
 test "keys don't judge a card that's out of sight, and a name opens its card" {
