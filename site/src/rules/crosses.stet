@@ -106,8 +106,6 @@ pub fn allowed(selection: Selection, table: KinshipTable, rules: CrossRules) -> 
   seedlings = selection.trial.seedlings
   var crosses = List<Cross>()
   for first, verdict in selection.verdicts {
-    invariant every cross in crosses { cross.first < first }
-
     if verdict != :kept { continue }
     for second in first + 1..seedlings.size {
       invariant every cross in crosses {

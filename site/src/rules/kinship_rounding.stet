@@ -45,7 +45,10 @@ pub proof fn shown_kinship_is_right(pedigree: Pedigree, a: Parents, b: Parents) 
   claim exact.top * 10_000 < (shown + 1) * exact.bottom
   claim shown * exact.bottom * certain <= (exact.top * certain + slack * exact.bottom) * 10_000
 
+  // The figure is close on b's mother's side.
   child_is_close(pedigree, a, b.mother, slack - 1)
+
+  // It's close on the father's side too, and so is the mean of the two.
   child_is_close(pedigree, a, b.father, slack - 1)
   (mothers, fathers) =
     (rounded_for_child(pedigree, a, b.mother), rounded_for_child(pedigree, a, b.father))
@@ -113,6 +116,8 @@ proof fn child_is_close(pedigree: Pedigree, parents: Parents, other: Size?, slac
 
   Parents { mother, father } = parents
   rounded_is_close(pedigree, mother, other, slack - 1)
+
+  // The father's figure is as close as the mother's, so their mean is close too.
   rounded_is_close(pedigree, father, other, slack - 1)
   mean_is_close(
     rounded(pedigree, mother, other),
