@@ -137,15 +137,17 @@ view Dropped(trial: Trial) {
 
   if not @plants.is_empty() {
     <div class="alert warning dropped" role="status">
-      <p>
-        "The new trial lacks {@plants.size.with_noun("seedling", "seedlings")} of the open one, whose verdicts and retastes will be erased."
-      </p>
-      if not @kept.is_empty() {
-        <p><b>"Kept: {words.listed(@kept.map(plant => season.name(plant)))}."</b></p>
-      }
-      if not @others.is_empty() {
-        <p>"Not kept: {words.listed(@others.map(plant => season.name(plant)), most: 6)}."</p>
-      }
+      <div>
+        <p>
+          "The new trial lacks {@plants.size.with_noun("seedling", "seedlings")} of the open one, whose verdicts and retastes will be erased."
+        </p>
+        if not @kept.is_empty() {
+          <p><b>"Kept: {words.listed(@kept.map(plant => season.name(plant)))}."</b></p>
+        }
+        if not @others.is_empty() {
+          <p>"Not kept: {words.listed(@others.map(plant => season.name(plant)), most: 6)}."</p>
+        }
+      </div>
     </div>
   }
 }
