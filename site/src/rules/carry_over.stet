@@ -89,6 +89,16 @@ pub fn earlier_verdicts(trial: Trial, earlier: Selection) -> List<Verdict> {
     }
   }
 
+  // Retyping a name loses no verdict: the plant has that of an earlier one with the same name.
+  spec judged = earlier.trial.seedlings
+  claim every plant, seedling in trial.seedlings {
+    if any other in judged { name_key(other.name) == name_key(seedling.name) } {
+      any found, other in judged {
+        name_key(other.name) == name_key(seedling.name) and result[plant] == earlier.verdicts[found]
+      }
+    }
+  }
+
   earlier_plants(trial, earlier.trial).map(namesake => {
     if namesake is some(plant) { earlier.verdicts[plant] } else { Verdict.waiting }
   })
