@@ -18,6 +18,12 @@ The page opens on a made-up trial of 240 seedlings.
 3. **Settings** has the number of places, and the weights of the score.
 4. **Seedlings**, **Keep list** and **Crosses** can each be downloaded as CSV.
 
+## Carrying over
+
+Verdicts and retastes follow a plant's name, whatever its case or width, so E-12, e-12 and Ｅ-12 are one plant. If the newer sheets lack some seedlings, the dialog counts them and names every kept one before you start. If that would end a founder's line, you're asked first, and "Don't load" changes nothing.
+
+A founder that goes only because you corrected some plants' parents brings no question, since those plants never descended from it. If all of a founder's descendants in the newer sheets were culled, you're asked about those culls again.
+
 ## Loading a download
 
 **A keep list has only one generation of parentage,** which is each plant's mother and father. So when it's next season's parentage, load the older parentage with it. Otherwise those mothers and fathers are taken for unrelated founding varieties, and kinship can come out too low. A keep list has last season's benches and measurements too, so a plant on it that has no offspring in the new trial is queued again. To avoid that, load just its first three columns.
@@ -39,13 +45,33 @@ If the open trial shows a download's apostrophes, it was saved that way. Load it
 
 **Kept plants never outnumber the places.** This is proved of every selection that the page can hold, so it covers undo and lowering the places too. That a saved selection with too many is refused is tested.
 
-**Culling a founder's last surviving descendant brings a warning first.** It's proved that no change of verdicts ends a founder's line, as the pedigree gives it, until the warning has been asked for that founder and answered yes. That includes undo, redo and "Cull the rest". The warning's words are only tested, and so is building the pedigree from the sheets.
+**Culling a founder's last surviving descendant brings a warning first.** It's proved that no change of verdicts ends a founder's line, as the pedigree gives it, until the warning has been asked for that founder and answered yes. That includes undo, redo and "Cull the rest". The same is proved of carrying over to sheets that lack the last descendants. The warning's words are only tested, and so are which ancestors count as founders, and finding a founder again in newer sheets. Loading a trial without carrying over erases the open one, and the dialog says just that.
 
-**Suggested crosses stay under the kinship limit.** It's proved that each is a pair of different kept plants whose calculated kinship is under the limit. It's also proved that if any pair may be crossed, the list begins with a least related one. The order of the rest is only tested. So is the calculation of kinship, against textbook cases and a model that deals out genes in every possible way.
+**Suggested crosses stay under the kinship limit.** These are proved, for a pedigree of any size:
 
-**A missing measurement is never treated as zero.** It's proved that a gap doesn't change an average of readings or the weighted average in a score, and that a lead is missing exactly when the plant or its standard has no reading. Reading gaps from a sheet, scaling the leads, ranking, sorting, drawing and downloading are only tested.
+- Each cross is of two different kept plants, whose exact kinship in the trial's own pedigree is under the limit. "Exact" is the textbook definition, in fractions, in rules/coancestry.stet.
+- The calculated kinship is the exact one cut to four decimals, after a tiny rounding up. With a thousand ancestors, that adds at most 0.000000002.
+- A seedling with an unknown mother or father is left out, unless you tick the box.
+- No pair comes twice, either way round, and the least related come first.
+- The list keeps to "Crosses wanted" and "Most per parent". A pair that may be crossed is left out only if pairs that are no more related have used up one of those.
+
+Breaking ties by score is only tested.
+
+**A missing measurement is never treated as zero.** These are proved:
+
+- An average is that of just the readings and retastes that measured the quality.
+- A lead is the plant's average less that of the standard on its own bench, and is missing exactly when either has no reading.
+- A missing lead isn't scaled, and changes no other seedling's scaled lead.
+- A score is the weighted average of just the qualities that have a lead, and is missing exactly when none of those has any weight. In an order by score, a missing one comes last.
+- A cell with one of the marks for a gap is read as missing, and no sweetness or firmness is read as 0. A download's row has a blank for each missing figure.
+
+The scaling itself, to a mean of 50 and a deviation of 10, is only tested, and that it gives a number is checked on every call. Which marks mean a gap, the ranks, the tables' sorting and the drawing are only tested too.
+
+**Carrying over loses no verdict without saying so.** It's proved that a plant is matched to its earlier verdict whenever the sheets would take the two names for one, and that every earlier plant with no match is listed as dropped. Ignoring case and width, showing that list and saving the carried work are only tested.
 
 **A name in a keep list or a list of seedlings is read back as the same name.** This is only tested, on generated names made of whatever a spreadsheet treats specially. So is that crosses stay under the limit when the parentage came from a download.
+
+**Where the proofs stop.** Putting the sheets together as a trial is only tested. Shuffled and respelled sheets with 80 ancestors are compared with a separate model, for kinship, the pairs that may be crossed and the founders that a cull loses. Leads are compared in the same way, on sheets full of gaps. The proofs say nothing of a call that panics, and those about the page rest on Stet's experimental model of one.
 
 The founders' shares, and all that the screens show, are only tested. The page tests read them back from a trial of four seedlings that was worked out by hand.
 
@@ -57,12 +83,12 @@ The founders' shares, and all that the screens show, are only tested. The page t
 - Crosses are picked least related first, with a cap on how often a parent is used. That needn't give the lowest total.
 - A seedling with a gap is scored on its other qualities, and its card says so. If a bench's standard has no reading of a quality, nothing there is adjusted for it.
 - A yield of 0 is a real zero. A sweetness or a firmness of 0 is refused, since it must stand for a gap.
-- A mother or father written as 0 is unknown, even if a plant has that name.
+- A mother or father written as 0 or ０ is unknown, even if a plant has that name.
 - A plant that's an ancestor of a seedling isn't queued, even if it was measured.
 
 ## The code
 
-In site/src, `rules/` has the rules and their claims, `sheets/` reads and writes CSV, and `views/` draws. season.stet has what's saved, and judging.stet is the one way to change a verdict. The claim that the warning comes first is in app.stet.
+In site/src, `rules/` has the rules and their claims, `sheets/` reads and writes CSV, and `views/` draws. season.stet has what's saved, and judging.stet is the one way to change a verdict. The claims that the warnings come first are in app.stet.
 
 The page uses Stet's look, data_table, zoomable, undo, uploads, icons, dialog, toasts, tabs and shortcuts. These parts were left:
 
