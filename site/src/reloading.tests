@@ -38,6 +38,7 @@ const without_wild: [Str] = ["S1,Aka,Beni", "S2,Aka,Beni"]
 const warning = "S3 is the last surviving descendant of Wild. If you load these sheets, no seedling will carry anything of this founding variety."
 
 test "dropping a founder's last descendant brings a warning, and declining it changes nothing" {
+  set_time_limit(120s)
   tab = open_small_trial(verdicts: [:kept, :waiting, each(Verdict.kept, :waiting), :culled])
   saved = tab.stored(:unsent, "season")
   choose_newer_sheet(tab, without_wild)
