@@ -64,6 +64,16 @@ test "Shift JIS is read, and a workbook is turned away" {
     == ["1 row of parentage.", "It isn't a CSV file. In Excel, save it as “CSV UTF-8”."]
 }
 
+test "the dash that Japanese Excel saves is an unknown parent, and not a founding variety" {
+  tab = open_small_trial()
+  tab.click("Load trial")
+  dash: [u8] = [0x81, 0x5c]
+  drop(tab, "p.csv", concat([parentage, "\nP3,Aka,", dash]))
+  drop(tab, "m.csv", "{measurements}\nP3,1,11,2,500")
+  expect findings(tab)[0] == "3 seedlings on 2 benches, from 2 founding varieties."
+  expect findings(tab).has("A parent is unknown: P3.")
+}
+
 test "the page opens on the sample, whose example files load as they are" {
   tab = open_tab("/")
   expect tab.has_text(css(".notice"), "made-up") and places_filled(tab) == "8 of 24 places filled"
