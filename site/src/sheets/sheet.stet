@@ -35,9 +35,18 @@ fn column_titled(title: Str) -> Column? {
   }
 }
 
-const gap_marks = [
-  "", "-", "–", "—", "ー", ".", "?", "na", "n/a", "#n/a", "nan", "unknown", "不明", "欠測",
-]
+const gap_words = ["na", "n/a", "#n/a", "nan", "unknown", "不明", "欠測"]
+
+// A gap is a word for one, or has nothing but dashes, dots and question marks.
+fn is_gap(cell: Str) -> Bool {
+  key = name_key(cell)
+  gap_words.has(key) or unicode.trim_where(key, c => is_dash(c) or c is '.' | '?').is_empty()
+}
+
+// Japanese input also offers a minus, a long vowel and a ruled line as dashes.
+fn is_dash(c: Char) -> Bool {
+  unicode.category(c) == :dash_punctuation or c is '−' | 'ー' | '─' | '━'
+}
 
 pub fn read_sheet(text: Str) -> Sheet {
   separator = csv.guess_separator(text)
@@ -117,7 +126,7 @@ fn check_unit(title: Str, quality: Quality) {
 fn filled_cells(columns: [Column?], row: [Text]) -> Map<Column, Text> {
   var cells = Map<Column, Text>()
   for i, cell in row {
-    if gap_marks.has(name_key(cell)) { continue }
+    if is_gap(cell) { continue }
     if i >= columns.size {
       fail Problem { message: "The row has more cells than the header." }
     }
@@ -133,7 +142,7 @@ fn filled_cells(columns: [Column?], row: [Text]) -> Map<Column, Text> {
 // No name is a gap's mark, so '- didn't come from a download.
 fn read_name(cell: Str) -> Text {
   name = unmarked(cell)
-  if gap_marks.has(name_key(name)) { cell } else { name }
+  if is_gap(name) { cell } else { name }
 }
 
 // Pedigree programs write an unknown parent as 0.
@@ -159,15 +168,14 @@ fn measured_row(name: Str, cells: Map<Column, Text>) -> MeasuredRow? {
 
 // Reads a cell or a typed field. A gap is none, and anything else has to be a possible amount.
 pub fn read_amount(text: Str, quality: Quality) -> Amount? {
-  claim if gap_marks.has(name_key(text)) { succeeds and result is none }
-  claim if succeeds and not gap_marks.has(name_key(text)) { result is not none }
+  claim if is_gap(text) { succeeds and result is none }
+  claim if succeeds and not is_gap(text) { result is not none }
 
   // Only a yield can be zero. For the others, a zero could only stand for a gap.
   claim if succeeds and quality != :yield { result != 0 }
 
-  plain = name_key(text)
-  if gap_marks.has(plain) { return none }
-  number = plain.to_float()
+  if is_gap(text) { return none }
+  number = name_key(text).to_float()
     else fail Problem { message: "{quality.label} “{text}” isn't a number." }
   steps = (number * F64(10.pow(quality.decimals))).round().to_int()
   if steps is some(amount) and number >= 0.0 and quality.least <= amount <= quality.most {
