@@ -91,6 +91,11 @@ test "an impossible amount is refused" {
   expect read_amount("-0.2", :yield) fails Problem { .. }
 }
 
+test "a yield in kilograms isn't rounded to a real zero, even if its column gives no unit" {
+  expect problem_in("name,bench,yield\nS1,A,0.42")
+    == "Line 2: Yield 0.42 would be read as 0 g. Check its unit."
+}
+
 test "an amount reads back as it's shown" (amount: Amount, quality: Quality) {
   if quality.least <= amount <= quality.most {
     expect read_amount(quality.number(amount), quality) == amount
