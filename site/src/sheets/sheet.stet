@@ -174,6 +174,9 @@ pub fn read_amount(text: Str, quality: Quality) -> Amount? {
   // Only a yield can be zero. For the others, a zero could only stand for a gap.
   claim if succeeds and quality != :yield { result != 0 }
 
+  // Nothing that was measured is rounded away to nothing.
+  claim if succeeds and result == 0 { name_key(text).to_float() == 0.0 }
+
   if is_gap(text) { return none }
   number = name_key(text).to_float()
     else fail Problem { message: "{quality.label} “{text}” isn't a number." }
