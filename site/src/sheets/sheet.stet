@@ -182,6 +182,12 @@ pub fn read_amount(text: Str, quality: Quality) -> Amount? {
     else fail Problem { message: "{quality.label} “{text}” isn't a number." }
   steps = (number * F64(10.pow(quality.decimals))).round().to_int()
   if steps is some(amount) and number >= 0.0 and quality.least <= amount <= quality.most {
+    if amount == 0 and number != 0.0 {
+      fail Problem {
+        message: "{quality.label} {text} would be read as {quality.with_unit(0)}. Check its unit.",
+      }
+    }
+
     return Amount(amount)
   }
 
