@@ -44,6 +44,12 @@ test "whatever is assumed, left out or missing gets a note" {
   ]
 }
 
+test "a misspelled parent is named, though five true founders come before it" {
+  both = sheets("S1,Aka,Beni\nS2,Cho,Dai\nS3,Ebi,Aka\nS4,Akaa,Cho", "S1,A\nS2,A\nS3,A\nS4,A")
+  expect assemble(both, "Std").notes[0]
+    == "Named only as a parent, so taken as a founding variety: Aka, Beni, Cho, Dai, Ebi, Akaa."
+}
+
 test "sheets that contradict themselves are refused" {
   expect problem_with("S1,A,B\nS1,A,C", "S1,A") == "S1 is listed twice, with different parents."
   expect problem_with("S1,L,B\nL,M,\nM,,L", "S1,A") == "L is listed as its own ancestor."
