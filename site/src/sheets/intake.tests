@@ -50,6 +50,18 @@ test "a misspelled parent is named, though five true founders come before it" {
     == "Named only as a parent, so taken as a founding variety: Aka, Beni, Cho, Dai, Ebi, Akaa."
 }
 
+test "each guess at what a plant is gets named, however many there are" (families: u8) {
+  var parentage = "S,,", measurements = "S,A", guessed = List<Text>()
+  for i in 0..families {
+    parentage += "\nS{i},Founder{i}x,Parent{i}x\nParent{i}x,,"
+    measurements += "\nS{i},A\nParent{i}x,A\nCheck{i}x,A\nCheck{i}x,B"
+    guessed += ["Founder{i}x", "Parent{i}x", "Check{i}x"]
+  }
+
+  notes = assemble(sheets(parentage, measurements), "Std").notes.join(" ")
+  expect guessed.filter(name => not notes.contains(name)) == []
+}
+
 test "sheets that contradict themselves are refused" {
   expect problem_with("S1,A,B\nS1,A,C", "S1,A") == "S1 is listed twice, with different parents."
   expect problem_with("S1,L,B\nL,M,\nM,,L", "S1,A") == "L is listed as its own ancestor."
