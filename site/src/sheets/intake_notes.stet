@@ -8,7 +8,7 @@ import ./sheet { name_key }
 pub fn founder_notes(trial: Trial, family: Family) -> List<Text> {
   names = trial.pedigree.ancestors.map(ancestor => ancestor.name)
   unlisted = names.filter(name => not family.lists(name))
-  note("Named only as a parent, so taken as a founding variety", unlisted)
+  note("Named only as a parent, so taken as a founding variety", unlisted, most: unlisted.size)
 }
 
 // `measured` names every plant that's on a bench.
@@ -20,7 +20,7 @@ pub fn left_out_notes(trial: Trial, family: Family, measured: [Text]) -> List<Te
     not family.is_ancestor(name) and not benched.has(name_key(name))
   })
 
-  note("Left out, as a parent or a second check variety", others)
+  note("Left out, as a parent or a second check variety", others, most: others.size)
     + note("Left out, for want of a bench", unbenched)
 }
 
@@ -40,11 +40,10 @@ pub fn gap_notes(trial: Trial) -> List<Text> {
   notes
 }
 
-const names_in_a_note = 5
-
-// There's no note if there are no names.
-fn note(about: Str, names: [Text]) -> List<Text> {
+// There's no note if there are no names. Those beyond the first `most` are only counted, so a note
+// on a guess has to ask for them all, or the breeder couldn't check it.
+fn note(about: Str, names: [Text], most: Size = 5) -> List<Text> {
   if names.is_empty() { return [] }
-  if names.size <= names_in_a_note { return ["{about}: {names.join(", ")}."] }
-  ["{about}: {names[..names_in_a_note].join(", ")} and {names.size - names_in_a_note} more."]
+  if names.size <= most { return ["{about}: {names.join(", ")}."] }
+  ["{about}: {names[..most].join(", ")} and {names.size - most} more."]
 }
