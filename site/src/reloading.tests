@@ -33,6 +33,17 @@ test "a retyped name isn't taken for a missing plant" {
   expect ["s1: Kept", "S2: Waiting", "Ｓ３: Kept", "s４: Culled"].all(pot => tab.is_visible(pot))
 }
 
+test "sheets that lack an ancestor's parents say so, since its founders would vanish" {
+  tab = open_small_trial(verdicts: [:kept, :waiting, :kept, :waiting])
+  tab.click("Load trial")
+  seedlings = "S1,Aka,Beni,Sun\nS2,Aka,Beni,Sun\nS3,Aka,Line,Sun\nS4,Line,,Sun"
+  drop(tab, "newer.csv", "name,mother,father,bench\n{seedlings}\nAka,,,Sun\nAka,,,Shade")
+  tab.click(role(:checkbox))
+  expect tab.texts(css(".forgotten")) == [
+    "These sheets lack parents that the open trial has for Line. Add the older parentage, or kinship may come out too low and founders may go unnoticed.",
+  ]
+}
+
 const without_wild: [Str] = ["S1,Aka,Beni", "S2,Aka,Beni"]
 
 const warning = "S3 is the last surviving descendant of Wild. If you load these sheets, no seedling will carry anything of this founding variety."
