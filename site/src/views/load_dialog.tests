@@ -194,6 +194,28 @@ test "the plants on last season's keep list aren't taken for founders" {
   )
 }
 
+// The row of an ancestor whose parents are all there, half there or missing.
+fn ancestor_row(name: Str, parents: [Str], known: Int) -> Text {
+  if known == 0 { "" } else { "{name},{parents[..known].join(",")}" }
+}
+
+test "each ancestor that had more parents in the open trial is named, whoever it was there" {
+  set_time_limit(120s)
+  tab = open_small_trial()
+  for of_line in 0..=2 {
+    for of_seedling in 0..=2 {
+      older = [
+        ancestor_row("ＬＩＮＥ", ["Wild", "Beni"], of_line),
+        ancestor_row("s3", ["Aka", "Cho"], of_seedling),
+      ]
+      choose_sheets(tab, ["{titles}\nN1,Line,S3,1\n{older.join("\n")}\n{standards}"])
+      notice = tab.texts(css(".forgotten")).join("").replace("ＬＩＮＥ", "Line").replace("s3", "S3")
+      expect notice.contains("Line") == (of_line < 2) and notice.contains("S3") == (of_seedling < 2)
+      tab.click("Cancel")
+    }
+  }
+}
+
 test "verdicts carry over to the downloaded list of seedlings" {
   tab = keep_all_of_season_one()
   choose_sheets(tab, [download_from(tab, "Seedlings"), "{titles}\n{standards}"])
