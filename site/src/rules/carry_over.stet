@@ -2,7 +2,7 @@
 // those of the new one by name, so that the breeder's work isn't lost.
 import ../sheets/marks { unmarked }
 import ../sheets/sheet { name_key }
-import ./pedigree { Pedigree }
+import ./pedigree { Ancestor, Pedigree }
 import ./selection { Selection, Verdict, has_survivor, survives }
 import ./trial { Seedling, Trial, descends }
 
@@ -114,6 +114,17 @@ pub fn dropped_plants(trial: Trial, earlier: Trial) -> List<Size> {
 
   found = earlier_plants(trial, earlier)
   earlier.plants().filter(plant => not found.has(some(plant)))
+}
+
+// The ancestors that had more recorded parents in the earlier trial. Whatever they inherited from
+// those would count as unrelated to everything.
+pub fn with_forgotten_parents(pedigree: Pedigree, earlier: Trial) -> List<Ancestor> {
+  recorded = earlier.pedigree.ancestors.map(it => (name_key(it.name), it.parents.count_known()))
+    + earlier.seedlings.map(it => (name_key(it.name), it.parents.count_known()))
+  pedigree.ancestors.filter(ancestor => {
+    (key, known) = (name_key(ancestor.name), ancestor.parents.count_known())
+    recorded.any(it => it.0 == key and it.1 > known)
+  })
 }
 
 // The earlier founders that lose a surviving descendant with the dropped plants, and are left with

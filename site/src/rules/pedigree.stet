@@ -6,6 +6,8 @@ pub data Parents is Json { mother: Size? = none, father: Size? = none }
 
 pub fn Parents.are_known(self) -> Bool { @mother is not none and @father is not none }
 
+pub fn Parents.count_known(self) -> Int { [@mother, @father].count(parent => parent is not none) }
+
 pub fn Parents.are_before(self, position: Int) -> Bool {
   (@mother else -1) < position and (@father else -1) < position
 }

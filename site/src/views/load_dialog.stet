@@ -1,7 +1,7 @@
 // The dialog in which a breeder's own sheets become the trial.
 import widgets/dialog { AlertDialog }
 import ../judging
-import ../rules/carry_over { dropped_plants, earlier_verdicts }
+import ../rules/carry_over { dropped_plants, earlier_verdicts, with_forgotten_parents }
 import ../rules/selection { Places }
 import ../rules/trial { Trial }
 import ../screens
@@ -87,6 +87,7 @@ pub view LoadDialog(on.close) {
       </div>
       if not @chosen.is_empty() { <Findings preview={@preview}/> }
       if not season.is_sample {
+        if @preview is :ready(intake) { <ForgottenParents trial={intake.trial}/> }
         <label>
           <input type="checkbox" checked={edit @carries_over}/>
           "It's the same trial, so carry over my verdicts and retastes by name"
@@ -127,6 +128,18 @@ view Findings(preview: Preview) {
       }
     }
   </div>
+}
+
+// This applies to next season's trial too, whose parents are the open one's seedlings.
+view ForgottenParents(trial: Trial) {
+  live names = with_forgotten_parents(trial.pedigree, season.trial).map(ancestor => ancestor.name)
+
+  if not @names.is_empty() {
+    <p class="alert warning forgotten" role="status">
+      "These sheets lack parents that the open trial has for {words.listed(@names)}. "
+      "Add the older parentage, or kinship may come out too low and founders may go unnoticed."
+    </p>
+  }
 }
 
 // The plants that carrying over to this trial would drop. Every kept one is named.
