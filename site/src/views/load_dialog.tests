@@ -129,6 +129,15 @@ test "a carried cull that now ends a line warns, and declining it keeps the othe
     and tab.is_visible("S4: Culled")
 }
 
+test "no cull is lost if the page is closed while it asks about a carried one" {
+  tab = open_small_trial(verdicts: [:waiting, :culled, :kept, :culled])
+  load_corrected_sheet(tab)
+  tab.click("Start judging")
+  expect tab.is_visible("Lose Rare from the stock?")
+  tab.reload()
+  expect tab.is_visible("S2: Culled")
+}
+
 const titles = "name,mother,father,bench,sweetness,firmness,yield"
 const standards = "Std,,,1,10,2,400\nStd,,,2,10,2,400"
 
