@@ -30,6 +30,10 @@ claim before season.renew(seen, newer, _) {
   lost.is_empty() or agrees_to_drop(lost, _) returned true
 }
 
+// Only starting afresh makes a selection with no verdicts. Carried work is saved whole, so closing
+// the page can't leave half of it.
+claim never uses Selection.new except [season.begin]
+
 view Page() {
   <div class="page" on.keydown={if screens.showing == :queue { commands.press(event) }}>
     <header id="top" class="top-bar">
