@@ -3,8 +3,8 @@ import widgets/dialog
 import widgets/tabs
 import widgets/toasts
 import ./commands
-import ./founder_warning { agrees_to_drop, agrees_to_lose }
-import ./rules/carry_over { dropped_founders }
+import ./founder_warning { agrees_to_carry_culls, agrees_to_drop, agrees_to_lose }
+import ./rules/carry_over { culled_founders, dropped_founders }
 import ./rules/selection { Selection }
 import ./screens { Screen }
 import ./season
@@ -25,10 +25,18 @@ claim before Selection.adopt(_, _, warned_of) {
 claim never uses Selection.adopt except [season.adopt]
 
 // Nor does carrying over drop a founder's last descendants until the breeder has said yes.
-claim before season.renew(seen, newer, _) {
+claim before season.renew(seen, newer, _, _) {
   lost = dropped_founders(newer, seen)
   lost.is_empty() or agrees_to_drop(lost, _) returned true
 }
+
+// Nor do the carried culls end a line, unless the breeder has said yes to that.
+claim before season.renew(seen, newer, _, spared) {
+  culled = culled_founders(newer, seen)
+  culled.is_empty() or spared == culled or agrees_to_carry_culls(culled, _) returned true
+}
+
+claim never uses Selection.resumed except [season.renew]
 
 // Only starting afresh makes a selection with no verdicts. Carried work is saved whole, so closing
 // the page can't leave half of it.

@@ -10,13 +10,14 @@ import ./words
 pub fn agrees_to_lose(founders: [Size], next: [Verdict]) -> Bool {
   claim if result { dialog.confirm returned true }
 
-  await dialog.confirm(
-    question(founders),
-    detail: explanation(founders, season.selection.last_of_their_lines(next), "After this cull"),
-    accept: "Cull anyway",
-    decline: "Don't cull",
-    is_destructive: true,
-  )
+  await agrees_to_cull(season.trial, founders, season.selection.last_of_their_lines(next))
+}
+
+// Asks whether to carry over the culls of all that descends from these founders of the newer trial.
+pub fn agrees_to_carry_culls(founders: [Size], newer: Trial) -> Bool {
+  claim if result { dialog.confirm returned true }
+
+  await agrees_to_cull(newer, founders, newer.plants_from(founders))
 }
 
 // Asks whether to carry the verdicts over to a trial that lacks these founders' last descendants.
@@ -25,24 +26,40 @@ pub fn agrees_to_drop(founders: [Size], newer: Trial) -> Bool {
 
   plants = season.selection.survivors_among(dropped_plants(newer, season.trial), founders)
   await dialog.confirm(
-    question(founders),
-    detail: explanation(founders, plants, "If you load these sheets"),
+    question(season.trial, founders),
+    detail: explanation(season.trial, founders, plants, "If you load these sheets"),
     accept: "Load anyway",
     decline: "Don't load",
     is_destructive: true,
   )
 }
 
-fn question(founders: [Size]) -> Text { "Lose {season.founder_names(founders)} from the stock?" }
+fn agrees_to_cull(trial: Trial, founders: [Size], last_plants: [Size]) -> Bool {
+  await dialog.confirm(
+    question(trial, founders),
+    detail: explanation(trial, founders, last_plants, "After this cull"),
+    accept: "Cull anyway",
+    decline: "Don't cull",
+    is_destructive: true,
+  )
+}
 
-fn explanation(founders: [Size], last_plants: [Size], occasion: Str) -> Text {
-  descendants = last_plants.map(plant => season.name(plant))
+pub fn founder_names(trial: Trial, founders: [Size]) -> Text {
+  words.listed(founders.map(founder => trial.pedigree.name(founder)))
+}
+
+fn question(trial: Trial, founders: [Size]) -> Text {
+  "Lose {founder_names(trial, founders)} from the stock?"
+}
+
+fn explanation(trial: Trial, founders: [Size], last_plants: [Size], occasion: Str) -> Text {
+  descendants = last_plants.map(plant => trial.seedlings[plant].name)
   subject = match descendants {
     [only] => "{only} is the last surviving descendant"
     else => "{words.listed(descendants, most: 6)} are the last surviving descendants"
   }
 
-  names = season.founder_names(founders)
+  names = founder_names(trial, founders)
   variety = if founders.size == 1 { "this founding variety" } else { "these founding varieties" }
   "{subject} of {names}. {occasion}, no seedling will carry anything of {variety}."
 }

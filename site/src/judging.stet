@@ -2,8 +2,8 @@
 import extra/undo { History }
 import widgets/dialog
 import widgets/toasts
-import ./founder_warning { agrees_to_drop, agrees_to_lose }
-import ./rules/carry_over { dropped_founders, earlier_verdicts, sparing_founders }
+import ./founder_warning { agrees_to_carry_culls, agrees_to_drop, agrees_to_lose }
+import ./rules/carry_over { culled_founders, dropped_founders }
 import ./rules/queue { next_retaste }
 import ./rules/selection { Places, Verdict }
 import ./rules/trial { Trial }
@@ -93,21 +93,11 @@ pub fn carry_over_to(newer: Trial, places: Places) -> Bool {
   seen = copy season.selection
   lost = dropped_founders(newer, seen)
   if not lost.is_empty() and not await agrees_to_drop(lost, newer) { return false }
-  if not season.renew(seen, newer, places) {
-    report_other_tab()
-    return false
-  }
-
-  restore(earlier_verdicts(newer, seen))
-  true
-}
-
-// Gives a newly loaded trial its earlier verdicts. The harmless ones go first, so that they stay
-// even if the breeder says no to losing a founder.
-action restore(verdicts: List<Verdict>) {
-  skip if running
-
-  if await propose(sparing_founders(season.selection, verdicts)) { _ = await propose(verdicts) }
+  culled = culled_founders(newer, seen)
+  spared = if culled.is_empty() or await agrees_to_carry_culls(culled, newer) { [] } else { culled }
+  is_renewed = season.renew(seen, newer, places, spared)
+  if not is_renewed { report_other_tab() }
+  is_renewed
 }
 
 // Undo and redo are proposed like any other change, since they too can cull a last descendant or
@@ -143,7 +133,7 @@ fn judge(plants: [Size], verdict: Verdict, description: Str) {
   resume_queue()
 }
 
-// Every change to the verdicts comes through here. Returns whether it was made.
+// Every change to the open trial's verdicts comes through here. Returns whether it was made.
 fn propose(next: [Verdict]) -> Bool {
   seen = copy season.selection
   lost = seen.founders_lost_by(next)

@@ -2,7 +2,7 @@
 import json { Json }
 import storage
 import ./rules/ancestry { Ancestry, Mix }
-import ./rules/carry_over { with_earlier_retastes }
+import ./rules/carry_over { carried_over }
 import ./rules/crosses { CrossRules }
 import ./rules/kinship { Kinship, KinshipTable }
 import ./rules/scores { Weights, score_all }
@@ -10,7 +10,6 @@ import ./rules/queue { QueueOrder, line_up }
 import ./rules/selection { Outcome, Places, Selection, Verdict }
 import ./rules/trial { Trial }
 import ./sheets/sample
-import ./words
 import ./rules/measures { Reading }
 
 pub data Season is Json {
@@ -47,10 +46,6 @@ pub live queue = line_up(@selection, @order, @scores)
 pub live kept = @selection.kept()
 
 pub fn name(plant: Size) -> Text { @trial.seedlings[plant].name }
-
-pub fn founder_names(founders: [Size]) -> Text {
-  words.listed(founders.map(founder => @pedigree.name(founder)))
-}
 
 pub fn mix_of(plants: [Size]) -> Mix { @ancestry.mix_of(@trial.parents_of(plants)) }
 
@@ -103,12 +98,14 @@ pub fn begin(fresh: Trial, places: Places) {
   @replacements += 1
 }
 
-// Swaps in newer sheets of the trial, with its retastes but as yet no verdicts. If another tab has
-// changed the selection since it was `seen`, this changes nothing and returns false.
-pub fn renew(seen: Selection, newer: Trial, places: Places) -> Bool {
+// Swaps in newer sheets of the trial, with the breeder's work on them. If another tab has changed
+// the selection since it was `seen`, this changes nothing and returns false.
+pub fn renew(seen: Selection, newer: Trial, places: Places, spared: [Size]) -> Bool {
+  next = carried_over(newer, seen, places, spared)
+    else panic("the dialog asks for a place for each kept plant")
   is_renewed = @saved.change(it => {
     if it.selection != seen { return false }
-    it.selection = Selection(with_earlier_retastes(newer, seen.trial), places)
+    it.selection = next
     it.is_sample = false
     true
   })

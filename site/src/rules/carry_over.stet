@@ -3,7 +3,7 @@
 import ../sheets/marks { unmarked }
 import ../sheets/sheet { name_key }
 import ./pedigree { Ancestor, Pedigree }
-import ./selection { Selection, Verdict, has_survivor, survives }
+import ./selection { Places, Selection, Verdict, has_survivor, survives }
 import ./trial { Seedling, Trial, descends }
 
 // Where each name is among the earlier ones. Names match as they do within the sheets.
@@ -176,19 +176,53 @@ fn carried_on(trial: Trial, earlier: Selection) -> List<Size> {
   living
 }
 
-// The verdicts `next`, without the culls that would end a founder's line.
-pub fn sparing_founders(selection: Selection, next: [Verdict]) -> List<Verdict> {
-  require next.size == selection.verdicts.size
-  claim result.size == next.size
-  claim every plant, verdict in next { verdict == :culled or result[plant] == verdict }
+// The new trial's founders whose descendants would all arrive culled.
+pub fn culled_founders(trial: Trial, earlier: Selection) -> List<Size> {
   claim every founder: Size {
-    if selection.trial.pedigree.is_founder(founder)
-        and survives(selection.trial, selection.verdicts, founder) {
-      survives(selection.trial, result, founder)
+    result.has(founder)
+      == (trial.pedigree.is_founder(founder)
+        and not survives(trial, earlier_verdicts(trial, earlier), founder))
+  }
+
+  verdicts = earlier_verdicts(trial, earlier)
+  trial.pedigree.founders().filter(founder => not has_survivor(trial, verdicts, founder))
+}
+
+// The new trial with the earlier work on it. Culled descendants of the `spared` founders go back in
+// the queue. It's none if the kept plants don't fit the places.
+pub fn carried_over(
+  trial: Trial,
+  earlier: Selection,
+  places: Places,
+  spared: [Size],
+) -> Selection? {
+  spec carried = earlier_verdicts(trial, earlier)
+  claim (result is none) == (carried.count(verdict => verdict == :kept) > places)
+  claim if result is some(next) {
+    next.trial == with_earlier_retastes(trial, earlier.trial) and next.places == places
+  }
+
+  claim if result is some(next) {
+    every plant, verdict in carried {
+      is_spared = verdict == :culled and any founder in spared { descends(trial, plant, founder) }
+      next.verdicts[plant] == if is_spared { Verdict.waiting } else { verdict }
     }
   }
 
-  var spared: List<Verdict> = copy next
-  for plant in selection.last_of_their_lines(next) { spared[plant] = selection.verdicts[plant] }
-  spared
+  // A founder that the breeder chose to spare isn't lost.
+  claim if result is some(next) {
+    every founder in spared {
+      every plant in 0..carried.size {
+        if descends(trial, plant, founder) { next.verdicts[plant] != :culled }
+      }
+    }
+  }
+
+  requeued = trial.plants_from(spared)
+  judged = earlier_verdicts(trial, earlier)
+  verdicts = trial.plants().map(plant => {
+    if judged[plant] == :culled and requeued.has(plant) { Verdict.waiting } else { judged[plant] }
+  })
+
+  Selection.resumed(with_earlier_retastes(trial, earlier.trial), places, verdicts)
 }

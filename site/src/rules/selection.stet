@@ -42,6 +42,18 @@ pub fn Selection.new(take trial: Trial, places: Places) -> Selection {
   Selection { trial, places, verdicts }
 }
 
+// A selection that begins with verdicts. It's none if more plants are kept than there are places.
+pub fn Selection.resumed(take trial: Trial, places: Places, verdicts: [Verdict]) -> Selection? {
+  require verdicts.size == trial.seedlings.size
+  claim (result is none) == (verdicts.count(verdict => verdict == :kept) > places)
+  claim if result is some(resumed) {
+    resumed.trial == old trial and resumed.places == places and resumed.verdicts == verdicts
+  }
+
+  if count_kept(verdicts) > places { return none }
+  Selection { trial, places, verdicts }
+}
+
 fn count_kept(verdicts: [Verdict]) -> Size { verdicts.count(verdict => verdict == :kept) }
 
 pub fn Selection.kept(self) -> List<Size> {

@@ -90,3 +90,13 @@ pub fn Trial.descendants_of(self, founder: Size) -> List<Bool> {
   line = @pedigree.line_of(founder)
   @seedlings.map(seedling => seedling.parents.include_any(line))
 }
+
+// The seedlings that descend from any of the founders.
+pub fn Trial.plants_from(self, founders: [Size]) -> List<Size> {
+  claim every plant: Size {
+    result.has(plant) == any founder in founders { descends(self, plant, founder) }
+  }
+
+  lines = founders.map(founder => @descendants_of(founder))
+  @plants().filter(plant => lines.any(line => line[plant]))
+}

@@ -1,4 +1,5 @@
 // The half of a card that shows what keeping the seedling does to the breeding stock.
+import ../founder_warning { founder_names }
 import ../rules/ancestry { Mix, lineage_of }
 import ../season
 import ../words
@@ -105,7 +106,7 @@ view Cautions(plant: Size) {
 
   if season.selection.verdicts[plant] != :culled and not @last_of.is_empty() {
     <p class="alert danger">
-      "This is the last surviving descendant of {season.founder_names(@last_of)}."
+      "This is the last surviving descendant of {founder_names(season.trial, @last_of)}."
     </p>
   }
   if not season.trial.seedlings[plant].parents.are_known() {
