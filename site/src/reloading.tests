@@ -73,6 +73,14 @@ test "the warning comes first even if the sheets still have a culled descendant"
   expect tab.is_visible("S4: Waiting") and tab.is_visible("S1: Kept")
 }
 
+test "a founder that the breeder has already given up isn't asked about again" {
+  tab = open_small_trial(verdicts: [:kept, :waiting, :culled, :culled])
+  choose_newer_sheet(tab, without_wild + ["S3,Aka,Line", "S4,Line,"])
+  tab.click("Start judging")
+  expect tab.count(css("dialog")) == 0
+  expect tab.is_visible("S3: Culled") and tab.is_visible("S4: Culled")
+}
+
 test "there's no warning if a new seedling carries the founder on" {
   tab = open_small_trial(verdicts: [:kept, :waiting, :kept, :culled])
   choose_newer_sheet(tab, without_wild + ["S5,Aka,ＷＩＬＤ"])
