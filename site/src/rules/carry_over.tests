@@ -41,3 +41,31 @@ test "a saved name with an apostrophe gives way to one without, whichever comes 
   expect earlier.adopt([:culled, :kept, :waiting, :waiting], []) == :adopted
   expect earlier_verdicts(trial_of(["e-12", "S2", "S3", "S4"]), earlier)[0] == :kept
 }
+
+test "loading the same sheets again asks nothing and changes nothing" (verdicts: [Verdict; 4]) {
+  var earlier = Selection(small_trial(), 4)
+  expect earlier.adopt(verdicts, [0, 1, 2]) == :adopted
+  expect dropped_founders(small_trial(), earlier) == []
+  expect culled_founders(small_trial(), earlier) == []
+  expect carried_over(small_trial(), earlier, 4, []) == earlier
+}
+
+// A set of the four plants, with a bit for each.
+fn plants_in(bits: Int) -> List<Size> {
+  small_trial().plants().filter(plant => (bits >> plant) % 2 == 1)
+}
+
+test "one question names each founder that goes with the dropped plants, and there's no other" {
+  for culls in 0..16 {
+    var earlier = Selection(small_trial(), 1)
+    expect earlier.adopt(earlier.verdicts_with(plants_in(culls), :culled), [0, 1, 2]) == :adopted
+    for present in 1..16 {
+      (staying, going) = (plants_in(present), plants_in(15 - present))
+      var trial = small_trial()
+      trial.seedlings = staying.map(plant => earlier.trial.seedlings[plant])
+      expect dropped_founders(trial, earlier)
+        == earlier.founders_lost_by(earlier.verdicts_with(going, :culled))
+      expect culled_founders(trial, earlier) == []
+    }
+  }
+}
