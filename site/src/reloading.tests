@@ -68,9 +68,8 @@ test "the warning comes first even if the sheets still have a culled descendant"
   tab.click("Start judging")
   expect tab.is_visible(warning)
   tab.click("Load anyway")
-  expect tab.has_text(css("dialog"), "S4 is the last surviving descendant of Wild.")
-  tab.click("Don't cull")
-  expect tab.is_visible("S4: Waiting") and tab.is_visible("S1: Kept")
+  expect tab.count(css("dialog")) == 0
+  expect tab.is_visible("S4: Culled") and tab.is_visible("S1: Kept")
 }
 
 test "a founder that the breeder has already given up isn't asked about again" {

@@ -176,16 +176,36 @@ fn carried_on(trial: Trial, earlier: Selection) -> List<Size> {
   living
 }
 
-// The new trial's founders whose descendants would all arrive culled.
+// The new trial's founders whose descendants would all arrive culled, apart from those that have a
+// warning already: they were lost in the earlier trial, or go with its dropped plants.
 pub fn culled_founders(trial: Trial, earlier: Selection) -> List<Size> {
-  claim every founder: Size {
-    result.has(founder)
-      == (trial.pedigree.is_founder(founder)
-        and not survives(trial, earlier_verdicts(trial, earlier), founder))
+  claim every founder in result {
+    trial.pedigree.is_founder(founder)
+      and not survives(trial, earlier_verdicts(trial, earlier), founder)
+  }
+
+  claim every founder, namesake in earlier_ancestors(trial.pedigree, earlier.trial.pedigree) {
+    if trial.pedigree.is_founder(founder)
+        and not survives(trial, earlier_verdicts(trial, earlier), founder) {
+      result.has(founder)
+        != (namesake is some(was)
+          and earlier.trial.pedigree.is_founder(was)
+          and (not survives(earlier.trial, earlier.verdicts, was)
+            or dropped_founders(trial, earlier).has(was)))
+    }
   }
 
   verdicts = earlier_verdicts(trial, earlier)
-  trial.pedigree.founders().filter(founder => not has_survivor(trial, verdicts, founder))
+  found = earlier_ancestors(trial.pedigree, earlier.trial.pedigree)
+  dropped = dropped_founders(trial, earlier)
+  given_up = earlier.trial.pedigree.founders().filter(founder => {
+    dropped.has(founder) or not has_survivor(earlier.trial, earlier.verdicts, founder)
+  })
+
+  trial.pedigree.founders().filter(founder => {
+    is_given_up = found[founder] is some(namesake) and given_up.has(namesake)
+    not is_given_up and not has_survivor(trial, verdicts, founder)
+  })
 }
 
 // The new trial with the earlier work on it. Culled descendants of the `spared` founders go back in

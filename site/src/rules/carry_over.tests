@@ -69,3 +69,13 @@ test "one question names each founder that goes with the dropped plants, and the
     }
   }
 }
+
+test "sparing one founder doesn't bring back the plants of another that was given up" {
+  var earlier = Selection(small_trial(), 1)
+  expect earlier.adopt([:kept, :culled, :culled, :culled], [2]) == :adopted
+  var trial = small_trial()
+  trial.pedigree.ancestors.push(Ancestor { name: "Rare" })
+  trial.seedlings[1].parents.father = 4
+  expect culled_founders(trial, earlier) == [4]
+  expect carried_over(trial, earlier, 1, [4])?.verdicts == [:kept, :waiting, :culled, :culled]
+}
