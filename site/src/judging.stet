@@ -70,7 +70,7 @@ pub action cull_the_rest() {
     return
   }
 
-  if season.replacements != replacements { return report_other_tab() }
+  if season.replacements != replacements { return season.report_other_tab() }
   await judge(plants, :culled, "Culled {rest}.")
 }
 
@@ -78,14 +78,18 @@ pub action start_over() {
   skip if running
 
   detail = "Every seedling goes back in the queue."
-  if await dialog.confirm(
+  replacements = season.replacements
+  if not await dialog.confirm(
     "Clear all verdicts?",
     detail: detail,
     accept: "Clear them",
     is_destructive: true,
   ) {
-    await judge(season.trial.plants(), :waiting, "Cleared all verdicts.")
+    return
   }
+
+  if season.replacements != replacements { return season.report_other_tab() }
+  await judge(season.trial.plants(), :waiting, "Cleared all verdicts.")
 }
 
 // Moves the breeder's work to newer sheets of the same trial. Returns whether it did.
@@ -95,9 +99,7 @@ pub fn carry_over_to(newer: Trial, places: Places) -> Bool {
   if not lost.is_empty() and not await agrees_to_drop(lost, newer) { return false }
   culled = culled_founders(newer, seen)
   spared = if culled.is_empty() or await agrees_to_carry_culls(culled, newer) { [] } else { culled }
-  is_renewed = season.renew(seen, newer, places, spared)
-  if not is_renewed { report_other_tab() }
-  is_renewed
+  season.renew(seen, newer, places, spared)
 }
 
 // Undo and redo are proposed like any other change, since they too can cull a last descendant or
@@ -139,17 +141,12 @@ fn propose(next: [Verdict]) -> Bool {
   lost = seen.founders_lost_by(next)
   if not lost.is_empty() and not await agrees_to_lose(lost, next) { return false }
 
-  match season.adopt(seen, next, lost) {
-    some(:adopted) => return true
-    some(:no_place) =>
-      toasts.show("Every place is taken. Release a kept plant first.", kind: :warning)
-    some(:needs_warning) => panic("the warning named every founder that would be lost")
-    none => report_other_tab()
+  outcome = season.adopt(seen, next, lost) else return false
+  match outcome {
+    :adopted => return true
+    :no_place => toasts.show("Every place is taken. Release a kept plant first.", kind: :warning)
+    :needs_warning => panic("the warning named every founder that would be lost")
   }
 
   false
-}
-
-fn report_other_tab() {
-  toasts.show("Another tab changed the selection, so nothing was done.", kind: :warning)
 }

@@ -1,6 +1,7 @@
 // What the page keeps in the browser, and the figures that follow from it.
 import json { Json }
 import storage
+import widgets/toasts
 import ./rules/ancestry { Ancestry, Mix }
 import ./rules/carry_over { carried_over }
 import ./rules/crosses { CrossRules }
@@ -61,19 +62,25 @@ pub fn average_kinship(plants: [Size]) -> Kinship? {
   @kinships.average_within(@trial.parents_of(plants))
 }
 
-// `seen` is the selection that `next` was made from. If another tab has changed it since, this
-// changes nothing and returns none.
+// Every change to the selection comes through here. `seen` is the one that the breeder was shown.
+// If another tab has changed it since, this says so, changes nothing and returns none.
+fn change_seen<R: Owned>(seen: Selection, make_change: pure fn(edit Season) -> R) -> R? {
+  outcome = @saved.change(it => if it.selection == seen { some(make_change(edit it)) } else { none })
+  if outcome is none { report_other_tab() }
+  outcome
+}
+
+pub fn report_other_tab() {
+  toasts.show("Another tab changed the selection, so nothing was done.", kind: :warning)
+}
+
 pub fn adopt(seen: Selection, next: [Verdict], warned_of: [Size]) -> Outcome? {
-  @saved.change(it => if it.selection == seen {
-    some(it.selection.adopt(next, warned_of))
-  } else {
-    none
-  })
+  change_seen(seen, it => it.selection.adopt(next, warned_of))
 }
 
 // Returns false, and changes nothing, if more plants are kept than there would be places.
-pub fn configure(places: Places, chosen: Weights) -> Bool {
-  @saved.change(it => {
+pub fn configure(places: Places, chosen: Weights) -> Bool? {
+  change_seen(copy @selection, it => {
     if not it.selection.set_places(places) { return false }
     it.weights = chosen
     true
@@ -82,34 +89,37 @@ pub fn configure(places: Places, chosen: Weights) -> Bool {
 
 pub fn set_order(chosen: QueueOrder) { @saved.change(it => it.order = chosen) }
 
-pub fn add_retaste(plant: Size, reading: Reading) {
-  @saved.change(it => it.selection.add_retaste(plant, reading))
+// Returns whether the reading was saved.
+pub fn add_retaste(plant: Size, reading: Reading) -> Bool {
+  change_seen(copy @selection, it => it.selection.add_retaste(plant, reading)) is not none
 }
 
 pub fn remove_retaste(plant: Size, reading: Reading) {
-  @saved.change(it => it.selection.remove_retaste(plant, reading))
+  _ = change_seen(copy @selection, it => it.selection.remove_retaste(plant, reading))
 }
 
 pub fn set_cross_rules(rules: CrossRules) { @saved.change(it => it.cross_rules = rules) }
 
-// Erases the open trial. The breeder's weights and rules for crosses stay as they were.
-pub fn begin(fresh: Trial, places: Places) {
-  @saved.set(Season { ..@saved.value, selection: Selection(fresh, places), is_sample: false })
-  @replacements += 1
+// Erases the open trial, and returns whether it did.
+pub fn begin(fresh: Trial, places: Places) -> Bool {
+  replace_selection(copy @selection, Selection(fresh, places))
 }
 
-// Swaps in newer sheets of the trial, with the breeder's work on them. If another tab has changed
-// the selection since it was `seen`, this changes nothing and returns false.
+// Swaps in newer sheets of the trial, with the breeder's work on them. Returns whether it did.
 pub fn renew(seen: Selection, newer: Trial, places: Places, spared: [Size]) -> Bool {
   next = carried_over(newer, seen, places, spared)
     else panic("the dialog asks for a place for each kept plant")
-  is_renewed = @saved.change(it => {
-    if it.selection != seen { return false }
+  replace_selection(seen, next)
+}
+
+// The breeder's weights and rules for crosses stay as they were.
+fn replace_selection(seen: Selection, next: Selection) -> Bool {
+  outcome = change_seen(seen, it => {
     it.selection = next
     it.is_sample = false
-    true
   })
 
-  if is_renewed { @replacements += 1 }
-  is_renewed
+  if outcome is none { return false }
+  @replacements += 1
+  true
 }

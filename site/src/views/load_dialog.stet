@@ -56,12 +56,13 @@ pub view LoadDialog(on.close) {
 
   fn start() {
     (:ready(intake), some(count)) = (@preview, @places) else return
-    if not @carries_over {
+    is_loaded = if @carries_over {
+      await judging.carry_over_to(intake.trial, count)
+    } else {
       season.begin(intake.trial, count)
-    } else if not await judging.carry_over_to(intake.trial, count) {
-      return
     }
 
+    if not is_loaded { return }
     judging.resume_queue()
     screens.show(:queue)
     await on.close()

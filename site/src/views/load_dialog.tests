@@ -88,6 +88,9 @@ test "saved work that can't be read isn't passed over in silence" {
   tab.store(:unsent, "season", "damaged")
   tab.reload()
   expect tab.has_text(css(".notice.danger"), "couldn't be read")
+  choose_sheets(tab, [parentage, measurements])
+  tab.click("Start judging")
+  expect card_name(tab) == "P1" and tab.stored(:unsent, "season.unread") == "damaged"
 }
 
 // Next to the small trial, S1 is gone, S5 is new, and S2 turns out to be a child of Rare.

@@ -15,8 +15,7 @@ pub view ReadingsDialog(plant: Size, on.close) {
       return
     }
 
-    season.add_retaste(plant, reading)
-    on.close()
+    if season.add_retaste(plant, reading) { on.close() }
   }
 
   <Dialog aria-label="Readings" on.close={on.close()}>

@@ -14,7 +14,11 @@ pub view SettingsDialog(on.close) {
     count = @places else return
     if @weights.sweetness + @weights.firmness + @weights.yield == 0 {
       @problem = "Give at least one quality some weight."
-    } else if season.configure(count, @weights) {
+      return
+    }
+
+    has_room = season.configure(count, @weights) else return
+    if has_room {
       on.close()
     } else {
       @problem =
