@@ -103,6 +103,12 @@ test "keys judge one card each, even if they're held, and can't overfill the pla
   expect ["S3: Kept", "S1: Culled", "S2: To retaste", "S4: Waiting"].all(pot => tab.is_visible(pot))
 }
 
+test "a double click culls the card that's up, and not the next one too" {
+  tab = open_small_trial()
+  tab.double_click("Cull")
+  expect tab.is_visible("S3: Culled") and tab.is_visible("S1: Waiting")
+}
+
 test "hurried keys can't get past the warning" {
   tab = open_small_trial(verdicts: [:kept, :waiting, :waiting, :culled])
   for key in ["c", "c", "k", "enter"] { tab.press(key) }
