@@ -109,6 +109,27 @@ test "a double click culls the card that's up, and not the next one too" {
   expect tab.is_visible("S3: Culled") and tab.is_visible("S1: Waiting")
 }
 
+test "a double click saves just what one click does, wherever something else takes its place" {
+  set_time_limit(120s)
+  target = each("Keep", "Retaste", "Cull", "Remove retaste 1")
+  var saved = List<Text?>()
+  for is_double in [false, true] {
+    tab = open_small_trial()
+    for amount in ["800", "900"] {
+      tab.click("Add a reading")
+      tab.type("Yield (g)", amount)
+      tab.click("Add this reading")
+    }
+
+    if not tab.is_visible(target) { tab.click("Add a reading") }
+    if is_double { tab.double_click(target) } else { tab.click(target) }
+    saved.push(tab.stored(:unsent, "season"))
+    tab.close()
+  }
+
+  expect saved[0] == saved[1]
+}
+
 test "hurried keys can't get past the warning" {
   tab = open_small_trial(verdicts: [:kept, :waiting, :waiting, :culled])
   for key in ["c", "c", "k", "enter"] { tab.press(key) }
