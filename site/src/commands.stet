@@ -1,4 +1,4 @@
-// The queue's keyboard shortcuts.
+// The queue's keyboard shortcuts, and which presses count.
 import widgets/shortcuts { Command, Listener }
 import ./judging
 
@@ -27,3 +27,6 @@ pub fn press(key: KeyEvent) {
     :redo => judging.redo()
   }
 }
+
+// The rest of a double click would fall on whatever card or row the first click brought up.
+pub fn is_first_click(click: PointerEvent) -> Bool { click.click_count <= 1 }

@@ -1,5 +1,6 @@
 // The screen where the cards arrive.
 import icons { Icon }
+import ../commands { is_first_click }
 import ../judging
 import ../rules/queue { QueueOrder }
 import ../screens
@@ -104,17 +105,17 @@ view Choices(plant: Size) {
   live verdict = season.selection.verdicts[plant]
 
   <div class="choices">
-    <button class="cull" aria-label="Cull" disabled={@verdict == :culled} on.click={judging.cull()}>
+    <button class="cull" aria-label="Cull" disabled={@verdict == :culled} on.click={if is_first_click(event) { judging.cull() }}>
       <Icon name={icons.scissors}/>"Cull"<kbd class="wide-only">"C"</kbd>
     </button>
-    <button class="retaste" aria-label="Retaste" on.click={judging.retaste()}>
+    <button class="retaste" aria-label="Retaste" on.click={if is_first_click(event) { judging.retaste() }}>
       <Icon name={icons.rotate_ccw}/>"Retaste"<kbd class="wide-only">"R"</kbd>
     </button>
     <button
       class="primary"
       aria-label="Keep"
       disabled={@verdict == :kept or season.selection.is_full()}
-      on.click={judging.keep()}
+      on.click={if is_first_click(event) { judging.keep() }}
     >
       <Icon name={icons.sprout}/>"Keep"<kbd class="wide-only">"K"</kbd>
     </button>

@@ -1,6 +1,7 @@
 // The dialog in which a retaste's figures are entered.
 import icons { Icon }
 import widgets/dialog { Dialog }
+import ../commands { is_first_click }
 import ../rules/measures { Quality, Reading }
 import ../season
 import ../sheets/sheet { Problem, read_amount }
@@ -63,7 +64,7 @@ view EarlierReadings(plant: Size) {
           type="button"
           class="ghost icon"
           aria-label="Remove retaste {i + 1}"
-          on.click={season.remove_retaste(plant, reading)}
+          on.click={if is_first_click(event) { season.remove_retaste(plant, reading) }}
         >
           <Icon name={icons.x}/>
         </button>
