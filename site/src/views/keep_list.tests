@@ -32,3 +32,11 @@ test "a list of one plant, or of none, says so" {
   for target in ["Queue", "Keep", "Keep list"] { tab.click(target) }
   expect tab.texts(css(".stats dd")) == ["1 of 3", "2 of 3", "2.00", "No pair yet"]
 }
+
+test "a plant's whole ancestry shows, out to its last founder" {
+  set_time_limit(120s)
+  tab = open_small_trial(verdicts: [:waiting, :waiting, :kept, :waiting])
+  tab.click("Keep list")
+  (bar, cell) = (tab.bounding_box(css("td .mix-bar")), tab.bounding_box(css("td:has(.mix-bar)")))
+  expect bar.x + bar.width <= cell.x + cell.width
+}
