@@ -17,6 +17,26 @@ test "every screen fits a phone" {
   }
 }
 
+test "every bar of ancestry fits in what holds it, on any screen and at any width" {
+  set_time_limit(120s)
+  tab = open_small_trial(verdicts: [:kept, :waiting, :kept, :kept])
+  tab.click("Crosses")
+  tab.type("Kinship limit", "0.25")
+  for screen in ["Queue", "Keep list", "Crosses"] {
+    tab.click(screen)
+    for width in [360, 700, 1280, 1920] {
+      tab.resize(width, 800)
+      bars = tab.bounding_boxes(css(".mix-bar"))
+      expect not bars.is_empty()
+      for holder in tab.bounding_boxes(css(":has(> .mix-bar)")) {
+        for bar in bars.filter(bar => bar.overlaps(holder)) {
+          expect bar.x + bar.width <= holder.x + holder.width + 0.5
+        }
+      }
+    }
+  }
+}
+
 test "no screen breaks when another tab loads a smaller trial" {
   set_time_limit(120s)
   tab = open_tab("/")
