@@ -72,7 +72,7 @@ view Stock() {
 
 view KeptTable(plants: [Size]) {
   live rows = plants.map(plant => row_of(plant))
-  live columns = shared_columns() + [column("ancestry", "Ancestry", has_data: false)]
+  live columns = shared_columns() + [column("ancestry", "Ancestry", width: 180, has_data: false)]
   live table = data_table.table(@rows, row => row.name, @columns, is_paged: false)
 
   <data_table.Table table={@table} label="Keep list">
