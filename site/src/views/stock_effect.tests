@@ -39,3 +39,10 @@ test "a card counts the kept plants that are under the kinship limit with it" {
   tab.click("Queue")
   expect tab.texts(css(".partners")) == ["1 of 2 kept"]
 }
+
+test "the keyboard reaches a seedling's own ancestry, and its kinship with each kept plant" {
+  tab = open_small_trial(verdicts: [:kept, :kept, :kept, :waiting])
+  tab.press_in("All the figures", "enter")
+  expect tab.texts(css(".own-shares span")) == ["Beni 25%", "Wild 25%", "Unknown 50%"]
+  expect tab.texts(css(".all-kin span")) == ["S3 0.1250", "S1 0.0625", "S2 0.0625"]
+}
