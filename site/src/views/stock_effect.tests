@@ -1,4 +1,4 @@
-import test_tabs { css }
+import test_tabs { css, open_tab }
 import ../opening { open_small_trial }
 
 with test_tabs
@@ -45,4 +45,31 @@ test "the keyboard reaches a seedling's own ancestry, and its kinship with each 
   tab.press_in("All the figures", "enter")
   expect tab.texts(css(".own-shares span")) == ["Beni 25%", "Wild 25%", "Unknown 50%"]
   expect tab.texts(css(".all-kin span")) == ["S3 0.1250", "S1 0.0625", "S2 0.0625"]
+}
+
+test "each kept plant's card spells out all that hovering tells of it" {
+  set_time_limit(120s)
+  tab = open_tab("/")
+  tab.click("Crosses")
+  var squares = List<Text>()
+  for i in 1..=tab.count(css("[role=img] > rect")) {
+    squares.push(tab.name_of(css("[role=img] > rect:nth-of-type({i})")))
+  }
+
+  tab.click("Keep list")
+  kept = tab.texts(css("tbody .link"))
+  tab.click("Queue")
+  var pairs = List<Text>()
+  for name in kept {
+    tab.press_in("{name}: Kept", "enter")
+    tab.press_in("All the figures", "enter")
+    for kin in tab.texts(css(".all-kin span")) { pairs.push("{name} × {kin.replace(" ", ": ")}") }
+    shares = tab.texts(css(".own-shares span"))
+    expect shares.size == tab.count(css(".own-mix > span"))
+    for i, share in shares {
+      expect tab.attribute(css(".own-mix > :nth-child({i + 1})"), "title") == share
+    }
+  }
+
+  expect pairs.size == 8 * 7 and pairs.sorted() == squares.sorted()
 }
