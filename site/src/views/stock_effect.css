@@ -21,3 +21,5 @@
 .facts dt { color: var(--muted-foreground); font-weight: 400; }
 .facts dd { margin: 0; text-align: end; font-variant-numeric: tabular-nums; }
 .relatives { display: flex; flex-wrap: wrap; justify-content: end; gap: 0.25rem; }
+.all-figures { margin: 0; border: 0; font-size: 0.88rem; }
+.all-figures h4 { margin-block: 0.6rem 0.2rem; font: 600 0.82rem var(--font-sans); }

@@ -1,6 +1,7 @@
 // The half of a card that shows what keeping the seedling does to the breeding stock.
 import ../founder_warning { founder_names }
 import ../rules/ancestry { Mix, lineage_of }
+import ../rules/kinship { Kinship }
 import ../season
 import ../words
 import ./mix_bar { MixBar, Swatch }
@@ -14,6 +15,7 @@ pub view StockEffect(plant: Size) {
     <Shift plant={plant} others={@others}/>
     if not @others.is_empty() { <Relatives plant={plant} others={@others}/> }
     <Cautions plant={plant}/>
+    <AllFigures plant={plant} others={@others}/>
   </section>
 }
 
@@ -31,6 +33,8 @@ fn effect_of(own: Mix, without: Mix, along: Mix) -> Effect {
   if to < from { :narrows } else if to > from { :broadens } else { :holds }
 }
 
+const breadth_meaning = "How many founders would give the same variety, if their shares were equal"
+
 view Shift(plant: Size, others: [Size]) {
   live own = season.mix_of([plant])
   live without = season.mix_of(others)
@@ -40,10 +44,7 @@ view Shift(plant: Size, others: [Size]) {
   <div>
     <p class="effect {@effect.tone}">{@effect.words}</p>
     if @along.breadth() is some(to) {
-      <p
-        class="breadth muted"
-        title="How many founders would give the same variety, if their shares were equal"
-      >
+      <p class="breadth muted" title={breadth_meaning}>
         "Effective founders: "
         if @without.breadth() is some(from) { "{from} → " }
         "{to}"
@@ -72,11 +73,12 @@ view Shift(plant: Size, others: [Size]) {
 
 const relatives_shown = 3
 
+fn closest_first(plant: Size, others: [Size]) -> List<(Size, Kinship)> {
+  others.map(other => (other, season.kinship(plant, other))).sorted_by(pair => -pair.1.units)
+}
+
 view Relatives(plant: Size, others: [Size]) {
-  live relatives = others
-    .map(other => (other, season.kinship(plant, other)))
-    .filter(pair => pair.1 > 0)
-    .sorted_by(pair => -pair.1.units)
+  live relatives = closest_first(plant, others).filter(pair => pair.1 > 0)
 
   <dl class="facts">
     <dt>"Average kinship of the stock"</dt>
@@ -96,6 +98,34 @@ view Relatives(plant: Size, others: [Size]) {
       "{others.count(other => season.may_cross(plant, other))} of {others.size} kept"
     </dd>
   </dl>
+}
+
+// What the bars and the kinship chart tell only to a mouse that rests on them.
+view AllFigures(plant: Size, others: [Size]) {
+  live own = season.mix_of([plant])
+
+  <details class="all-figures">
+    <summary>"All the figures"</summary>
+    <h4>"Its own ancestry"</h4>
+    <p class="legend own-shares">
+      for i, founder in season.ancestry.founders if @own.shares[i] > 0.0 key founder {
+        <span>
+          <Swatch index={i}/>"{season.pedigree.name(founder)} {words.percent(@own.shares[i])}"
+        </span>
+      }
+      if @own.unknown() > 0.0 { <span>"Unknown {words.percent(@own.unknown())}"</span> }
+    </p>
+    if not others.is_empty() {
+      <h4>"Its kinship with each kept plant"</h4>
+      <p class="legend all-kin">
+        for (other, amount) in closest_first(plant, others) key other {
+          <span>"{season.name(other)} {amount}"</span>
+        }
+      </p>
+    }
+    <h4>"Effective founders"</h4>
+    <p class="legend">"{breadth_meaning}."</p>
+  </details>
 }
 
 view Cautions(plant: Size) {
