@@ -9,12 +9,25 @@ It has no server, and saves your work in the browser. It's written in Stet, whos
     stet test           # runs the tests
     stet release        # writes the site to site/dist
 
+## Questions for the owner
+
+Each of these can do harm, and the brief doesn't settle it.
+
+1. **Should a download keep the whole pedigree?** A keep list has one generation, so used alone as next season's parentage it lets related plants be crossed. The page says so only if last season's trial is still open. Its leftover plants are also queued again, where they count as surviving descendants. A download of just the full parentage would mend both.
+2. **Which words mean an unknown or a selfed parent?** OP, self and なし are taken for founding varieties, so their seedlings are crossed as if both parents were known. The dialog lists them, and could read them or refuse them instead.
+3. **Should erasing a trial need a yes?** Loading without carrying over has only a line of warning, and Enter goes ahead. No download brings the verdicts back.
+4. **Should a retaste be carried over if the newer sheets may already count it?** It's carried now. So a downloaded average of 700 g and a retaste of 800 g comes back as 775 g, and not 750 g.
+5. **Should correcting parents bring the founder's warning?** It doesn't now, even if a slip in the newer sheets is what removes the founder.
+6. **Should two files with one name both be read?** The second replaces the first, which suits a correction, but not two seasons' parentage.csv.
+7. **Does the limit need five decimals?** It takes four, so 0.03125 is refused with a notice, and the list and its download keep to the limit that was there before.
+8. **Should a seedling with gaps rank with the rest?** One that's measured for a single quality can now head the queue.
+
 ## Using it
 
 The page opens on a made-up trial of 240 seedlings.
 
 1. **Load trial** takes your own CSV files, and has examples to download. Parentage has the columns `name, mother, father`. Measurements have `name, bench, sweetness, firmness, yield`, in °Bx, N and g, with rows for the standard variety on each bench. One file may have both. Shift JIS and titles such as 系統名 and 糖度 are read too. If you load newer sheets of the same trial, you can carry your verdicts over.
-2. In the **Queue**, keep (K), cull (C) or retaste (R) each card. A retaste goes to the back, and "Add a reading" takes its new figures. Any pot on the bench map opens its card, and Ctrl+Z undoes a verdict until the page is reloaded.
+2. In the **Queue**, keep (K), cull (C) or retaste (R) each card. A retaste goes to the back, and "Add a reading" takes its new figures. "All the figures" has its ancestry and its kinship with each kept plant. Any pot on the bench map opens its card, and Ctrl+Z undoes a verdict until the page is reloaded.
 3. **Settings** has the number of places, and the weights of the score.
 4. **Seedlings**, **Keep list** and **Crosses** can each be downloaded as CSV.
 
@@ -22,7 +35,9 @@ The page opens on a made-up trial of 240 seedlings.
 
 Verdicts and retastes follow a plant's name, whatever its case or width, so E-12, e-12 and Ｅ-12 are one plant. If the newer sheets lack some seedlings, the dialog counts them and names every kept one before you start. If that would end a founder's line, you're asked first, and "Don't load" changes nothing.
 
-A founder that goes only because you corrected some plants' parents brings no question, since those plants never descended from it. If all of a founder's descendants in the newer sheets were culled, you're asked about those culls again.
+A founder that goes only because you corrected some plants' parents brings no question, since those plants never descended from it. If the newer sheets leave a founder with only culled descendants, you're asked about those culls, and "Don't cull" puts them back in the queue. You aren't asked about a founder that you've already given up. Nothing is saved until every question is answered.
+
+Whether or not you carry over, the dialog names each ancestor that has fewer parents in the sheets than in the open trial.
 
 ## Loading a download
 
@@ -45,7 +60,7 @@ If the open trial shows a download's apostrophes, it was saved that way. Load it
 
 **Kept plants never outnumber the places.** This is proved of every selection that the page can hold, so it covers undo and lowering the places too. That a saved selection with too many is refused is tested.
 
-**Culling a founder's last surviving descendant brings a warning first.** It's proved that no change of verdicts ends a founder's line, as the pedigree gives it, until the warning has been asked for that founder and answered yes. That includes undo, redo and "Cull the rest". The same is proved of carrying over to sheets that lack the last descendants. The warning's words are only tested, and so are which ancestors count as founders, and finding a founder again in newer sheets. Loading a trial without carrying over erases the open one, and the dialog says just that.
+**Culling a founder's last surviving descendant brings a warning first.** It's proved that no change of verdicts ends a founder's line, as the pedigree gives it, until the warning has been asked for that founder and answered yes. That includes undo, redo and "Cull the rest". The same is proved of carrying over to sheets that lack the last descendants, or in which they're all culled. The warning's words are only tested, and so are which ancestors count as founders, and finding a founder again in newer sheets. Loading a trial without carrying over erases the open one, and the dialog says just that.
 
 **Suggested crosses stay under the kinship limit.** These are proved, for a pedigree of any size:
 
@@ -63,17 +78,19 @@ Breaking ties by score is only tested.
 - A lead is the plant's average less that of the standard on its own bench, and is missing exactly when either has no reading.
 - A missing lead isn't scaled, and changes no other seedling's scaled lead.
 - A score is the weighted average of just the qualities that have a lead, and is missing exactly when none of those has any weight. In an order by score, a missing one comes last.
-- A cell with one of the marks for a gap is read as missing, and no sweetness or firmness is read as 0. A download's row has a blank for each missing figure.
+- A cell with one of the marks for a gap is read as missing, no sweetness or firmness is read as 0, and a yield is read as 0 only if that's what was written. A download's row has a blank for each missing figure.
 
 The scaling itself, to a mean of 50 and a deviation of 10, is only tested, and that it gives a number is checked on every call. Which marks mean a gap, the ranks, the tables' sorting and the drawing are only tested too.
 
-**Carrying over loses no verdict without saying so.** It's proved that a plant is matched to its earlier verdict whenever the sheets would take the two names for one, and that every earlier plant with no match is listed as dropped. Ignoring case and width, showing that list and saving the carried work are only tested.
+**Carrying over loses no verdict without saying so.** It's proved that a plant is matched to its earlier verdict whenever the sheets would take the two names for one, and that every earlier plant with no match is listed as dropped. It's proved too that the new selection has each matched plant's verdict and retastes, apart from the culls that you chose to take back. Ignoring case and width, showing that list and writing the selection to the browser's storage are only tested.
+
+**A tab never changes a selection that it hasn't shown.** If another tab got there first, it says so and does nothing. This is only tested, on a tab that missed the other's change.
 
 **A name in a keep list or a list of seedlings is read back as the same name.** This is only tested, on generated names made of whatever a spreadsheet treats specially. So is that crosses stay under the limit when the parentage came from a download.
 
 **Where the proofs stop.** Putting the sheets together as a trial is only tested. Shuffled and respelled sheets with 80 ancestors are compared with a separate model, for kinship, the pairs that may be crossed and the founders that a cull loses. Leads are compared in the same way, on sheets full of gaps. The proofs say nothing of a call that panics, and those about the page rest on Stet's experimental model of one.
 
-The founders' shares, and all that the screens show, are only tested. The page tests read them back from a trial of four seedlings that was worked out by hand.
+The founders' shares, finding the ancestors whose parents were forgotten, and all that the screens show, are only tested. The page tests read them back from a trial of four seedlings that was worked out by hand.
 
 ## Where the brief was silent
 
@@ -82,9 +99,11 @@ The founders' shares, and all that the screens show, are only tested. The page t
 - A seedling with an unknown parent would look unrelated to everything, so it's left out of the crosses unless you tick a box.
 - Crosses are picked least related first, with a cap on how often a parent is used. That needn't give the lowest total.
 - A seedling with a gap is scored on its other qualities, and its card says so. If a bench's standard has no reading of a quality, nothing there is adjusted for it.
-- A yield of 0 is a real zero. A sweetness or a firmness of 0 is refused, since it must stand for a gap.
+- A yield of 0 is a real zero, and one that would round to 0 is refused, since it's likely in kilograms. A sweetness or a firmness of 0 is refused, since it must stand for a gap.
+- A cell with nothing but dashes, dots or question marks is a gap, and so are NA, N/A, #N/A, NaN, unknown, 不明 and 欠測.
 - A mother or father written as 0 or ０ is unknown, even if a plant has that name.
 - A plant that's an ancestor of a seedling isn't queued, even if it was measured.
+- A held key or a double click judges just one card.
 
 ## The code
 
@@ -92,7 +111,7 @@ In site/src, `rules/` has the rules and their claims, `sheets/` reads and writes
 
 The page uses Stet's look, data_table, zoomable, undo, uploads, icons, dialog, toasts, tabs and shortcuts. These parts were left:
 
-- **tooltips**, since the hints are on hundreds of dots and squares, for which the browser's own titles will do.
+- **tooltips**, since the hints are on hundreds of dots and squares, for which the browser's own titles will do. The keyboard finds their figures on the cards.
 - **combobox** for the standard variety, since it's usually guessed, and otherwise comes early in a plain select.
 - **data_table** for the crosses, which are a numbered list whose order has to match the chart.
 - **tree_view** for ancestry, since a tree repeats each shared ancestor, and the bars show the shares directly.
