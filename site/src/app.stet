@@ -36,6 +36,11 @@ claim before season.renew(seen, newer, _, spared) {
   culled.is_empty() or spared == culled or agrees_to_carry_culls(culled, _) returned true
 }
 
+// A carried cull is taken back only if the breeder said no to it.
+claim before season.renew(_, _, _, spared) {
+  spared.is_empty() or agrees_to_carry_culls(spared, _) returned false
+}
+
 claim never uses Selection.resumed except [season.renew]
 
 // Only starting afresh makes a selection with no verdicts. Carried work is saved whole, so closing

@@ -65,7 +65,8 @@ pub fn average_kinship(plants: [Size]) -> Kinship? {
 // Every change to the selection comes through here. `seen` is the one that the breeder was shown.
 // If another tab has changed it since, this says so, changes nothing and returns none.
 fn change_seen<R: Owned>(seen: Selection, make_change: pure fn(edit Season) -> R) -> R? {
-  outcome = @saved.change(it => if it.selection == seen { some(make_change(edit it)) } else { none })
+  outcome =
+    @saved.change(it => if it.selection == seen { some(make_change(edit it)) } else { none })
   if outcome is none { report_other_tab() }
   outcome
 }
@@ -78,7 +79,8 @@ pub fn adopt(seen: Selection, next: [Verdict], warned_of: [Size]) -> Outcome? {
   change_seen(seen, it => it.selection.adopt(next, warned_of))
 }
 
-// Returns false, and changes nothing, if more plants are kept than there would be places.
+// Returns false if more plants are kept than there would be places, and none if another tab has
+// changed the selection. Either way, it changes nothing.
 pub fn configure(places: Places, chosen: Weights) -> Bool? {
   change_seen(copy @selection, it => {
     if not it.selection.set_places(places) { return false }

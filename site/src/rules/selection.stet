@@ -1,4 +1,4 @@
-// The breeder's verdict on each seedling. Verdicts change only through `Selection.adopt`, so a
+// The breeder's verdict on each seedling. A selection's verdicts change only through `adopt`, so a
 // single cull, a mass cull, an undo and a redo all meet the same rules.
 import json { Json }
 import ./measures { Reading }

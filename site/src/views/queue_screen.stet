@@ -105,10 +105,19 @@ view Choices(plant: Size) {
   live verdict = season.selection.verdicts[plant]
 
   <div class="choices">
-    <button class="cull" aria-label="Cull" disabled={@verdict == :culled} on.click={if is_first_click(event) { judging.cull() }}>
+    <button
+      class="cull"
+      aria-label="Cull"
+      disabled={@verdict == :culled}
+      on.click={if is_first_click(event) { judging.cull() }}
+    >
       <Icon name={icons.scissors}/>"Cull"<kbd class="wide-only">"C"</kbd>
     </button>
-    <button class="retaste" aria-label="Retaste" on.click={if is_first_click(event) { judging.retaste() }}>
+    <button
+      class="retaste"
+      aria-label="Retaste"
+      on.click={if is_first_click(event) { judging.retaste() }}
+    >
       <Icon name={icons.rotate_ccw}/>"Retaste"<kbd class="wide-only">"R"</kbd>
     </button>
     <button
