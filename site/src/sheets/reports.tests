@@ -47,6 +47,10 @@ test "any name in a list is read back as that name" (spellings: [Spelling; 4]) {
   expect_read_back(names[0], names[1], names[2], names[3])
 }
 
+test "semicolons and line breaks in its names don't make a list unreadable" {
+  expect_read_back("26-1", ";\n26-1", ";\n26-1", ";26-1")
+}
+
 test "every name of up to three pieces is read back" {
   for a in 0..pieces.size {
     for b in 0..pieces.size {
