@@ -21,6 +21,16 @@ test "Japanese titles, full-width digits and tabs are read" {
   expect sheet.measurements[0].reading == Reading { sweetness: 112, firmness: 205 }
 }
 
+test "whatever its quoted cells hold, a sheet is split as its header is" {
+  (separator, other) = (each(",", ";", "\t", "|"), each(",", ";", "\t", "|"))
+  for lines in 0..6 {
+    notes = "\"{"{other}\nx".repeat(lines)}{other}\""
+    rows = [["name", "notes", "more", "bench"], ["\"S1\"", notes, notes, "\"A\""]]
+    expect read_sheet(rows.map(row => row.join(separator)).join("\r\n")).measurements
+      == [MeasuredRow { name: "S1", bench: "A", reading: Reading {} }]
+  }
+}
+
 test "a parent written as 0 is unknown at either width" {
   expect read_sheet("name,mother,father\nS1,0,０").parentage
     == [ParentRow { name: "S1", mother: none, father: none }]
