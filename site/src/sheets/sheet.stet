@@ -49,7 +49,7 @@ fn is_dash(c: Char) -> Bool {
 }
 
 pub fn read_sheet(text: Str) -> Sheet {
-  separator = csv.guess_separator(text)
+  separator = separator_of(text)
   repaired = csv.repair(text, separator)
   var reader = csv.reader(repaired, separator)
   read_rows(edit reader) catch e {
@@ -58,6 +58,24 @@ pub fn read_sheet(text: Str) -> Sheet {
       csv.ParseError(error) => fail Problem { message: "Line {error.line} isn't valid CSV." }
     }
   }
+}
+
+// A guess from the whole text can be misled by quoted cells, so it gives way to a separator that
+// makes more sense of the header.
+fn separator_of(text: Str) -> csv.Separator {
+  var best = csv.guess_separator(text)
+  for other in [csv.Separator(','), ';', '\t', '|'] {
+    if count_known_titles(text, other) > count_known_titles(text, best) { best = other }
+  }
+
+  best
+}
+
+fn count_known_titles(text: Str, separator: csv.Separator) -> Size {
+  repaired = csv.repair(text, separator)
+  var reader = csv.reader(repaired, separator)
+  has_row = reader.next() catch csv.ParseError(_) { false }
+  if has_row { reader.row.count(title => column_titled(title) is not none) } else { 0 }
 }
 
 fn read_rows(edit reader: csv.Reader) -> Sheet {

@@ -31,6 +31,11 @@ test "whatever its quoted cells hold, a sheet is split as its header is" {
   }
 }
 
+test "a comma in a title doesn't split a sheet that has semicolons" {
+  expect read_sheet("name (id);bench;yield (g, total)\nS1;A;5").measurements
+    == [MeasuredRow { name: "S1", bench: "A", reading: Reading { yield: 5 } }]
+}
+
 test "a parent written as 0 is unknown at either width" {
   expect read_sheet("name,mother,father\nS1,0,０").parentage
     == [ParentRow { name: "S1", mother: none, father: none }]
