@@ -1,4 +1,5 @@
 import test_tabs { BrowserTab, css, role }
+import ../cousins { listed_crosses }
 import ../opening { downloaded_rows, open_small_trial }
 
 with test_tabs
@@ -14,18 +15,14 @@ fn enter(tab: BrowserTab, field: Str, text: Str) {
   tab.press("enter")
 }
 
-fn listed(tab: BrowserTab) -> List<Text> {
-  tab.texts(css(".crosses :is(.link, .kinship)")).chunks(3).map(cross => cross.join(" "))
-}
-
 test "the crosses follow the limit, which is remembered" {
   tab = open_crosses()
-  expect listed(tab) == []
+  expect listed_crosses(tab) == []
     and tab.has_text(css(".tally"), "No pair is known to be under the limit.")
   enter(tab, "Kinship limit", "0.25")
   tab.reload()
   tab.click("Crosses")
-  expect listed(tab) == ["S1 S3 0.1875", "S2 S3 0.1875"]
+  expect listed_crosses(tab) == ["S1 S3 0.1875", "S2 S3 0.1875"]
   expect tab.is_visible("Pairs that may be crossed: 2 of 6")
   tab.click("Download CSV")
   expect downloaded_rows(tab)[1..] == ["S1,S3,0.1875", "S2,S3,0.1875"]
@@ -36,7 +33,7 @@ test "a limit that makes no sense is ignored" {
   enter(tab, "Kinship limit", "0.25")
   for typed in ["25", "-1", "", "low"] {
     enter(tab, "Kinship limit", typed)
-    expect listed(tab).size == 2
+    expect listed_crosses(tab).size == 2
   }
 }
 
@@ -45,9 +42,9 @@ test "the other rules shape the list" {
   enter(tab, "Kinship limit", "0.25")
   tab.click(role(:checkbox))
   enter(tab, "Most per parent", "1")
-  expect listed(tab) == ["S1 S4 0.0625", "S2 S3 0.1875"]
+  expect listed_crosses(tab) == ["S1 S4 0.0625", "S2 S3 0.1875"]
   enter(tab, "Crosses wanted", "1")
-  expect listed(tab) == ["S1 S4 0.0625"]
+  expect listed_crosses(tab) == ["S1 S4 0.0625"]
   expect tab.attribute(css(".offspring .color-0"), "title") == "Aka 25%"
 }
 

@@ -1,4 +1,5 @@
-import test_tabs { css }
+import test_tabs { css, open_tab }
+import ../cousins { choose, findings, listed_crosses, open_cousins, sheet_of, start_and_keep }
 import ../opening { downloaded_rows, open_small_trial }
 
 with test_tabs
@@ -39,4 +40,38 @@ test "a plant's whole ancestry shows, out to its last founder" {
   tab.click("Keep list")
   (bar, cell) = (tab.bounding_box(css("td .mix-bar")), tab.bounding_box(css("td:has(.mix-bar)")))
   expect bar.x + bar.width <= cell.x + cell.width
+}
+
+test "the parentage has every ancestor and each kept plant, with parents before their offspring" {
+  tab = open_cousins(["A1", "A2", "C1"])
+  tab.click("Keep list")
+  tab.click("Download parentage")
+  expect tab.has_text(css(".next-season"), "for loading with next season's sheets")
+  expect tab.downloads()[0].body.starts_with("\u{feff}")
+  expect downloaded_rows(tab) == [
+    "name,mother,father",
+    "Old1,unknown,unknown",
+    "Old2,unknown,unknown",
+    "Aka,Old1,Old2",
+    "Beni,unknown,unknown",
+    "Cho,Old1,Old2",
+    "Dai,unknown,unknown",
+    "Eve,unknown,unknown",
+    "Fuji,unknown,unknown",
+    "A1,Aka,Beni",
+    "A2,Aka,Beni",
+    "C1,Cho,Dai",
+  ]
+}
+
+test "next season, the parentage alone shows second cousins, and queues no leftover plant" {
+  tab = open_cousins(["A1", "A2", "C1"])
+  for target in ["Keep list", "Download parentage"] { tab.click(target) }
+  fresh = open_tab("/", browser: "next season")
+  choose(fresh, [tab.downloads()[0].text(), sheet_of(["X1,A1,Gin", "Y1,C1,Hana"])])
+  expect findings(fresh)[0] == "2 seedlings on 1 bench, from 6 founding varieties."
+  start_and_keep(fresh, ["X1", "Y1"])
+  expect fresh.count(css(".pot")) == 2
+  fresh.click("Crosses")
+  expect listed_crosses(fresh) == ["X1 Y1 0.0156"]
 }

@@ -1,4 +1,5 @@
 import test_tabs { BrowserTab, css, open_tab, role }
+import ../cousins { findings }
 import ../opening { card_name, downloaded_rows, drop, open_small_trial, places_filled }
 
 with test_tabs
@@ -7,8 +8,6 @@ const parentage = "name,mother,father\nP1,Aka,Beni\nP2,Aka,Beni\nAka,,"
 
 const measurements =
   "name,bench,sweetness,firmness,yield\nAka,1,10,2,500\nAka,2,12,2,500\nP1,1,11,2,500\nP2,2,12.5,2,"
-
-fn findings(tab: BrowserTab) -> List<Text> { tab.texts(css(".findings :is(p, li)")) }
 
 test "two sheets become the trial, and undo can't reach back into the old one" {
   tab = open_small_trial()
