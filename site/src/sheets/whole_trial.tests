@@ -4,9 +4,10 @@ import random { Rng }
 import ../rules/crosses { CrossRules, allowed }
 import ../rules/kinship { KinshipTable }
 import ../rules/measures { Quality }
-import ../rules/selection { Selection }
+import ../rules/selection { Selection, Verdict }
 import ../rules/trial { Trial }
 import ./intake { assemble }
+import ./reports
 import ./sheet { name_key, read_sheet }
 
 const ancestors = 80
@@ -130,6 +131,63 @@ test "each cull loses just the founders that the sheets say it does" (seed: u64)
     lost = selection.founders_lost_by(next)
     expect lost.map(founder => number_in(trial.pedigree.name(founder))).sorted() == ended
     expect selection.adopt(next, lost) == :adopted
+  }
+}
+
+// What the page gives the breeder to load with next season's sheets.
+fn handed_on(selection: Selection) -> Text {
+  reports.seedling_list(selection, List.filled(seedlings, none), selection.kept())
+}
+
+test "with just the download, next season has the kinships and founders of the whole family" (
+  seed: u64,
+) {
+  var rng = random.new(seed)
+  var family = made_up_family(edit rng), selection = Selection(load(family, edit rng), seedlings)
+  var verdicts = List<Verdict>()
+  for _ in 0..seedlings {
+    verdicts.push([Verdict.kept, :culled, :waiting][rng.below(3)])
+  }
+
+  expect selection.adopt(verdicts, selection.trial.pedigree.founders()) == :adopted
+
+  // Any kept plant may be a parent, and so may any ancestor, even of a seedling that was culled.
+  shares = Inheritance(family).shares
+  stock = List.filled_by(family.size, plant => Size(plant)).filter(plant => {
+    if plant >= ancestors { return verdicts[plant - ancestors] == :kept }
+    shares[ancestors..].any(own => own[plant] > 0.0)
+  })
+
+  first = family.size
+  var sheet = "name,mother,father,bench"
+  for plant in first..first + seedlings {
+    (mother, father) =
+      (stock[rng.below(stock.size)], stock[stock.size - 1 - rng.below(stock.size) / 4])
+    family.push([mother, father])
+    sheet += "\nP{plant},P{mother},P{father},A"
+  }
+
+  download = read_sheet(handed_on(selection))
+  (trial, model) = (assemble([download, read_sheet(sheet)], "Std").trial, Inheritance(family))
+  expect trial.seedlings.map(it => number_in(it.name)) == List.filled_by(seedlings, i => first + i)
+  table = KinshipTable(trial.pedigree)
+  for a in trial.plants() {
+    for b in trial.plants()[a + 1..] {
+      shown = table.between(trial.seedlings[a].parents, trial.seedlings[b].parents)
+      expect -1e-5 <= model.kinship(first + a, first + b) * 10_000.0 - F64(shown.units) < 1.0
+    }
+  }
+
+  founders = stock.filter(plant => {
+    family[plant].is_empty() and model.shares[first..].any(own => own[plant] > 0.0)
+  })
+
+  expect trial.pedigree.founders().map(it => number_in(trial.pedigree.name(it))).sorted()
+    == founders
+  expect download.parentage.map(row => number_in(row.name)).sorted() == stock
+  for i, row in download.parentage {
+    earlier = download.parentage[..i].map(it => it.name)
+    expect [row.mother, row.father].all(parent => parent is not some(name) or earlier.has(name))
   }
 }
 
