@@ -13,14 +13,13 @@ It has no server, and saves your work in the browser. It's written in Stet, whos
 
 Each of these can do harm, and the brief doesn't settle it.
 
-1. **Should a download keep the whole pedigree?** A keep list has one generation, so used alone as next season's parentage it lets related plants be crossed. The page says so only if last season's trial is still open. Its leftover plants are also queued again, where they count as surviving descendants. A download of just the full parentage would mend both.
-2. **Which words mean an unknown or a selfed parent?** OP, self and なし are taken for founding varieties, so their seedlings are crossed as if both parents were known. The dialog lists them, and could read them or refuse them instead.
-3. **Should erasing a trial need a yes?** Loading without carrying over has only a line of warning, and Enter goes ahead. No download brings the verdicts back.
-4. **Should a retaste be carried over if the newer sheets may already count it?** It's carried now. So a downloaded average of 700 g and a retaste of 800 g comes back as 775 g, and not 750 g.
-5. **Should correcting parents bring the founder's warning?** It doesn't now, even if a slip in the newer sheets is what removes the founder.
-6. **Should two files with one name both be read?** The second replaces the first, which suits a correction, but not two seasons' parentage.csv.
-7. **Does the limit need five decimals?** It takes four, so 0.03125 is refused with a notice, and the list and its download keep to the limit that was there before.
-8. **Should a seedling with gaps rank with the rest?** One that's measured for a single quality can now head the queue.
+1. **Which words mean an unknown or a selfed parent?** OP, self and なし are taken for founding varieties, so their seedlings are crossed as if both parents were known. The dialog lists them, and could read them or refuse them instead.
+2. **Should erasing a trial need a yes?** Loading without carrying over has only a line of warning, and Enter goes ahead. No download brings the verdicts back.
+3. **Should a retaste be carried over if the newer sheets may already count it?** It's carried now. So a downloaded average of 700 g and a retaste of 800 g comes back as 775 g, and not 750 g.
+4. **Should correcting parents bring the founder's warning?** It doesn't now, even if a slip in the newer sheets is what removes the founder.
+5. **Should two files with one name both be read?** The second replaces the first, which suits a correction, but not two seasons' parentage.csv.
+6. **Does the limit need five decimals?** It takes four, so 0.03125 is refused with a notice, and the list and its download keep to the limit that was there before.
+7. **Should a seedling with gaps rank with the rest?** One that's measured for a single quality can now head the queue.
 
 ## Using it
 
@@ -29,7 +28,7 @@ The page opens on a made-up trial of 240 seedlings.
 1. **Load trial** takes your own CSV files, and has examples to download. Parentage has the columns `name, mother, father`. Measurements have `name, bench, sweetness, firmness, yield`, in °Bx, N and g, with rows for the standard variety on each bench. One file may have both. Shift JIS and titles such as 系統名 and 糖度 are read too. If you load newer sheets of the same trial, you can carry your verdicts over.
 2. In the **Queue**, keep (K), cull (C) or retaste (R) each card. A retaste goes to the back, and "Add a reading" takes its new figures. "All the figures" has its ancestry and its kinship with each kept plant. Any pot on the bench map opens its card, and Ctrl+Z undoes a verdict until the page is reloaded.
 3. **Settings** has the number of places, and the weights of the score.
-4. **Seedlings**, **Keep list** and **Crosses** can each be downloaded as CSV.
+4. **Seedlings**, **Keep list** and **Crosses** can each be downloaded as CSV. The keep list also has "Download parentage", for next season.
 
 ## Carrying over
 
@@ -41,7 +40,9 @@ Whether or not you carry over, the dialog names each ancestor that has fewer par
 
 ## Loading a download
 
-**A keep list has only one generation of parentage,** which is each plant's mother and father. So when it's next season's parentage, load the older parentage with it. Otherwise those mothers and fathers are taken for unrelated founding varieties, and kinship can come out too low. A keep list has last season's benches and measurements too, so a plant on it that has no offspring in the new trial is queued again. To avoid that, load just its first three columns.
+**Next season, load "Download parentage" with the new sheets.** It has just name, mother and father, for each kept plant and for each ancestor of any seedling in the trial, with parents before their offspring. It has no other seedling, and no variety that isn't an ancestor, so if you crossed one of those, add its parentage yourself.
+
+**The keep list's own CSV won't do for that,** since it has only one generation. Its mothers and fathers would be taken for unrelated founding varieties, so kinship could come out too low. It has last season's benches and measurements too, so a plant on it that has no offspring in the new trial would be queued again.
 
 **The apostrophe.** A download writes names such as 26-1, E-12, 007 and =A1 as `'26-1`, `'E-12`, `'007` and `'=A1`, so that a spreadsheet doesn't turn them into dates or numbers, or run them as formulas. Leave it there. Loading takes it off a plant, a mother, a father or a bench, in rows pasted into your own sheet too.
 
@@ -86,7 +87,9 @@ The scaling itself, to a mean of 50 and a deviation of 10, is only tested, and t
 
 **A tab never changes a selection that it hasn't shown.** If another tab got there first, it says so and does nothing. This is only tested, on a tab that missed the other's change.
 
-**A name in a keep list or a list of seedlings is read back as the same name.** This is only tested, on generated names made of whatever a spreadsheet treats specially. So is that crosses stay under the limit when the parentage came from a download.
+**The downloaded parentage is enough for next season.** Seedlings whose parents are in it have the same kinships and founders as with all of this season's parentage. This is only tested, on generated families of 80 ancestors, against a separate model.
+
+**A name in a keep list, a list of seedlings or the parentage is read back as the same name.** This is only tested, on generated names made of whatever a spreadsheet treats specially. So is that crosses stay under the limit when the parentage came from a download.
 
 **Where the proofs stop.** Putting the sheets together as a trial is only tested. Shuffled and respelled sheets with 80 ancestors are compared with a separate model, for kinship, the pairs that may be crossed and the founders that a cull loses. Leads are compared in the same way, on sheets full of gaps. The proofs say nothing of a call that panics, and those about the page rest on Stet's experimental model of one.
 

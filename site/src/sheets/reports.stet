@@ -1,7 +1,8 @@
-// The sheets that the page gives back. What's missing is a blank cell.
+// The sheets that the page gives back. A missing figure is a blank cell.
 import csv
 import ../rules/crosses { Cross }
 import ../rules/measures { Quality }
+import ../rules/pedigree { Ancestor }
 import ../rules/scores { Score }
 import ../rules/selection { Selection }
 import ../rules/trial { Trial, has_lead }
@@ -54,6 +55,22 @@ fn seedling_row(selection: Selection, plant: Size, score: Score?) -> List<Text> 
   cells.push(score?.text() else "")
   cells.push(selection.verdicts[plant].label)
   cells
+}
+
+// All that next season's seedlings may descend from, with parents before their offspring.
+pub fn parentage_list(selection: Selection) -> Text {
+  Trial { pedigree, seedlings, .. } = selection.trial
+  kept = selection.kept().map(plant => {
+    Ancestor { name: seedlings[plant].name, parents: seedlings[plant].parents }
+  })
+
+  var sheet = csv.Writer.for_people(',', List.filled(3, name_column))
+  sheet.write_row(["name", "mother", "father"])
+  for Ancestor { name, parents } in pedigree.ancestors + kept {
+    sheet.write_row([name, pedigree.name(parents.mother), pedigree.name(parents.father)])
+  }
+
+  sheet.take_text()
 }
 
 pub fn cross_list(trial: Trial, suggested: [Cross]) -> Text {

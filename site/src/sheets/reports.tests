@@ -22,16 +22,19 @@ fn name_from(spelling: Spelling) -> Text {
   if name.bytes.all(byte => byte == '-') { "{name}1" } else { name }
 }
 
-// The list that the page writes for full siblings on one bench.
-fn list_of(siblings: [Text], mother: Str, father: Str, bench: Str) -> Text {
+fn trial_of(siblings: [Text], mother: Str, father: Str, bench: Str) -> Trial {
   parents = Parents { mother: 0, father: 1 }
-  trial = Trial {
+  Trial {
     standard: "Std",
     pedigree: Pedigree { ancestors: [Ancestor { name: mother }, Ancestor { name: father }] },
     benches: [Bench { name: bench }],
     seedlings: siblings.map(name => Seedling { name, bench: 0, parents }),
   }
+}
 
+// The list that the page writes for full siblings on one bench.
+fn list_of(siblings: [Text], mother: Str, father: Str, bench: Str) -> Text {
+  trial = trial_of(siblings, mother, father, bench)
   unscored = List<Score?>.filled(siblings.size, none)
   seedling_list(Selection(trial, 1), unscored, trial.plants())
 }
@@ -40,6 +43,14 @@ fn expect_read_back(name: Text, mother: Text, father: Text, bench: Text) {
   loaded = read_sheet(list_of([name], mother, father, bench))
   expect loaded.parentage == [ParentRow { name, mother, father }]
   expect loaded.measurements.map(row => (row.name, row.bench)) == [(name, bench)]
+
+  var selection = Selection(trial_of([name], mother, father, bench), 1)
+  expect selection.adopt([:kept], []) == :adopted
+  expect read_sheet(parentage_list(selection)).parentage == [
+    ParentRow { name: mother, mother: none, father: none },
+    ParentRow { name: father, mother: none, father: none },
+    ParentRow { name, mother, father },
+  ]
 }
 
 test "any name in a list is read back as that name" (spellings: [Spelling; 4]) {

@@ -134,11 +134,6 @@ test "each cull loses just the founders that the sheets say it does" (seed: u64)
   }
 }
 
-// What the page gives the breeder to load with next season's sheets.
-fn handed_on(selection: Selection) -> Text {
-  reports.seedling_list(selection, List.filled(seedlings, none), selection.kept())
-}
-
 test "with just the download, next season has the kinships and founders of the whole family" (
   seed: u64,
 ) {
@@ -167,7 +162,7 @@ test "with just the download, next season has the kinships and founders of the w
     sheet += "\nP{plant},P{mother},P{father},A"
   }
 
-  download = read_sheet(handed_on(selection))
+  download = read_sheet(reports.parentage_list(selection))
   (trial, model) = (assemble([download, read_sheet(sheet)], "Std").trial, Inheritance(family))
   expect trial.seedlings.map(it => number_in(it.name)) == List.filled_by(seedlings, i => first + i)
   table = KinshipTable(trial.pedigree)

@@ -32,6 +32,7 @@ pub view KeepListScreen() {
         <Icon name={icons.download}/>"Download CSV"
       </button>
     </div>
+    <NextSeason/>
     if @plants.is_empty() {
       <p class="empty">
         "Nothing is kept yet. Keep a seedling from the queue, and it will be listed here."
@@ -41,6 +42,19 @@ pub view KeepListScreen() {
       <KeptTable plants={@plants}/>
     }
   </section>
+}
+
+view NextSeason() {
+  fn download() {
+    download_csv("keep-list-parentage.csv", reports.parentage_list(season.selection))
+  }
+
+  <div class="row next-season screen-only">
+    <button on.click={download()}><Icon name={icons.download}/>"Download parentage"</button>
+    <small class="muted">
+      "It has the kept plants and every ancestor, and is for loading with next season's sheets."
+    </small>
+  </div>
 }
 
 view Stock() {

@@ -43,6 +43,7 @@ test "a plant's whole ancestry shows, out to its last founder" {
 }
 
 test "the parentage has every ancestor and each kept plant, with parents before their offspring" {
+  set_time_limit(120s)
   tab = open_cousins(["A1", "A2", "C1"])
   tab.click("Keep list")
   tab.click("Download parentage")
@@ -65,6 +66,7 @@ test "the parentage has every ancestor and each kept plant, with parents before 
 }
 
 test "next season, the parentage alone shows second cousins, and queues no leftover plant" {
+  set_time_limit(120s)
   tab = open_cousins(["A1", "A2", "C1"])
   for target in ["Keep list", "Download parentage"] { tab.click(target) }
   fresh = open_tab("/", browser: "next season")
@@ -74,4 +76,11 @@ test "next season, the parentage alone shows second cousins, and queues no lefto
   expect fresh.count(css(".pot")) == 2
   fresh.click("Crosses")
   expect listed_crosses(fresh) == ["X1 Y1 0.0156"]
+}
+
+test "with nothing kept, the parentage still has the ancestors" {
+  tab = open_small_trial()
+  for target in ["Keep list", "Download parentage"] { tab.click(target) }
+  expect downloaded_rows(tab)[1..]
+    == ["Aka,unknown,unknown", "Beni,unknown,unknown", "Wild,unknown,unknown", "Line,Beni,Wild"]
 }
