@@ -1,5 +1,5 @@
 import test_tabs { BrowserTab, css, open_tab, role }
-import ../cousins { findings }
+import ../cousins { choose, findings, listed_crosses, older_sheet, sheet_of, start_and_keep }
 import ../opening { card_name, downloaded_rows, drop, open_small_trial, places_filled }
 
 with test_tabs
@@ -71,6 +71,41 @@ test "the dash that Japanese Excel saves is an unknown parent, and not a foundin
   drop(tab, "m.csv", "{measurements}\nP3,1,11,2,500")
   expect findings(tab)[0] == "3 seedlings on 2 benches, from 2 founding varieties."
   expect findings(tab).has("A parent is unknown: P3.")
+}
+
+test "a selfed seedling has its mother's kin twice over" {
+  set_time_limit(120s)
+  tab = open_small_trial()
+  choose(tab, [older_sheet, sheet_of(["S1,Aka,Self", "C1,Cho,Dai"])])
+  expect findings(tab)[0] == "2 seedlings on 1 bench, from 3 founding varieties."
+  start_and_keep(tab, ["S1", "C1"])
+  tab.click("Crosses")
+  expect listed_crosses(tab) == []
+  tab.type("Kinship limit", "0.2")
+  tab.press("enter")
+  expect listed_crosses(tab) == ["S1 C1 0.1250"]
+}
+
+test "a mother written as self is refused, with its line" {
+  tab = open_small_trial()
+  tab.click("Load trial")
+  drop(tab, "trial.csv", sheet_of(["C1,Cho,Dai", "S1,self,Aka"]))
+  expect tab.texts(css(".chosen-files small"))
+    == ["Line 3: A mother can't be “self”. Give her name, and write “self” as the father."]
+  expect tab.is_disabled("Start judging")
+}
+
+test "an open-pollinated seedling isn't crossed until the box is ticked" {
+  set_time_limit(120s)
+  tab = open_small_trial()
+  choose(tab, [sheet_of(["N1,Eve,ＯＰ", "N2,Fuji,なし", "A1,Aka,Beni"])])
+  expect findings(tab)[0] == "3 seedlings on 1 bench, from 4 founding varieties."
+  expect findings(tab).has("A parent is unknown: N1, N2.")
+  start_and_keep(tab, ["N1", "N2", "A1"])
+  tab.click("Crosses")
+  expect listed_crosses(tab) == []
+  tab.click(role(:checkbox))
+  expect listed_crosses(tab).size == 3
 }
 
 test "the page opens on the sample, whose example files load as they are" {
