@@ -39,7 +39,12 @@ fn number_in(name: Str) -> Size {
   Size(name_key(name)[1..].to_int() else panic("{name} has a number"))
 }
 
-const unknown_parents = ["", "0", "０", "-", "Unknown", "不明"]
+const unknown_parents = [
+  "", "0", "０", "-", "Unknown", "不明", "ＯＰ", "o.p.", "Open", "open pollinated", "NONE", "なし",
+  "自然交雑",
+]
+
+const selfings = ["self", "Ｓｅｌｆ", "SELFED", "自殖"]
 const gaps = ["", " ", "-", "－", "NA", "#N/A", "欠測"]
 
 fn parentage_of(family: Family, edit rng: Rng) -> Text {
@@ -49,6 +54,8 @@ fn parentage_of(family: Family, edit rng: Rng) -> Text {
     for parent in parents { cells.push(spelled(edit rng, parent)) }
     while cells.size < 2 { cells.push(unknown_parents[rng.below(unknown_parents.size)]) }
     rng.shuffle(edit cells)
+    is_selfed = parents.is_empty() or (parents is [mother, father] and mother == father)
+    if is_selfed and rng.chance(0.5) { cells[1] = selfings[rng.below(selfings.size)] }
     rows.push("{spelled(edit rng, plant)},{cells.join(",")}")
   }
 
