@@ -13,13 +13,12 @@ It has no server, and saves your work in the browser. It's written in Stet, whos
 
 Each of these can do harm, and the brief doesn't settle it.
 
-1. **Which words mean an unknown or a selfed parent?** OP, self and なし are taken for founding varieties, so their seedlings are crossed as if both parents were known. The dialog lists them, and could read them or refuse them instead.
-2. **Should erasing a trial need a yes?** Loading without carrying over has only a line of warning, and Enter goes ahead. No download brings the verdicts back.
-3. **Should a retaste be carried over if the newer sheets may already count it?** It's carried now. So a downloaded average of 700 g and a retaste of 800 g comes back as 775 g, and not 750 g.
-4. **Should correcting parents bring the founder's warning?** It doesn't now, even if a slip in the newer sheets is what removes the founder.
-5. **Should two files with one name both be read?** The second replaces the first, which suits a correction, but not two seasons' parentage.csv.
-6. **Does the limit need five decimals?** It takes four, so 0.03125 is refused with a notice, and the list and its download keep to the limit that was there before.
-7. **Should a seedling with gaps rank with the rest?** One that's measured for a single quality can now head the queue.
+1. **Should erasing a trial need a yes?** Loading without carrying over has only a line of warning, and Enter goes ahead. No download brings the verdicts back.
+2. **Should a retaste be carried over if the newer sheets may already count it?** It's carried now. So a downloaded average of 700 g and a retaste of 800 g comes back as 775 g, and not 750 g.
+3. **Should correcting parents bring the founder's warning?** It doesn't now, even if a slip in the newer sheets is what removes the founder.
+4. **Should two files with one name both be read?** The second replaces the first, which suits a correction, but not two seasons' parentage.csv.
+5. **Does the limit need five decimals?** It takes four, so 0.03125 is refused with a notice, and the list and its download keep to the limit that was there before.
+6. **Should a seedling with gaps rank with the rest?** One that's measured for a single quality can now head the queue.
 
 ## Using it
 
@@ -29,6 +28,15 @@ The page opens on a made-up trial of 240 seedlings.
 2. In the **Queue**, keep (K), cull (C) or retaste (R) each card. A retaste goes to the back, and "Add a reading" takes its new figures. "All the figures" has its ancestry and its kinship with each kept plant. Any pot on the bench map opens its card, and Ctrl+Z undoes a verdict until the page is reloaded.
 3. **Settings** has the number of places, and the weights of the score.
 4. **Seedlings**, **Keep list** and **Crosses** can each be downloaded as CSV. The keep list also has "Download parentage", for next season.
+
+## Unknown and selfed parents
+
+- A mother or father is **unknown** if the cell is a gap, or is 0, OP, O.P., open, open pollinated, none, なし or 自然交雑.
+- A father written **self, selfed or 自殖** is the mother, and is unknown if she is. A mother written so is refused, with its line.
+
+Case and width don't matter, and this holds even if a plant has that name, so such a plant needs another name before it can be a parent. In other columns these words mean nothing special. Any other word is a name, even open-pollinated with a hyphen, so check the founding varieties that the dialog names.
+
+If the open trial has one of these words as a founder, it was saved that way. Load its sheets again, and carry your verdicts over.
 
 ## Carrying over
 
@@ -104,7 +112,6 @@ The founders' shares, finding the ancestors whose parents were forgotten, and al
 - A seedling with a gap is scored on its other qualities, and its card says so. If a bench's standard has no reading of a quality, nothing there is adjusted for it.
 - A yield of 0 is a real zero, and one that would round to 0 is refused, since it's likely in kilograms. A sweetness or a firmness of 0 is refused, since it must stand for a gap.
 - A cell with nothing but dashes, dots or question marks is a gap, and so are NA, N/A, #N/A, NaN, unknown, 不明 and 欠測.
-- A mother or father written as 0 or ０ is unknown, even if a plant has that name.
 - A plant that's an ancestor of a seedling isn't queued, even if it was measured.
 - A held key or a double click judges just one card.
 

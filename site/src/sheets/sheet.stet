@@ -89,14 +89,7 @@ fn read_rows(edit reader: csv.Reader) -> Sheet {
     cells = filled_cells(columns, reader.row)
     if cells.size == 0 { continue }
     name = cells.get(:plant) else fail Problem { message: "The row has no name." }
-    if columns.has(some(Column.mother)) {
-      sheet.parentage.push(ParentRow {
-        name,
-        mother: parent(cells, :mother),
-        father: parent(cells, :father),
-      })
-    }
-
+    if columns.has(some(Column.mother)) { sheet.parentage.push(parent_row(name, cells)) }
     if measured_row(name, cells) is some(row) { sheet.measurements.push(row) }
   }
 
@@ -163,11 +156,30 @@ fn read_name(cell: Str) -> Text {
   if is_gap(name) { cell } else { name }
 }
 
-// Pedigree programs write an unknown parent as 0.
+// Pedigree programs write an unknown parent as 0, and breeders as a word for open pollination.
+const unknown_parent_words = [
+  "0", "op", "o.p.", "open", "open pollinated", "none", "なし", "自然交雑",
+]
+
+const selfing_words = ["self", "selfed", "自殖"]
+
+fn parent_row(name: Str, cells: Map<Column, Text>) -> ParentRow {
+  (mother, father) = (parent(cells, :mother), parent(cells, :father))
+  if mother is some(word) and means_selfed(word) {
+    fail Problem {
+      message: "A mother can't be “{word}”. Give her name, and write “{word}” as the father.",
+    }
+  }
+
+  ParentRow { name, mother, father: if means_selfed(father else "") { mother } else { father } }
+}
+
 fn parent(cells: Map<Column, Text>, column: Column) -> Text? {
   name = try cells.get(column)
-  if name_key(name) == "0" { none } else { name }
+  if unknown_parent_words.has(name_key(name)) { none } else { name }
 }
+
+fn means_selfed(cell: Str) -> Bool { selfing_words.has(name_key(cell)) }
 
 fn measured_row(name: Str, cells: Map<Column, Text>) -> MeasuredRow? {
   reading = Reading {
