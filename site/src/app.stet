@@ -47,6 +47,13 @@ claim never uses Selection.resumed except [season.renew]
 // the page can't leave half of it.
 claim never uses Selection.new except [season.begin]
 
+// Starting afresh erases no verdict or retaste of the breeder's own trial without a yes.
+claim before season.begin(seen, _, _) {
+  is_untouched = every verdict in seen.verdicts { verdict == :waiting }
+    and every seedling in seen.trial.seedlings { seedling.retastes.is_empty() }
+  season.is_sample or is_untouched or dialog.confirm returned true
+}
+
 view Page() {
   <div class="page" on.keydown={if screens.showing == :queue { commands.press(event) }}>
     <header id="top" class="top-bar">

@@ -1,7 +1,11 @@
 // Loading a trial without carrying over erases the open one.
-import test_tabs { BrowserTab, css }
+import json
+import test_tabs { BrowserTab, css, open_tab }
 import ./cousins { choose, open_cousins, trial_sheet }
-import ./opening { places_filled }
+import ./opening { card_name, open_small_trial, places_filled }
+import ./rules/selection { Selection }
+import ./rules/small_trial { small_trial }
+import ./season { Season }
 
 with test_tabs
 
@@ -25,4 +29,64 @@ test "Enter, and Enter again, erases no verdict" {
   load_by_enter(tab)
   tab.click("Erase and load")
   expect places_filled(tab) == "0 of 5 places filled" and tab.count(css("dialog")) == 0
+}
+
+test "any one piece of work brings the question, and every answer but yes changes nothing" {
+  set_time_limit(120s)
+  tab = open_small_trial()
+  (work, counts) = each(
+    ("Keep", "1 kept, 0 culled and 0 set aside."),
+    ("Cull", "0 kept, 1 culled and 0 set aside."),
+    ("Retaste", "0 kept, 0 culled and 1 set aside."),
+    ("Add a reading", "0 kept, 0 culled and 0 set aside, and 1 retaste reading."),
+  )
+  tab.click(work)
+  if work == "Add a reading" {
+    tab.type("Yield (g)", "800")
+    tab.click("Add this reading")
+  }
+
+  saved = tab.stored(:unsent, "season")
+  choose(tab, [trial_sheet])
+  for answer in ["Don't load", "escape", "enter", "escape"] {
+    tab.click("Start judging")
+    expect tab.is_visible(question) and tab.has_text(css("dialog"), counts)
+    if answer == "Don't load" { tab.click(answer) } else { tab.press(answer) }
+    expect not tab.is_visible(question) and tab.stored(:unsent, "season") == saved
+    expect tab.count(css(".chosen-files li")) == 1
+  }
+
+  for target in ["Start judging", "Erase and load"] { tab.click(target) }
+  expect card_name(tab) == "A1"
+}
+
+test "the sample, and a trial with no work on it, are replaced without a question" {
+  set_time_limit(120s)
+  tab = if each(true, false) { open_tab("/") } else { open_small_trial() }
+  load_by_enter(tab)
+  expect card_name(tab) == "A1" and tab.count(css("dialog")) == 0
+}
+
+test "a yes doesn't cover a verdict that another tab gave after the question" {
+  set_time_limit(120s)
+  tab = open_small_trial(verdicts: [:kept, :waiting, :waiting, :waiting])
+  other = open_tab("/")
+  load_by_enter(tab)
+  other.click("Keep")
+  tab.click("Erase and load")
+  expect tab.is_visible("Another tab changed the selection, so nothing was done.")
+  expect places_filled(other) == "2 of 3 places filled"
+}
+
+test "a tab that slept on the sample doesn't take the breeder's own trial for it, however alike" {
+  set_time_limit(120s)
+  var selection = Selection(small_trial(), 3)
+  expect selection.adopt([:kept, :waiting, :waiting, :waiting], []) == :adopted
+  tab = open_tab("/")
+  tab.store(:unsent, "season", json.encode(Season { selection, is_sample: true }))
+  choose(tab, [trial_sheet])
+  own = json.encode(Season { selection })
+  tab.store(:unsent, "season", own, is_heard: false)
+  tab.click("Start judging")
+  expect tab.stored(:unsent, "season") == own
 }

@@ -103,8 +103,8 @@ pub fn remove_retaste(plant: Size, reading: Reading) {
 pub fn set_cross_rules(rules: CrossRules) { @saved.change(it => it.cross_rules = rules) }
 
 // Erases the open trial, and returns whether it did.
-pub fn begin(fresh: Trial, places: Places) -> Bool {
-  replace_selection(copy @selection, Selection(fresh, places))
+pub fn begin(seen: Selection, fresh: Trial, places: Places) -> Bool {
+  replace_selection(seen, Selection(fresh, places))
 }
 
 // Swaps in newer sheets of the trial, with the breeder's work on them. Returns whether it did.
