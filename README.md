@@ -13,12 +13,11 @@ It has no server, and saves your work in the browser. It's written in Stet, whos
 
 Each of these can do harm, and the brief doesn't settle it.
 
-1. **Should erasing a trial need a yes?** Loading without carrying over has only a line of warning, and Enter goes ahead. No download brings the verdicts back.
-2. **Should a retaste be carried over if the newer sheets may already count it?** It's carried now. So a downloaded average of 700 g and a retaste of 800 g comes back as 775 g, and not 750 g.
-3. **Should correcting parents bring the founder's warning?** It doesn't now, even if a slip in the newer sheets is what removes the founder.
-4. **Should two files with one name both be read?** The second replaces the first, which suits a correction, but not two seasons' parentage.csv.
-5. **Does the limit need five decimals?** It takes four, so 0.03125 is refused with a notice, and the list and its download keep to the limit that was there before.
-6. **Should a seedling with gaps rank with the rest?** One that's measured for a single quality can now head the queue.
+1. **Should a retaste be carried over if the newer sheets may already count it?** It's carried now. So a downloaded average of 700 g and a retaste of 800 g comes back as 775 g, and not 750 g.
+2. **Should correcting parents bring the founder's warning?** It doesn't now, even if a slip in the newer sheets is what removes the founder.
+3. **Should two files with one name both be read?** The second replaces the first, which suits a correction, but not two seasons' parentage.csv.
+4. **Does the limit need five decimals?** It takes four, so 0.03125 is refused with a notice, and the list and its download keep to the limit that was there before.
+5. **Should a seedling with gaps rank with the rest?** One that's measured for a single quality can now head the queue.
 
 ## Using it
 
@@ -43,6 +42,8 @@ If the open trial has one of these words as a founder, it was saved that way. Lo
 Verdicts and retastes follow a plant's name, whatever its case or width, so E-12, e-12 and Ｅ-12 are one plant. If the newer sheets lack some seedlings, the dialog counts them and names every kept one before you start. If that would end a founder's line, you're asked first, and "Don't load" changes nothing.
 
 A founder that goes only because you corrected some plants' parents brings no question, since those plants never descended from it. If the newer sheets leave a founder with only culled descendants, you're asked about those culls, and "Don't cull" puts them back in the queue. You aren't asked about a founder that you've already given up. Nothing is saved until every question is answered.
+
+If you don't carry over, the open trial is erased, and no download brings its verdicts back. So if it's your own and has any verdict or retaste reading, you're asked first, with a count of the plants that are kept, culled and set aside. Only "Erase and load" goes ahead. "Don't load", Escape, or Enter as the question opens, changes nothing and leaves your files chosen. The sample is replaced without a question, even if you've judged its cards.
 
 Whether or not you carry over, the dialog names each ancestor that has fewer parents in the sheets than in the open trial.
 
@@ -69,7 +70,7 @@ If the open trial shows a download's apostrophes, it was saved that way. Load it
 
 **Kept plants never outnumber the places.** This is proved of every selection that the page can hold, so it covers undo and lowering the places too. That a saved selection with too many is refused is tested.
 
-**Culling a founder's last surviving descendant brings a warning first.** It's proved that no change of verdicts ends a founder's line, as the pedigree gives it, until the warning has been asked for that founder and answered yes. That includes undo, redo and "Cull the rest". The same is proved of carrying over to sheets that lack the last descendants, or in which they're all culled. The warning's words are only tested, and so are which ancestors count as founders, and finding a founder again in newer sheets. Loading a trial without carrying over erases the open one, and the dialog says just that.
+**Culling a founder's last surviving descendant brings a warning first.** It's proved that no change of verdicts ends a founder's line, as the pedigree gives it, until the warning has been asked for that founder and answered yes. That includes undo, redo and "Cull the rest". The same is proved of carrying over to sheets that lack the last descendants, or in which they're all culled. The warning's words are only tested, and so are which ancestors count as founders, and finding a founder again in newer sheets. Loading a trial without carrying over erases the open one, and names no founders.
 
 **Suggested crosses stay under the kinship limit.** These are proved, for a pedigree of any size:
 
@@ -92,6 +93,8 @@ Breaking ties by score is only tested.
 The scaling itself, to a mean of 50 and a deviation of 10, is only tested, and that it gives a number is checked on every call. Which marks mean a gap, the ranks, the tables' sorting and the drawing are only tested too.
 
 **Carrying over loses no verdict without saying so.** It's proved that a plant is matched to its earlier verdict whenever the sheets would take the two names for one, and that every earlier plant with no match is listed as dropped. It's proved too that the new selection has each matched plant's verdict and retastes, apart from the culls that you chose to take back. Ignoring case and width, showing that list and writing the selection to the browser's storage are only tested.
+
+**Loading without carrying over erases no work without a yes.** It's proved that if the open trial is your own, and has any verdict or retaste reading, you're asked first and have to say yes. The question's counts, which keys mean no, and that nothing is asked when there's no such work, are only tested.
 
 **A tab never changes a selection that it hasn't shown.** If another tab got there first, it says so and does nothing. This is only tested, on a tab that missed the other's change.
 

@@ -4,6 +4,7 @@ import widgets/tabs
 import widgets/toasts
 import ./commands
 import ./founder_warning { agrees_to_carry_culls, agrees_to_drop, agrees_to_lose }
+import ./judging { agrees_to_erase }
 import ./rules/carry_over { culled_founders, dropped_founders }
 import ./rules/selection { Selection }
 import ./screens { Screen }
@@ -51,7 +52,7 @@ claim never uses Selection.new except [season.begin]
 claim before season.begin(seen, _, _) {
   is_untouched = every verdict in seen.verdicts { verdict == :waiting }
     and every seedling in seen.trial.seedlings { seedling.retastes.is_empty() }
-  season.is_sample or is_untouched or dialog.confirm returned true
+  season.is_sample or is_untouched or agrees_to_erase(seen) returned true
 }
 
 view Page() {

@@ -60,6 +60,21 @@ test "any one piece of work brings the question, and every answer but yes change
   expect card_name(tab) == "A1"
 }
 
+test "a held Enter or a double click doesn't answer the question that it brings up" {
+  set_time_limit(120s)
+  tab = open_small_trial(verdicts: [:kept, :waiting, :waiting, :waiting])
+  choose(tab, [trial_sheet])
+  if each(true, false) {
+    tab.key_down("enter")
+    for _ in 0..4 { tab.key_repeat("enter") }
+    tab.key_up("enter")
+  } else {
+    tab.double_click("Start judging")
+  }
+
+  expect places_filled(tab) == "1 of 3 places filled"
+}
+
 test "the sample, and a trial with no work on it, are replaced without a question" {
   set_time_limit(120s)
   tab = if each(true, false) { open_tab("/") } else { open_small_trial() }

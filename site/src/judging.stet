@@ -5,7 +5,7 @@ import widgets/toasts
 import ./founder_warning { agrees_to_carry_culls, agrees_to_drop, agrees_to_lose }
 import ./rules/carry_over { culled_founders, dropped_founders }
 import ./rules/queue { next_retaste }
-import ./rules/selection { Places, Verdict }
+import ./rules/selection { Places, Selection, Verdict }
 import ./rules/trial { Trial }
 import ./season
 
@@ -90,6 +90,30 @@ pub action start_over() {
 
   if season.replacements != replacements { return season.report_other_tab() }
   await judge(season.trial.plants(), :waiting, "Cleared all verdicts.")
+}
+
+// Erases the open trial, and begins another. Returns whether it did.
+pub fn start_afresh(fresh: Trial, places: Places) -> Bool {
+  seen = copy season.selection
+  if not season.is_sample and seen.has_work() and not await agrees_to_erase(seen) { return false }
+  season.begin(seen, fresh, places)
+}
+
+pub fn agrees_to_erase(seen: Selection) -> Bool {
+  claim if result { dialog.confirm returned true }
+
+  culled = seen.verdicts.count(verdict => verdict == :culled)
+  set_aside = seen.verdicts.count(verdict => verdict is :retaste(_))
+  readings = seen.trial.seedlings.sum(seedling => seedling.retastes.size)
+  var work = "{seen.kept().size} kept, {culled} culled and {set_aside} set aside"
+  if readings > 0 { work += ", and {readings.with_noun("retaste reading", "retaste readings")}" }
+  await dialog.confirm(
+    "Erase your work on the open trial?",
+    detail: "It has {work}. This can't be undone.",
+    accept: "Erase and load",
+    decline: "Don't load",
+    is_destructive: true,
+  )
 }
 
 // Moves the breeder's work to newer sheets of the same trial. Returns whether it did.

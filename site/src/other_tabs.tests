@@ -71,7 +71,12 @@ fn prepare(tab: BrowserTab, command: Command) -> Str {
     :load | :carry_over => {
       tab.click("Load trial")
       drop(tab, "trial.csv", sheet.replace("P1,Aka,Beni", "S3,Wild,Beni,1\nS1,Aka,Beni"))
-      if command == :carry_over { tab.press_in(role(:checkbox), "space") }
+      if command == :load {
+        tab.click("Start judging")
+        return "Erase and load"
+      }
+
+      tab.press_in(role(:checkbox), "space")
       "Start judging"
     }
   }

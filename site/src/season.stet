@@ -65,8 +65,11 @@ pub fn average_kinship(plants: [Size]) -> Kinship? {
 // Every change to the selection comes through here. `seen` is the one that the breeder was shown.
 // If another tab has changed it since, this says so, changes nothing and returns none.
 fn change_seen<R: Owned>(seen: Selection, make_change: pure fn(edit Season) -> R) -> R? {
-  outcome =
-    @saved.change(it => if it.selection == seen { some(make_change(edit it)) } else { none })
+  was_sample = @is_sample
+  outcome = @saved.change(it => {
+    if it.selection == seen and it.is_sample == was_sample { some(make_change(edit it)) } else { none }
+  })
+
   if outcome is none { report_other_tab() }
   outcome
 }

@@ -73,6 +73,11 @@ pub fn Selection.kept(self) -> List<Size> {
 
 pub fn Selection.is_full(self) -> Bool { count_kept(@verdicts) == @places }
 
+pub fn Selection.has_work(self) -> Bool {
+  @verdicts.any(verdict => verdict != :waiting)
+    or @trial.seedlings.any(seedling => not seedling.retastes.is_empty())
+}
+
 // Returns false if more plants than that are already kept.
 pub fn Selection.set_places(edit self, places: Places) -> Bool {
   claim result == (old @verdicts.count(verdict => verdict == :kept) <= places)

@@ -59,7 +59,7 @@ pub view LoadDialog(on.close) {
     is_loaded = if @carries_over {
       await judging.carry_over_to(intake.trial, count)
     } else {
-      season.begin(copy season.selection, intake.trial, count)
+      await judging.start_afresh(intake.trial, count)
     }
 
     if not is_loaded { return }

@@ -22,7 +22,7 @@ test "two sheets become the trial, and undo can't reach back into the old one" {
     "Yield wasn't measured: P2.",
   ]
   tab.type("Available places", "1")
-  tab.click("Start judging")
+  for target in ["Start judging", "Erase and load"] { tab.click(target) }
   expect tab.is_disabled("Undo")
   tab.reload()
 
@@ -220,7 +220,7 @@ test "last season's keep list, or rows pasted from it, gives the offspring their
   pasted: Text = "name,mother,father\n'26-1,Aka,Beni\n'26-2,Aka,Beni\n'E-12,Cho,Dai\n'007,Cho,Dai"
   choose_sheets(tab, [each(keep_list, pasted), season_two])
   expect findings(tab)[0] == "2 seedlings on 2 benches, from 4 founding varieties."
-  for target in ["Start judging", "Keep", "Keep", "Crosses"] { tab.click(target) }
+  for target in ["Start judging", "Erase and load", "Keep", "Keep", "Crosses"] { tab.click(target) }
   expect tab.has_text(css(".tally"), "No pair is known to be under the limit.")
   expect tab.count(css(".crosses li")) == 0
   tab.type("Kinship limit", "0.13")
@@ -231,7 +231,7 @@ test "last season's keep list, or rows pasted from it, gives the offspring their
 test "the plants on last season's keep list aren't taken for founders" {
   tab = keep_all_of_season_one()
   choose_sheets(tab, [download_from(tab, "Keep list"), season_two])
-  for target in ["Start judging", "N1: Waiting", "Cull"] { tab.click(target) }
+  for target in ["Start judging", "Erase and load", "N1: Waiting", "Cull"] { tab.click(target) }
   expect tab.count(css("dialog")) == 0 and tab.is_visible("N1: Culled")
   tab.click("Cull")
   expect tab.has_text(
