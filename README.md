@@ -15,9 +15,8 @@ Each of these can do harm, and the brief doesn't settle it.
 
 1. **Should a retaste be carried over if the newer sheets may already count it?** It's carried now. So a downloaded average of 700 g and a retaste of 800 g comes back as 775 g, and not 750 g.
 2. **Should correcting parents bring the founder's warning?** It doesn't now, even if a slip in the newer sheets is what removes the founder.
-3. **Should two files with one name both be read?** The second replaces the first, which suits a correction, but not two seasons' parentage.csv.
-4. **Does the limit need five decimals?** It takes four, so 0.03125 is refused with a notice, and the list and its download keep to the limit that was there before.
-5. **Should a seedling with gaps rank with the rest?** One that's measured for a single quality can now head the queue.
+3. **Does the limit need five decimals?** It takes four, so 0.03125 is refused with a notice, and the list and its download keep to the limit that was there before.
+4. **Should a seedling with gaps rank with the rest?** One that's measured for a single quality can now head the queue.
 
 ## Using it
 
@@ -27,6 +26,12 @@ The page opens on a made-up trial of 240 seedlings.
 2. In the **Queue**, keep (K), cull (C) or retaste (R) each card. A retaste goes to the back, and "Add a reading" takes its new figures. "All the figures" has its ancestry and its kinship with each kept plant. Any pot on the bench map opens its card, and Ctrl+Z undoes a verdict until the page is reloaded.
 3. **Settings** has the number of places, and the weights of the score.
 4. **Seedlings**, **Keep list** and **Crosses** can each be downloaded as CSV. The keep list also has "Download parentage", for next season.
+
+## Two files with one name
+
+If a file has the name of one that's already chosen, you're asked. "Replace" takes the place of the latest file of that name, and Escape leaves the new one out. "Keep both" reads both, and lists the later as `parentage.csv (2)`, so that either can be removed alone. A measurement that's in both then counts twice.
+
+You aren't asked if an earlier file of that name couldn't be read, or has the same rows, since it's just replaced. Rows are compared as they're read, so their order and any unread columns don't count. Files with different names are never compared. All this is only tested.
 
 ## Unknown and selfed parents
 

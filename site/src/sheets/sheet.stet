@@ -16,6 +16,17 @@ pub data Sheet {
   ignored_columns: List<Text> = [],
 }
 
+// The rows may be in any order.
+pub fn Sheet.has_same_rows(self, other: Sheet) -> Bool {
+  tally(@parentage) == tally(other.parentage) and tally(@measurements) == tally(other.measurements)
+}
+
+fn tally<Row: Key + Copy>(rows: [Row]) -> Map<Row, Int> {
+  var counts = Map<Row, Int>()
+  for row in rows { counts.get_or_insert(row, 0) += 1 }
+  counts
+}
+
 // Names match whatever their case, and whether they're typed at full or half width.
 pub fn name_key(name: Str) -> Text { unicode.name_key(unicode.nfkc(name)) }
 
