@@ -28,7 +28,8 @@ pub fn card_name(tab: BrowserTab) -> Text { tab.texts(css(".seedling-name")).joi
 
 pub fn places_filled(tab: BrowserTab) -> Text { tab.texts(css(".places")).join("") }
 
-// The rows of the file that was downloaded, without whatever quotes its writer chose to add.
+// The rows of the latest download, without whatever quotes its writer chose to add.
 pub fn downloaded_rows(tab: BrowserTab) -> List<Text> {
-  csv.rows(tab.downloads()[0].text(), ',').map(row => row.join(","))
+  text = tab.downloads().last()?.text() else panic("nothing was downloaded")
+  csv.rows(text, ',').map(row => row.join(","))
 }

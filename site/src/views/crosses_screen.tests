@@ -1,5 +1,5 @@
 import test_tabs { BrowserTab, css, role }
-import ../cousins { listed_crosses }
+import ../cousins { listed_crosses, open_cousins }
 import ../opening { downloaded_rows, open_small_trial }
 
 with test_tabs
@@ -35,6 +35,45 @@ test "a limit that makes no sense is ignored" {
     enter(tab, "Kinship limit", typed)
     expect listed_crosses(tab).size == 2
   }
+}
+
+const what_is_allowed = "Give a limit from 0.0001 to 1, such as 0.125."
+
+// The button may be disabled, so this presses the pointer where it is.
+fn click_download(tab: BrowserTab) {
+  tab.hover("Download CSV")
+  tab.pointer_down()
+  tab.pointer_up()
+}
+
+test "a limit with more decimals is cut, even if the next click is the download" {
+  set_time_limit(120s)
+  tab = open_cousins(["A1", "C1", "G1"])
+  tab.click("Crosses")
+  for (typed, cut) in [("0.03125", "0.0312"), ("0.06259", "0.0625")] {
+    tab.type("Kinship limit", typed)
+    click_download(tab)
+    expect downloaded_rows(tab)[1..] == ["A1,G1,0.0000", "C1,G1,0.0000"]
+    expect listed_crosses(tab) == ["A1 G1 0.0000", "C1 G1 0.0000"]
+    expect tab.value("Kinship limit") == cut
+  }
+}
+
+test "a limit that isn't allowed stays in the field, with nothing to list or download" {
+  set_time_limit(120s)
+  tab = open_cousins(["A1", "C1", "G1"])
+  tab.click("Crosses")
+  enter(tab, "Kinship limit", "0.06259")
+  for typed in ["1/32", "0.00009"] {
+    tab.type("Kinship limit", typed)
+    click_download(tab)
+    expect tab.downloads().is_empty() and listed_crosses(tab) == []
+    expect tab.value("Kinship limit") == typed and tab.is_visible(what_is_allowed)
+  }
+
+  tab.reload()
+  tab.click("Crosses")
+  expect tab.value("Kinship limit") == "0.0625" and not tab.is_visible(what_is_allowed)
 }
 
 test "the other rules shape the list" {
