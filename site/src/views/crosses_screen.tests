@@ -1,6 +1,8 @@
+import random
 import test_tabs { BrowserTab, css, role }
 import ../cousins { listed_crosses, open_cousins }
 import ../opening { downloaded_rows, open_small_trial }
+import ../rules/kinship { Kinship }
 
 with test_tabs
 
@@ -74,6 +76,63 @@ test "a limit that isn't allowed stays in the field, with nothing to list or dow
   tab.reload()
   tab.click("Crosses")
   expect tab.value("Kinship limit") == "0.0625" and not tab.is_visible(what_is_allowed)
+}
+
+// Every pair in the small trial, least related first, with its kinship in ten-thousandths.
+const pairs = [
+  ("S1 S4 0.0625", 625),
+  ("S2 S4 0.0625", 625),
+  ("S3 S4 0.1250", 1250),
+  ("S1 S3 0.1875", 1875),
+  ("S2 S3 0.1875", 1875),
+  ("S1 S2 0.2500", 2500),
+]
+
+// `limit` is in ten-thousandths, and is none if the field has no allowed limit.
+fn expect_crosses_under(tab: BrowserTab, limit: Int?) {
+  expected = pairs.filter(pair => pair.1 < (limit else 0)).map(pair => Text(pair.0))
+  expect listed_crosses(tab).sorted() == expected.sorted()
+  expect tab.count(css("rect.under")) == 2 * expected.size
+  expect tab.count(css(".tally"), showing: "may be crossed: {expected.size} of 6")
+    == min(expected.size, 1)
+  expect tab.is_visible(what_is_allowed) == (limit is none)
+  expect tab.is_disabled("Download CSV") == expected.is_empty()
+}
+
+test "whatever is in the field, the page has just the crosses under it, entered or not" {
+  set_time_limit(120s)
+  tab = open_crosses()
+  tab.click(role(:checkbox))
+  enter(tab, "Most per parent", "3")
+  var rng = random.new(1), last_good = 1250
+  for _ in 0..80 {
+    units = [0, 625, 1250, 1875, 2500, 10_000][rng.below(6)] + rng.below(2)
+    cut = "{units / 10_000}.{(units % 10_000).zero_pad(4)}"
+    (ending, is_number) =
+      [("", true), ("5", true), ("9".repeat(20), true), ("/2", false), ("5%", false)][rng.below(5)]
+    limit = if is_number and 1 <= units <= 10_000 { some(units) } else { none }
+    tab.type("Kinship limit", "{cut}{ending}")
+    expect_crosses_under(tab, limit)
+    match rng.below(3) {
+      0 => tab.press("enter")
+      1 => enter(tab, "Crosses wanted", "{6 + rng.below(9)}")
+      else => {
+        for screen in ["Queue", "Crosses"] { tab.click(screen) }
+        last_good = limit else last_good
+        expect tab.value("Kinship limit") == Kinship.units(last_good).text()
+        expect_crosses_under(tab, last_good)
+        continue
+      }
+    }
+
+    last_good = limit else last_good
+    expect tab.value("Kinship limit") == if limit is none { "{cut}{ending}" } else { cut }
+    expect_crosses_under(tab, limit)
+    if tab.is_enabled("Download CSV") {
+      tab.click("Download CSV")
+      expect downloaded_rows(tab)[1..].map(row => row.replace(",", " ")) == listed_crosses(tab)
+    }
+  }
 }
 
 test "the other rules shape the list" {
