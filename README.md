@@ -15,8 +15,7 @@ Each of these can do harm, and the brief doesn't settle it.
 
 1. **Should a retaste be carried over if the newer sheets may already count it?** It's carried now. So a downloaded average of 700 g and a retaste of 800 g comes back as 775 g, and not 750 g.
 2. **Should correcting parents bring the founder's warning?** It doesn't now, even if a slip in the newer sheets is what removes the founder.
-3. **Does the limit need five decimals?** It takes four, so 0.03125 is refused with a notice, and the list and its download keep to the limit that was there before.
-4. **Should a seedling with gaps rank with the rest?** One that's measured for a single quality can now head the queue.
+3. **Should a seedling with gaps rank with the rest?** One that's measured for a single quality can now head the queue.
 
 ## Using it
 
@@ -64,6 +63,12 @@ An apostrophe comes off only where a download would have added it, so the quotes
 
 If the open trial shows a download's apostrophes, it was saved that way. Load its sheets again, and carry your verdicts over.
 
+## The kinship limit
+
+A limit is cut to four decimals and never rounded up, so 0.03125 becomes 0.0312, which the field shows once you press Enter or leave it. That can leave out a pair that's less than 0.0001 under what you typed. After the cut it has to be from 0.0001 to 1. A comma is read as the decimal point, and a fraction such as 1/32 isn't read.
+
+The Crosses screen follows the field as you type. Anything that isn't an allowed limit stays there, beside a note of what is, and no cross is listed, charted or downloaded until it's corrected. Leaving the screen or reloading brings back the last good limit that you entered.
+
 ## What the figures mean
 
 - A **lead** is a seedling's average reading, less the standard's average on the same bench.
@@ -85,7 +90,7 @@ If the open trial shows a download's apostrophes, it was saved that way. Load it
 - No pair comes twice, either way round, and the least related come first.
 - The list keeps to "Crosses wanted" and "Most per parent". A pair that may be crossed is left out only if pairs that are no more related have used up one of those.
 
-Breaking ties by score is only tested.
+Reading and cutting the typed limit, and that the list, the chart and the download go by it, are only tested. So is breaking ties by score.
 
 **A missing measurement is never treated as zero.** These are proved:
 

@@ -106,7 +106,10 @@ pub fn agrees_to_erase(seen: Selection) -> Bool {
   set_aside = seen.verdicts.count(verdict => verdict is :retaste(_))
   readings = seen.trial.seedlings.sum(seedling => seedling.retastes.size)
   var work = "{seen.kept().size} kept, {culled} culled and {set_aside} set aside"
-  if readings > 0 { work += ", and {readings.with_noun("retaste reading", "retaste readings")}" }
+  if readings > 0 {
+    work += ", and {readings.with_noun("retaste reading", "retaste readings")}"
+  }
+
   await dialog.confirm(
     "Erase your work on the open trial?",
     detail: "It has {work}. This can't be undone.",

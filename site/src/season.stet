@@ -54,8 +54,8 @@ pub fn kinship(a: Size, b: Size) -> Kinship {
   @kinships.between(@trial.seedlings[a].parents, @trial.seedlings[b].parents)
 }
 
-pub fn may_cross(a: Size, b: Size) -> Bool {
-  @cross_rules.allow(@kinships, @trial.seedlings[a].parents, @trial.seedlings[b].parents)
+pub fn may_cross(a: Size, b: Size, rules: CrossRules) -> Bool {
+  rules.allow(@kinships, @trial.seedlings[a].parents, @trial.seedlings[b].parents)
 }
 
 pub fn average_kinship(plants: [Size]) -> Kinship? {
@@ -67,7 +67,11 @@ pub fn average_kinship(plants: [Size]) -> Kinship? {
 fn change_seen<R: Owned>(seen: Selection, make_change: pure fn(edit Season) -> R) -> R? {
   was_sample = @is_sample
   outcome = @saved.change(it => {
-    if it.selection == seen and it.is_sample == was_sample { some(make_change(edit it)) } else { none }
+    if it.selection == seen and it.is_sample == was_sample {
+      some(make_change(edit it))
+    } else {
+      none
+    }
   })
 
   if outcome is none { report_other_tab() }

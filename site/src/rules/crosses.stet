@@ -8,7 +8,7 @@ import ./scores { Score, best_first }
 import ./selection { Selection, Verdict }
 import ./trial { Trial }
 
-pub type Limit = Kinship where 0 < it <= 1, "Give a kinship above 0 and up to 1, such as 0.125."
+pub type Limit = Kinship where 0 < it <= 1
 pub type Count = Int where it >= 1, "Give a whole number of at least 1."
 
 pub data CrossRules is Json {

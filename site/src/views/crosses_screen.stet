@@ -2,6 +2,7 @@
 import icons { Icon }
 import ../csv_files { download_csv }
 import ../rules/crosses { Cross, CrossRules, allowed, suggest }
+import ../rules/typed_limit { read_limit }
 import ../screens
 import ../season
 import ../sheets/reports
@@ -10,7 +11,21 @@ import ./kinship_chart { KinshipChart }
 import ./mix_bar { MixBar }
 
 pub view CrossesScreen() {
-  live suggested = suggest(season.selection, season.kinships, season.scores, season.cross_rules)
+  // What's in the limit's field, until it's saved. The whole screen goes by it, so while it isn't
+  // an allowed limit there are no rules, and no crosses.
+  var typed: Text? = none
+
+  live rules: CrossRules? = if @typed is some(text) {
+    read_limit(text).map(limit => CrossRules { ..season.cross_rules, limit })
+  } else {
+    season.cross_rules
+  }
+
+  live suggested: List<Cross> = if @rules is some(rules) {
+    suggest(season.selection, season.kinships, season.scores, rules)
+  } else {
+    []
+  }
 
   <div class="crosses-screen">
     <section class="panel stack">
@@ -27,27 +42,37 @@ pub view CrossesScreen() {
           <Icon name={icons.download}/>"Download CSV"
         </button>
       </div>
-      <Rules/>
-      <Tally/>
+      <Rules typed={edit @typed} is_refused={@rules is none}/>
+      if @rules is some(rules) { <Tally rules={rules}/> }
       <ol class="crosses">
         for i, cross in @suggested key i { <CrossRow number={i + 1} cross={cross}/> }
       </ol>
     </section>
-    if season.kept.size >= 2 { <KinshipChart suggested={@suggested}/> }
+    if season.kept.size >= 2 { <KinshipChart rules={@rules} suggested={@suggested}/> }
   </div>
 }
 
-view Rules() {
+view Rules(edit typed: Text?, is_refused: Bool) {
   live rules = season.cross_rules
   live doubtful = season.kept.filter(plant => not season.trial.seedlings[plant].parents.are_known())
+
+  // Saving at each key would make the 1 of 1/32 the last good limit.
+  fn save_limit(text: Str) {
+    limit = read_limit(text) else return
+    season.set_cross_rules(CrossRules { ..@rules, limit })
+    @typed = none
+  }
 
   <div class="fields">
     <label>
       "Kinship limit"
       <input
         inputmode="decimal"
-        value={@rules.limit}
-        on.change={season.set_cross_rules(CrossRules { ..@rules, limit: value })}
+        aria-invalid={is_refused}
+        aria-describedby={if is_refused { some("allowed-limits") } else { none }}
+        value={@typed else @rules.limit.text()}
+        on.input={@typed = value}
+        on.change={save_limit(value)}
       />
     </label>
     <label>
@@ -67,6 +92,11 @@ view Rules() {
       />
     </label>
   </div>
+  if is_refused {
+    <p id="allowed-limits" class="alert danger" role="status">
+      "Give a limit from 0.0001 to 1, such as 0.125."
+    </p>
+  }
   <small class="muted">
     "Full siblings have a kinship of 0.25, half siblings 0.125 and first cousins 0.0625."
   </small>
@@ -82,9 +112,9 @@ view Rules() {
   }
 }
 
-view Tally() {
+view Tally(rules: CrossRules) {
   live pairs = season.kept.size * (season.kept.size - 1) / 2
-  live fitting = allowed(season.selection, season.kinships, season.cross_rules).size
+  live fitting = allowed(season.selection, season.kinships, rules).size
 
   if @pairs == 0 {
     <p class="empty tally">

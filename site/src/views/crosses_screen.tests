@@ -1,5 +1,5 @@
 import random
-import test_tabs { BrowserTab, css, role }
+import test_tabs { BrowserTab, css, role, wait }
 import ../cousins { listed_crosses, open_cousins }
 import ../opening { downloaded_rows, open_small_trial }
 import ../rules/kinship { Kinship }
@@ -30,11 +30,13 @@ test "the crosses follow the limit, which is remembered" {
   expect downloaded_rows(tab)[1..] == ["S1,S3,0.1875", "S2,S3,0.1875"]
 }
 
-test "a limit that makes no sense is ignored" {
+test "a limit that makes no sense lists nothing, until it's corrected" {
   tab = open_crosses()
   enter(tab, "Kinship limit", "0.25")
   for typed in ["25", "-1", "", "low"] {
     enter(tab, "Kinship limit", typed)
+    expect listed_crosses(tab) == [] and tab.attribute("Kinship limit", "aria-invalid") == "true"
+    enter(tab, "Kinship limit", "0.25")
     expect listed_crosses(tab).size == 2
   }
 }
@@ -129,6 +131,7 @@ test "whatever is in the field, the page has just the crosses under it, entered 
     expect tab.value("Kinship limit") == if limit is none { "{cut}{ending}" } else { cut }
     expect_crosses_under(tab, limit)
     if tab.is_enabled("Download CSV") {
+      wait(2s)  // Chromium drops a download that's the eleventh in a burst.
       tab.click("Download CSV")
       expect downloaded_rows(tab)[1..].map(row => row.replace(",", " ")) == listed_crosses(tab)
     }

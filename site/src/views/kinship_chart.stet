@@ -1,6 +1,6 @@
 // A grid with a square for each pair of kept plants, which is darker the closer they're related.
 import extra/zoomable { Zoomable }
-import ../rules/crosses { Cross }
+import ../rules/crosses { Cross, CrossRules }
 import ../season
 
 // With more plants than this, there would be too many squares to draw quickly.
@@ -12,7 +12,8 @@ const most_at_a_glance = 30
 const side = 20
 const margin = 64
 
-pub view KinshipChart(suggested: [Cross]) {
+// There are no rules while the limit needs correcting.
+pub view KinshipChart(rules: CrossRules?, suggested: [Cross]) {
   // Siblings sit together, so that each family shows as a block.
   live plants = season.kept.sorted_by(
     plant => season.pedigree.cross_name(season.trial.seedlings[plant].parents)
@@ -22,13 +23,13 @@ pub view KinshipChart(suggested: [Cross]) {
     <h2>"Kinship among the kept plants"</h2>
     if @plants.size > most_plants {
       <p class="empty">"The chart has room for {most_plants} plants."</p>
-    } else {
+    } else if rules is some(valid) {
       if @plants.size > most_at_a_glance {
         <Zoomable class="zoomed" label="Kinship chart">
-          <Grid plants={@plants} suggested={suggested}/>
+          <Grid plants={@plants} rules={valid} suggested={suggested}/>
         </Zoomable>
       } else {
-        <Grid plants={@plants} suggested={suggested}/>
+        <Grid plants={@plants} rules={valid} suggested={suggested}/>
       }
       <p class="legend">
         <span><i class="key chosen"></i>"Suggested"</span>
@@ -36,11 +37,13 @@ pub view KinshipChart(suggested: [Cross]) {
         <span><i class="key over"></i>"At or over it, and stronger for closer kin"</span>
         <span><i class="key doubtful"></i>"Left out for an unknown parent"</span>
       </p>
+    } else {
+      <p class="empty">"Correct the limit to see which pairs are under it."</p>
     }
   </section>
 }
 
-view Grid(plants: [Size], suggested: [Cross]) {
+view Grid(plants: [Size], rules: CrossRules, suggested: [Cross]) {
   size = margin + side * plants.size
 
   <svg
@@ -55,7 +58,7 @@ view Grid(plants: [Size], suggested: [Cross]) {
         {season.name(plant)}
       </text>
       for column, other in plants if other != plant key other {
-        <Square first={plant} second={other} x={center(column)} y={center(row)}/>
+        <Square first={plant} second={other} rules={rules} x={center(column)} y={center(row)}/>
       }
     }
     for i, cross in suggested key i {
@@ -68,10 +71,10 @@ view Grid(plants: [Size], suggested: [Cross]) {
 
 fn center(position: Int) -> Int { margin + side * position + side / 2 }
 
-view Square(first: Size, second: Size, x: Int, y: Int) {
+view Square(first: Size, second: Size, rules: CrossRules, x: Int, y: Int) {
   kinship = season.kinship(first, second)
-  is_over = kinship >= season.cross_rules.limit
-  is_allowed = season.may_cross(first, second)
+  is_over = kinship >= rules.limit
+  is_allowed = season.may_cross(first, second, rules)
 
   <rect
     class={if is_over { "over" } else if is_allowed { "under" } else { "doubtful" }}

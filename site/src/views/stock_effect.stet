@@ -95,7 +95,7 @@ view Relatives(plant: Size, others: [Size]) {
     </dd>
     <dt>"Could be crossed with"</dt>
     <dd class="partners">
-      "{others.count(other => season.may_cross(plant, other))} of {others.size} kept"
+      "{others.count(other => season.may_cross(plant, other, season.cross_rules))} of {others.size} kept"
     </dd>
   </dl>
 }

@@ -1,0 +1,34 @@
+// Reads the kinship limit as the breeder types it.
+import unicode
+import ./crosses { Limit }
+import ./kinship { Kinship }
+
+// Digits past the fourth decimal are dropped from the text itself, since a float could round up.
+pub fn read_limit(typed: Str) -> Limit? {
+  text = in_plain_digits(typed)
+  (number, power) = text.cut('e')
+  exponent = try (power else "0").to_int()
+  point = number.find('.') else number.size
+  var cut = List<u8>()
+  for i, byte in text.bytes {
+    place = if i < point { i + 1 - point } else { i - point }
+    is_dropped = i < number.size and byte.is_digit() and place - Kinship.places > exponent
+    cut.push(if is_dropped { '0' } else { byte })
+  }
+
+  Limit.of(try Kinship.read(try cut.utf8()))
+}
+
+// A keyboard may give full-width digits, or those and the decimal mark of another language.
+fn in_plain_digits(typed: Str) -> Text {
+  var text = ""
+  for c in unicode.trim(typed).chars {
+    text += match c {
+      '．' | ',' | '，' | '٫' => "."
+      'E' => "e"
+      else => if unicode.digit_value(c) is some(digit) { "{digit}" } else { "{c}" }
+    }
+  }
+
+  text
+}
