@@ -9,14 +9,6 @@ It has no server, and saves your work in the browser. It's written in Stet, whos
     stet test           # runs the tests
     stet release        # writes the site to site/dist
 
-## Questions for the owner
-
-Each of these can do harm, and the brief doesn't settle it.
-
-1. **Should a retaste be carried over if the newer sheets may already count it?** It's carried now. So a downloaded average of 700 g and a retaste of 800 g comes back as 775 g, and not 750 g.
-2. **Should correcting parents bring the founder's warning?** It doesn't now, even if a slip in the newer sheets is what removes the founder.
-3. **Should a seedling with gaps rank with the rest?** One that's measured for a single quality can now head the queue.
-
 ## Using it
 
 The page opens on a made-up trial of 240 seedlings.
@@ -43,9 +35,11 @@ If the open trial has one of these words as a founder, it was saved that way. Lo
 
 ## Carrying over
 
-Verdicts and retastes follow a plant's name, whatever its case or width, so E-12, e-12 and Ｅ-12 are one plant. If the newer sheets lack some seedlings, the dialog counts them and names every kept one before you start. If that would end a founder's line, you're asked first, and "Don't load" changes nothing.
+Verdicts and retastes follow a plant's name, whatever its case or width, so E-12, e-12 and Ｅ-12 are one plant. If the newer sheets lack some seedlings, the dialog counts them and names every kept one before you start. If that would end a founder's line, you're asked first, and "Don't load" changes nothing. A kept plant that ends no line gets only that notice.
 
-A founder that goes only because you corrected some plants' parents brings no question, since those plants never descended from it. If the newer sheets leave a founder with only culled descendants, you're asked about those culls, and "Don't cull" puts them back in the queue. You aren't asked about a founder that you've already given up. Nothing is saved until every question is answered.
+A retaste is always carried over, even if the newer sheets already count it, as a download's averages do. So a downloaded average of 700 g and a retaste of 800 g come back as 775 g, and not 750 g. Remove the retaste under "Add a reading" if the sheet has it.
+
+A founder that goes only because you corrected some plants' parents brings no question, since those plants never descended from it. That holds even if the correction is a slip, so check the number of founding varieties in the dialog. If the newer sheets leave a founder with only culled descendants, you're asked about those culls, and "Don't cull" puts them back in the queue. No founder is asked about twice, so one that you've already given up goes without a reminder. Nothing is saved until every question is answered.
 
 If you don't carry over, the open trial is erased, and no download brings its verdicts back. So if it's your own and has any verdict or retaste reading, you're asked first, with a count of the plants that are kept, culled and set aside. Only "Erase and load" goes ahead. "Don't load", Escape, or Enter as the question opens, changes nothing and leaves your files chosen. The sample is replaced without a question, even if you've judged its cards.
 
@@ -122,7 +116,7 @@ The founders' shares, finding the ancestors whose parents were forgotten, and al
 - "Under the limit" is strict, so the default of 0.125 rules out half siblings.
 - A seedling with an unknown parent would look unrelated to everything, so it's left out of the crosses unless you tick a box.
 - Crosses are picked least related first, with a cap on how often a parent is used. That needn't give the lowest total.
-- A seedling with a gap is scored on its other qualities, and its card says so. If a bench's standard has no reading of a quality, nothing there is adjusted for it.
+- A seedling with a gap is scored on its other qualities, and its card says so. It ranks with the rest, so one that's measured for a single quality can head the queue. If a bench's standard has no reading of a quality, nothing there is adjusted for it.
 - A yield of 0 is a real zero, and one that would round to 0 is refused, since it's likely in kilograms. A sweetness or a firmness of 0 is refused, since it must stand for a gap.
 - A cell with nothing but dashes, dots or question marks is a gap, and so are NA, N/A, #N/A, NaN, unknown, 不明 and 欠測.
 - A plant that's an ancestor of a seedling isn't queued, even if it was measured.
