@@ -98,7 +98,7 @@ The scaling itself, to a mean of 50 and a deviation of 10, is only tested, and t
 
 **Carrying over loses no verdict without saying so.** It's proved that a plant is matched to its earlier verdict whenever the sheets would take the two names for one, and that every earlier plant with no match is listed as dropped. It's proved too that the new selection has each matched plant's verdict and retastes, apart from the culls that you chose to take back. Ignoring case and width, showing that list and writing the selection to the browser's storage are only tested.
 
-**Loading without carrying over erases no work without a yes.** It's proved that if the open trial is your own, and has any verdict or retaste reading, you're asked first and have to say yes. The question's counts, which keys mean no, and that nothing is asked when there's no such work, are only tested.
+**Loading without carrying over erases no work without a yes.** It's proved that if the trial that this tab has is your own, and has any verdict or retaste reading, you're asked first and have to say yes. That no other trial or later work is erased in its place is only tested. So are the question's counts, which keys mean no, and that nothing is asked when there's no such work.
 
 **A tab never changes a selection that it hasn't shown.** If another tab got there first, it says so and does nothing. This is only tested, on a tab that missed the other's change.
 
