@@ -57,6 +57,21 @@ An apostrophe comes off only where a download would have added it, so the quotes
 
 If the open trial shows a download's apostrophes, it was saved that way. Load its sheets again, and carry your verdicts over.
 
+## Planning the crosses
+
+The Crosses screen is your plan. It has your pins first, in the order that you pinned them, and then suggestions, least related first. A cross is written mother × father.
+
+- **Pin** any suggestion, or use **Add a cross** for any two kept plants. That shows their kinship first. It refuses one plant twice, a pair that's pinned either way round (even if it's on hold), one at or over the limit, and one with an unknown parent unless that box is ticked. **Swap** exchanges a pin's mother and father, and leaves it in its place.
+- **Strike out** a suggestion, and it isn't suggested again, either way round, until you restore it or pin it.
+- **The caps** are "Crosses wanted", "Most per parent" and "Most per pair of families", which is blank for none. A family is the seedlings with the same two parents, either way round, and a seedling with an unknown parent is a family of its own. Two siblings count as their family paired with itself. Pins count toward every cap. If they alone exceed one, they all stay, and the screen says which.
+- **On hold** are the pins that aren't allowed now, each with its reason. They aren't numbered, charted, downloaded or counted toward a cap, and each returns to its place once it's allowed. While the limit's field isn't an allowed limit, there's no plan and no pinning, so every pin is on hold.
+- **Merit** is the parents' average for each lead and for the score. It's the average of the figures as they're shown, to the same decimals, with halves rounded away from zero. If either parent lacks a figure, so does the cross.
+- **The download** is the plan, in order, with the columns `mother, father, kinship, sweetness lead, firmness lead, yield lead, score, status`. The status is Pinned or Suggested, and a missing figure is blank.
+
+Pins and strikes outlast a reload and any change of verdicts, and Ctrl+Z doesn't touch them. Carrying over takes them along by name. Those with a plant that's no longer a seedling go, and the dialog first names each such pin. Loading without carrying over erases them, so they count as work for that question. The sample is still replaced without a question, but the dialog says how many pins and strikes go with it.
+
+A tab that missed another's change to the plan, its limit or its caps says so, and neither changes nor downloads the plan.
+
 ## The kinship limit
 
 A limit is cut to four decimals and never rounded up, so 0.03125 becomes 0.0312, which the field shows once you press Enter or leave it. That can leave out a pair that's less than 0.0001 under what you typed. After the cut it has to be from 0.0001 to 1. A comma is read as the decimal point, and a fraction such as 1/32 isn't read.
