@@ -1,8 +1,8 @@
 // The card that's up, and the breeder's verdicts on it.
 import extra/undo { History }
 import widgets/dialog
-import widgets/toasts
 import ./founder_warning { agrees_to_carry_culls, agrees_to_drop, agrees_to_lose }
+import ./notices
 import ./rules/carry_over { culled_founders, dropped_founders }
 import ./rules/queue { next_retaste }
 import ./rules/selection { Places, Selection, Verdict }
@@ -171,7 +171,7 @@ fn propose(next: [Verdict]) -> Bool {
   outcome = season.adopt(seen, next, lost) else return false
   match outcome {
     :adopted => return true
-    :no_place => toasts.show("Every place is taken. Release a kept plant first.", kind: :warning)
+    :no_place => notices.warn("Every place is taken. Release a kept plant first.")
     :needs_warning => panic("the warning named every founder that would be lost")
   }
 

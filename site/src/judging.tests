@@ -1,4 +1,4 @@
-import test_tabs { css, open_tab }
+import test_tabs { css, open_tab, wait }
 import ./opening { card_name, open_small_trial, places_filled }
 
 with test_tabs
@@ -89,6 +89,21 @@ test "undo can't erase another tab's verdict" {
   tab.click("Keep")
   open_tab("/").click("Keep")
   expect tab.is_disabled("Undo")
+}
+
+test "the notice that the places are full shows once, and again after it has gone" {
+  set_time_limit(120s)
+  tab = open_small_trial(verdicts: [:kept, :waiting, :waiting, :waiting], places: 1)
+  for _ in 0..8 { tab.press("k") }
+  expect tab.count(css(".toast")) == 1
+  tab.click("Dismiss")
+  tab.press("k")
+  expect tab.count(css(".toast")) == 1
+  tab.hover("Settings")
+  wait(10s)
+  expect tab.count(css(".toast")) == 0
+  tab.press("k")
+  expect tab.count(css(".toast"), showing: "Every place is taken.") == 1
 }
 
 test "keys judge one card each, even if they're held, and can't overfill the places" {

@@ -1,7 +1,7 @@
 // What the page keeps in the browser, and the figures that follow from it.
 import json { Json }
 import storage
-import widgets/toasts
+import ./notices
 import ./rules/ancestry { Ancestry, Mix }
 import ./rules/carry_over { carried_over }
 import ./rules/crosses { CrossRules }
@@ -79,7 +79,7 @@ fn change_seen<R: Owned>(seen: Selection, make_change: pure fn(edit Season) -> R
 }
 
 pub fn report_other_tab() {
-  toasts.show("Another tab changed the selection, so nothing was done.", kind: :warning)
+  notices.warn("Another tab changed the selection, so nothing was done.")
 }
 
 pub fn adopt(seen: Selection, next: [Verdict], warned_of: [Size]) -> Outcome? {
