@@ -1,6 +1,7 @@
 // Next season's crosses: the least related pairs of kept plants.
 import json { Json }
 import ./coancestry
+import ./families { FamilyPair, families_of }
 import ./kinship { Kinship, KinshipTable }
 import ./kinship_rounding { shown_kinship, shown_kinship_is_right }
 import ./pedigree { Parents }
@@ -15,6 +16,7 @@ pub data CrossRules is Json {
   limit: Limit = 0.125,
   most_crosses: Count = 12,
   most_per_parent: Count = 2,
+  most_per_families: Count? = none,
 
   // An unrecorded parent counts as unrelated to everything, which would put its seedlings at the
   // top of the list. So they're only crossed if the breeder asks for that.
@@ -82,16 +84,22 @@ spec fn is_least_related_first(crosses: [Cross]) -> Bool {
 }
 
 // Whether pairs that are no more related have filled the list, or used up one of this one's
-// parents.
-spec fn is_crowded_out(cross: Cross, chosen: [Cross], rules: CrossRules) -> Bool {
+// parents or its pair of families.
+spec fn is_crowded_out(cross: Cross, chosen: [Cross], trial: Trial, rules: CrossRules) -> Bool {
   ahead = chosen.filter(other => other.kinship <= cross.kinship)
   ahead.size >= rules.most_crosses
     or uses(ahead, cross.first) >= rules.most_per_parent
     or uses(ahead, cross.second) >= rules.most_per_parent
+    or (rules.most_per_families is some(most)
+      and pairings(ahead, trial, families_of(trial, cross.first, cross.second)) >= most)
 }
 
 spec fn uses(crosses: [Cross], plant: Size) -> Int {
   crosses.count(cross => cross.first == plant or cross.second == plant)
+}
+
+spec fn pairings(crosses: [Cross], trial: Trial, families: FamilyPair) -> Int {
+  crosses.count(cross => families_of(trial, cross.first, cross.second) == families)
 }
 
 // Every pair of kept plants that the rules allow.
@@ -146,11 +154,14 @@ pub fn suggest(
   claim is_least_related_first(result)
   claim result.size <= rules.most_crosses
   claim every plant: Size { uses(result, plant) <= rules.most_per_parent }
+  claim if rules.most_per_families is some(most) {
+    every families: FamilyPair { pairings(result, selection.trial, families) <= most }
+  }
 
   // Only a cap keeps out a pair that may be crossed.
   claim every cross: Cross {
     if is_eligible(cross, selection, rules) {
-      result.has(cross) or is_crowded_out(cross, result, rules)
+      result.has(cross) or is_crowded_out(cross, result, selection.trial, rules)
     }
   }
 
@@ -166,26 +177,39 @@ pub fn suggest(
   for place, plant in best_first(selection.kept(), scores) { places[plant] = place }
   var candidates = allowed(selection, table, rules)
   candidates.sort_by(cross => (cross.kinship, places[cross.first] + places[cross.second]))
-  share_out(candidates, rules)
+  share_out(candidates, selection.trial, rules)
 }
 
-// Goes down the candidates, and passes over any that would use a parent too often.
-fn share_out(candidates: [Cross], rules: CrossRules) -> List<Cross> {
+// Goes down the candidates, and passes over any that would use a parent or a pair of families too
+// often.
+fn share_out(candidates: [Cross], trial: Trial, rules: CrossRules) -> List<Cross> {
   proved require has_no_repeats(candidates) and is_least_related_first(candidates)
   claim has_no_repeats(result) and is_least_related_first(result)
   claim every cross in result { candidates.has(cross) }
-  claim every cross in candidates { result.has(cross) or is_crowded_out(cross, result, rules) }
+  claim every cross in candidates {
+    result.has(cross) or is_crowded_out(cross, result, trial, rules)
+  }
+
   claim result.first() == candidates.first()
   claim result.size <= rules.most_crosses
   claim every plant: Size { uses(result, plant) <= rules.most_per_parent }
+  claim if rules.most_per_families is some(most) {
+    every families: FamilyPair { pairings(result, trial, families) <= most }
+  }
 
   var chosen = List<Cross>()
   for cross in candidates {
     if chosen.size == rules.most_crosses { break }
     if max(times_used(chosen, cross.first), times_used(chosen, cross.second))
-        < rules.most_per_parent {
-      chosen.push(cross)
+        >= rules.most_per_parent {
+      continue
     }
+
+    if rules.most_per_families is some(most) and times_paired(chosen, trial, cross) >= most {
+      continue
+    }
+
+    chosen.push(cross)
   }
 
   chosen
@@ -193,4 +217,10 @@ fn share_out(candidates: [Cross], rules: CrossRules) -> List<Cross> {
 
 fn times_used(crosses: [Cross], plant: Size) -> Int {
   crosses.count(cross => cross.first == plant or cross.second == plant)
+}
+
+// How many of the crosses join the same two families as this one.
+fn times_paired(crosses: [Cross], trial: Trial, cross: Cross) -> Int {
+  families = families_of(trial, cross.first, cross.second)
+  crosses.count(other => families_of(trial, other.first, other.second) == families)
 }

@@ -34,3 +34,13 @@ test "no parent is used too often, and the list stops when it's long enough" {
   expect suggested(rules) == ["S2 S4 0.0625", "S1 S3 0.1875"]
   expect suggested(CrossRules { ..rules, most_crosses: 1 }) == ["S2 S4 0.0625"]
 }
+
+test "siblings share the cap on a pair of families, unless a parent is unknown" {
+  rules = CrossRules { limit: 1, most_per_parent: 3, most_per_families: 1 }
+  expect suggested(rules) == ["S2 S3 0.1875", "S1 S2 0.2500"]
+
+  var trial = small_trial()
+  for plant in [0, 1] { trial.seedlings[plant].parents.father = none }
+  expect families_of(trial, 0, 2) != families_of(trial, 1, 2)
+  expect families_of(trial, 0, 2) == families_of(trial, 2, 0)
+}

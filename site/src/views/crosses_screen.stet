@@ -91,6 +91,15 @@ view Rules(edit typed: Text?, is_refused: Bool) {
         on.change={season.set_cross_rules(CrossRules { ..@rules, most_per_parent: value })}
       />
     </label>
+    <label>
+      "Most per pair of families"
+      <input
+        inputmode="numeric"
+        placeholder="No cap"
+        value={@rules.most_per_families}
+        on.change={season.set_cross_rules(CrossRules { ..@rules, most_per_families: value })}
+      />
+    </label>
   </div>
   if is_refused {
     <p id="allowed-limits" class="alert danger" role="status">

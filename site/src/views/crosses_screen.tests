@@ -3,6 +3,7 @@ import test_tabs { BrowserTab, css, role, wait }
 import ../cousins { listed_crosses, open_cousins }
 import ../opening { downloaded_rows, open_small_trial }
 import ../rules/kinship { Kinship }
+import ../six_seedlings { enter }
 
 with test_tabs
 
@@ -10,11 +11,6 @@ fn open_crosses() -> BrowserTab {
   tab = open_small_trial(verdicts: [:kept, :kept, :kept, :kept], places: 4)
   tab.click("Crosses")
   tab
-}
-
-fn enter(tab: BrowserTab, field: Str, text: Str) {
-  tab.type(field, text)
-  tab.press("enter")
 }
 
 test "the crosses follow the limit, which is remembered" {
