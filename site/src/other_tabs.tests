@@ -1,11 +1,12 @@
-// A tab never changes a selection that it hasn't shown.
+// A tab never changes a selection or a plan that it hasn't shown.
 import json
 import test_tabs { BrowserTab, open_tab, role }
-import ./opening { drop, open_small_trial, places_filled }
+import ./opening { downloaded_rows, drop, open_small_trial, places_filled }
 import ./rules/measures { Reading }
 import ./rules/selection { Selection }
 import ./rules/small_trial { small_trial }
 import ./season { Season }
+import ./six_seedlings { enter, listed_plan, open_six }
 
 with test_tabs
 
@@ -101,4 +102,52 @@ test "no command touches a trial that was loaded while this tab slept" {
   tab.store(:unsent, "season", other_season(), is_heard: false)
   tab.click(last_click)
   expect tab.stored(:unsent, "season") == other_season() and tab.is_visible(refusal)
+}
+
+const plan_refusal = "Another tab changed the plan, so nothing was done."
+
+// A field is given with what to enter in it, and a button with none.
+const plan_changes: List<(Text, Text?)> = [
+  ("Kinship limit", "0.2"),
+  ("Crosses wanted", "3"),
+  ("Most per parent", "1"),
+  ("Most per pair of families", "1"),
+]
+
+fn use(tab: BrowserTab, control: (Text, Text?)) {
+  if control.1 is some(text) { enter(tab, control.0, text) } else { tab.click(control.0) }
+}
+
+test "a tab that missed a change to the plan says so, and neither changes nor downloads it" {
+  set_time_limit(120s)
+  tab = open_six()
+  before = tab.stored(:unsent, "season")
+  use(tab, each(plan_changes))
+  (theirs, their_plan) = (tab.stored(:unsent, "season"), listed_plan(tab))
+  expect theirs != before and not tab.is_visible(plan_refusal)
+  for control in plan_changes + [("Download CSV", none)] {
+    tab.store(:unsent, "season", before)
+    tab.store(:unsent, "season", theirs, is_heard: false)
+    use(tab, control)
+    expect tab.stored(:unsent, "season") == theirs and tab.downloads().is_empty()
+    expect tab.is_visible(plan_refusal) and listed_plan(tab) == their_plan
+    tab.click("Dismiss")
+  }
+}
+
+test "a tab that heard of another's change to the plan goes on from it" {
+  (tab, other) = (open_six(), open_tab("/"))
+  other.click("Crosses")
+  enter(other, "Most per parent", "1")
+  enter(tab, "Crosses wanted", "2")
+  expect listed_plan(other) == ["A1 × C1", "A2 × G1"] and not tab.is_visible(plan_refusal)
+}
+
+test "a plan that a full storage couldn't save isn't taken for another tab's" {
+  tab = open_six()
+  tab.set_storage_full(true)
+  enter(tab, "Crosses wanted", "10")
+  enter(tab, "Most per parent", "10")
+  tab.click("Download CSV")
+  expect downloaded_rows(tab)[1..].size == 10 and not tab.is_visible(plan_refusal)
 }

@@ -107,7 +107,34 @@ pub fn remove_retaste(plant: Size, reading: Reading) {
   _ = change_seen(copy @selection, it => it.selection.remove_retaste(plant, reading))
 }
 
-pub fn set_cross_rules(rules: CrossRules) { @saved.change(it => it.cross_rules = rules) }
+fn Season.has_plan_of(self, other: Season) -> Bool {
+  @selection == other.selection and @weights == other.weights and @cross_rules == other.cross_rules
+}
+
+// If another tab has changed what the plan is made from, this says so and changes nothing.
+fn change_plan(make_change: pure fn(edit Season)) {
+  seen = copy @saved.value
+  is_as_seen = @saved.change(it => {
+    if not it.has_plan_of(seen) { return false }
+    make_change(edit it)
+    true
+  })
+
+  if not is_as_seen { report_other_plan() }
+}
+
+// Whether the plan that this tab has shown is still the saved one. If it isn't, this says so.
+pub fn confirm_plan() -> Bool {
+  seen = copy @saved.value
+  @saved.read_again()
+  is_as_seen = @saved.value.has_plan_of(seen)
+  if not is_as_seen { report_other_plan() }
+  is_as_seen
+}
+
+fn report_other_plan() { notices.warn("Another tab changed the plan, so nothing was done.") }
+
+pub fn set_cross_rules(rules: CrossRules) { change_plan(it => it.cross_rules = rules) }
 
 // Erases the open trial, and returns whether it did.
 pub fn begin(seen: Selection, fresh: Trial, places: Places) -> Bool {

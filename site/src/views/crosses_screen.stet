@@ -27,6 +27,11 @@ pub view CrossesScreen() {
     []
   }
 
+  fn download() {
+    if not season.confirm_plan() { return }
+    download_csv("crosses.csv", reports.cross_list(season.trial, @suggested))
+  }
+
   <div class="crosses-screen">
     <section class="panel stack">
       <div class="row">
@@ -37,7 +42,7 @@ pub view CrossesScreen() {
         <button
           class="primary end screen-only"
           disabled={@suggested.is_empty()}
-          on.click={download_csv("crosses.csv", reports.cross_list(season.trial, @suggested))}
+          on.click={download()}
         >
           <Icon name={icons.download}/>"Download CSV"
         </button>
