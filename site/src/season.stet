@@ -132,7 +132,9 @@ pub fn confirm_plan() -> Bool {
   is_as_seen
 }
 
-fn report_other_plan() { notices.warn("Another tab changed the plan, so nothing was done.") }
+fn report_other_plan() {
+  notices.warn("Another tab changed the plan, so nothing was done.")
+}
 
 pub fn set_cross_rules(rules: CrossRules) { change_plan(it => it.cross_rules = rules) }
 

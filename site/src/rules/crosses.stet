@@ -23,18 +23,18 @@ pub data CrossRules is Json {
   allows_unknown_parents: Bool = false,
 }
 
-pub data Cross { first: Size, second: Size, kinship: Kinship }
+pub data Cross { mother: Size, father: Size, kinship: Kinship }
 
 // What the breeder relies on: two different kept plants, whose kinship is under the limit.
 pub spec fn is_sound(cross: Cross, selection: Selection, limit: Limit) -> Bool {
   (seedlings, verdicts) = (selection.trial.seedlings, selection.verdicts)
-  cross.first != cross.second
-    and verdicts.get(cross.first) == some(Verdict.kept)
-    and verdicts.get(cross.second) == some(Verdict.kept)
+  cross.mother != cross.father
+    and verdicts.get(cross.mother) == some(Verdict.kept)
+    and verdicts.get(cross.father) == some(Verdict.kept)
     and cross.kinship.units == shown_kinship(
       selection.trial.pedigree,
-      seedlings[cross.first].parents,
-      seedlings[cross.second].parents,
+      seedlings[cross.mother].parents,
+      seedlings[cross.father].parents,
     )
     and cross.kinship < limit
 }
@@ -42,7 +42,7 @@ pub spec fn is_sound(cross: Cross, selection: Selection, limit: Limit) -> Bool {
 // Whether the pair's exact kinship is under the limit, whatever figure was worked out for it.
 spec fn is_truly_under(cross: Cross, trial: Trial, limit: Limit) -> Bool {
   (some(a), some(b)) =
-    (trial.seedlings.get(cross.first), trial.seedlings.get(cross.second)) else return false
+    (trial.seedlings.get(cross.mother), trial.seedlings.get(cross.father)) else return false
   exact = coancestry.of_seedlings(trial.pedigree, a.parents, b.parents)
   exact.top * 10_000 < limit.units * exact.bottom
 }
@@ -53,16 +53,16 @@ pub proof fn sound_crosses_are_truly_under(cross: Cross, selection: Selection, l
   claim is_truly_under(cross, selection.trial, limit)
 
   Trial { pedigree, seedlings, .. } = selection.trial
-  shown_kinship_is_right(pedigree, seedlings[cross.first].parents, seedlings[cross.second].parents)
+  shown_kinship_is_right(pedigree, seedlings[cross.mother].parents, seedlings[cross.father].parents)
 }
 
-// A pair is listed with its earlier plant first.
+// A pair is suggested with its earlier plant as the mother.
 pub spec fn is_eligible(cross: Cross, selection: Selection, rules: CrossRules) -> Bool {
-  cross.first < cross.second
+  cross.mother < cross.father
     and is_sound(cross, selection, rules.limit)
     and (rules.allows_unknown_parents
-      or (has_both_parents(selection.trial, cross.first)
-        and has_both_parents(selection.trial, cross.second)))
+      or (has_both_parents(selection.trial, cross.mother)
+        and has_both_parents(selection.trial, cross.father)))
 }
 
 spec fn has_both_parents(trial: Trial, plant: Size) -> Bool {
@@ -72,7 +72,7 @@ spec fn has_both_parents(trial: Trial, plant: Size) -> Bool {
 spec fn has_no_repeats(crosses: [Cross]) -> Bool {
   every j in 0..crosses.size {
     every i in 0..j {
-      crosses[i].first != crosses[j].first or crosses[i].second != crosses[j].second
+      crosses[i].mother != crosses[j].mother or crosses[i].father != crosses[j].father
     }
   }
 }
@@ -88,18 +88,18 @@ spec fn is_least_related_first(crosses: [Cross]) -> Bool {
 spec fn is_crowded_out(cross: Cross, chosen: [Cross], trial: Trial, rules: CrossRules) -> Bool {
   ahead = chosen.filter(other => other.kinship <= cross.kinship)
   ahead.size >= rules.most_crosses
-    or uses(ahead, cross.first) >= rules.most_per_parent
-    or uses(ahead, cross.second) >= rules.most_per_parent
+    or uses(ahead, cross.mother) >= rules.most_per_parent
+    or uses(ahead, cross.father) >= rules.most_per_parent
     or (rules.most_per_families is some(most)
-      and pairings(ahead, trial, families_of(trial, cross.first, cross.second)) >= most)
+      and pairings(ahead, trial, families_of(trial, cross.mother, cross.father)) >= most)
 }
 
 spec fn uses(crosses: [Cross], plant: Size) -> Int {
-  crosses.count(cross => cross.first == plant or cross.second == plant)
+  crosses.count(cross => cross.mother == plant or cross.father == plant)
 }
 
 spec fn pairings(crosses: [Cross], trial: Trial, families: FamilyPair) -> Int {
-  crosses.count(cross => families_of(trial, cross.first, cross.second) == families)
+  crosses.count(cross => families_of(trial, cross.mother, cross.father) == families)
 }
 
 // Every pair of kept plants that the rules allow.
@@ -117,18 +117,18 @@ pub fn allowed(selection: Selection, table: KinshipTable, rules: CrossRules) -> 
     if verdict != :kept { continue }
     for second in first + 1..seedlings.size {
       invariant every cross in crosses {
-        cross.first < first or (cross.first == first and cross.second < second)
+        cross.mother < first or (cross.mother == first and cross.father < second)
       }
 
       invariant every cross: Cross {
-        is_done = cross.first < first or (cross.first == first and cross.second < second)
+        is_done = cross.mother < first or (cross.mother == first and cross.father < second)
         if is_done and is_eligible(cross, selection, rules) { crosses.has(cross) }
       }
 
       if selection.verdicts[second] != :kept { continue }
       (a, b) = (seedlings[first].parents, seedlings[second].parents)
       if rules.allow(table, a, b) {
-        crosses.push(Cross { first, second, kinship: table.between(a, b) })
+        crosses.push(Cross { mother: first, father: second, kinship: table.between(a, b) })
       }
     }
   }
@@ -176,7 +176,7 @@ pub fn suggest(
   var places = List.filled(scores.size, 0)
   for place, plant in best_first(selection.kept(), scores) { places[plant] = place }
   var candidates = allowed(selection, table, rules)
-  candidates.sort_by(cross => (cross.kinship, places[cross.first] + places[cross.second]))
+  candidates.sort_by(cross => (cross.kinship, places[cross.mother] + places[cross.father]))
   share_out(candidates, selection.trial, rules)
 }
 
@@ -200,7 +200,7 @@ fn share_out(candidates: [Cross], trial: Trial, rules: CrossRules) -> List<Cross
   var chosen = List<Cross>()
   for cross in candidates {
     if chosen.size == rules.most_crosses { break }
-    if max(times_used(chosen, cross.first), times_used(chosen, cross.second))
+    if max(times_used(chosen, cross.mother), times_used(chosen, cross.father))
         >= rules.most_per_parent {
       continue
     }
@@ -216,11 +216,11 @@ fn share_out(candidates: [Cross], trial: Trial, rules: CrossRules) -> List<Cross
 }
 
 fn times_used(crosses: [Cross], plant: Size) -> Int {
-  crosses.count(cross => cross.first == plant or cross.second == plant)
+  crosses.count(cross => cross.mother == plant or cross.father == plant)
 }
 
 // How many of the crosses join the same two families as this one.
 fn times_paired(crosses: [Cross], trial: Trial, cross: Cross) -> Int {
-  families = families_of(trial, cross.first, cross.second)
-  crosses.count(other => families_of(trial, other.first, other.second) == families)
+  families = families_of(trial, cross.mother, cross.father)
+  crosses.count(other => families_of(trial, other.mother, other.father) == families)
 }

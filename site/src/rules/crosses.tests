@@ -8,7 +8,7 @@ fn suggested(rules: CrossRules, verdicts: [Verdict] = [Verdict.kept; 4]) -> List
   _ = selection.adopt(verdicts, [])
   table = KinshipTable(selection.trial.pedigree)
   crosses = suggest(selection, table, [40.0, 60.0, 50.0, none], rules)
-  crosses.map(cross => "S{cross.first + 1} S{cross.second + 1} {cross.kinship}")
+  crosses.map(cross => "S{cross.mother + 1} S{cross.father + 1} {cross.kinship}")
 }
 
 test "the least related pairs come first, and a tie goes to the better scores" {

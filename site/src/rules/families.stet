@@ -9,7 +9,8 @@ pub type FamilyPair = (Family, Family)
 
 fn family_of(trial: Trial, plant: Size) -> Family {
   match trial.seedlings.get(plant)?.parents {
-    some(parents) if (parents.mother, parents.father) is (some(a), some(b)) => (min(a, b), max(a, b))
+    some(parents) if (parents.mother, parents.father) is (some(a), some(b)) =>
+      (min(a, b), max(a, b))
     else => (-1, plant)
   }
 }
@@ -22,8 +23,8 @@ pub fn families_of(trial: Trial, first: Size, second: Size) -> FamilyPair {
 
 spec fn share_a_family(trial: Trial, a: Size, b: Size) -> Bool {
   if a == b { return true }
-  (some(x), some(y)) = (trial.seedlings.get(a)?.parents, trial.seedlings.get(b)?.parents)
-    else return false
+  (some(x), some(y)) =
+    (trial.seedlings.get(a)?.parents, trial.seedlings.get(b)?.parents) else return false
   x.are_known()
     and ((x.mother == y.mother and x.father == y.father)
       or (x.mother == y.father and x.father == y.mother))

@@ -78,8 +78,8 @@ pub fn cross_list(trial: Trial, suggested: [Cross]) -> Text {
   sheet.write_row(["first parent", "second parent", "kinship"])
   for cross in suggested {
     sheet.write_row([
-      trial.seedlings[cross.first].name,
-      trial.seedlings[cross.second].name,
+      trial.seedlings[cross.mother].name,
+      trial.seedlings[cross.father].name,
       "{cross.kinship}",
     ])
   }

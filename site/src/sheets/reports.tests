@@ -92,5 +92,5 @@ test "cousins keep their kinship, whatever their downloaded parents are called" 
   table = KinshipTable(trial.pedigree)
   expect suggest(selection, table, [none, none], CrossRules { limit: 0.0625 }) == []
   expect suggest(selection, table, [none, none], CrossRules { limit: 0.0626 })
-    == [Cross { first: 0, second: 1, kinship: 0.0625 }]
+    == [Cross { mother: 0, father: 1, kinship: 0.0625 }]
 }

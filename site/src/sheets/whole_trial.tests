@@ -116,7 +116,7 @@ test "every pair has the kinship that the sheets give it, and is crossed only if
 
   var selection = Selection(trial, seedlings)
   expect selection.adopt(List.filled(seedlings, :kept), []) == :adopted
-  expect allowed(selection, table, CrossRules { limit: 0.25 }).map(it => (it.first, it.second))
+  expect allowed(selection, table, CrossRules { limit: 0.25 }).map(it => (it.mother, it.father))
     == fitting
 }
 

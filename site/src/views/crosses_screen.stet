@@ -146,12 +146,12 @@ view Tally(rules: CrossRules) {
 view CrossRow(number: Int, cross: Cross) {
   <li>
     <span class="cross-number">"{number}"</span>
-    <Parent plant={cross.first}/>
+    <Parent plant={cross.mother}/>
     <span class="muted">"×"</span>
-    <Parent plant={cross.second}/>
+    <Parent plant={cross.father}/>
     <div class="offspring">
       <small class="muted">"Kinship "<b class="kinship">"{cross.kinship}"</b></small>
-      <MixBar mix={season.mix_of([cross.first, cross.second])}/>
+      <MixBar mix={season.mix_of([cross.mother, cross.father])}/>
     </div>
   </li>
 }

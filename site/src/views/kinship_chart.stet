@@ -62,7 +62,7 @@ view Grid(plants: [Size], rules: CrossRules, suggested: [Cross]) {
       }
     }
     for i, cross in suggested key i {
-      (some(a), some(b)) = (plants.find(cross.first), plants.find(cross.second)) else continue
+      (some(a), some(b)) = (plants.find(cross.mother), plants.find(cross.father)) else continue
       <circle class="chosen" cx={center(min(a, b))} cy={center(max(a, b))} r="9"/>
       <text class="number" x={center(min(a, b))} y={center(max(a, b))}>"{i + 1}"</text>
     }
