@@ -1,5 +1,5 @@
 // Planning the crosses of the six seedlings.
-import test_tabs
+import test_tabs { css }
 import ./six_seedlings { enter, first_plan, listed_plan, open_six, reload }
 
 with test_tabs
@@ -19,4 +19,12 @@ test "the cap on a pair of families starts blank, is remembered, and can be blan
 
   enter(tab, families, "")
   expect listed_plan(tab) == first_plan
+}
+
+test "each cross shows its parents' average figures" {
+  tab = open_six()
+  expect tab.texts(css(".merit > span"))[..8] == [
+    "Sweetness +2.3 °Bx", "Firmness +0.25 N", "Yield +126 g", "Score 58.7",
+    "Sweetness +2.0 °Bx", "No figure for firmness", "Yield +110 g", "Score 57.1",
+  ]
 }

@@ -2,6 +2,7 @@
 import csv
 import ../rules/crosses { Cross }
 import ../rules/measures { Quality }
+import ../rules/merit
 import ../rules/pedigree { Ancestor }
 import ../rules/scores { Score }
 import ../rules/selection { Selection }
@@ -73,16 +74,33 @@ pub fn parentage_list(selection: Selection) -> Text {
   sheet.take_text()
 }
 
-pub fn cross_list(trial: Trial, suggested: [Cross]) -> Text {
+pub fn cross_list(trial: Trial, scores: [Score?], suggested: [Cross]) -> Text {
   var sheet = csv.Writer.for_people(',', List.filled(2, name_column))
-  sheet.write_row(["first parent", "second parent", "kinship"])
-  for cross in suggested {
-    sheet.write_row([
-      trial.seedlings[cross.mother].name,
-      trial.seedlings[cross.father].name,
-      "{cross.kinship}",
-    ])
+  for title in ["mother", "father", "kinship"] { sheet.write_cell(title) }
+  for quality in Quality.all { sheet.write_cell("{quality.name} lead") }
+  for title in ["score", "status"] { sheet.write_cell(title) }
+  for cross in suggested { sheet.write_row(cross_row(trial, scores, cross, "Suggested")) }
+  sheet.take_text()
+}
+
+fn cross_row(trial: Trial, scores: [Score?], cross: Cross, status: Str) -> List<Text> {
+  require max(cross.mother, cross.father) < min(trial.seedlings.size, scores.size)
+  claim result.size == 8
+  claim every i, quality in Quality.all {
+    if not (has_lead(trial, cross.mother, quality) and has_lead(trial, cross.father, quality)) {
+      result[3 + i] == ""
+    }
   }
 
-  sheet.take_text()
+  claim if scores[cross.mother] is none or scores[cross.father] is none { result[6] == "" }
+
+  var cells: List<Text> =
+    [trial.seedlings[cross.mother].name, trial.seedlings[cross.father].name, "{cross.kinship}"]
+  for quality in Quality.all {
+    cells.push(merit.lead(cross, trial, quality).map(amount => quality.number(amount)) else "")
+  }
+
+  cells.push(merit.score(cross, scores)?.text() else "")
+  cells.push(status)
+  cells
 }

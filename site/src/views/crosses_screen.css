@@ -33,3 +33,5 @@
 .parent button { font-weight: 700; }
 .offspring { --mix-height: 0.6rem; }
 .kinship { color: var(--foreground); }
+.merit { grid-column: 2 / -1; }
+.merit b { color: var(--foreground); font-weight: 600; }

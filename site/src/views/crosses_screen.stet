@@ -2,6 +2,8 @@
 import icons { Icon }
 import ../csv_files { download_csv }
 import ../rules/crosses { Cross, CrossRules, allowed, suggest }
+import ../rules/measures { Quality }
+import ../rules/merit
 import ../rules/typed_limit { read_limit }
 import ../screens
 import ../season
@@ -29,7 +31,7 @@ pub view CrossesScreen() {
 
   fn download() {
     if not season.confirm_plan() { return }
-    download_csv("crosses.csv", reports.cross_list(season.trial, @suggested))
+    download_csv("crosses.csv", reports.cross_list(season.trial, season.scores, @suggested))
   }
 
   <div class="crosses-screen">
@@ -37,7 +39,9 @@ pub view CrossesScreen() {
       <div class="row">
         <hgroup>
           <h2>"Next season's crosses"</h2>
-          <p>"The least related pairs of kept plants come first."</p>
+          <p>
+            "The least related pairs of kept plants come first. Figures are the parents' average."
+          </p>
         </hgroup>
         <button
           class="primary end screen-only"
@@ -153,7 +157,25 @@ view CrossRow(number: Int, cross: Cross) {
       <small class="muted">"Kinship "<b class="kinship">"{cross.kinship}"</b></small>
       <MixBar mix={season.mix_of([cross.mother, cross.father])}/>
     </div>
+    <Merit cross={cross}/>
   </li>
+}
+
+view Merit(cross: Cross) {
+  <p class="merit legend">
+    for quality in Quality.all {
+      if merit.lead(cross, season.trial, quality) is some(lead) {
+        <span>"{quality.label} "<b>{quality.signed(lead)}</b></span>
+      } else {
+        <span>"No figure for {quality.name}"</span>
+      }
+    }
+    if merit.score(cross, season.scores) is some(score) {
+      <span>"Score "<b>"{score}"</b></span>
+    } else {
+      <span>"No score"</span>
+    }
+  </p>
 }
 
 view Parent(plant: Size) {

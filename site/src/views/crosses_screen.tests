@@ -23,7 +23,23 @@ test "the crosses follow the limit, which is remembered" {
   expect listed_crosses(tab) == ["S1 S3 0.1875", "S2 S3 0.1875"]
   expect tab.is_visible("Pairs that may be crossed: 2 of 6")
   tab.click("Download CSV")
-  expect downloaded_rows(tab)[1..] == ["S1,S3,0.1875", "S2,S3,0.1875"]
+
+  // The three plants score 50.9, 45.5 and 60.7.
+  expect downloaded_rows(tab) == [
+    "mother,father,kinship,sweetness lead,firmness lead,yield lead,score,status",
+    "S1,S3,0.1875,1.5,,,55.8,Suggested",
+    "S2,S3,0.1875,0.5,,,53.1,Suggested",
+  ]
+}
+
+test "a cross lacks each figure that either of its parents lacks, and says so" {
+  tab = open_crosses()
+  tab.click(role(:checkbox))
+  enter(tab, "Crosses wanted", "1")
+  expect tab.texts(css(".merit > span"))
+    == ["No figure for sweetness", "No figure for firmness", "No figure for yield", "No score"]
+  tab.click("Download CSV")
+  expect downloaded_rows(tab)[1..] == ["S1,S4,0.0625,,,,,Suggested"]
 }
 
 test "a limit that makes no sense lists nothing, until it's corrected" {
@@ -53,7 +69,8 @@ test "a limit with more decimals is cut, even if the next click is the download"
   for (typed, cut) in [("0.03125", "0.0312"), ("0.06259", "0.0625")] {
     tab.type("Kinship limit", typed)
     click_download(tab)
-    expect downloaded_rows(tab)[1..] == ["A1,G1,0.0000", "C1,G1,0.0000"]
+    expect downloaded_rows(tab)[1..]
+      == ["A1,G1,0.0000,1.0,0.00,100,50.0,Suggested", "C1,G1,0.0000,1.0,0.00,100,50.0,Suggested"]
     expect listed_crosses(tab) == ["A1 G1 0.0000", "C1 G1 0.0000"]
     expect tab.value("Kinship limit") == cut
   }
@@ -129,7 +146,8 @@ test "whatever is in the field, the page has just the crosses under it, entered 
     if tab.is_enabled("Download CSV") {
       wait(2s)  // Chromium drops a download that's the eleventh in a burst.
       tab.click("Download CSV")
-      expect downloaded_rows(tab)[1..].map(row => row.replace(",", " ")) == listed_crosses(tab)
+      expect downloaded_rows(tab)[1..].map(row => row.split(',').list()[..3].join(" "))
+        == listed_crosses(tab)
     }
   }
 }
