@@ -1,5 +1,6 @@
 // Next season's crosses: the least related pairs of kept plants.
 import json { Json }
+import ./choices { Choices, Pair }
 import ./coancestry
 import ./families { FamilyPair, families_of }
 import ./kinship { Kinship, KinshipTable }
@@ -24,6 +25,8 @@ pub data CrossRules is Json {
 }
 
 pub data Cross { mother: Size, father: Size, kinship: Kinship }
+
+pub fn Cross.pair(self) -> Pair { Pair { mother: @mother, father: @father } }
 
 // What the breeder relies on: two different kept plants, whose kinship is under the limit.
 pub spec fn is_sound(cross: Cross, selection: Selection, limit: Limit) -> Bool {
@@ -56,13 +59,16 @@ pub proof fn sound_crosses_are_truly_under(cross: Cross, selection: Selection, l
   shown_kinship_is_right(pedigree, seedlings[cross.mother].parents, seedlings[cross.father].parents)
 }
 
-// A pair is suggested with its earlier plant as the mother.
-pub spec fn is_eligible(cross: Cross, selection: Selection, rules: CrossRules) -> Bool {
-  cross.mother < cross.father
-    and is_sound(cross, selection, rules.limit)
+pub spec fn is_allowed(cross: Cross, selection: Selection, rules: CrossRules) -> Bool {
+  is_sound(cross, selection, rules.limit)
     and (rules.allows_unknown_parents
       or (has_both_parents(selection.trial, cross.mother)
         and has_both_parents(selection.trial, cross.father)))
+}
+
+// A pair is suggested with its earlier plant as the mother.
+pub spec fn is_eligible(cross: Cross, selection: Selection, rules: CrossRules) -> Bool {
+  cross.mother < cross.father and is_allowed(cross, selection, rules)
 }
 
 spec fn has_both_parents(trial: Trial, plant: Size) -> Bool {
@@ -77,21 +83,48 @@ spec fn has_no_repeats(crosses: [Cross]) -> Bool {
   }
 }
 
-spec fn is_least_related_first(crosses: [Cross]) -> Bool {
+pub spec fn is_least_related_first(crosses: [Cross]) -> Bool {
   every j in 0..crosses.size {
     every i in 0..j { crosses[i].kinship <= crosses[j].kinship }
   }
 }
 
-// Whether pairs that are no more related have filled the list, or used up one of this one's
-// parents or its pair of families.
-spec fn is_crowded_out(cross: Cross, chosen: [Cross], trial: Trial, rules: CrossRules) -> Bool {
+// Whether the pins, and pairs that are no more related, have filled the list, or used up one of
+// this one's parents or its pair of families.
+pub spec fn is_crowded_out(
+  cross: Cross,
+  chosen: [Cross],
+  pinned: [Cross],
+  trial: Trial,
+  rules: CrossRules,
+) -> Bool {
   ahead = chosen.filter(other => other.kinship <= cross.kinship)
-  ahead.size >= rules.most_crosses
-    or uses(ahead, cross.mother) >= rules.most_per_parent
-    or uses(ahead, cross.father) >= rules.most_per_parent
+  families = families_of(trial, cross.mother, cross.father)
+  pinned.size + ahead.size >= rules.most_crosses
+    or uses(pinned, cross.mother) + uses(ahead, cross.mother) >= rules.most_per_parent
+    or uses(pinned, cross.father) + uses(ahead, cross.father) >= rules.most_per_parent
     or (rules.most_per_families is some(most)
-      and pairings(ahead, trial, families_of(trial, cross.mother, cross.father)) >= most)
+      and pairings(pinned, trial, families) + pairings(ahead, trial, families) >= most)
+}
+
+// Whether the suggestions have no more than the pins leave of each cap.
+pub spec fn keeps_to_caps(
+  suggested: [Cross],
+  pinned: [Cross],
+  trial: Trial,
+  rules: CrossRules,
+) -> Bool {
+  suggested.size <= max(0, rules.most_crosses - pinned.size)
+    and (every plant: Size {
+      uses(suggested, plant) <= max(0, rules.most_per_parent - uses(pinned, plant))
+    })
+    and if rules.most_per_families is some(most) {
+      every families: FamilyPair {
+        pairings(suggested, trial, families) <= max(0, most - pairings(pinned, trial, families))
+      }
+    } else {
+      true
+    }
 }
 
 spec fn uses(crosses: [Cross], plant: Size) -> Int {
@@ -141,33 +174,37 @@ pub fn CrossRules.allow(self, table: KinshipTable, a: Parents, b: Parents) -> Bo
   (@allows_unknown_parents or (a.are_known() and b.are_known())) and table.between(a, b) < @limit
 }
 
-// Takes the least related pairs first, and the better scoring ones where there's a tie.
+// Takes the least related pairs first, and the better scoring ones where there's a tie. `pinned`
+// has those of the pins that count toward the caps.
 pub fn suggest(
   selection: Selection,
   table: KinshipTable,
   scores: [Score?],
   rules: CrossRules,
+  pinned: [Cross] = [],
+  choices: Choices = Choices(),
 ) -> List<Cross> {
   proved require table.pedigree == selection.trial.pedigree
-  claim every cross in result { is_eligible(cross, selection, rules) }
-  claim has_no_repeats(result)
-  claim is_least_related_first(result)
-  claim result.size <= rules.most_crosses
-  claim every plant: Size { uses(result, plant) <= rules.most_per_parent }
-  claim if rules.most_per_families is some(most) {
-    every families: FamilyPair { pairings(result, selection.trial, families) <= most }
+  claim every cross in result {
+    is_eligible(cross, selection, rules) and not choices.cover(cross.pair())
   }
 
-  // Only a cap keeps out a pair that may be crossed.
+  claim has_no_repeats(result)
+  claim is_least_related_first(result)
+  claim keeps_to_caps(result, pinned, selection.trial, rules)
+
+  // Only a cap keeps out a pair that may be crossed, and is neither pinned nor struck out.
   claim every cross: Cross {
-    if is_eligible(cross, selection, rules) {
-      result.has(cross) or is_crowded_out(cross, result, selection.trial, rules)
+    if is_eligible(cross, selection, rules) and not choices.cover(cross.pair()) {
+      result.has(cross) or is_crowded_out(cross, result, pinned, selection.trial, rules)
     }
   }
 
-  // If any pair may be crossed, the list begins with one that's no more related.
+  // If there's any such pair and no pin, the list begins with one that's no more related.
   claim every cross: Cross {
-    if is_eligible(cross, selection, rules) {
+    if is_eligible(cross, selection, rules)
+        and not choices.cover(cross.pair())
+        and pinned.is_empty() {
       result.size > 0 and result[0].kinship <= cross.kinship
     }
   }
@@ -176,36 +213,31 @@ pub fn suggest(
   var places = List.filled(scores.size, 0)
   for place, plant in best_first(selection.kept(), scores) { places[plant] = place }
   var candidates = allowed(selection, table, rules)
+  candidates.retain(cross => not choices.cover(cross.pair()))
   candidates.sort_by(cross => (cross.kinship, places[cross.mother] + places[cross.father]))
-  share_out(candidates, selection.trial, rules)
+  share_out(candidates, pinned, selection.trial, rules)
 }
 
-// Goes down the candidates, and passes over any that would use a parent or a pair of families too
-// often.
-fn share_out(candidates: [Cross], trial: Trial, rules: CrossRules) -> List<Cross> {
+// Goes down the candidates, and passes over any that would take a count over its cap.
+fn share_out(candidates: [Cross], pinned: [Cross], trial: Trial, rules: CrossRules) -> List<Cross> {
   proved require has_no_repeats(candidates) and is_least_related_first(candidates)
   claim has_no_repeats(result) and is_least_related_first(result)
   claim every cross in result { candidates.has(cross) }
   claim every cross in candidates {
-    result.has(cross) or is_crowded_out(cross, result, trial, rules)
+    result.has(cross) or is_crowded_out(cross, result, pinned, trial, rules)
   }
 
-  claim result.first() == candidates.first()
-  claim result.size <= rules.most_crosses
-  claim every plant: Size { uses(result, plant) <= rules.most_per_parent }
-  claim if rules.most_per_families is some(most) {
-    every families: FamilyPair { pairings(result, trial, families) <= most }
-  }
+  claim if pinned.is_empty() { result.first() == candidates.first() }
+  claim keeps_to_caps(result, pinned, trial, rules)
 
   var chosen = List<Cross>()
   for cross in candidates {
-    if chosen.size == rules.most_crosses { break }
-    if max(times_used(chosen, cross.mother), times_used(chosen, cross.father))
-        >= rules.most_per_parent {
-      continue
-    }
-
-    if rules.most_per_families is some(most) and times_paired(chosen, trial, cross) >= most {
+    if pinned.size + chosen.size >= rules.most_crosses { break }
+    mother_uses = times_used(pinned, cross.mother) + times_used(chosen, cross.mother)
+    father_uses = times_used(pinned, cross.father) + times_used(chosen, cross.father)
+    if max(mother_uses, father_uses) >= rules.most_per_parent { continue }
+    if rules.most_per_families is some(most)
+        and times_paired(pinned, trial, cross) + times_paired(chosen, trial, cross) >= most {
       continue
     }
 
@@ -215,12 +247,12 @@ fn share_out(candidates: [Cross], trial: Trial, rules: CrossRules) -> List<Cross
   chosen
 }
 
-fn times_used(crosses: [Cross], plant: Size) -> Int {
+pub fn times_used(crosses: [Cross], plant: Size) -> Int {
   crosses.count(cross => cross.mother == plant or cross.father == plant)
 }
 
 // How many of the crosses join the same two families as this one.
-fn times_paired(crosses: [Cross], trial: Trial, cross: Cross) -> Int {
+pub fn times_paired(crosses: [Cross], trial: Trial, cross: Cross) -> Int {
   families = families_of(trial, cross.mother, cross.father)
   crosses.count(other => families_of(trial, other.mother, other.father) == families)
 }
