@@ -112,6 +112,9 @@ const plan_changes: List<(Text, Text?)> = [
   ("Crosses wanted", "3"),
   ("Most per parent", "1"),
   ("Most per pair of families", "1"),
+  ("Pin A1 × C1", none),
+  ("Swap A2 × G1", none),
+  ("Unpin A2 × G1", none),
 ]
 
 fn use(tab: BrowserTab, control: (Text, Text?)) {
@@ -121,6 +124,7 @@ fn use(tab: BrowserTab, control: (Text, Text?)) {
 test "a tab that missed a change to the plan says so, and neither changes nor downloads it" {
   set_time_limit(120s)
   tab = open_six()
+  tab.click("Pin A2 × G1")
   before = tab.stored(:unsent, "season")
   use(tab, each(plan_changes))
   (theirs, their_plan) = (tab.stored(:unsent, "season"), listed_plan(tab))

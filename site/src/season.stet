@@ -4,6 +4,7 @@ import storage
 import ./notices
 import ./rules/ancestry { Ancestry, Mix }
 import ./rules/carry_over { carried_over }
+import ./rules/choices { Choices, Pair }
 import ./rules/crosses { CrossRules }
 import ./rules/kinship { Kinship, KinshipTable }
 import ./rules/scores { Weights, score_all }
@@ -19,7 +20,8 @@ pub data Season is Json {
   weights: Weights = Weights {},
   order: QueueOrder = :by_score,
   cross_rules: CrossRules = CrossRules {},
-}
+  choices: Choices = Choices(),
+} where choices.are_within(selection.trial.seedlings.size)
 
 // How many times the season has been replaced, by another tab or by loading a trial.
 pub var replacements = 0
@@ -37,6 +39,7 @@ pub live is_unreadable = @saved.is_unreadable
 pub live weights = @saved.value.weights
 pub live order = @saved.value.order
 pub live cross_rules = @saved.value.cross_rules
+pub live choices = @saved.value.choices
 
 pub live trial = @selection.trial
 pub live pedigree = @trial.pedigree
@@ -47,6 +50,8 @@ pub live queue = line_up(@selection, @order, @scores)
 pub live kept = @selection.kept()
 
 pub fn name(plant: Size) -> Text { @trial.seedlings[plant].name }
+
+pub fn cross_name(pair: Pair) -> Text { "{name(pair.mother)} × {name(pair.father)}" }
 
 pub fn mix_of(plants: [Size]) -> Mix { @ancestry.mix_of(@trial.parents_of(plants)) }
 
@@ -108,7 +113,10 @@ pub fn remove_retaste(plant: Size, reading: Reading) {
 }
 
 fn Season.has_plan_of(self, other: Season) -> Bool {
-  @selection == other.selection and @weights == other.weights and @cross_rules == other.cross_rules
+  @selection == other.selection
+    and @weights == other.weights
+    and @cross_rules == other.cross_rules
+    and @choices == other.choices
 }
 
 // If another tab has changed what the plan is made from, this says so and changes nothing.
@@ -138,6 +146,12 @@ fn report_other_plan() {
 
 pub fn set_cross_rules(rules: CrossRules) { change_plan(it => it.cross_rules = rules) }
 
+pub fn pin(pair: Pair) { change_plan(it => it.choices.pin(pair)) }
+
+pub fn unpin(pair: Pair) { change_plan(it => it.choices.unpin(pair)) }
+
+pub fn swap(pair: Pair) { change_plan(it => it.choices.swap(pair)) }
+
 // Erases the open trial, and returns whether it did.
 pub fn begin(seen: Selection, fresh: Trial, places: Places) -> Bool {
   replace_selection(seen, Selection(fresh, places))
@@ -153,8 +167,7 @@ pub fn renew(seen: Selection, newer: Trial, places: Places, spared: [Size]) -> B
 // The breeder's weights and rules for crosses stay as they were.
 fn replace_selection(seen: Selection, next: Selection) -> Bool {
   outcome = change_seen(seen, it => {
-    it.selection = next
-    it.is_sample = false
+    it = Season { ..it, selection: next, choices: Choices(), is_sample: false }
   })
 
   if outcome is none { return false }

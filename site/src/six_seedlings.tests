@@ -40,6 +40,13 @@ pub fn enter(tab: BrowserTab, field: Str, text: Str) {
   tab.press("enter")
 }
 
+// A pin has a star after it.
 pub fn listed_plan(tab: BrowserTab) -> List<Text> {
-  tab.texts(css(".crosses .link")).chunks(2).map(parents => parents.join(" × "))
+  tab.texts(css(".crosses :is(.link, .cross-status)")).chunks(3).map(cross => {
+    "{cross[0]} × {cross[1]}{if cross[2] == "Pinned" { "*" } else { "" }}"
+  })
+}
+
+pub fn listed_holds(tab: BrowserTab) -> List<Text> {
+  tab.texts(css(".held :is(b, small)")).chunks(2).map(hold => hold.join(": "))
 }

@@ -11,6 +11,8 @@ pub fn Pair.matches(self, other: Pair) -> Bool { self == other or self == other.
 
 pub fn Pair.is_among(self, pairs: [Pair]) -> Bool { pairs.any(other => @matches(other)) }
 
+fn Pair.is_within(self, plants: Size) -> Bool { @mother < plants and @father < plants }
+
 pub spec fn are_distinct(pairs: [Pair]) -> Bool {
   every j in 0..pairs.size {
     every i in 0..j { not pairs[i].matches(pairs[j]) }
@@ -33,6 +35,10 @@ pub fn Choices.new() -> Choices {
 }
 
 pub fn Choices.is_empty(self) -> Bool { @pins.is_empty() and @strikes.is_empty() }
+
+pub fn Choices.are_within(self, plants: Size) -> Bool {
+  @pins.all(pair => pair.is_within(plants)) and @strikes.all(pair => pair.is_within(plants))
+}
 
 // Whether the pair is pinned or struck out, either way round.
 pub fn Choices.cover(self, pair: Pair) -> Bool { pair.is_among(@pins) or pair.is_among(@strikes) }

@@ -4,6 +4,7 @@ import ../rules/crosses { Cross }
 import ../rules/measures { Quality }
 import ../rules/merit
 import ../rules/pedigree { Ancestor }
+import ../rules/plan { Plan, Status }
 import ../rules/scores { Score }
 import ../rules/selection { Selection }
 import ../rules/trial { Trial, has_lead }
@@ -74,16 +75,19 @@ pub fn parentage_list(selection: Selection) -> Text {
   sheet.take_text()
 }
 
-pub fn cross_list(trial: Trial, scores: [Score?], suggested: [Cross]) -> Text {
+pub fn cross_list(trial: Trial, scores: [Score?], plan: Plan) -> Text {
   var sheet = csv.Writer.for_people(',', List.filled(2, name_column))
   for title in ["mother", "father", "kinship"] { sheet.write_cell(title) }
   for quality in Quality.all { sheet.write_cell("{quality.name} lead") }
   for title in ["score", "status"] { sheet.write_cell(title) }
-  for cross in suggested { sheet.write_row(cross_row(trial, scores, cross, "Suggested")) }
+  for i, cross in plan.crosses() {
+    sheet.write_row(cross_row(trial, scores, cross, plan.status(i)))
+  }
+
   sheet.take_text()
 }
 
-fn cross_row(trial: Trial, scores: [Score?], cross: Cross, status: Str) -> List<Text> {
+fn cross_row(trial: Trial, scores: [Score?], cross: Cross, status: Status) -> List<Text> {
   require max(cross.mother, cross.father) < min(trial.seedlings.size, scores.size)
   claim result.size == 8
   claim every i, quality in Quality.all {
@@ -94,13 +98,16 @@ fn cross_row(trial: Trial, scores: [Score?], cross: Cross, status: Str) -> List<
 
   claim if scores[cross.mother] is none or scores[cross.father] is none { result[6] == "" }
 
-  var cells: List<Text> =
-    [trial.seedlings[cross.mother].name, trial.seedlings[cross.father].name, "{cross.kinship}"]
+  var cells: List<Text> = [
+    trial.seedlings[cross.mother].name,
+    trial.seedlings[cross.father].name,
+    "{cross.kinship}",
+  ]
   for quality in Quality.all {
     cells.push(merit.lead(cross, trial, quality).map(amount => quality.number(amount)) else "")
   }
 
   cells.push(merit.score(cross, scores)?.text() else "")
-  cells.push(status)
+  cells.push(status.label)
   cells
 }

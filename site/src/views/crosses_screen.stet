@@ -1,16 +1,14 @@
-// Next season's crosses, and the rules that they're chosen by.
+// The plan for next season's crosses, and the rules that it keeps to.
 import icons { Icon }
 import ../csv_files { download_csv }
-import ../rules/crosses { Cross, CrossRules, allowed, suggest }
-import ../rules/measures { Quality }
-import ../rules/merit
+import ../rules/crosses { CrossRules, allowed }
+import ../rules/plan { Plan, draw_up, exceeded_caps }
 import ../rules/typed_limit { read_limit }
-import ../screens
 import ../season
 import ../sheets/reports
 import ../words
 import ./kinship_chart { KinshipChart }
-import ./mix_bar { MixBar }
+import ./plan_lists { HeldList, PlanList }
 
 pub view CrossesScreen() {
   // What's in the limit's field, until it's saved. The whole screen goes by it, so while it isn't
@@ -23,41 +21,39 @@ pub view CrossesScreen() {
     season.cross_rules
   }
 
-  live suggested: List<Cross> = if @rules is some(rules) {
-    suggest(season.selection, season.kinships, season.scores, rules)
-  } else {
-    []
-  }
+  live plan = draw_up(season.choices, season.selection, season.kinships, season.scores, @rules)
 
   fn download() {
     if not season.confirm_plan() { return }
-    download_csv("crosses.csv", reports.cross_list(season.trial, season.scores, @suggested))
+    download_csv("crosses.csv", reports.cross_list(season.trial, season.scores, @plan))
   }
 
   <div class="crosses-screen">
     <section class="panel stack">
       <div class="row">
         <hgroup>
-          <h2>"Next season's crosses"</h2>
+          <h2 id="plan-heading" tabindex="-1">"Next season's crosses"</h2>
           <p>
-            "The least related pairs of kept plants come first. Figures are the parents' average."
+            "Mother × father, with their average figures. Pins come first, then the least related pairs."
           </p>
         </hgroup>
         <button
           class="primary end screen-only"
-          disabled={@suggested.is_empty()}
+          disabled={@plan.crosses().is_empty()}
           on.click={download()}
         >
           <Icon name={icons.download}/>"Download CSV"
         </button>
       </div>
       <Rules typed={edit @typed} is_refused={@rules is none}/>
-      if @rules is some(rules) { <Tally rules={rules}/> }
-      <ol class="crosses">
-        for i, cross in @suggested key i { <CrossRow number={i + 1} cross={cross}/> }
-      </ol>
+      if @rules is some(rules) {
+        <Tally rules={rules}/>
+        <ExceededCaps plan={@plan} rules={rules}/>
+      }
+      <PlanList plan={@plan}/>
+      <HeldList held={@plan.held}/>
     </section>
-    if season.kept.size >= 2 { <KinshipChart rules={@rules} suggested={@suggested}/> }
+    if season.kept.size >= 2 { <KinshipChart rules={@rules} plan={@plan}/> }
   </div>
 }
 
@@ -147,40 +143,12 @@ view Tally(rules: CrossRules) {
   }
 }
 
-view CrossRow(number: Int, cross: Cross) {
-  <li>
-    <span class="cross-number">"{number}"</span>
-    <Parent plant={cross.mother}/>
-    <span class="muted">"×"</span>
-    <Parent plant={cross.father}/>
-    <div class="offspring">
-      <small class="muted">"Kinship "<b class="kinship">"{cross.kinship}"</b></small>
-      <MixBar mix={season.mix_of([cross.mother, cross.father])}/>
-    </div>
-    <Merit cross={cross}/>
-  </li>
-}
+view ExceededCaps(plan: Plan, rules: CrossRules) {
+  live caps = exceeded_caps(plan.pinned, season.trial, rules).map(cap => "“{cap.label}”")
 
-view Merit(cross: Cross) {
-  <p class="merit legend">
-    for quality in Quality.all {
-      if merit.lead(cross, season.trial, quality) is some(lead) {
-        <span>"{quality.label} "<b>{quality.signed(lead)}</b></span>
-      } else {
-        <span>"No figure for {quality.name}"</span>
-      }
-    }
-    if merit.score(cross, season.scores) is some(score) {
-      <span>"Score "<b>"{score}"</b></span>
-    } else {
-      <span>"No score"</span>
-    }
-  </p>
-}
-
-view Parent(plant: Size) {
-  <div class="parent">
-    <button class="link" on.click={screens.show_card(plant)}>{season.name(plant)}</button>
-    <small class="muted">{season.pedigree.cross_name(season.trial.seedlings[plant].parents)}</small>
-  </div>
+  if not @caps.is_empty() {
+    <p class="alert warning exceeded" role="status">
+      "The pins alone exceed {words.listed(@caps)}."
+    </p>
+  }
 }

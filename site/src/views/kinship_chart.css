@@ -5,7 +5,8 @@ svg { width: 100%; overflow: visible; }
 
 text { font-size: 10px; dominant-baseline: central; fill: var(--muted-foreground); }
 text.number { text-anchor: middle; font-weight: 700; fill: var(--primary-foreground); }
-circle, text.number { pointer-events: none; }
+.pinned + text.number { fill: var(--card); }
+circle, .pinned, text.number { pointer-events: none; }
 
 rect, circle { fill: var(--square); }
 
@@ -17,6 +18,7 @@ rect, circle { fill: var(--square); }
   print-color-adjust: exact;
 }
 
+.pinned { --square: var(--foreground); }
 .chosen { --square: var(--primary); border-radius: 50%; }
 .under { --square: light-dark(#cde7cf, #27452f); }
 .over { --square: var(--berry); }

@@ -1,6 +1,7 @@
 // A grid with a square for each pair of kept plants, which is darker the closer they're related.
 import extra/zoomable { Zoomable }
-import ../rules/crosses { Cross, CrossRules }
+import ../rules/crosses { CrossRules }
+import ../rules/plan { Plan }
 import ../season
 
 // With more plants than this, there would be too many squares to draw quickly.
@@ -13,7 +14,7 @@ const side = 20
 const margin = 64
 
 // There are no rules while the limit needs correcting.
-pub view KinshipChart(rules: CrossRules?, suggested: [Cross]) {
+pub view KinshipChart(rules: CrossRules?, plan: Plan) {
   // Siblings sit together, so that each family shows as a block.
   live plants = season.kept.sorted_by(
     plant => season.pedigree.cross_name(season.trial.seedlings[plant].parents)
@@ -26,12 +27,13 @@ pub view KinshipChart(rules: CrossRules?, suggested: [Cross]) {
     } else if rules is some(valid) {
       if @plants.size > most_at_a_glance {
         <Zoomable class="zoomed" label="Kinship chart">
-          <Grid plants={@plants} rules={valid} suggested={suggested}/>
+          <Grid plants={@plants} rules={valid} plan={plan}/>
         </Zoomable>
       } else {
-        <Grid plants={@plants} rules={valid} suggested={suggested}/>
+        <Grid plants={@plants} rules={valid} plan={plan}/>
       }
       <p class="legend">
+        <span><i class="key pinned"></i>"Pinned"</span>
         <span><i class="key chosen"></i>"Suggested"</span>
         <span><i class="key under"></i>"Under the limit"</span>
         <span><i class="key over"></i>"At or over it, and stronger for closer kin"</span>
@@ -43,7 +45,7 @@ pub view KinshipChart(rules: CrossRules?, suggested: [Cross]) {
   </section>
 }
 
-view Grid(plants: [Size], rules: CrossRules, suggested: [Cross]) {
+view Grid(plants: [Size], rules: CrossRules, plan: Plan) {
   size = margin + side * plants.size
 
   <svg
@@ -61,10 +63,15 @@ view Grid(plants: [Size], rules: CrossRules, suggested: [Cross]) {
         <Square first={plant} second={other} rules={rules} x={center(column)} y={center(row)}/>
       }
     }
-    for i, cross in suggested key i {
+    for i, cross in plan.crosses() key i {
       (some(a), some(b)) = (plants.find(cross.mother), plants.find(cross.father)) else continue
-      <circle class="chosen" cx={center(min(a, b))} cy={center(max(a, b))} r="9"/>
-      <text class="number" x={center(min(a, b))} y={center(max(a, b))}>"{i + 1}"</text>
+      (x, y) = (center(min(a, b)), center(max(a, b)))
+      if plan.status(i) == :pinned {
+        <rect class="pinned" x={x - 9} y={y - 9} width="18" height="18" rx="3"/>
+      } else {
+        <circle class="chosen" cx={x} cy={y} r="9"/>
+      }
+      <text class="number" x={x} y={y}>"{i + 1}"</text>
     }
   </svg>
 }
