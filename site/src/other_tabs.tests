@@ -6,7 +6,7 @@ import ./rules/measures { Reading }
 import ./rules/selection { Selection }
 import ./rules/small_trial { small_trial }
 import ./season { Season }
-import ./six_seedlings { enter, listed_plan, open_six }
+import ./six_seedlings { choose_cross, enter, listed_plan, open_six }
 
 with test_tabs
 
@@ -154,4 +154,15 @@ test "a plan that a full storage couldn't save isn't taken for another tab's" {
   enter(tab, "Most per parent", "10")
   tab.click("Download CSV")
   expect downloaded_rows(tab)[1..].size == 10 and not tab.is_visible(plan_refusal)
+}
+
+test "a cross isn't added under a limit that another tab has since lowered" {
+  tab = open_six()
+  theirs = tab.stored(:unsent, "season")
+  enter(tab, "Kinship limit", "0.2")
+  choose_cross(tab, "H1", "A1")
+  tab.store(:unsent, "season", theirs, is_heard: false)
+  tab.click("Pin this cross")
+  expect tab.stored(:unsent, "season") == theirs and tab.is_visible(plan_refusal)
+  expect tab.is_visible("Their kinship of 0.1250 is at or over the limit.")
 }

@@ -1,7 +1,10 @@
 // Planning the crosses of the six seedlings.
-import test_tabs { css }
+import test_tabs { BrowserTab, css, role }
 import ./opening { downloaded_rows }
-import ./six_seedlings { enter, first_plan, listed_holds, listed_plan, open_six, reload }
+import ./six_seedlings {
+  add_cross, choose_cross, enter, first_plan, listed_holds, listed_plan, open_six, reload,
+  six_sheet,
+}
 
 with test_tabs
 
@@ -63,8 +66,101 @@ test "while the limit isn't an allowed one, there's no plan and every pin is on 
   tab = open_six()
   tab.click("Pin A2 × G1")
   enter(tab, "Kinship limit", "1/32")
-  expect listed_plan(tab) == [] and tab.is_disabled("Download CSV")
+  expect listed_plan(tab) == []
+    and tab.is_disabled("Download CSV")
+    and tab.is_disabled("Add a cross")
   expect listed_holds(tab) == ["A2 × G1: The limit needs correcting."]
   enter(tab, "Kinship limit", "0.1")
   expect listed_plan(tab)[0] == "A2 × G1*" and listed_holds(tab) == []
+}
+
+const two_pins_plan: List<Text> = ["H1 × C2*", "C1 × A1*", "A1 × G1", "A2 × C1"]
+
+fn open_with_two_pins() -> BrowserTab {
+  tab = open_six()
+  add_cross(tab, "H1", "C2")
+  for target in ["Pin A1 × C1", "Swap A1 × C1"] { tab.click(target) }
+  tab
+}
+
+fn downloaded_plan(tab: BrowserTab) -> List<Text> {
+  tab.click("Download CSV")
+  downloaded_rows(tab)[1..]
+}
+
+test "the download is the plan, with each cross's merit and status" {
+  tab = open_with_two_pins()
+  expect listed_plan(tab) == two_pins_plan
+  expect tab.has_text(css(".crosses li:nth-child(3)"), "No figure for firmness")
+  expect downloaded_plan(tab) == [
+    "H1,C2,0.0000,-0.3,-0.05,-35,39.3,Pinned",
+    "C1,A1,0.0000,2.3,0.25,126,58.7,Pinned",
+    "A1,G1,0.0000,2.0,,110,57.1,Suggested",
+    "A2,C1,0.0000,1.8,0.15,76,53.3,Suggested",
+  ]
+}
+
+test "pins count toward the caps" {
+  tab = open_with_two_pins()
+  enter(tab, families, "1")
+  expect listed_plan(tab) == ["H1 × C2*", "C1 × A1*", "A1 × G1", "C1 × G1"]
+  enter(tab, "Crosses wanted", "1")
+  expect listed_plan(tab) == ["H1 × C2*", "C1 × A1*"]
+  expect tab.is_visible("The pins alone exceed “Crosses wanted”.")
+}
+
+test "a cross that can't be added is refused with its reason" {
+  tab = open_with_two_pins()
+  for (mother, father, shown) in [
+    ("A1", "C1", "Kinship 0.0000 | This pair is already pinned."),
+    ("C1", "A1", "Kinship 0.0000 | This pair is already pinned."),
+    ("G1", "G1", "The mother and the father have to be different plants."),
+    ("H1", "A1", "Kinship 0.1250 | Their kinship of 0.1250 is at or over the limit."),
+  ] {
+    choose_cross(tab, mother, father)
+    expect tab.texts(css(".new-cross p")).join(" | ") == shown and tab.is_disabled("Pin this cross")
+    tab.press_in("Father", "enter")
+    tab.click("Cancel")
+    expect listed_plan(tab) == two_pins_plan and listed_holds(tab) == []
+  }
+}
+
+test "a plant with an unknown parent is pinned, and in the plan, only while the box is ticked" {
+  tab = open_six(sheet: six_sheet.replace("Eve,Fuji", "Eve,"))
+  reason = "G1 has an unknown parent, and “Also cross” isn't ticked."
+  choose_cross(tab, "H1", "G1")
+  expect tab.is_visible(reason) and tab.is_disabled("Pin this cross")
+  for target in ["Cancel", role(:checkbox)] { tab.click(target) }
+  add_cross(tab, "H1", "G1")
+  expect listed_plan(tab)[0] == "H1 × G1*"
+  tab.click(role(:checkbox))
+  expect listed_holds(tab) == ["H1 × G1: {reason}"]
+  tab.click("Unpin H1 × G1")
+  tab.click(role(:checkbox))
+  expect listed_plan(tab) == first_plan and listed_holds(tab) == []
+}
+
+test "a pin is on hold while the limit is too low for it" {
+  tab = open_six()
+  enter(tab, "Kinship limit", "0.2")
+  add_cross(tab, "H1", "A1")
+  expect listed_plan(tab) == ["H1 × A1*", "A1 × C1", "A2 × C1", "A2 × G1"]
+  enter(tab, "Kinship limit", "0.125")
+  expect listed_holds(tab) == ["H1 × A1: Their kinship of 0.1250 is at or over the limit."]
+  expect listed_plan(tab) == first_plan
+  expect tab.count(css("rect.pinned")) == 0 and tab.count(css("circle.chosen")) == 4
+  expect downloaded_plan(tab).map(row => Text(row[..5])) == ["A1,C1", "A1,G1", "A2,C1", "A2,G1"]
+  enter(tab, "Kinship limit", "0.2")
+  expect listed_plan(tab)[0] == "H1 × A1*" and listed_holds(tab) == []
+}
+
+test "a pin is on hold while a parent isn't kept, and undo touches only the verdict" {
+  tab = open_with_two_pins()
+  for target in ["Queue", "C2: Kept", "Cull", "Crosses"] { tab.click(target) }
+  expect listed_holds(tab) == ["H1 × C2: C2 isn't kept."]
+  expect listed_plan(tab) == ["C1 × A1*", "A1 × G1", "A2 × C1", "A2 × G1"]
+  tab.click("Queue")
+  for _ in 0..2 { tab.press("control+z") }
+  tab.click("Crosses")
+  expect listed_plan(tab) == two_pins_plan and listed_holds(tab) == []
 }

@@ -119,8 +119,9 @@ fn Season.has_plan_of(self, other: Season) -> Bool {
     and @choices == other.choices
 }
 
-// If another tab has changed what the plan is made from, this says so and changes nothing.
-fn change_plan(make_change: pure fn(edit Season)) {
+// If another tab has changed what the plan is made from, this says so, changes nothing and returns
+// false.
+fn change_plan(make_change: pure fn(edit Season)) -> ignorable Bool {
   seen = copy @saved.value
   is_as_seen = @saved.change(it => {
     if not it.has_plan_of(seen) { return false }
@@ -129,6 +130,7 @@ fn change_plan(make_change: pure fn(edit Season)) {
   })
 
   if not is_as_seen { report_other_plan() }
+  is_as_seen
 }
 
 // Whether the plan that this tab has shown is still the saved one. If it isn't, this says so.
@@ -146,7 +148,8 @@ fn report_other_plan() {
 
 pub fn set_cross_rules(rules: CrossRules) { change_plan(it => it.cross_rules = rules) }
 
-pub fn pin(pair: Pair) { change_plan(it => it.choices.pin(pair)) }
+// Returns whether the pin was saved.
+pub fn pin(pair: Pair) -> Bool { change_plan(it => it.choices.pin(pair)) }
 
 pub fn unpin(pair: Pair) { change_plan(it => it.choices.unpin(pair)) }
 

@@ -50,3 +50,15 @@ pub fn listed_plan(tab: BrowserTab) -> List<Text> {
 pub fn listed_holds(tab: BrowserTab) -> List<Text> {
   tab.texts(css(".held :is(b, small)")).chunks(2).map(hold => hold.join(": "))
 }
+
+// Fills in "Add a cross", up to its last click.
+pub fn choose_cross(tab: BrowserTab, mother: Str, father: Str) {
+  tab.click("Add a cross")
+  tab.type("Mother", mother)
+  tab.type("Father", father)
+}
+
+pub fn add_cross(tab: BrowserTab, mother: Str, father: Str) {
+  choose_cross(tab, mother, father)
+  tab.click("Pin this cross")
+}

@@ -7,6 +7,7 @@ import ../rules/typed_limit { read_limit }
 import ../season
 import ../sheets/reports
 import ../words
+import ./add_cross_dialog { AddCrossDialog }
 import ./kinship_chart { KinshipChart }
 import ./plan_lists { HeldList, PlanList }
 
@@ -14,6 +15,7 @@ pub view CrossesScreen() {
   // What's in the limit's field, until it's saved. The whole screen goes by it, so while it isn't
   // an allowed limit there are no rules, and no crosses.
   var typed: Text? = none
+  var is_adding = false
 
   live rules: CrossRules? = if @typed is some(text) {
     read_limit(text).map(limit => CrossRules { ..season.cross_rules, limit })
@@ -38,7 +40,14 @@ pub view CrossesScreen() {
           </p>
         </hgroup>
         <button
-          class="primary end screen-only"
+          class="end screen-only"
+          disabled={@rules is none or season.kept.size < 2}
+          on.click={@is_adding = true}
+        >
+          <Icon name={icons.plus}/>"Add a cross"
+        </button>
+        <button
+          class="primary screen-only"
           disabled={@plan.crosses().is_empty()}
           on.click={download()}
         >
@@ -54,6 +63,9 @@ pub view CrossesScreen() {
       <HeldList held={@plan.held}/>
     </section>
     if season.kept.size >= 2 { <KinshipChart rules={@rules} plan={@plan}/> }
+    if @is_adding {
+      <AddCrossDialog rules={@rules} on.close={@is_adding = false}/>
+    }
   </div>
 }
 

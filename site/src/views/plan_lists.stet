@@ -13,8 +13,8 @@ import ./mix_bar { MixBar }
 // A press takes its button away, or moves its row, so each handler says where the keyboard goes on.
 pub view PlanList(plan: Plan) {
   fn pin(pair: Pair) {
-    season.pin(pair)
-    focus_row(".crosses", plan.pinned.size)
+    position = plan.pinned.size
+    if season.pin(pair) { focus_row(".crosses", position) }
   }
 
   <ol class="crosses">
