@@ -115,6 +115,8 @@ const plan_changes: List<(Text, Text?)> = [
   ("Pin A1 × C1", none),
   ("Swap A2 × G1", none),
   ("Unpin A2 × G1", none),
+  ("Strike out A1 × C1", none),
+  ("Restore A1 × G1", none),
 ]
 
 fn use(tab: BrowserTab, control: (Text, Text?)) {
@@ -124,7 +126,7 @@ fn use(tab: BrowserTab, control: (Text, Text?)) {
 test "a tab that missed a change to the plan says so, and neither changes nor downloads it" {
   set_time_limit(120s)
   tab = open_six()
-  tab.click("Pin A2 × G1")
+  for target in ["Pin A2 × G1", "Strike out A1 × G1"] { tab.click(target) }
   before = tab.stored(:unsent, "season")
   use(tab, each(plan_changes))
   (theirs, their_plan) = (tab.stored(:unsent, "season"), listed_plan(tab))

@@ -1,9 +1,9 @@
 // Planning the crosses of the six seedlings.
-import test_tabs { BrowserTab, css, role }
+import test_tabs { BrowserTab, css, role, wait }
 import ./opening { downloaded_rows }
 import ./six_seedlings {
-  add_cross, choose_cross, enter, first_plan, listed_holds, listed_plan, open_six, reload,
-  six_sheet,
+  add_cross, choose_cross, enter, first_plan, listed_holds, listed_plan, listed_strikes, open_six,
+  reload, six_sheet,
 }
 
 with test_tabs
@@ -163,4 +163,81 @@ test "a pin is on hold while a parent isn't kept, and undo touches only the verd
   for _ in 0..2 { tab.press("control+z") }
   tab.click("Crosses")
   expect listed_plan(tab) == two_pins_plan and listed_holds(tab) == []
+}
+
+test "a cross that's struck out stays out, until it's restored or pinned" {
+  tab = open_six()
+  tab.click("Strike out A1 × C1")
+  reload(tab)
+  expect listed_plan(tab) == ["A1 × G1", "A2 × C1", "A2 × G1", "A1 × C2"]
+  expect listed_strikes(tab) == ["A1 × C1"]
+  tab.click("Restore A1 × C1")
+  expect listed_plan(tab) == first_plan
+  tab.click("Strike out A1 × C1")
+  add_cross(tab, "C1", "A1")
+  expect listed_plan(tab)[0] == "C1 × A1*" and listed_strikes(tab) == []
+}
+
+test "a double click changes just the cross that it began on" {
+  set_time_limit(120s)
+  tab = open_six()
+  for target in ["Pin A1 × C1", "Swap A1 × C1", "Strike out A1 × G1"] {
+    tab.double_click(target)
+    wait(1s)
+  }
+
+  expect listed_plan(tab).filter(cross => cross.ends_with("*")) == ["C1 × A1*"]
+  expect listed_strikes(tab) == ["A1 × G1"]
+}
+
+test "the keyboard keeps its place as the rows come and go" {
+  set_time_limit(120s)
+  tab = open_six()
+  for (control, focused) in [
+    ("Strike out A2 × C1", css(".crosses li:nth-child(3)")),
+    ("Pin A2 × G1", css(".crosses li:nth-child(1)")),
+    ("Swap A2 × G1", "Swap G1 × A2"),
+    ("Unpin G1 × A2", css(".crosses li:nth-child(1)")),
+    ("Strike out A1 × C1", css(".crosses li:nth-child(1)")),
+    ("Restore A1 × C1", css(".struck li")),
+    ("Restore A2 × C1", css("#plan-heading")),
+  ] {
+    tab.press_in(control, "enter")
+    expect tab.is_focused(focused)
+  }
+
+  tab.press("tab")
+  tab.press("enter")
+  for (field, name) in [("Mother", "H1"), ("Father", "C2")] {
+    expect tab.is_focused(field)
+    tab.type(field, name)
+    tab.press("tab")
+  }
+
+  for key in ["tab", "enter"] { tab.press(key) }
+  expect listed_plan(tab)[0] == "H1 × C2*" and tab.is_focused("Add a cross")
+}
+
+test "striking out a cross doesn't scroll a phone away from its place" {
+  set_time_limit(120s)
+  tab = open_six()
+  tab.resize(360, 640)
+  tab.focus("Strike out A2 × C1")
+  place = tab.bounding_box(css(".crosses li:nth-child(3)")).y
+  tab.press("enter")
+  expect tab.bounding_box(css(".crosses li:nth-child(3)")).y == place
+}
+
+test "the plan, its lists and its dialog fit a phone, even with a long name" {
+  set_time_limit(120s)
+  name = "Tochiotome_selection_2026_0001"
+  tab = open_six(sheet: six_sheet.replace("A1,", "{name},"))
+  tab.resize(320, 640)
+  enter(tab, "Kinship limit", "0.2")
+  add_cross(tab, "H1", name)
+  tab.click("Strike out {name} × C1")
+  enter(tab, "Kinship limit", "0.125")
+  expect listed_holds(tab).size == 1 and not tab.overflows_horizontally(css("html"))
+  choose_cross(tab, name, "A2")
+  expect not tab.overflows_horizontally(css("dialog"))
 }

@@ -155,6 +155,10 @@ pub fn unpin(pair: Pair) { change_plan(it => it.choices.unpin(pair)) }
 
 pub fn swap(pair: Pair) { change_plan(it => it.choices.swap(pair)) }
 
+pub fn strike(pair: Pair) { change_plan(it => it.choices.strike(pair)) }
+
+pub fn restore(pair: Pair) { change_plan(it => it.choices.restore(pair)) }
+
 // Erases the open trial, and returns whether it did.
 pub fn begin(seen: Selection, fresh: Trial, places: Places) -> Bool {
   replace_selection(seen, Selection(fresh, places))

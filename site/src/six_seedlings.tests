@@ -62,3 +62,5 @@ pub fn add_cross(tab: BrowserTab, mother: Str, father: Str) {
   choose_cross(tab, mother, father)
   tab.click("Pin this cross")
 }
+
+pub fn listed_strikes(tab: BrowserTab) -> List<Text> { tab.texts(css(".struck b")) }

@@ -9,7 +9,7 @@ import ../sheets/reports
 import ../words
 import ./add_cross_dialog { AddCrossDialog }
 import ./kinship_chart { KinshipChart }
-import ./plan_lists { HeldList, PlanList }
+import ./plan_lists { HeldList, PlanList, StruckList }
 
 pub view CrossesScreen() {
   // What's in the limit's field, until it's saved. The whole screen goes by it, so while it isn't
@@ -61,6 +61,7 @@ pub view CrossesScreen() {
       }
       <PlanList plan={@plan}/>
       <HeldList held={@plan.held}/>
+      <StruckList/>
     </section>
     if season.kept.size >= 2 { <KinshipChart rules={@rules} plan={@plan}/> }
     if @is_adding {

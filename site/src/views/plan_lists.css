@@ -22,8 +22,8 @@
   background: var(--primary);
 }
 
-.parent { display: grid; justify-items: start; line-height: 1.25; }
-.parent button { font-weight: 700; }
+.parent { display: grid; justify-items: start; line-height: 1.25; overflow-wrap: anywhere; }
+.parent button { font-weight: 700; white-space: normal; text-align: start; }
 .offspring { --mix-height: 0.6rem; }
 .kinship { color: var(--foreground); }
 .merit { grid-column: 2 / -1; }
@@ -47,3 +47,8 @@
 }
 
 .apart li > div { display: grid; overflow-wrap: anywhere; }
+
+@media (max-width: 40rem) {
+  .crosses li { grid-template-columns: auto 1fr auto 1fr; }
+  .offspring { grid-column: 2 / -1; }
+}

@@ -1,4 +1,4 @@
-// The plan's numbered crosses, and the pins that are on hold.
+// The plan's numbered crosses, the pins that are on hold, and the pairs that are struck out.
 import ../commands { is_first_click }
 import ../rules/choices { Pair }
 import ../rules/crosses { Cross }
@@ -34,16 +34,24 @@ pub view PlanList(plan: Plan) {
           />
         } else {
           <Act verb="Pin" pair={pair} on.click={pin(pair)}/>
+          <Act
+            verb="Strike out"
+            pair={pair}
+            on.click={
+              season.strike(pair)
+              focus_row(".crosses", i)
+            }
+          />
         }
       </CrossRow>
     }
   </ol>
 }
 
-// If the list has no such row any more, this takes the one before, or else the screen's heading.
+// If the list has no such row once it's redrawn, this takes its last, or else the screen's heading.
 fn focus_row(list: Str, position: Int) {
-  Window.focus("plan-heading")
-  for row in max(0, position - 1)..=position { Window.focus_match("{list} > li", row) }
+  row = "{list} > li:is(:nth-child({position + 1}), :last-child)"
+  Window.focus_match("{row}, main:not(:has({list} > li)) #plan-heading", 0)
 }
 
 view Act(verb: Str, pair: Pair, ...button) {
@@ -109,6 +117,26 @@ pub view HeldList(held: [Hold]) {
           on.click={
             season.unpin(hold.pin)
             focus_row(".held", i)
+          }
+        />
+      </li>
+    }
+  </ul>
+}
+
+pub view StruckList() {
+  if season.choices.strikes.is_empty() { return }
+  <h3>"Struck out"</h3>
+  <ul class="apart struck">
+    for i, pair in season.choices.strikes key pair {
+      <li tabindex="-1">
+        <div><b>{season.cross_name(pair)}</b></div>
+        <Act
+          verb="Restore"
+          pair={pair}
+          on.click={
+            season.restore(pair)
+            focus_row(".struck", i)
           }
         />
       </li>
