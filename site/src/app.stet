@@ -26,19 +26,19 @@ claim before Selection.adopt(_, _, warned_of) {
 claim never uses Selection.adopt except [season.adopt]
 
 // Nor does carrying over drop a founder's last descendants until the breeder has said yes.
-claim before season.renew(seen, newer, _, _) {
+claim before season.renew(seen, _, newer, _, _) {
   lost = dropped_founders(newer, seen)
   lost.is_empty() or agrees_to_drop(lost, _) returned true
 }
 
 // Nor do the carried culls end a line, unless the breeder has said yes to that.
-claim before season.renew(seen, newer, _, spared) {
+claim before season.renew(seen, _, newer, _, spared) {
   culled = culled_founders(newer, seen)
   culled.is_empty() or spared == culled or agrees_to_carry_culls(culled, _) returned true
 }
 
 // A carried cull is taken back only if the breeder said no to it.
-claim before season.renew(_, _, _, spared) {
+claim before season.renew(_, _, _, _, spared) {
   spared.is_empty() or agrees_to_carry_culls(spared, _) returned false
 }
 
@@ -48,11 +48,14 @@ claim never uses Selection.resumed except [season.renew]
 // the page can't leave half of it.
 claim never uses Selection.new except [season.begin]
 
-// Starting afresh erases no verdict or retaste of the breeder's own trial without a yes.
-claim before season.begin(seen, _, _) {
+// Starting afresh erases no verdict, retaste, pin or strike of the breeder's own trial without a
+// yes.
+claim before season.begin(seen, chosen, _, _) {
   is_untouched = every verdict in seen.verdicts { verdict == :waiting }
     and every seedling in seen.trial.seedlings { seedling.retastes.is_empty() }
-  season.is_sample or is_untouched or agrees_to_erase(seen) returned true
+    and chosen.pins.is_empty()
+    and chosen.strikes.is_empty()
+  season.is_sample or is_untouched or agrees_to_erase(seen, chosen) returned true
 }
 
 view Page() {

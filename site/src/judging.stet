@@ -4,10 +4,12 @@ import widgets/dialog
 import ./founder_warning { agrees_to_carry_culls, agrees_to_drop, agrees_to_lose }
 import ./notices
 import ./rules/carry_over { culled_founders, dropped_founders }
+import ./rules/choices { Choices }
 import ./rules/queue { next_retaste }
 import ./rules/selection { Places, Selection, Verdict }
 import ./rules/trial { Trial }
 import ./season
+import ./words
 
 // A card that was opened out of turn. It goes by name, since another tab may load another trial.
 var opened: Text? = none
@@ -94,21 +96,25 @@ pub action start_over() {
 
 // Erases the open trial, and begins another. Returns whether it did.
 pub fn start_afresh(fresh: Trial, places: Places) -> Bool {
-  seen = copy season.selection
-  if not season.is_sample and seen.has_work() and not await agrees_to_erase(seen) { return false }
-  season.begin(seen, fresh, places)
+  (seen, chosen) = (copy season.selection, copy season.choices)
+  has_work = seen.has_work() or not chosen.is_empty()
+  if not season.is_sample and has_work and not await agrees_to_erase(seen, chosen) { return false }
+  season.begin(seen, chosen, fresh, places)
 }
 
-pub fn agrees_to_erase(seen: Selection) -> Bool {
+pub fn agrees_to_erase(seen: Selection, chosen: Choices) -> Bool {
   claim if result { dialog.confirm returned true }
 
   culled = seen.verdicts.count(verdict => verdict == :culled)
   set_aside = seen.verdicts.count(verdict => verdict is :retaste(_))
   readings = seen.trial.seedlings.sum(seedling => seedling.retastes.size)
   var work = "{seen.kept().size} kept, {culled} culled and {set_aside} set aside"
+  var others = counted_choices(chosen)
   if readings > 0 {
-    work += ", and {readings.with_noun("retaste reading", "retaste readings")}"
+    others.insert(0, readings.with_noun("retaste reading", "retaste readings"))
   }
+
+  if not others.is_empty() { work += ", and {words.listed(others)}" }
 
   await dialog.confirm(
     "Erase your work on the open trial?",
@@ -119,14 +125,26 @@ pub fn agrees_to_erase(seen: Selection) -> Bool {
   )
 }
 
+// As in "2 pins" and "1 struck-out cross". A kind that there's none of is left out.
+pub fn counted_choices(chosen: Choices) -> List<Text> {
+  (pins, strikes) = (chosen.pins.size, chosen.strikes.size)
+  var counts = List<Text>()
+  if pins > 0 { counts.push(pins.with_noun("pin", "pins")) }
+  if strikes > 0 {
+    counts.push(strikes.with_noun("struck-out cross", "struck-out crosses"))
+  }
+
+  counts
+}
+
 // Moves the breeder's work to newer sheets of the same trial. Returns whether it did.
 pub fn carry_over_to(newer: Trial, places: Places) -> Bool {
-  seen = copy season.selection
+  (seen, chosen) = (copy season.selection, copy season.choices)
   lost = dropped_founders(newer, seen)
   if not lost.is_empty() and not await agrees_to_drop(lost, newer) { return false }
   culled = culled_founders(newer, seen)
   spared = if culled.is_empty() or await agrees_to_carry_culls(culled, newer) { [] } else { culled }
-  season.renew(seen, newer, places, spared)
+  season.renew(seen, chosen, newer, places, spared)
 }
 
 // Undo and redo are proposed like any other change, since they too can cull a last descendant or

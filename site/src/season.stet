@@ -3,7 +3,7 @@ import json { Json }
 import storage
 import ./notices
 import ./rules/ancestry { Ancestry, Mix }
-import ./rules/carry_over { carried_over }
+import ./rules/carry_over { carried_choices, carried_over }
 import ./rules/choices { Choices, Pair }
 import ./rules/crosses { CrossRules }
 import ./rules/kinship { Kinship, KinshipTable }
@@ -160,24 +160,37 @@ pub fn strike(pair: Pair) { change_plan(it => it.choices.strike(pair)) }
 pub fn restore(pair: Pair) { change_plan(it => it.choices.restore(pair)) }
 
 // Erases the open trial, and returns whether it did.
-pub fn begin(seen: Selection, fresh: Trial, places: Places) -> Bool {
-  replace_selection(seen, Selection(fresh, places))
+pub fn begin(seen: Selection, chosen: Choices, fresh: Trial, places: Places) -> Bool {
+  replace_selection(seen, chosen, Selection(fresh, places), Choices())
 }
 
 // Swaps in newer sheets of the trial, with the breeder's work on them. Returns whether it did.
-pub fn renew(seen: Selection, newer: Trial, places: Places, spared: [Size]) -> Bool {
+pub fn renew(
+  seen: Selection,
+  chosen: Choices,
+  newer: Trial,
+  places: Places,
+  spared: [Size],
+) -> Bool {
   next = carried_over(newer, seen, places, spared)
     else panic("the dialog asks for a place for each kept plant")
-  replace_selection(seen, next)
+  replace_selection(seen, chosen, next, carried_choices(newer, seen.trial, chosen))
 }
 
-// The breeder's weights and rules for crosses stay as they were.
-fn replace_selection(seen: Selection, next: Selection) -> Bool {
-  outcome = change_seen(seen, it => {
-    it = Season { ..it, selection: next, choices: Choices(), is_sample: false }
-  })
+// `chosen` has the pins and strikes that the breeder was shown, and told about. The weights and the
+// rules for crosses stay as they were.
+fn replace_selection(
+  seen: Selection,
+  chosen: Choices,
+  next: Selection,
+  next_choices: Choices,
+) -> Bool {
+  is_as_seen = change_seen(seen, it => {
+    if it.choices != chosen { return false }
+    it = Season { ..it, selection: next, choices: next_choices, is_sample: false }
+    true
+  }) else return false
 
-  if outcome is none { return false }
-  @replacements += 1
-  true
+  if is_as_seen { @replacements += 1 } else { report_other_plan() }
+  is_as_seen
 }

@@ -2,6 +2,7 @@
 // those of the new one by name, so that the breeder's work isn't lost.
 import ../sheets/marks { unmarked }
 import ../sheets/sheet { name_key }
+import ./choices { Choices, Pair }
 import ./pedigree { Ancestor, Pedigree }
 import ./selection { Places, Selection, Verdict, has_survivor, survives }
 import ./trial { Seedling, Trial, descends }
@@ -114,6 +115,26 @@ pub fn dropped_plants(trial: Trial, earlier: Trial) -> List<Size> {
 
   found = earlier_plants(trial, earlier)
   earlier.plants().filter(plant => not found.has(some(plant)))
+}
+
+// The pins and strikes whose plants are both in the new trial, in their order and the same way
+// round.
+pub fn carried_choices(trial: Trial, earlier: Trial, choices: Choices) -> Choices {
+  spec found = earlier_plants(trial, earlier)
+  claim result.pins == choices.pins.filter_map(pair => pair.renumbered(found))
+  claim result.strikes == choices.strikes.filter_map(pair => pair.renumbered(found))
+
+  choices.renumbered(earlier_plants(trial, earlier))
+}
+
+// The pins that carrying over would lose.
+pub fn dropped_pins(trial: Trial, earlier: Trial, choices: Choices) -> List<Pair> {
+  // Each pin is either carried over or listed here.
+  spec found = earlier_plants(trial, earlier)
+  claim result == choices.pins.filter(pin => pin.renumbered(found) is none)
+
+  present = earlier_plants(trial, earlier)
+  choices.pins.filter(pin => not present.has(some(pin.mother)) or not present.has(some(pin.father)))
 }
 
 // The ancestors that had more recorded parents in the earlier trial. Whatever they inherited from

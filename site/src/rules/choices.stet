@@ -81,3 +81,25 @@ pub fn Choices.restore(edit self, pair: Pair) {
 
   @strikes.retain(other => not other.matches(pair))
 }
+
+// The same two plants in another trial, if it has both. `earlier` has the position that each of its
+// plants had in this one.
+pub fn Pair.renumbered(self, earlier: [Size?]) -> Pair? {
+  claim (result is none) == not (earlier.has(some(@mother)) and earlier.has(some(@father)))
+  claim if result is some(pair) {
+    earlier.get(pair.mother) == some(some(@mother))
+      and earlier.get(pair.father) == some(some(@father))
+  }
+
+  Pair { mother: try earlier.find(some(@mother)), father: try earlier.find(some(@father)) }
+}
+
+pub fn Choices.renumbered(self, earlier: [Size?]) -> Choices {
+  claim result.pins == @pins.filter_map(pair => pair.renumbered(earlier))
+  claim result.strikes == @strikes.filter_map(pair => pair.renumbered(earlier))
+
+  Choices {
+    pins: @pins.filter_map(pair => pair.renumbered(earlier)),
+    strikes: @strikes.filter_map(pair => pair.renumbered(earlier)),
+  }
+}

@@ -1,7 +1,9 @@
 // The dialog in which a breeder's own sheets become the trial.
 import widgets/dialog { AlertDialog }
 import ../judging
-import ../rules/carry_over { dropped_plants, earlier_verdicts, with_forgotten_parents }
+import ../rules/carry_over {
+  dropped_pins, dropped_plants, earlier_verdicts, with_forgotten_parents,
+}
 import ../rules/selection { Places }
 import ../rules/trial { Trial }
 import ../screens
@@ -91,13 +93,18 @@ pub view LoadDialog(on.close) {
         if @preview is :ready(intake) { <ForgottenParents trial={intake.trial}/> }
         <label>
           <input type="checkbox" checked={edit @carries_over}/>
-          "It's the same trial, so carry over my verdicts and retastes by name"
+          "It's the same trial, so carry over my verdicts, retastes, pins and strikes by name"
         </label>
         if not @carries_over {
           <p class="warning">"This erases the open trial and its verdicts, and can't be undone."</p>
         } else if @preview is :ready(intake) {
           <Dropped trial={intake.trial}/>
         }
+      } else if not season.choices.is_empty() {
+        // The sample is replaced without a question, but no pin may go unannounced.
+        <p class="alert warning">
+          "This erases the sample, with your {words.listed(judging.counted_choices(season.choices))}."
+        </p>
       }
       if @lacks_places {
         <p class="alert danger">"The {@places_needed} plants that are kept need a place each."</p>
@@ -143,11 +150,13 @@ view ForgottenParents(trial: Trial) {
   }
 }
 
-// The plants that carrying over to this trial would drop. Every kept one is named.
+// The plants that carrying over to this trial would drop. Every kept one is named, and so is
+// every pin that goes with them.
 view Dropped(trial: Trial) {
   live plants = dropped_plants(trial, season.trial)
   live kept = @plants.filter(plant => season.kept.has(plant))
   live others = @plants.filter(plant => not season.kept.has(plant))
+  live pins = dropped_pins(trial, season.trial, season.choices).map(pin => season.cross_name(pin))
 
   if not @plants.is_empty() {
     <div class="alert warning dropped" role="status">
@@ -160,6 +169,13 @@ view Dropped(trial: Trial) {
         }
         if not @others.is_empty() {
           <p>"Not kept: {words.listed(@others.map(plant => season.name(plant)), most: 6)}."</p>
+        }
+        if not @pins.is_empty() {
+          <p>
+            <b>
+              "{if @pins.size == 1 { "This pin" } else { "These pins" }} will go: {words.listed(@pins)}."
+            </b>
+          </p>
         }
       </div>
     </div>

@@ -1,0 +1,129 @@
+// What loading sheets does to the pins and the strikes.
+import test_tabs { BrowserTab, css, open_tab }
+import ./opening { drop }
+import ./six_seedlings { add_cross, listed_holds, listed_plan, listed_strikes, open_six, six_sheet }
+
+with test_tabs
+
+fn choose_sheet(tab: BrowserTab, sheet: Str, carries_over: Bool) {
+  tab.click("Load trial")
+  drop(tab, "trial.csv", sheet)
+  tab.type("Standard variety", "Std")
+  if carries_over { tab.click(css("dialog [type=checkbox]")) }
+}
+
+fn open_planned() -> BrowserTab {
+  tab = open_six()
+  tab.click("Strike out A2 × G1")
+  add_cross(tab, "H1", "C2")
+  add_cross(tab, "C1", "A1")
+  tab
+}
+
+fn clear_verdicts(tab: BrowserTab) {
+  for target in ["Settings", "Clear all verdicts", "Clear them"] { tab.click(target) }
+}
+
+fn without(sheet: Str, name: Str) -> Text {
+  sheet.lines().filter(line => not line.starts_with("{name},")).join("\n")
+}
+
+test "carrying over takes pins and strikes along by name, and names each pin that will go" {
+  set_time_limit(120s)
+  tab = open_planned()
+  newer = without(six_sheet, "C2").replace("A1,", "a1,")
+  choose_sheet(tab, newer, true)
+  expect tab.is_visible("This pin will go: H1 × C2.")
+  for target in ["Start judging", "Crosses"] { tab.click(target) }
+  expect listed_plan(tab) == ["C1 × a1*", "a1 × G1", "A2 × C1", "G1 × H1"]
+  expect listed_holds(tab) == [] and listed_strikes(tab) == ["A2 × G1"]
+
+  choose_sheet(tab, newer.replace("C1,Cho,Dai", "C1,Cho,Beni"), true)
+  for target in ["Start judging", "Crosses"] { tab.click(target) }
+  expect listed_holds(tab) == ["C1 × a1: Their kinship of 0.1250 is at or over the limit."]
+  expect listed_plan(tab) == ["a1 × G1", "C1 × G1", "C1 × H1"]
+}
+
+test "a strike holds when newer sheets list its plants the other way round" {
+  set_time_limit(120s)
+  tab = open_planned()
+  lines = six_sheet.lines()
+  choose_sheet(tab, "{lines[0]}\n{lines[1..].reversed().join("\n")}", true)
+  for target in ["Start judging", "Crosses"] { tab.click(target) }
+  expect listed_plan(tab) == ["H1 × C2*", "C1 × A1*", "G1 × A1", "C1 × A2"]
+  tab.type("Crosses wanted", "15")
+  tab.press("enter")
+  expect listed_plan(tab)[4..] == ["C2 × A2", "H1 × G1"] and listed_strikes(tab) == ["A2 × G1"]
+}
+
+test "a pin that's on hold is named too, and so is one whose plant has become a parent" {
+  set_time_limit(120s)
+  tab = open_planned()
+  clear_verdicts(tab)
+  choose_sheet(tab, without(six_sheet, "C2").replace("A2,Beni", "A2,A1"), true)
+  expect tab.is_visible("These pins will go: H1 × C2 and C1 × A1.")
+}
+
+test "pins or strikes alone are work, which isn't erased without a yes" {
+  set_time_limit(120s)
+  tab = open_six()
+  (controls, counts) = each(
+    ("Pin A1 × C1,Pin A2 × G1", "2 pins"),
+    ("Strike out A1 × C1", "1 struck-out cross"),
+    ("Strike out A1 × C1,Pin A2 × G1", "1 pin and 1 struck-out cross"),
+  )
+  for control in controls.split(',') { tab.press_in(control, "enter") }
+  clear_verdicts(tab)
+  saved = tab.stored(:unsent, "season")
+  choose_sheet(tab, six_sheet, false)
+  tab.click("Start judging")
+  expect tab.is_visible(
+    "It has 0 kept, 0 culled and 0 set aside, and {counts}. This can't be undone."
+  )
+  tab.click("Don't load")
+  expect tab.stored(:unsent, "season") == saved
+  for target in ["Start judging", "Erase and load", "Crosses"] { tab.click(target) }
+  expect listed_holds(tab) == [] and listed_strikes(tab) == []
+}
+
+test "the sample goes without a question, but the dialog says that its pins go too" {
+  set_time_limit(120s)
+  tab = open_tab("/")
+  for target in ["Crosses", "Pin A-08 × A-12"] { tab.click(target) }
+  choose_sheet(tab, six_sheet, false)
+  expect tab.is_visible("This erases the sample, with your 1 pin.")
+  for target in ["Start judging", "Crosses"] { tab.click(target) }
+  expect tab.count(css("dialog")) == 0 and listed_holds(tab) == []
+}
+
+const refusal = "Another tab changed the plan, so nothing was done."
+
+test "a yes doesn't cover a pin that another tab made after the question" {
+  set_time_limit(120s)
+  (tab, other) = (open_six(), open_tab("/"))
+  choose_sheet(tab, six_sheet, false)
+  tab.click("Start judging")
+  for target in ["Crosses", "Pin A2 × G1"] { other.click(target) }
+  tab.click("Erase and load")
+  expect tab.is_visible(refusal) and listed_plan(other)[0] == "A2 × G1*"
+}
+
+test "a tab that missed a pin doesn't carry over without it, and its verdicts leave it alone" {
+  set_time_limit(120s)
+  tab = open_six()
+  before = tab.stored(:unsent, "season")
+  add_cross(tab, "H1", "C2")
+  theirs = tab.stored(:unsent, "season")
+  tab.store(:unsent, "season", before)
+  choose_sheet(tab, without(six_sheet, "C2"), true)
+  tab.store(:unsent, "season", theirs, is_heard: false)
+  tab.click("Start judging")
+  expect tab.stored(:unsent, "season") == theirs and tab.is_visible(refusal)
+  expect tab.is_visible("This pin will go: H1 × C2.")
+
+  for target in ["Cancel", "Queue", "A2: Kept"] { tab.click(target) }
+  tab.store(:unsent, "season", before)
+  tab.store(:unsent, "season", theirs, is_heard: false)
+  for target in ["Cull", "Crosses"] { tab.click(target) }
+  expect listed_plan(tab)[0] == "H1 × C2*" and tab.is_visible("5 of 6 places filled")
+}
