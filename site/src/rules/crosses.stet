@@ -75,7 +75,7 @@ spec fn has_both_parents(trial: Trial, plant: Size) -> Bool {
   trial.seedlings.get(plant)?.parents is some(Parents { mother: some(_), father: some(_) })
 }
 
-spec fn has_no_repeats(crosses: [Cross]) -> Bool {
+pub spec fn has_no_repeats(crosses: [Cross]) -> Bool {
   every j in 0..crosses.size {
     every i in 0..j {
       crosses[i].mother != crosses[j].mother or crosses[i].father != crosses[j].father
@@ -231,7 +231,12 @@ fn share_out(candidates: [Cross], pinned: [Cross], trial: Trial, rules: CrossRul
   claim keeps_to_caps(result, pinned, trial, rules)
 
   var chosen = List<Cross>()
-  for cross in candidates {
+  for at, cross in candidates {
+    invariant every other in chosen { candidates[..at].has(other) }
+    invariant every other in candidates[..at] {
+      chosen.has(other) or is_crowded_out(other, chosen, pinned, trial, rules)
+    }
+
     if pinned.size + chosen.size >= rules.most_crosses { break }
     mother_uses = times_used(pinned, cross.mother) + times_used(chosen, cross.mother)
     father_uses = times_used(pinned, cross.father) + times_used(chosen, cross.father)

@@ -1,8 +1,8 @@
 // The plan for next season: the pins that are allowed now, and suggestions to fill what's left.
 import ./choices { Choices, Pair }
 import ./crosses {
-  Cross, CrossRules, is_allowed, is_eligible, is_crowded_out, is_least_related_first, keeps_to_caps,
-  suggest, times_paired, times_used,
+  Cross, CrossRules, has_no_repeats, is_allowed, is_eligible, is_crowded_out,
+  is_least_related_first, keeps_to_caps, suggest, times_paired, times_used,
 }
 import ./kinship { KinshipTable }
 import ./kinship_rounding { shown_kinship }
@@ -91,7 +91,7 @@ pub fn draw_up(
   proved require table.pedigree == selection.trial.pedigree
 
   // Every cross is of two kept plants under the limit, so without a limit there are none.
-  claim every cross in result.crosses() {
+  claim every cross in result.pinned + result.suggested {
     rules is some(valid) and is_allowed(cross, selection, valid)
   }
 
@@ -110,8 +110,9 @@ pub fn draw_up(
     keeps_to_caps(result.suggested, result.pinned, selection.trial, valid)
   }
 
+  claim has_no_repeats(result.suggested) and is_least_related_first(result.suggested)
+
   // Nothing else keeps a pair out.
-  claim is_least_related_first(result.suggested)
   claim if rules is some(valid) {
     every cross: Cross {
       if is_eligible(cross, selection, valid) {
