@@ -6,7 +6,7 @@ import ./rules/measures { Reading }
 import ./rules/selection { Selection }
 import ./rules/small_trial { small_trial }
 import ./season { Season }
-import ./six_seedlings { choose_cross, enter, listed_plan, open_six }
+import ./six_seedlings { add_cross, choose_cross, enter, first_plan, listed_plan, open_six }
 
 with test_tabs
 
@@ -167,4 +167,16 @@ test "a cross isn't added under a limit that another tab has since lowered" {
   tab.click("Pin this cross")
   expect tab.stored(:unsent, "season") == theirs and tab.is_visible(plan_refusal)
   expect tab.is_visible("Their kinship of 0.1250 is at or over the limit.")
+}
+
+test "a limit that was typed back to what it was doesn't hide another tab's lower one" {
+  set_time_limit(120s)
+  (tab, other) = (open_six(), open_tab("/"))
+  enter(tab, "Kinship limit", "0.2")
+  add_cross(tab, "H1", "A1")
+  tab.focus("Kinship limit")
+  for key in ["end", "backspace", "0", "tab"] { tab.press(key) }
+  other.click("Crosses")
+  enter(other, "Kinship limit", "0.1")
+  expect tab.value("Kinship limit") == "0.1000" and listed_plan(tab) == first_plan
 }

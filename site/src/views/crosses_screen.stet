@@ -25,6 +25,13 @@ pub view CrossesScreen() {
 
   live plan = draw_up(season.choices, season.selection, season.kinships, season.scores, @rules)
 
+  // Text that was left in the field mustn't hide a limit that another tab has set since.
+  task follow_saved_limit {
+    restart on season.cross_rules.limit
+
+    @typed = none
+  }
+
   fn download() {
     if not season.confirm_plan() { return }
     download_csv("crosses.csv", reports.cross_list(season.trial, season.scores, @plan))
