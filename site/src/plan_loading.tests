@@ -127,3 +127,12 @@ test "a tab that missed a pin doesn't carry over without it, and its verdicts le
   for target in ["Cull", "Crosses"] { tab.click(target) }
   expect listed_plan(tab)[0] == "H1 × C2*" and tab.is_visible("5 of 6 places filled")
 }
+
+test "a saved pin of a plant that isn't there, or a pair that's saved twice, isn't believed" {
+  tab = open_planned()
+  saved = tab.stored(:unsent, "season") else ""
+  damaged = each(`{"mother":6,"father":3}`, `{"mother":0,"father":2}`, `{"mother":4,"father":1}`)
+  tab.store(:unsent, "season", saved.replace(`{"mother":5,"father":3}`, damaged))
+  tab.reload()
+  expect tab.has_text(css(".notice"), "couldn't be read")
+}

@@ -1,6 +1,7 @@
 import test_tabs { BrowserTab, css, open_tab, role }
 import ../cousins { choose, findings, listed_crosses, older_sheet, sheet_of, start_and_keep }
 import ../opening { card_name, downloaded_rows, drop, open_small_trial, places_filled }
+import ../six_seedlings { add_cross, enter, listed_plan }
 
 with test_tabs
 
@@ -319,9 +320,13 @@ test "a thousand seedlings with a deep pedigree can be judged, crossed and carri
   expect tab.count(css("tbody .link")) == 40
   tab.click("Crosses")
   expect tab.count(css(".crosses li")) == 12
+  enter(tab, "Kinship limit", "1")
+  for mother in ["P999", "P998"] { add_cross(tab, mother, "P960") }
   choose_sheets(tab, [large_sheet().replace("P999,", "Q1,").replace("P", "ｐ")])
   tab.click(css("dialog [type=checkbox]"))
-  expect tab.is_visible("Kept: P999.")
+  expect tab.is_visible("Kept: P999.") and tab.is_visible("This pin will go: P999 × P960.")
   tab.click("Start judging")
   expect places_filled(tab) == "39 of 40 places filled"
+  tab.click("Crosses")
+  expect listed_plan(tab).filter(cross => cross.ends_with("*")) == ["ｐ998 × ｐ960*"]
 }
