@@ -7,7 +7,13 @@ pub data Pair is Json { mother: Size, father: Size }
 pub fn Pair.swapped(self) -> Pair { Pair { mother: @father, father: @mother } }
 
 // Whether these are the same two plants, either way round.
-pub fn Pair.matches(self, other: Pair) -> Bool { self == other or self == other.swapped() }
+pub fn Pair.matches(self, other: Pair) -> Bool {
+  claim result
+    == (min(@mother, @father) == min(other.mother, other.father)
+      and max(@mother, @father) == max(other.mother, other.father))
+
+  self == other or self == other.swapped()
+}
 
 pub fn Pair.is_among(self, pairs: [Pair]) -> Bool { pairs.any(other => @matches(other)) }
 
