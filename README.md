@@ -1,6 +1,6 @@
 # Keep or Cull Seedlings
 
-A selection queue for strawberry breeders. Each seedling's card compares it with its bench neighbors, and shows whether keeping it would narrow the stock's ancestry. You end up with a keep list, and the least related pairs for next season's crosses.
+A selection queue for strawberry breeders. Each seedling's card compares it with its bench neighbors, and shows whether keeping it would narrow the stock's ancestry. You end up with a keep list, and a plan of next season's crosses.
 
 It has no server, and saves your work in the browser. It's written in Stet, whose pages are experimental, and has been tried only in Chromium.
 
@@ -16,7 +16,8 @@ The page opens on a made-up trial of 240 seedlings.
 1. **Load trial** takes your own CSV files, and has examples to download. Parentage has the columns `name, mother, father`. Measurements have `name, bench, sweetness, firmness, yield`, in °Bx, N and g, with rows for the standard variety on each bench. One file may have both. Shift JIS and titles such as 系統名 and 糖度 are read too. If you load newer sheets of the same trial, you can carry your verdicts over.
 2. In the **Queue**, keep (K), cull (C) or retaste (R) each card. A retaste goes to the back, and "Add a reading" takes its new figures. "All the figures" has its ancestry and its kinship with each kept plant. Any pot on the bench map opens its card, and Ctrl+Z undoes a verdict until the page is reloaded.
 3. **Settings** has the number of places, and the weights of the score.
-4. **Seedlings**, **Keep list** and **Crosses** can each be downloaded as CSV. The keep list also has "Download parentage", for next season.
+4. **Crosses** suggests the least related pairs, which you can pin, strike out or add to.
+5. **Seedlings**, **Keep list** and **Crosses** can each be downloaded as CSV. The keep list also has "Download parentage", for next season.
 
 ## Two files with one name
 
@@ -35,13 +36,13 @@ If the open trial has one of these words as a founder, it was saved that way. Lo
 
 ## Carrying over
 
-Verdicts and retastes follow a plant's name, whatever its case or width, so E-12, e-12 and Ｅ-12 are one plant. If the newer sheets lack some seedlings, the dialog counts them and names every kept one before you start. If that would end a founder's line, you're asked first, and "Don't load" changes nothing. A kept plant that ends no line gets only that notice.
+Verdicts, retastes, pins and strikes follow a plant's name, whatever its case or width, so E-12, e-12 and Ｅ-12 are one plant. If the newer sheets lack some seedlings, the dialog counts them and names every kept one before you start. If that would end a founder's line, you're asked first, and "Don't load" changes nothing. A kept plant that ends no line gets only that notice.
 
 A retaste is always carried over, even if the newer sheets already count it, as a download's averages do. So a downloaded average of 700 g and a retaste of 800 g come back as 775 g, and not 750 g. Remove the retaste under "Add a reading" if the sheet has it.
 
 A founder that goes only because you corrected some plants' parents brings no question, since those plants never descended from it. That holds even if the correction is a slip, so check the number of founding varieties in the dialog. If the newer sheets leave a founder with only culled descendants, you're asked about those culls, and "Don't cull" puts them back in the queue. No founder is asked about twice, so one that you've already given up goes without a reminder. Nothing is saved until every question is answered.
 
-If you don't carry over, the open trial is erased, and no download brings its verdicts back. So if it's your own and has any verdict or retaste reading, you're asked first, with a count of the plants that are kept, culled and set aside. Only "Erase and load" goes ahead. "Don't load", Escape, or Enter as the question opens, changes nothing and leaves your files chosen. The sample is replaced without a question, even if you've judged its cards.
+If you don't carry over, the open trial is erased, and no download brings its verdicts back. So if it's your own and has any verdict, retaste reading, pin or strike, you're asked first, with a count of each. Only "Erase and load" goes ahead. "Don't load", Escape, or Enter as the question opens, changes nothing and leaves your files chosen. The sample is replaced without a question, even if you've judged its cards.
 
 Whether or not you carry over, the dialog names each ancestor that has fewer parents in the sheets than in the open trial.
 
@@ -63,14 +64,14 @@ The Crosses screen is your plan. It has your pins first, in the order that you p
 
 - **Pin** any suggestion, or use **Add a cross** for any two kept plants. That shows their kinship first. It refuses one plant twice, a pair that's pinned either way round (even if it's on hold), one at or over the limit, and one with an unknown parent unless that box is ticked. **Swap** exchanges a pin's mother and father, and leaves it in its place.
 - **Strike out** a suggestion, and it isn't suggested again, either way round, until you restore it or pin it.
-- **The caps** are "Crosses wanted", "Most per parent" and "Most per pair of families", which is blank for none. A family is the seedlings with the same two parents, either way round, and a seedling with an unknown parent is a family of its own. Two siblings count as their family paired with itself. Pins count toward every cap. If they alone exceed one, they all stay, and the screen says which.
+- **The caps** are "Crosses wanted", "Most per parent" and "Most per pair of families", which is blank for none. A family is the seedlings with the same two parents, either way round, and a seedling with an unknown parent is a family of its own. Two siblings count as their family paired with itself. A cap that isn't a whole number from 1 is refused, and the old one stays. Pins count toward every cap. If they alone exceed one, they all stay, and the screen says which.
 - **On hold** are the pins that aren't allowed now, each with its reason. They aren't numbered, charted, downloaded or counted toward a cap, and each returns to its place once it's allowed. While the limit's field isn't an allowed limit, there's no plan and no pinning, so every pin is on hold.
 - **Merit** is the parents' average for each lead and for the score. It's the average of the figures as they're shown, to the same decimals, with halves rounded away from zero. If either parent lacks a figure, so does the cross.
 - **The download** is the plan, in order, with the columns `mother, father, kinship, sweetness lead, firmness lead, yield lead, score, status`. The status is Pinned or Suggested, and a missing figure is blank.
 
 Pins and strikes outlast a reload and any change of verdicts, and Ctrl+Z doesn't touch them. Carrying over takes them along by name. Those with a plant that's no longer a seedling go, and the dialog first names each such pin. Loading without carrying over erases them, so they count as work for that question. The sample is still replaced without a question, but the dialog says how many pins and strikes go with it.
 
-A tab that missed another's change to the plan, its limit or its caps says so, and neither changes nor downloads the plan.
+A tab that missed another's change to the plan, its limit or its caps says so, and neither changes nor downloads the plan. It then shows the newer one. Other verdicts or weights count as a change to the plan. A tab that missed only a pin or a limit can still judge cards, since that overwrites neither.
 
 ## The kinship limit
 
@@ -91,15 +92,24 @@ The Crosses screen follows the field as you type. Anything that isn't an allowed
 
 **Culling a founder's last surviving descendant brings a warning first.** It's proved that no change of verdicts ends a founder's line, as the pedigree gives it, until the warning has been asked for that founder and answered yes. That includes undo, redo and "Cull the rest". The same is proved of carrying over to sheets that lack the last descendants, or in which they're all culled. The warning's words are only tested, and so are which ancestors count as founders, and finding a founder again in newer sheets. Loading a trial without carrying over erases the open one, and names no founders.
 
-**Suggested crosses stay under the kinship limit.** These are proved, for a pedigree of any size:
+**Every cross in the plan, pinned or not, is of two kept plants under the kinship limit.** These are proved, for a pedigree of any size:
 
 - Each cross is of two different kept plants, whose exact kinship in the trial's own pedigree is under the limit. "Exact" is the textbook definition, in fractions, in rules/coancestry.stet.
 - The calculated kinship is the exact one cut to four decimals, after a tiny rounding up. With a thousand ancestors, that adds at most 0.000000002.
 - A seedling with an unknown mother or father is left out, unless you tick the box.
-- No pair comes twice, either way round, and the least related come first.
-- The list keeps to "Crosses wanted" and "Most per parent". A pair that may be crossed is left out only if pairs that are no more related have used up one of those.
+- "Add a cross" refuses a pair exactly when it breaks one of those rules, or is already pinned.
 
-Reading and cutting the typed limit, and that the list, the chart and the download go by it, are only tested. So is breaking ties by score.
+Reading and cutting the typed limit, and that the list, the chart and the download have that plan, are only tested. So is which reason is given for a refusal or a hold.
+
+**No suggestion is struck out, repeats a pin, or takes a count over its cap.** This is proved, either way round, for all three caps with the pins counted, and for families as they're defined above. It's proved too that no pair comes twice, and that the least related suggestions come first. Any other pair that may be crossed is left out only if the pins, and pairs that are no more related, have used up a cap. Breaking ties by score, and naming the caps that the pins exceed, are only tested.
+
+**A pin stays as you set it, until you change it or are told that it will go.** These are proved:
+
+- Each pin is in the plan if it's allowed, and otherwise on hold, the same way round and in the order of pinning.
+- Pinning, swapping, unpinning, striking out and restoring change no other pair.
+- Carrying over takes each pin and strike whose plants are both matched, in order, and every other pin is listed as one that will go.
+
+Showing that list, the notice about the sample's pins, and that a reload, a verdict or an undo leaves the pins alone, are only tested.
 
 **A missing measurement is never treated as zero.** These are proved:
 
@@ -107,15 +117,16 @@ Reading and cutting the typed limit, and that the list, the chart and the downlo
 - A lead is the plant's average less that of the standard on its own bench, and is missing exactly when either has no reading.
 - A missing lead isn't scaled, and changes no other seedling's scaled lead.
 - A score is the weighted average of just the qualities that have a lead, and is missing exactly when none of those has any weight. In an order by score, a missing one comes last.
+- A cross's figure is the average of its parents', with a half rounded away from zero, and is missing exactly when either of theirs is.
 - A cell with one of the marks for a gap is read as missing, no sweetness or firmness is read as 0, and a yield is read as 0 only if that's what was written. A download's row has a blank for each missing figure.
 
 The scaling itself, to a mean of 50 and a deviation of 10, is only tested, and that it gives a number is checked on every call. Which marks mean a gap, the ranks, the tables' sorting and the drawing are only tested too.
 
 **Carrying over loses no verdict without saying so.** It's proved that a plant is matched to its earlier verdict whenever the sheets would take the two names for one, and that every earlier plant with no match is listed as dropped. It's proved too that the new selection has each matched plant's verdict and retastes, apart from the culls that you chose to take back. Ignoring case and width, showing that list and writing the selection to the browser's storage are only tested.
 
-**Loading without carrying over erases no work without a yes.** It's proved that if the trial that this tab has is your own, and has any verdict or retaste reading, you're asked first and have to say yes. That no other trial or later work is erased in its place is only tested. So are the question's counts, which keys mean no, and that nothing is asked when there's no such work.
+**Loading without carrying over erases no work without a yes.** It's proved that if the trial that this tab has is your own, and has any verdict, retaste reading, pin or strike, you're asked first and have to say yes. That no other trial or later work is erased in its place is only tested. So are the question's counts, which keys mean no, and that nothing is asked when there's no such work.
 
-**A tab never changes a selection that it hasn't shown.** If another tab got there first, it says so and does nothing. This is only tested, on a tab that missed the other's change.
+**A tab never changes a selection or a plan that it hasn't shown.** If another tab got there first, it says so and does nothing. This is only tested, on a tab that missed the other's change.
 
 **The downloaded parentage is enough for next season.** Seedlings whose parents are in it have the same kinships and founders as with all of this season's parentage. This is only tested, on generated families of 80 ancestors, against a separate model.
 
@@ -123,14 +134,14 @@ The scaling itself, to a mean of 50 and a deviation of 10, is only tested, and t
 
 **Where the proofs stop.** Putting the sheets together as a trial is only tested. Shuffled and respelled sheets with 80 ancestors are compared with a separate model, for kinship, the pairs that may be crossed and the founders that a cull loses. Leads are compared in the same way, on sheets full of gaps. The proofs say nothing of a call that panics, and those about the page rest on Stet's experimental model of one.
 
-The founders' shares, finding the ancestors whose parents were forgotten, and all that the screens show, are only tested. The page tests read them back from a trial of four seedlings that was worked out by hand.
+The founders' shares, finding the ancestors whose parents were forgotten, and all that the screens show, are only tested. The page tests read them back from trials of four and six seedlings that were worked out by hand. The plan is also compared with a plain model, on generated pins, strikes and caps.
 
 ## Where the brief was silent
 
 - A founding variety is an ancestor with no recorded parents. It survives while any seedling that descends from it is kept, waiting or set aside for a retaste.
 - "Under the limit" is strict, so the default of 0.125 rules out half siblings.
 - A seedling with an unknown parent would look unrelated to everything, so it's left out of the crosses unless you tick a box.
-- Crosses are picked least related first, with a cap on how often a parent is used. That needn't give the lowest total.
+- Crosses are suggested least related first, within the caps. That needn't give the lowest total.
 - A seedling with a gap is scored on its other qualities, and its card says so. It ranks with the rest, so one that's measured for a single quality can head the queue. If a bench's standard has no reading of a quality, nothing there is adjusted for it.
 - A yield of 0 is a real zero, and one that would round to 0 is refused, since it's likely in kilograms. A sweetness or a firmness of 0 is refused, since it must stand for a gap.
 - A cell with nothing but dashes, dots or question marks is a gap, and so are NA, N/A, #N/A, NaN, unknown, 不明 and 欠測.
@@ -144,7 +155,7 @@ In site/src, `rules/` has the rules and their claims, `sheets/` reads and writes
 The page uses Stet's look, data_table, zoomable, undo, uploads, icons, dialog, toasts, tabs and shortcuts. These parts were left:
 
 - **tooltips**, since the hints are on hundreds of dots and squares, for which the browser's own titles will do. The keyboard finds their figures on the cards.
-- **combobox** for the standard variety, since it's usually guessed, and otherwise comes early in a plain select.
+- **combobox** for the standard variety, since it's usually guessed, and otherwise comes early in a plain select. "Add a cross" has plain selects too, since only a few dozen plants are kept, and a select finds one as you type.
 - **data_table** for the crosses, which are a numbered list whose order has to match the chart.
 - **tree_view** for ancestry, since a tree repeats each shared ancestor, and the bars show the shares directly.
-- **menus**, **panes** and **sortable**, since there are just two tools, one layout and nothing to put in order by hand.
+- **menus**, **panes** and **sortable**, since there are just two tools, one layout and nothing to put in order by hand. Pins keep the order of pinning.
