@@ -14,10 +14,19 @@ It has no server, and saves your work in the browser. It's written in Stet, whos
 The page opens on a made-up trial of 240 seedlings.
 
 1. **Load trial** takes your own CSV files, and has examples to download. Parentage has the columns `name, mother, father`. Measurements have `name, bench, sweetness, firmness, yield`, in °Bx, N and g, with rows for the standard variety on each bench. One file may have both. Shift JIS and titles such as 系統名 and 糖度 are read too. If you load newer sheets of the same trial, you can carry your verdicts over.
-2. In the **Queue**, keep (K), cull (C) or retaste (R) each card. A retaste goes to the back, and "Add a reading" takes its new figures. "All the figures" has its ancestry and its kinship with each kept plant. Any pot on the bench map opens its card, and Ctrl+Z undoes a verdict until the page is reloaded.
+2. In the **Queue**, keep (K), cull (C) or retaste (R) each card. A retaste goes to the back, and "Add a reading" takes its new figures. "All the figures" has its ancestry and its kinship with each kept plant. Any pot on the bench map opens its card, and Ctrl+Z undoes a verdict until the page is reloaded. "Cull the weak" culls many at once.
 3. **Settings** has the number of places, and the weights of the score.
 4. **Crosses** suggests the least related pairs, which you can pin, strike out or add to.
 5. **Seedlings**, **Keep list** and **Crosses** can each be downloaded as CSV. The keep list also has "Download parentage", for next season.
+
+## Culling the weak
+
+"Cull the weak" is on the Queue, whether or not the places are full. You choose a quality and type the least lead that you'll accept, starting each time from sweetness and 0. As you type, it names each waiting seedling whose lead, as its card shows it, is under that. The lowest comes first, and ties go in the sheet's order.
+
+- **These stay:** a seedling that's exactly at the least, kept, or set aside for a retaste. So does one with no lead in that quality, since a missing measurement isn't a zero. The dialog counts those.
+- **The least** may have a + or a - in front, and can't be finer than 0.1 °Bx, 0.01 N or 1 g. Zeros at the end don't make it finer, so 0.50 is 0.5. A comma is the decimal point, so 1,000 is 1, and the dialog says what it read. Full-width characters and the card's own − are read too. Anything else brings a note of what's allowed, and nothing can be culled.
+- **The button,** or Enter in the field, culls those that are named, and doesn't ask about the count again. **But if that would end a founder's line, the usual warning still comes first.** "Don't cull" then culls none of them, and leaves the dialog as it was. Cancel or Escape changes nothing.
+- **It acts once,** as one step to undo or redo. The least isn't remembered, so a seedling that you put back stays in the queue.
 
 ## Two files with one name
 
@@ -60,7 +69,7 @@ If the open trial shows a download's apostrophes, it was saved that way. Load it
 
 ## Planning the crosses
 
-The Crosses screen is your plan. It has your pins first, in the order that you pinned them, and then suggestions, least related first. A cross is written mother × father.
+The Crosses screen is your plan. It has your pins first, in the order that you pinned them, and then suggestions, least related first. A cross is written mother × father. If the plan has some crosses but fewer than you want, it says so, as in "11 of the 12 crosses wanted". That counts pins, apart from those on hold.
 
 - **Pin** any suggestion, or use **Add a cross** for any two kept plants. That shows their kinship first. It refuses one plant twice, a pair that's pinned either way round (even if it's on hold), one at or over the limit, and one with an unknown parent unless that box is ticked. **Swap** exchanges a pin's mother and father, and leaves it in its place.
 - **Strike out** a suggestion, and it isn't suggested again, either way round, until you restore it or pin it.
