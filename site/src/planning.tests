@@ -1,6 +1,7 @@
 // Planning the crosses of the six seedlings.
 import test_tabs { BrowserTab, css, role, wait }
 import ./opening { downloaded_rows }
+import ./seven_seedlings { on_card, open_seven }
 import ./six_seedlings {
   add_cross, choose_cross, enter, first_plan, listed_holds, listed_plan, listed_strikes, open_six,
   reload, six_sheet,
@@ -240,4 +241,33 @@ test "the plan, its lists and its dialog fit a phone, even with a long name" {
   expect listed_holds(tab).size == 1 and not tab.overflows_horizontally(css("html"))
   choose_cross(tab, name, "A2")
   expect not tab.overflows_horizontally(css("dialog"))
+}
+
+fn shortage(tab: BrowserTab) -> List<Text> { tab.texts(css(".shortage")) }
+
+test "a plan with fewer crosses than are wanted says so" {
+  tab = open_seven()
+  for name in ["A1", "C1"] { on_card(tab, name, "Keep") }
+  tab.click("Crosses")
+  enter(tab, "Crosses wanted", "4")
+  expect shortage(tab) == ["1 of the 4 crosses wanted"]
+  enter(tab, "Crosses wanted", "1")
+  expect shortage(tab) == [] and listed_plan(tab) == ["A1 × C1"]
+}
+
+test "a short plan counts its pins but not those on hold, and an empty one has no such line" {
+  set_time_limit(120s)
+  tab = open_six()
+  enter(tab, "Kinship limit", "0.2")
+  add_cross(tab, "H1", "A1")
+  enter(tab, "Most per parent", "1")
+  expect listed_plan(tab).size == 3 and shortage(tab) == ["3 of the 4 crosses wanted"]
+  enter(tab, "Kinship limit", "0.125")
+  expect listed_holds(tab).size == 1 and shortage(tab) == ["3 of the 4 crosses wanted"]
+  enter(tab, "Kinship limit", "1/32")
+  expect shortage(tab) == []
+
+  unjudged = open_seven()
+  unjudged.click("Crosses")
+  expect listed_plan(unjudged) == [] and shortage(unjudged) == []
 }

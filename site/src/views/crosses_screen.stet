@@ -65,6 +65,7 @@ pub view CrossesScreen() {
       if @rules is some(rules) {
         <Tally rules={rules}/>
         <ExceededCaps plan={@plan} rules={rules}/>
+        <Shortage planned={@plan.crosses().size} wanted={rules.most_crosses}/>
       }
       <PlanList plan={@plan}/>
       <HeldList held={@plan.held}/>
@@ -170,5 +171,11 @@ view ExceededCaps(plan: Plan, rules: CrossRules) {
     <p class="alert warning exceeded" role="status">
       "The pins alone exceed {words.listed(@caps)}."
     </p>
+  }
+}
+
+view Shortage(planned: Int, wanted: Int) {
+  if 0 < planned < wanted {
+    <p class="alert shortage" role="status">"{planned} of the {wanted} crosses wanted"</p>
   }
 }
