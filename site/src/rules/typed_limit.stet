@@ -20,7 +20,7 @@ pub fn read_limit(typed: Str) -> Limit? {
 }
 
 // A keyboard may give full-width digits, or those and the decimal mark of another language.
-fn in_plain_digits(typed: Str) -> Text {
+pub fn in_plain_digits(typed: Str) -> Text {
   var text = ""
   for c in unicode.trim(typed).chars {
     text += match c {
