@@ -5,9 +5,11 @@ import ./founder_warning { agrees_to_carry_culls, agrees_to_drop, agrees_to_lose
 import ./notices
 import ./rules/carry_over { culled_founders, dropped_founders }
 import ./rules/choices { Choices }
+import ./rules/measures { Quality }
 import ./rules/queue { next_retaste }
 import ./rules/selection { Places, Selection, Verdict }
 import ./rules/trial { Trial }
+import ./rules/weak { falling_short }
 import ./season
 import ./words
 
@@ -74,6 +76,18 @@ pub action cull_the_rest() {
 
   if season.replacements != replacements { return season.report_other_tab() }
   await judge(plants, :culled, "Culled {rest}.")
+}
+
+// Culls the seedlings that fall short in `seen`, which is the selection that the dialog last drew.
+// Returns whether it did.
+pub fn cull_the_weak(seen: Selection, quality: Quality, least: Int) -> Bool {
+  if seen != season.selection {
+    season.report_other_tab()
+    return false
+  }
+
+  plants = falling_short(seen, quality, least).map(weak => weak.plant)
+  await judge(plants, :culled, "Culled {plants.size.with_noun("seedling", "seedlings")}.")
 }
 
 pub action start_over() {
@@ -171,13 +185,15 @@ fn travel(steps: History<List<Verdict>>, next: [Verdict], description: Str) {
   if changed is [plant] { open_card(plant) } else { resume_queue() }
 }
 
-fn judge(plants: [Size], verdict: Verdict, description: Str) {
+// Returns whether any verdict changed.
+fn judge(plants: [Size], verdict: Verdict, description: Str) -> ignorable Bool {
   earlier = copy season.selection.verdicts
   next = season.selection.verdicts_with(plants, verdict)
-  if next == earlier or not await propose(next) { return }
+  if next == earlier or not await propose(next) { return false }
   @history.record(earlier)
   @last_change = description
   resume_queue()
+  true
 }
 
 // Every change to the open trial's verdicts comes through here. Returns whether it was made.

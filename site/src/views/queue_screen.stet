@@ -7,6 +7,7 @@ import ../screens
 import ../season
 import ./berry { Berry }
 import ./card { Card }
+import ./cull_weak_dialog { CullWeakDialog }
 import ./greenhouse { BenchMap, Founders }
 import ./mix_bar { MixBar }
 
@@ -66,6 +67,8 @@ view OutOfTurn(plant: Size) {
 }
 
 view Progress() {
+  var is_culling = false
+
   live retastes = season.selection.verdicts.count(verdict => verdict is :retaste(_))
 
   fn reorder(order: QueueOrder) {
@@ -98,7 +101,9 @@ view Progress() {
     <select aria-label="Order of the queue" value={season.order} on.change={reorder(value)}>
       for order in QueueOrder.all { <option value={order.name}>{order.label}</option> }
     </select>
+    <button on.click={@is_culling = true}>"Cull the weak"</button>
   </div>
+  if @is_culling { <CullWeakDialog on.close={@is_culling = false}/> }
 }
 
 view Choices(plant: Size) {

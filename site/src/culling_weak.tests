@@ -1,0 +1,129 @@
+// Culling the weak among the seven seedlings.
+import test_tabs { BrowserTab, css }
+import ./seven_seedlings { on_card, open_seven }
+
+with test_tabs
+
+const least_field = css("dialog input")
+const cull_button = css("dialog footer .danger")
+
+fn open_dialog() -> BrowserTab {
+  tab = open_seven()
+  tab.click("Cull the weak")
+  tab
+}
+
+fn ask_for(tab: BrowserTab, quality: Str, least: Str) {
+  tab.type("Quality", quality)
+  tab.type(least_field, least)
+}
+
+fn named(tab: BrowserTab) -> List<Text> { tab.texts(css(".weaklings span")) }
+
+fn leads(tab: BrowserTab) -> List<Text> { tab.texts(css(".weaklings b")) }
+
+fn summary(tab: BrowserTab) -> List<Text> { tab.texts(css("#weak-summary p")) }
+
+// The seedlings that the bench map shows with this verdict.
+fn with_verdict(tab: BrowserTab, label: Str) -> List<Text> {
+  names: List<Text> = ["A1", "A2", "A3", "A4", "C1", "C2", "C3"]
+  names.filter(name => tab.is_visible("{name}: {label}"))
+}
+
+test "it opens on those that are less sweet than the standard, and one press culls them" {
+  tab = open_dialog()
+  expect named(tab) == ["A4", "A3", "C2"] and leads(tab) == ["−1.0 °Bx", "−0.5 °Bx", "−0.5 °Bx"]
+  expect summary(tab) == ["3 waiting seedlings have a lead under ±0.0 °Bx."]
+  tab.click("Cull 3 seedlings")
+  expect tab.count(css("dialog")) == 0 and tab.is_visible("Culled 3 seedlings.")
+  expect with_verdict(tab, "Waiting") == ["A1", "A2", "C1", "C3"]
+  tab.reload()
+  expect with_verdict(tab, "Waiting") == ["A1", "A2", "C1", "C3"]
+  expect with_verdict(tab, "Culled") == ["A3", "A4", "C2"]
+}
+
+test "the list follows the least as it's typed" {
+  tab = open_dialog()
+  tab.type(least_field, "-0,5")
+  expect named(tab) == ["A4"] and tab.texts(cull_button) == ["Cull 1 seedling"]
+  expect summary(tab) == ["1 waiting seedling has a lead under −0.5 °Bx."]
+  tab.type(least_field, "+0.5")
+  expect named(tab) == ["A4", "A3", "C2", "A2", "C3"] and not tab.is_disabled(cull_button)
+  tab.type(least_field, "-1")
+  expect named(tab) == [] and tab.is_disabled(cull_button)
+  expect summary(tab) == ["No waiting seedling has a lead under −1.0 °Bx."]
+}
+
+test "Escape or Cancel changes nothing, and it opens again at sweetness and 0" {
+  tab = open_dialog()
+  saved = tab.stored(:unsent, "season")
+  ask_for(tab, each("Sweetness", "Yield"), "-1")
+  if each(true, false) { tab.press("escape") } else { tab.click("Cancel") }
+  expect with_verdict(tab, "Waiting").size == 7 and tab.stored(:unsent, "season") == saved
+  tab.click("Cull the weak")
+  expect tab.value("Quality") == "sweetness" and tab.value("Least lead (°Bx)") == "0"
+}
+
+test "firmness and yield go by their own leads" {
+  tab = open_dialog()
+  ask_for(tab, "Firmness", "-0.05")
+  expect named(tab) == ["A2", "A4"] and leads(tab) == ["−0.10 N", "−0.10 N"]
+  ask_for(tab, "Yield", "1")
+  expect named(tab) == ["C2", "A2", "C3"] and leads(tab) == ["−50 g", "−20 g", "±0 g"]
+  tab.click("Cull 3 seedlings")
+  expect with_verdict(tab, "Culled") == ["A2", "C2", "C3"]
+}
+
+test "a least that isn't allowed brings a note of what is, and nothing can be culled" {
+  tab = open_dialog()
+  for (quality, least, step, example) in [
+    ("Sweetness", "", "0.1 °Bx", "-0.5"),
+    ("Sweetness", "abc", "0.1 °Bx", "-0.5"),
+    ("Yield", "0.5", "1 g", "-5"),
+    ("Sweetness", "0.25", "0.1 °Bx", "-0.5"),
+  ] {
+    ask_for(tab, quality, least)
+    tab.press_in(least_field, "enter")
+    expect summary(tab) == [
+      "Give a number no finer than {step}, with a + or a - in front if you like, such as 0 or {example}.",
+    ]
+    expect named(tab) == [] and tab.is_disabled(cull_button)
+    expect tab.attribute(least_field, "aria-invalid") == "true"
+  }
+
+  tab.type("Quality", "Firmness")
+  expect named(tab) == ["A2", "A4", "C3", "A3", "C2"] and not tab.is_disabled(cull_button)
+}
+
+test "a seedling that's kept or set aside is left as it is" {
+  tab = open_seven()
+  on_card(tab, "A4", "Keep")
+  on_card(tab, "C2", "Retaste")
+  tab.click("Cull the weak")
+  expect named(tab) == ["A3"]
+  tab.click("Cull 1 seedling")
+  expect with_verdict(tab, "Culled") == ["A3"]
+  expect with_verdict(tab, "Kept") == ["A4"] and with_verdict(tab, "To retaste") == ["C2"]
+}
+
+test "a reading that was added counts toward the lead" {
+  tab = open_seven()
+  on_card(tab, "A3", "Add a reading")
+  tab.type("Sweetness (°Bx)", "10.5")
+  tab.click("Add this reading")
+  expect tab.is_visible("A3: Waiting")
+  tab.click("Cull the weak")
+  expect named(tab) == ["A4", "C2"]
+}
+
+test "the cull is one step to undo or redo, and a seedling that's put back stays" {
+  tab = open_dialog()
+  tab.click("Cull 3 seedlings")
+  tab.press("ctrl+z")
+  expect tab.is_visible("7 left to judge") and tab.is_disabled("Undo")
+  tab.click("Redo")
+  expect tab.is_visible("4 left to judge")
+  for target in ["A3: Culled", "Put back in the queue"] { tab.click(target) }
+  tab.reload()
+  expect tab.is_visible("5 left to judge") and with_verdict(tab, "Culled") == ["A4", "C2"]
+}
