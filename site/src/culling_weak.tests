@@ -1,6 +1,7 @@
 // Culling the weak among the seven seedlings.
-import test_tabs { BrowserTab, css }
-import ./seven_seedlings { on_card, open_seven }
+import test_tabs { BrowserTab, css, open_tab }
+import ./seven_seedlings { on_card, open_seven, seven_sheet }
+import ./six_seedlings { add_cross, listed_holds, listed_plan }
 
 with test_tabs
 
@@ -126,4 +127,77 @@ test "the cull is one step to undo or redo, and a seedling that's put back stays
   for target in ["A3: Culled", "Put back in the queue"] { tab.click(target) }
   tab.reload()
   expect tab.is_visible("5 left to judge") and with_verdict(tab, "Culled") == ["A4", "C2"]
+}
+
+test "a seedling with no lead is counted, and stays" {
+  // A3 wasn't tasted, and nor was the standard on A4's, C1's and C2's bench.
+  tab = open_seven(sheet: seven_sheet.replace("1,9.5,", "1,,").replace("2,12,", "2,,"))
+  tab.click("Cull the weak")
+  tab.type(least_field, "1")
+  expect summary(tab) == [
+    "2 waiting seedlings have a lead under +1.0 °Bx.",
+    "4 seedlings whose lead is unknown will stay.",
+  ]
+  tab.click("Cull 2 seedlings")
+  expect with_verdict(tab, "Culled") == ["A2", "C3"]
+}
+
+test "a cull that would end a founder's line is warned of, and is made whole or not at all" {
+  tab = open_dialog()
+  tab.type(least_field, "1.5")
+  tab.click("Cull 6 seedlings")
+  expect tab.screen().contains("C1, C2 and C3 are the last surviving descendants of Cho and Dai.")
+  if each(true, false) { tab.press("escape") } else { tab.click("Don't cull") }
+  expect with_verdict(tab, "Waiting").size == 7
+  expect tab.value(least_field) == "1.5" and named(tab).size == 6
+  for target in ["Cull 6 seedlings", "Cull anyway"] { tab.click(target) }
+  expect with_verdict(tab, "Waiting") == ["A1"] and tab.count(css("dialog")) == 0
+  tab.press("ctrl+z")
+  expect with_verdict(tab, "Waiting").size == 7
+}
+
+test "it works with the places full, and leaves the pins alone, even one on a plant that it culls" {
+  set_time_limit(120s)
+  tab = open_seven()
+  for name in ["A1", "A4", "C1"] { on_card(tab, name, "Keep") }
+  tab.click("Crosses")
+  add_cross(tab, "C1", "A1")
+  add_cross(tab, "A4", "C1")
+  for target in ["Queue", "A4: Kept", "Put back in the queue"] { tab.click(target) }
+  on_card(tab, "A3", "Keep")
+  expect tab.is_visible("Cull the rest")
+  for target in ["Cull the weak", "Cull 2 seedlings"] { tab.click(target) }
+  expect with_verdict(tab, "Culled") == ["A4", "C2"]
+  tab.click("Crosses")
+  expect listed_plan(tab) == ["C1 × A1*", "A3 × C1"]
+  expect listed_holds(tab) == ["A4 × C1: A4 isn't kept."]
+}
+
+test "the list follows another tab's verdicts, and so does the cull" {
+  (tab, other) = (open_dialog(), open_tab("/"))
+  on_card(other, "A4", "Keep")
+  on_card(other, "C2", "Retaste")
+  expect named(tab) == ["A3"]
+  tab.click("Cull 1 seedling")
+  expect with_verdict(other, "Culled") == ["A3"] and with_verdict(other, "Kept") == ["A4"]
+}
+
+test "a seedling that another tab put back unheard isn't culled until it has been named" {
+  tab = open_seven()
+  all_waiting = tab.stored(:unsent, "season")
+  on_card(tab, "A3", "Cull")
+  tab.click("Cull the weak")
+  tab.store(:unsent, "season", all_waiting, is_heard: false)
+  tab.click("Cull 2 seedlings")
+  expect tab.is_visible("Another tab changed the selection, so nothing was done.")
+  expect tab.stored(:unsent, "season") == all_waiting and named(tab) == ["A4", "A3", "C2"]
+}
+
+test "a plant that another tab keeps while the warning is up isn't culled" {
+  (tab, other) = (open_dialog(), open_tab("/"))
+  tab.type(least_field, "1.5")
+  tab.click("Cull 6 seedlings")
+  on_card(other, "A4", "Keep")
+  tab.click("Cull anyway")
+  expect with_verdict(other, "Culled") == [] and named(tab) == ["A3", "C2", "A2", "C3", "C1"]
 }

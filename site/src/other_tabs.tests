@@ -38,6 +38,7 @@ type Command =
   | keep
   | undo
   | cull_the_rest
+  | cull_the_weak
   | clear
   | add_reading
   | remove_reading
@@ -53,6 +54,10 @@ fn prepare(tab: BrowserTab, command: Command) -> Str {
     :cull_the_rest => {
       for target in ["Keep", "Cull the rest"] { tab.click(target) }
       "Cull them"
+    }
+    :cull_the_weak => {
+      tab.click("Cull the weak")
+      "Cull 1 seedling"
     }
     :clear => {
       for target in ["Settings", "Clear all verdicts"] { tab.click(target) }

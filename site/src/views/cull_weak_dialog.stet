@@ -49,7 +49,7 @@ view CullForm(seen: Selection, quality: Quality, least: Int?, children: view(), 
     <div id="weak-summary" role="status">
       if least is some(lead) {
         <Summary count={@named.size} quality={quality} least={lead}/>
-        <WithoutLead count={count_without_lead(seen, quality)} quality={quality}/>
+        <WithoutLead count={count_without_lead(seen, quality)}/>
       } else {
         <p class="alert danger">
           "Give a number no finer than {quality.with_unit(1)}, with a + or a - in front if you like, such as 0 or -{quality.number(5)}."
@@ -82,9 +82,7 @@ view Summary(count: Int, quality: Quality, least: Int) {
   <p>"{subject} a lead under {quality.signed(least)}."</p>
 }
 
-view WithoutLead(count: Int, quality: Quality) {
+view WithoutLead(count: Int) {
   if count == 0 { return }
-  <p class="muted">
-    "{count.with_noun("seedling", "seedlings")} with no lead in {quality.name} will stay."
-  </p>
+  <p class="muted">"{count.with_noun("seedling", "seedlings")} whose lead is unknown will stay."</p>
 }
