@@ -201,3 +201,58 @@ test "a plant that another tab keeps while the warning is up isn't culled" {
   tab.click("Cull anyway")
   expect with_verdict(other, "Culled") == [] and named(tab) == ["A3", "C2", "A2", "C3", "C1"]
 }
+
+test "it all works by keyboard, and the queue's own keys do nothing in the dialog" {
+  set_time_limit(120s)
+  tab = open_seven()
+  on_card(tab, "C1", "Keep")
+  tab.press_in("Cull the weak", "enter")
+  expect tab.is_focused("Quality")
+  for key in ["down", "tab", "-", "0", ",", "0", "5", "tab"] { tab.press(key) }
+  expect named(tab) == ["A2", "A4"] and tab.is_focused(css(".weaklings"))
+  for key in ["k", "c", "r", "ctrl+z", "tab", "tab"] { tab.press(key) }
+  expect with_verdict(tab, "Waiting").size == 6 and tab.is_focused(cull_button)
+  tab.press("enter")
+  expect with_verdict(tab, "Culled") == ["A2", "A4"] and tab.is_focused("Cull the weak")
+}
+
+test "Enter in the field culls, but an Enter that's held from opening the dialog doesn't" {
+  set_time_limit(120s)
+  tab = open_seven()
+  tab.focus("Cull the weak")
+  tab.key_down("enter")
+  for _ in 0..3 { tab.key_repeat("enter") }
+  tab.key_up("enter")
+  expect named(tab).size == 3 and with_verdict(tab, "Culled") == []
+  tab.press_in(least_field, "enter")
+  expect with_verdict(tab, "Culled") == ["A3", "A4", "C2"]
+}
+
+test "a double click culls only what a single one does" {
+  set_time_limit(120s)
+  tab = open_seven()
+  tab.resize(360, 640)
+  tab.double_click("Cull the weak")
+  expect with_verdict(tab, "Culled") == []
+  tab.double_click("Cull 3 seedlings")
+  expect with_verdict(tab, "Waiting") == ["A1", "A2", "C1", "C3"]
+}
+
+test "on a phone, the sample's long list leaves the button in sight, and the field stays put" {
+  set_time_limit(120s)
+  tab = open_tab("/")
+  tab.resize(320, 640)
+  tab.click("Cull the weak")
+  (field, button) = (tab.bounding_box(least_field), tab.bounding_box(cull_button))
+  expect named(tab).size == 62 and button.y + button.height <= 640.0
+  tab.type(least_field, "-")
+  expect tab.bounding_box(least_field).y == field.y
+}
+
+test "a long name fits a phone" {
+  set_time_limit(120s)
+  tab = open_seven(sheet: seven_sheet.replace("A4", "Tochiotome_selection_2026_0001_bench_2"))
+  tab.resize(320, 640)
+  tab.click("Cull the weak")
+  expect not tab.overflows_horizontally(each(css("dialog"), css(".weaklings")))
+}

@@ -13,7 +13,7 @@ pub view CullWeakDialog(on.close) {
 
   live least = read_least(@typed, @quality)
 
-  <Dialog aria-label="Weak seedlings" on.close={on.close()}>
+  <Dialog class="weak-dialog" aria-label="Weak seedlings" on.close={on.close()}>
     <CullForm seen={season.selection} quality={@quality} least={@least} on.close={on.close()}>
       <label>
         "Quality"

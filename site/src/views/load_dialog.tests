@@ -330,3 +330,16 @@ test "a thousand seedlings with a deep pedigree can be judged, crossed and carri
   tab.click("Crosses")
   expect listed_plan(tab).filter(cross => cross.ends_with("*")) == ["ｐ998 × ｐ960*"]
 }
+
+test "the weak can be culled from a thousand seedlings" {
+  set_time_limit(120s)
+  tab = open_small_trial()
+  tab.click("Load trial")
+  drop(tab, "large.csv", large_sheet())
+  for target in ["Start judging", "Cull the weak"] { tab.click(target) }
+  tab.type("Quality", "Yield")
+  tab.type("Least lead (g)", "400")
+  expect tab.texts(css(".weaklings span")) == List.filled_by(900, i => "P{i}")
+  tab.click("Cull 900 seedlings")
+  expect tab.is_visible("100 left to judge")
+}
