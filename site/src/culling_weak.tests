@@ -208,10 +208,13 @@ test "it all works by keyboard, and the queue's own keys do nothing in the dialo
   on_card(tab, "C1", "Keep")
   tab.press_in("Cull the weak", "enter")
   expect tab.is_focused("Quality")
-  for key in ["down", "tab", "-", "0", ",", "0", "5", "tab"] { tab.press(key) }
-  expect named(tab) == ["A2", "A4"] and tab.is_focused(css(".weaklings"))
-  for key in ["k", "c", "r", "ctrl+z", "tab", "tab"] { tab.press(key) }
-  expect with_verdict(tab, "Waiting").size == 6 and tab.is_focused(cull_button)
+
+  // These come before any typing, which the browser's own Ctrl+Z would take back.
+  for key in ["tab", "tab", "k", "c", "r", "ctrl+z"] { tab.press(key) }
+  expect with_verdict(tab, "Waiting").size == 6 and tab.is_focused(css(".weaklings"))
+  for key in ["shift+tab", "shift+tab", "down", "tab", "-", "0", ",", "0", "5"] { tab.press(key) }
+  for _ in 0..3 { tab.press("tab") }
+  expect named(tab) == ["A2", "A4"] and tab.is_focused(cull_button)
   tab.press("enter")
   expect with_verdict(tab, "Culled") == ["A2", "A4"] and tab.is_focused("Cull the weak")
 }
