@@ -9,7 +9,7 @@ import ./rules/measures { Quality }
 import ./rules/queue { next_retaste }
 import ./rules/selection { Places, Selection, Verdict }
 import ./rules/trial { Trial }
-import ./rules/weak { falling_short }
+import ./rules/weak { with_weak_culled }
 import ./season
 import ./words
 
@@ -86,8 +86,8 @@ pub fn cull_the_weak(seen: Selection, quality: Quality, least: Int) -> Bool {
     return false
   }
 
-  plants = falling_short(seen, quality, least).map(weak => weak.plant)
-  await judge(plants, :culled, "Culled {plants.size.with_noun("seedling", "seedlings")}.")
+  next = with_weak_culled(seen, quality, least)
+  await take_step(next, "Culled {seen.changed_by(next).size.with_noun("seedling", "seedlings")}.")
 }
 
 pub action start_over() {
@@ -185,10 +185,13 @@ fn travel(steps: History<List<Verdict>>, next: [Verdict], description: Str) {
   if changed is [plant] { open_card(plant) } else { resume_queue() }
 }
 
-// Returns whether any verdict changed.
-fn judge(plants: [Size], verdict: Verdict, description: Str) -> ignorable Bool {
+fn judge(plants: [Size], verdict: Verdict, description: Str) {
+  _ = await take_step(season.selection.verdicts_with(plants, verdict), description)
+}
+
+// Changes the verdicts in a way that one undo takes back. Returns whether it did.
+fn take_step(next: [Verdict], description: Str) -> Bool {
   earlier = copy season.selection.verdicts
-  next = season.selection.verdicts_with(plants, verdict)
   if next == earlier or not await propose(next) { return false }
   @history.record(earlier)
   @last_change = description

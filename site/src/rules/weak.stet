@@ -1,6 +1,6 @@
-// Which seedlings "Cull the weak" names.
+// Which seedlings "Cull the weak" names, and what it does to them.
 import ./measures { Quality }
-import ./selection { Selection }
+import ./selection { Selection, Verdict }
 import ./trial { has_lead }
 
 pub data Weakling { key plant: Size, lead: Int }
@@ -34,12 +34,44 @@ pub fn falling_short(selection: Selection, quality: Quality, least: Int) -> List
 
   var found = List<Weakling>()
   for plant, verdict in selection.verdicts {
+    invariant every weak in found { weak.plant < plant }
+    invariant every later in 0..found.size {
+      every earlier in 0..later { found[earlier].plant < found[later].plant }
+    }
+
+    invariant every done in 0..plant {
+      if selection.verdicts[done] == :waiting
+          and selection.trial.lead(done, quality) is some(lead)
+          and lead < least {
+        found.has(Weakling { plant: done, lead })
+      }
+    }
+
     if verdict == :waiting and selection.trial.lead(plant, quality) is some(lead) and lead < least {
       found.push(Weakling { plant, lead })
     }
   }
 
   found.sorted_by(weak => (weak.lead, weak.plant))
+}
+
+// The verdicts as they would be after the cull.
+pub fn with_weak_culled(selection: Selection, quality: Quality, least: Int) -> List<Verdict> {
+  claim result.size == selection.verdicts.size
+
+  // It culls all that the dialog names, and changes no other verdict.
+  claim every plant, verdict in selection.verdicts {
+    is_named = any weak in falling_short(selection, quality, least) { weak.plant == plant }
+    result[plant] == if is_named { :culled } else { verdict }
+  }
+
+  // A plant that's kept or set aside stays so.
+  claim every plant, verdict in selection.verdicts {
+    verdict == :waiting or result[plant] == verdict
+  }
+
+  plants = falling_short(selection, quality, least).map(weak => weak.plant)
+  selection.verdicts_with(plants, :culled)
 }
 
 // How many waiting seedlings have no lead in this quality, and so can't fall short.
