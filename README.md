@@ -24,7 +24,7 @@ The page opens on a made-up trial of 240 seedlings.
 "Cull the weak" is on the Queue, whether or not the places are full. You choose a quality and type the least lead that you'll accept, starting each time from sweetness and 0. As you type, it names each waiting seedling whose lead, as its card shows it, is under that. The lowest comes first, and ties go in the sheet's order.
 
 - **These stay:** a seedling that's exactly at the least, kept, or set aside for a retaste. So does one with no lead in that quality, since a missing measurement isn't a zero. The dialog counts those.
-- **The least** may have a + or a - in front, and can't be finer than 0.1 °Bx, 0.01 N or 1 g. Zeros at the end don't make it finer, so 0.50 is 0.5. A comma is the decimal point, so 1,000 is 1, and the dialog says what it read. Full-width characters and the card's own − are read too. Anything else brings a note of what's allowed, and nothing can be culled.
+- **The least** may have a + or a - in front, and can't be finer than 0.1 °Bx, 0.01 N or 1 g. Zeros at the end don't make it finer, so 0.50 is 0.5. A comma is the decimal point, so 1,000 is 1, and the dialog says what it read. Full-width characters and the card's own − are read too. Anything else, or a number too long to hold (past 16 digits or so), brings a note of what's allowed, and nothing can be culled.
 - **The button,** or Enter in the field, culls those that are named, and doesn't ask about the count again. **But if that would end a founder's line, the usual warning still comes first.** "Don't cull" then culls none of them, and leaves the dialog as it was. Cancel or Escape changes nothing.
 - **It acts once,** as one step to undo or redo. The least isn't remembered, so a seedling that you put back stays in the queue.
 
@@ -99,7 +99,14 @@ The Crosses screen follows the field as you type. Anything that isn't an allowed
 
 **Kept plants never outnumber the places.** This is proved of every selection that the page can hold, so it covers undo and lowering the places too. That a saved selection with too many is refused is tested.
 
-**Culling a founder's last surviving descendant brings a warning first.** It's proved that no change of verdicts ends a founder's line, as the pedigree gives it, until the warning has been asked for that founder and answered yes. That includes undo, redo and "Cull the rest". The same is proved of carrying over to sheets that lack the last descendants, or in which they're all culled. The warning's words are only tested, and so are which ancestors count as founders, and finding a founder again in newer sheets. Loading a trial without carrying over erases the open one, and names no founders.
+**Culling a founder's last surviving descendant brings a warning first.** It's proved that no change of verdicts ends a founder's line, as the pedigree gives it, until the warning has been asked for that founder and answered yes. That includes undo, redo, "Cull the rest" and "Cull the weak". The same is proved of carrying over to sheets that lack the last descendants, or in which they're all culled. The warning's words are only tested, and so are which ancestors count as founders, and finding a founder again in newer sheets. Loading a trial without carrying over erases the open one, and names no founders.
+
+**"Cull the weak" culls only the seedlings that it names, and changes no kept plant, none that's set aside, and no pin.** These are proved:
+
+- The list has just the waiting seedlings whose lead is under the least, each once and with its own lead, lowest first and then in the sheet's order. A seedling with no lead is never on it.
+- The verdicts that the cull proposes have every seedling on that list culled, and every other as it was, so a plant that's kept or set aside stays so.
+
+Reading the typed least, that the dialog shows that list, and that its button saves those verdicts as one step to undo, are only tested. So is that the pins are left alone, and that nothing is culled if another tab has changed the selection since the list was drawn.
 
 **Every cross in the plan, pinned or not, is of two kept plants under the kinship limit.** These are proved, for a pedigree of any size:
 
@@ -110,7 +117,7 @@ The Crosses screen follows the field as you type. Anything that isn't an allowed
 
 Reading and cutting the typed limit, and that the list, the chart and the download have that plan, are only tested. So is which reason is given for a refusal or a hold.
 
-**No suggestion is struck out, repeats a pin, or takes a count over its cap.** This is proved, either way round, for all three caps with the pins counted, and for families as they're defined above. It's proved too that no pair comes twice, and that the least related suggestions come first. Any other pair that may be crossed is left out only if the pins, and pairs that are no more related, have used up a cap. Breaking ties by score, and naming the caps that the pins exceed, are only tested.
+**No suggestion is struck out, repeats a pin, or takes a count over its cap.** This is proved, either way round, for all three caps with the pins counted, and for families as they're defined above. It's proved too that no pair comes twice, and that the least related suggestions come first. Any other pair that may be crossed is left out only if the pins, and pairs that are no more related, have used up a cap. Breaking ties by score, naming the caps that the pins exceed, and saying that the plan is short, are only tested.
 
 **A pin stays as you set it, until you change it or are told that it will go.** These are proved:
 
@@ -143,7 +150,7 @@ The scaling itself, to a mean of 50 and a deviation of 10, is only tested, and t
 
 **Where the proofs stop.** Putting the sheets together as a trial is only tested. Shuffled and respelled sheets with 80 ancestors are compared with a separate model, for kinship, the pairs that may be crossed and the founders that a cull loses. Leads are compared in the same way, on sheets full of gaps. The proofs say nothing of a call that panics, and those about the page rest on Stet's experimental model of one.
 
-The founders' shares, finding the ancestors whose parents were forgotten, and all that the screens show, are only tested. The page tests read them back from trials of four and six seedlings that were worked out by hand. The plan is also compared with a plain model, on generated pins, strikes and caps.
+The founders' shares, finding the ancestors whose parents were forgotten, and all that the screens show, are only tested. The page tests read them back from trials of four, six and seven seedlings that were worked out by hand. The plan is also compared with a plain model, on generated pins, strikes and caps.
 
 ## Where the brief was silent
 
@@ -165,6 +172,6 @@ The page uses Stet's look, data_table, zoomable, undo, uploads, icons, dialog, t
 
 - **tooltips**, since the hints are on hundreds of dots and squares, for which the browser's own titles will do. The keyboard finds their figures on the cards.
 - **combobox** for the standard variety, since it's usually guessed, and otherwise comes early in a plain select. "Add a cross" has plain selects too, since only a few dozen plants are kept, and a select finds one as you type.
-- **data_table** for the crosses, which are a numbered list whose order has to match the chart.
+- **data_table** for the crosses, which are a numbered list whose order has to match the chart, and for the weak seedlings, which are a list of names in one fixed order.
 - **tree_view** for ancestry, since a tree repeats each shared ancestor, and the bars show the shares directly.
 - **menus**, **panes** and **sortable**, since there are just two tools, one layout and nothing to put in order by hand. Pins keep the order of pinning.
