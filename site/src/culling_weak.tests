@@ -259,3 +259,15 @@ test "a long name fits a phone" {
   tab.click("Cull the weak")
   expect not tab.overflows_horizontally(each(css("dialog"), css(".weaklings")))
 }
+
+test "the keyboard goes on from the field after a warning is heeded, and undoes one that's overruled" {
+  set_time_limit(120s)
+  tab = open_dialog()
+  tab.type(least_field, "1.5")
+  for key in ["enter", "enter"] { tab.press(key) }
+  expect with_verdict(tab, "Culled") == [] and tab.is_focused(least_field)
+  for key in ["enter", "tab", "enter"] { tab.press(key) }
+  expect with_verdict(tab, "Waiting") == ["A1"] and tab.is_focused("Cull the weak")
+  tab.press("ctrl+z")
+  expect with_verdict(tab, "Culled") == []
+}
