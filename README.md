@@ -97,60 +97,79 @@ The Crosses screen follows the field as you type. Anything that isn't an allowed
 
 ## The rules it keeps
 
-**Kept plants never outnumber the places.** This is proved of every selection that the page can hold, so it covers undo and lowering the places too. That a saved selection with too many is refused is tested.
+The proofs cover the calculations, and that each warning is asked first. **For every rule below, the steps on either side are only tested:** reading your sheets and what you type, handing that to the proved calculation, and showing, downloading and saving its answer.
 
-**Culling a founder's last surviving descendant brings a warning first.** It's proved that no change of verdicts ends a founder's line, as the pedigree gives it, until the warning has been asked for that founder and answered yes. That includes undo, redo, "Cull the rest" and "Cull the weak". The same is proved of carrying over to sheets that lack the last descendants, or in which they're all culled. The warning's words are only tested, and so are which ancestors count as founders, and finding a founder again in newer sheets. Loading a trial without carrying over erases the open one, and names no founders.
+**Kept plants never outnumber the places.** This is proved, for undo and for lowering the places too. That a saved selection with too many is refused is tested.
+
+**Culling a founder's last surviving descendant brings a warning first.** These are proved:
+
+- No change of verdicts ends a founder's line until you've said yes to a warning about that founder. That includes undo, redo, "Cull the rest" and "Cull the weak".
+- Carrying over asks first if the newer sheets lack a founder's last descendants, or leave it only culled ones.
+
+The warning's words, which ancestors count as founders, and finding a founder again in newer sheets are only tested. There's no warning if a line ends because you corrected some plants' parents, or if you load a trial without carrying over.
 
 **"Cull the weak" culls only the seedlings that it names, and changes no kept plant, none that's set aside, and no pin.** These are proved:
 
 - The list has just the waiting seedlings whose lead is under the least, each once and with its own lead, lowest first and then in the sheet's order. A seedling with no lead is never on it.
-- The verdicts that the cull proposes have every seedling on that list culled, and every other as it was, so a plant that's kept or set aside stays so.
+- The cull takes every seedling on that list, and changes no other verdict.
 
-Reading the typed least, that the dialog shows that list, and that its button saves those verdicts as one step to undo, are only tested. So is that the pins are left alone, and that nothing is culled if another tab has changed the selection since the list was drawn.
+That it leaves the pins alone, and is one step to undo, is only tested.
 
 **Every cross in the plan, pinned or not, is of two kept plants under the kinship limit.** These are proved, for a pedigree of any size:
 
-- Each cross is of two different kept plants, whose exact kinship in the trial's own pedigree is under the limit. "Exact" is the textbook definition, in fractions, in rules/coancestry.stet.
+- Each cross is of two different kept plants, whose exact kinship in the trial's pedigree is under the limit. "Exact" is the textbook definition, in fractions, in rules/coancestry.stet. Kinship that the pedigree doesn't record isn't counted.
 - The calculated kinship is the exact one cut to four decimals, after a tiny rounding up. With a thousand ancestors, that adds at most 0.000000002.
 - A seedling with an unknown mother or father is left out, unless you tick the box.
 - "Add a cross" refuses a pair exactly when it breaks one of those rules, or is already pinned.
 
-Reading and cutting the typed limit, and that the list, the chart and the download have that plan, are only tested. So is which reason is given for a refusal or a hold.
+Which reason is given for a refusal or a hold is only tested.
 
-**No suggestion is struck out, repeats a pin, or takes a count over its cap.** This is proved, either way round, for all three caps with the pins counted, and for families as they're defined above. It's proved too that no pair comes twice, and that the least related suggestions come first. Any other pair that may be crossed is left out only if the pins, and pairs that are no more related, have used up a cap. Breaking ties by score, naming the caps that the pins exceed, and saying that the plan is short, are only tested.
+**No suggestion is struck out, repeats a pin, or takes a count over its cap.** These are proved:
+
+- That rule holds for a pair either way round, and for all three caps, with the pins counted.
+- No pair comes twice, and the least related suggestions come first.
+- Any other pair that may be crossed is left out only because a cap is used up, by pins and by suggestions that are no more related. So a plan can be short, even though other pairs would have filled it.
+
+Breaking ties by score, naming the caps that the pins exceed, and saying that the plan is short are only tested.
 
 **A pin stays as you set it, until you change it or are told that it will go.** These are proved:
 
 - Each pin is in the plan if it's allowed, and otherwise on hold, the same way round and in the order of pinning.
 - Pinning, swapping, unpinning, striking out and restoring change no other pair.
-- Carrying over takes each pin and strike whose plants are both matched, in order, and every other pin is listed as one that will go.
+- Carrying over takes along each pin and strike whose plants are both in the newer sheets, in order. Every other pin is listed as one that will go.
 
-Showing that list, the notice about the sample's pins, and that a reload, a verdict or an undo leaves the pins alone, are only tested.
+The notice about the sample's pins, and that a reload, a verdict or an undo leaves the pins alone, are only tested.
 
 **A missing measurement is never treated as zero.** These are proved:
 
-- An average is that of just the readings and retastes that measured the quality.
-- A lead is the plant's average less that of the standard on its own bench, and is missing exactly when either has no reading.
+- An average is that of just the readings and retastes that measured the quality, rounded to the card's decimals.
+- A lead is the plant's rounded average less that of the standard on its own bench. It's missing exactly when either has no reading.
 - A missing lead isn't scaled, and changes no other seedling's scaled lead.
-- A score is the weighted average of just the qualities that have a lead, and is missing exactly when none of those has any weight. In an order by score, a missing one comes last.
+- A score is the weighted average of just the qualities that have a lead, and is missing exactly when none of those has any weight. Ordering by score puts a missing one last.
 - A cross's figure is the average of its parents', with a half rounded away from zero, and is missing exactly when either of theirs is.
-- A cell with one of the marks for a gap is read as missing, no sweetness or firmness is read as 0, and a yield is read as 0 only if that's what was written. A download's row has a blank for each missing figure.
+- In reading one measurement, a gap is missing, no sweetness or firmness comes out as 0, and a yield is 0 only if that's what was written.
+- A download's row has a blank for each missing figure.
 
-The scaling itself, to a mean of 50 and a deviation of 10, is only tested, and that it gives a number is checked on every call. Which marks mean a gap, the ranks, the tables' sorting and the drawing are only tested too.
+Which marks mean a gap, that any other number is read correctly, the ranks, and the order of the queue and the tables are only tested. So is the scaling to a mean of 50 and a deviation of 10. That it gives a number is checked on every call.
 
-**Carrying over loses no verdict without saying so.** It's proved that a plant is matched to its earlier verdict whenever the sheets would take the two names for one, and that every earlier plant with no match is listed as dropped. It's proved too that the new selection has each matched plant's verdict and retastes, apart from the culls that you chose to take back. Ignoring case and width, showing that list and writing the selection to the browser's storage are only tested.
+**Carrying over loses no verdict without saying so.** These are proved:
 
-**Loading without carrying over erases no work without a yes.** It's proved that if the trial that this tab has is your own, and has any verdict, retaste reading, pin or strike, you're asked first and have to say yes. That no other trial or later work is erased in its place is only tested. So are the question's counts, which keys mean no, and that nothing is asked when there's no such work.
+- A seedling whose name matches an earlier one gets that one's verdict and retastes, apart from the culls that you chose to take back.
+- Every earlier seedling with no match is listed as dropped.
 
-**A tab never changes a selection or a plan that it hasn't shown.** If another tab got there first, it says so and does nothing. This is only tested, on a tab that missed the other's change.
+That names match whatever their case and width is only tested.
+
+**Loading without carrying over erases no work without a yes.** It's proved that you have to say yes first, if this tab's trial is your own and has any verdict, retaste reading, pin or strike. The question's counts, which keys mean no, and that nothing is asked when there's no such work are only tested.
+
+**A tab never changes a selection or a plan that it hasn't shown.** If another tab got there first, it says so and does nothing. This is only tested, and **Settings breaks it:** saving there can undo another tab's places and weights without a word. See REVIEWS.md.
 
 **The downloaded parentage is enough for next season.** Seedlings whose parents are in it have the same kinships and founders as with all of this season's parentage. This is only tested, on generated families of 80 ancestors, against a separate model.
 
 **A name in a keep list, a list of seedlings or the parentage is read back as the same name.** This is only tested, on generated names made of whatever a spreadsheet treats specially. So is that crosses stay under the limit when the parentage came from a download.
 
-**Where the proofs stop.** Putting the sheets together as a trial is only tested. Shuffled and respelled sheets with 80 ancestors are compared with a separate model, for kinship, the pairs that may be crossed and the founders that a cull loses. Leads are compared in the same way, on sheets full of gaps. The proofs say nothing of a call that panics, and those about the page rest on Stet's experimental model of one.
+**Where the proofs stop.** They say nothing of a call that panics, and those about the page rest on Stet's experimental model of one. The founders' shares, and finding the ancestors whose parents were forgotten, are only tested.
 
-The founders' shares, finding the ancestors whose parents were forgotten, and all that the screens show, are only tested. The page tests read them back from trials of four, six and seven seedlings that were worked out by hand. The plan is also compared with a plain model, on generated pins, strikes and caps.
+**How the rest is tested.** Shuffled and respelled sheets with 80 ancestors are compared with a separate model, for kinship, the pairs that may be crossed and the founders that a cull loses. Leads are compared in the same way, on sheets full of gaps, and so is the plan, on generated pins, strikes and caps. The page tests read the screens back, from trials of four, six and seven seedlings that were worked out by hand.
 
 ## Where the brief was silent
 
