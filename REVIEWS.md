@@ -38,3 +38,58 @@ The built site was driven in Chromium, by mouse, keyboard and emulated touch. No
 - **Sheets:** 29 odd ones, including Shift JIS, other line ends, stray quotes, a file cut short, a file pasted twice and a plant that's its own ancestor.
 - **Saved work:** reloading, carrying over, next season's parentage, two tabs, a full storage and a damaged save.
 - **Size:** with 10,000 seedlings and 1,200 ancestors, a verdict took 0.4 s, culling 4,723 took 2 s, and loading again to carry over took 6 s. A keep list of 60 was looked at in its layout for print.
+
+## 2027-01-08, a second look, at b0b6f92
+
+This looked where the review above didn't, and found two bugs. The code hasn't changed since that review, so its bug and its questions still stand.
+
+### Bug 1: two seedlings become one if a name has a circled digit
+
+**Input.** Load this sheet.
+
+    name,mother,father,bench,sweetness,firmness,yield
+    26-1①,Aka,Beni,1,13.0,2,500
+    26-11,Aka,Beni,1,8.0,2,300
+    26-2,Aka,Beni,1,11,2,400
+    Std,,,1,10,2,400
+    Std,,,2,10,2,400
+
+**The right answer.** There are three seedlings. 26-1① leads by +3.0 °Bx and +100 g, and 26-11 by −2.0 °Bx and −100 g. README.md matches names "whatever their case and width", and these two differ in neither. Circled digits are an everyday way to number things in Japanese.
+
+**What it did.** The dialog said "2 seedlings", and named none as left out. 26-11 was gone, and 26-1① had the average of the two, +0.5 °Bx and ±0 g. So the best seedling ranked last.
+
+The two names are confused elsewhere too, with no notice:
+
+- **Carrying over.** Cull 26-11, then carry over to sheets that have 26-1① and lack 26-11. The new seedling arrived culled, and 26-11 wasn't named as dropped.
+- **Parents.** With 26-11 in the parentage, a seedling of 26-1① × Gin was shown as 26-11 × Gin.
+
+### Bug 2: "Load trial" undoes another tab's places, as Settings does
+
+**Input.** Load the seven with 3 places, keep one, and open a second tab. In the first, open "Load trial", choose the same sheet and tick the box to carry over. In the second, set the places to 6. Then press "Start judging" in the first.
+
+**The right answer.** The 6 places stay, or the first tab says that another got there first and does nothing. README.md has that rule, and names only Settings as breaking it.
+
+**What it did.** Both tabs went back to 3 places, with no notice. The dialog's field did still show 3.
+
+### For the owner to decide
+
+Each was seen. The likeliest to hurt comes first.
+
+1. **Carrying over can change the standard.** Add a second check, Chk, to both benches of the seven, and choose Std. Then carry over to sheets with a third bench that has Chk and no Std. The dialog chooses Chk, and A1's lead goes from +2.0 °Bx to ±0.0. The select shows Chk, and a note lists Std as left out, but nothing says that the standard has changed. Should it start from the open trial's? A row of averages, such as 平均, is guessed to be the standard in the same way, if it's on the most benches.
+2. **Carrying over replaces the sheets' readings, without saying so.** If the newer file has only the latest harvest, the verdicts and retastes stay, and the earlier harvest's readings go. Should the dialog say so?
+3. **Last season's plant can lend its parents to a new one.** "Download parentage" has last season's A-01, of Aka × Beni. A new seedling that's also called A-01, and written OP × OP, is shown as Aka × Beni. It's then crossed at 0.0000 with the box unticked. Had it named other parents, it would have been refused. Names by bench and pot, like the sample's, come round every year.
+4. **An unknown parent brings a caution for only one season.** Keep A-03 (Eve × OP). Next season its offspring are crossed at 0.0000 with the box unticked, and the loading dialog says nothing of the unknown grandfather.
+5. **A lone `"` in an unread column can swallow rows.** With one as a ditto in the notes of both A2 and C1, C1 is read as part of A2's note. It's gone, with its founders Cho and Dai, and only the dialog's counts show it. That's valid CSV, and it takes a file that was typed by hand.
+6. **Smaller things.** "Add a reading" refuses `10,5`, though the limit and the least both take a comma. Names as long as Tochigi-2026-044 run over the chart's heading. A Windows-1252 file can pass as Shift JIS, so that Kénigin becomes K駭igin.
+
+### What was tried
+
+The built site was driven in Chromium. No real phone, printer or spreadsheet was used. No other bug was found.
+
+- **The cards' figures,** against a separate model: scores under three sets of weights, ranks on the bench, effective founders, average kinship and possible partners, on 180 cards. Those were three seasons, each loaded from the last one's "Download parentage". The keep lists and the kinships of 36 crosses agreed too.
+- **The Seedlings table,** sorted both ways with gaps, and its download.
+- **Printing** to PDF, with keep lists of up to 150.
+- **The plan:** double clicks on "Strike out", "Restore" and "Unpin", 18 limits, and caps that were typed without Enter. With 100 or 300 plants kept and 200 crosses wanted, each step took under half a second.
+- **Keys:** K, C, R and Ctrl+Z inside dialogs, and Escape at the question about erasing.
+- **Saved work:** a save from 6c6cc3a, which had no pins, a killed browser, blocked storage, a frozen tab, and coming back by Back after another tab's cull. Another tab also loaded a smaller trial under each screen, and under seven dialogs.
+- **Sheets:** 18 more odd ones, with units in titles, rows of averages, thousands separators and second check varieties.
