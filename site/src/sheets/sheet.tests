@@ -90,6 +90,56 @@ test "any other word is a parent's name, however like those it is" {
   expect parents_read(word, word, word) == (some(word), some(word))
 }
 
+const ditto_marks = ["\u{3003}", "\"", "↑", "\u{ffea}", "同", "同上", "ditto", "Ditto"]
+const name_titles: [Str] = ["name", "mother", "father", "bench"]
+
+// A sheet whose third line has this cell, quoted, under one of its titles.
+fn sheet_with(cell: Str, title: Str) -> Text {
+  titles = name_titles + ["notes"]
+  row = titles.map(it => if it == title { "\"{cell.replace("\"", "\"\"")}\"" } else { "X" })
+  "{titles.join(",")}\nS1,Aka,Beni,1\n{row.join(",")}"
+}
+
+fn expect_refused_as_a_name(word: Str) {
+  for cell in spellings(word) {
+    for title in name_titles {
+      for padded in [cell, " {cell}\u{3000}"] {
+        expect problem_in(sheet_with(padded, title))
+          == "Line 3: The {title} is “{cell}”. Write it out in full."
+      }
+    }
+
+    expect read_sheet(sheet_with(cell, "notes")) == read_sheet(sheet_with("", "notes"))
+  }
+}
+
+fn expect_read_as_a_name(word: Str) {
+  for name in spellings(word) {
+    sheets = name_titles.map(title => read_sheet(sheet_with(name, title)))
+    expect sheets[0].parentage[1].name == name and sheets[3].measurements[1].bench == name
+    expect sheets[1].parentage[1] == ParentRow { name: "X", mother: name, father: "X" }
+    expect sheets[2].parentage[1] == ParentRow { name: "X", mother: "X", father: name }
+  }
+}
+
+test "a ditto mark alone is never a plant or a bench, but may be part of one's name" {
+  mark = each(ditto_marks)
+  expect_refused_as_a_name(mark)
+  for name in ["{mark}2", "A{mark}", "{mark}{mark}"] { expect_read_as_a_name(name) }
+}
+
+type ErrorPiece = Int where 0 <= it < error_pieces.size
+
+const error_pieces = ["REF", "name", "DIV/0", "N/A", "スピル", "12", "#", "!", "?", " ", "_"]
+
+test "whatever is between # and ! or ?, it's never a plant or a bench" (pieces: List<ErrorPiece>) {
+  middle = pieces.map(piece => error_pieces[piece]).join("")
+  for end in ["!", "?"] {
+    expect_refused_as_a_name("#{middle}{end}")
+    for name in ["A#{middle}{end}", "#{middle}{end}1"] { expect_read_as_a_name(name) }
+  }
+}
+
 // Every dash in Unicode, and what people type or an input method offers in place of one.
 fn blank_fillers() -> List<Char> {
   dashes = unicode.category_ranges("Pd") else panic("Unicode has dashes")
