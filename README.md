@@ -34,6 +34,12 @@ If a file has the name of one that's already chosen, you're asked. "Replace" tak
 
 You aren't asked if an earlier file of that name couldn't be read, or has the same rows, since it's just replaced. Rows are compared as they're read, so their order and any unread columns don't count. Files with different names are never compared. All this is only tested.
 
+## Ditto marks and errors
+
+A name, mother, father or bench is refused, with its line and its cell, if it's just 〃, ", ↑, 同, 同上 or ditto. So is a spreadsheet's error, which starts with # and ends with ! or ?, as #REF! does. Case and width don't matter. #N/A is a gap, #12 and 同心 are names, and a column that isn't read may hold anything. This is only tested.
+
+If the open trial has one of these as a founder, it was saved that way. Write it out in the sheets, load them again, and carry your verdicts over.
+
 ## Unknown and selfed parents
 
 - A mother or father is **unknown** if the cell is a gap, or is 0, OP, O.P., open, open pollinated, none, なし or 自然交雑.

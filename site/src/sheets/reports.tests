@@ -16,10 +16,11 @@ const pieces = [
 type Piece = Int where 0 <= it < pieces.size
 type Spelling = List<Piece> where 1 <= it.size <= 4
 
-// Loading trims a name, and takes a blank or dashes alone for a gap, so no trial has such a name.
+// Loading trims a name, takes a blank or dashes alone for a gap, and refuses a lone quotation mark,
+// so it gives no trial such a name.
 fn name_from(spelling: Spelling) -> Text {
   name: Text = unicode.trim(spelling.map(piece => pieces[piece]).join(""))
-  if name.bytes.all(byte => byte == '-') { "{name}1" } else { name }
+  if name.bytes.all(byte => byte == '-') or name == "\"" { "{name}1" } else { name }
 }
 
 fn trial_of(siblings: [Text], mother: Str, father: Str, bench: Str) -> Trial {

@@ -30,7 +30,13 @@ fn tally<Row: Key + Copy>(rows: [Row]) -> Map<Row, Int> {
 // Names match whatever their case, and whether they're typed at full or half width.
 pub fn name_key(name: Str) -> Text { unicode.name_key(unicode.nfkc(name)) }
 
-type Column = plant | mother | father | bench | amount(Quality)
+table Column      | label: Str {
+  plant           | "name"
+  mother          | "mother"
+  father          | "father"
+  bench           | "bench"
+  amount(Quality) | "measurement"
+}
 
 fn column_titled(title: Str) -> Column? {
   key = name_key(title)
@@ -155,16 +161,28 @@ fn filled_cells(columns: [Column?], row: [Text]) -> Map<Column, Text> {
 
     column = columns[i] else continue
     text = unicode.trim(cell)
-    cells[column] = if column is :amount(_) { text } else { read_name(text) }
+    cells[column] = if column is :amount(_) { text } else { read_name(text, column) }
   }
 
   cells
 }
 
-// No name is a gap's mark, so '- didn't come from a download.
-fn read_name(cell: Str) -> Text {
+fn read_name(cell: Str, column: Column) -> Text {
   name = unmarked(cell)
+  if is_stand_in(name) {
+    fail Problem { message: "The {column.label} is “{cell}”. Write it out in full." }
+  }
+
+  // No name is a gap's mark, so '- didn't come from a download.
   if is_gap(name) { cell } else { name }
+}
+
+const ditto_marks = ["\u{3003}", "\"", "↑", "同", "同上", "ditto"]
+
+// A ditto mark, or a spreadsheet's error such as #REF!, stands where a name should be.
+fn is_stand_in(cell: Str) -> Bool {
+  key = name_key(cell)
+  ditto_marks.has(key) or (key.starts_with("#") and (key.ends_with("!") or key.ends_with("?")))
 }
 
 // Pedigree programs write an unknown parent as 0, and breeders as a word for open pollination.

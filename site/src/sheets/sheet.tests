@@ -90,7 +90,7 @@ test "any other word is a parent's name, however like those it is" {
   expect parents_read(word, word, word) == (some(word), some(word))
 }
 
-const ditto_marks = ["\u{3003}", "\"", "↑", "\u{ffea}", "同", "同上", "ditto", "Ditto"]
+const dittos = ["\u{3003}", "\"", "↑", "\u{ffea}", "同", "同上", "ditto", "Ditto"]
 const name_titles: [Str] = ["name", "mother", "father", "bench"]
 
 // A sheet whose third line has this cell, quoted, under one of its titles.
@@ -123,7 +123,7 @@ fn expect_read_as_a_name(word: Str) {
 }
 
 test "a ditto mark alone is never a plant or a bench, but may be part of one's name" {
-  mark = each(ditto_marks)
+  mark = each(dittos)
   expect_refused_as_a_name(mark)
   for name in ["{mark}2", "A{mark}", "{mark}{mark}"] { expect_read_as_a_name(name) }
 }
