@@ -25,5 +25,19 @@ pub fn open_chosen(sheets: [Text]) -> BrowserTab {
   tab
 }
 
+pub fn open_three(sheet: Str = three_sheet) -> BrowserTab {
+  tab = open_chosen([sheet])
+  tab.click("Start judging")
+  tab
+}
+
+pub fn toggle_carrying_over(tab: BrowserTab) { tab.click(css("dialog [type=checkbox]")) }
+
+// Opens a waiting seedling's card, and returns the leads that it has.
+pub fn leads_of(tab: BrowserTab, name: Str) -> List<Text> {
+  tab.click("{name}: Waiting")
+  tab.texts(css(".figures strong"))
+}
+
 // What the dialog says under each file's name.
 pub fn file_notes(tab: BrowserTab) -> List<Text> { tab.texts(css(".chosen-files small")) }
