@@ -34,6 +34,14 @@ If a file has the name of one that's already chosen, you're asked. "Replace" tak
 
 You aren't asked if an earlier file of that name couldn't be read, or has the same rows, since it's just replaced. Rows are compared as they're read, so their order and any unread columns don't count. Files with different names are never compared. All this is only tested.
 
+## When two names are one
+
+Names of plants and benches match across case and width alone, half-width kana included. So E-12 and ｅ－１２ are one plant, and so are ﾍﾞﾆ and ベニ. Spaces at the ends don't count, and nor does a space's width, or how an accent is encoded. Case is as Unicode has it, so ß matches SS and ss.
+
+Any other difference counts, so 26-1① isn't 26-11, F1² isn't F12, Ⅱ isn't II, and a kanji's old form isn't its new one. A measurement with a circled or raised digit is refused.
+
+If the open trial has two such seedlings as one, it was saved that way. Load its sheets again and carry your verdicts over, and then check the verdict of the one whose name it had.
+
 ## Ditto marks and errors
 
 A name, mother, father or bench is refused, with its line and its cell, if it's just 〃, ", ↑, 同, 同上 or ditto. So is a spreadsheet's error, which starts with # and ends with ! or ?, as #REF! does. Case and width don't matter. #N/A is a gap, #12 and 同心 are names, and a column that isn't read may hold anything. This is only tested.
@@ -51,7 +59,7 @@ If the open trial has one of these words as a founder, it was saved that way. Lo
 
 ## Carrying over
 
-Verdicts, retastes, pins and strikes follow a plant's name, whatever its case or width, so E-12, e-12 and Ｅ-12 are one plant. If the newer sheets lack some seedlings, the dialog counts them and names every kept one before you start. If that would end a founder's line, you're asked first, and "Don't load" changes nothing. A kept plant that ends no line gets only that notice.
+Verdicts, retastes, pins and strikes follow a plant's name, whatever its case or width. If the newer sheets lack some seedlings, the dialog counts them and names every kept one before you start. If that would end a founder's line, you're asked first, and "Don't load" changes nothing. A kept plant that ends no line gets only that notice.
 
 A retaste is always carried over, even if the newer sheets already count it, as a download's averages do. So a downloaded average of 700 g and a retaste of 800 g come back as 775 g, and not 750 g. Remove the retaste under "Add a reading" if the sheet has it.
 
@@ -163,7 +171,9 @@ Which marks mean a gap, that any other number is read correctly, the ranks, and 
 - A seedling whose name matches an earlier one gets that one's verdict and retastes, apart from the culls that you chose to take back.
 - Every earlier seedling with no match is listed as dropped.
 
-That names match whatever their case and width is only tested.
+Which names match is only tested.
+
+**Names that visibly differ in more than case or width are never taken for one plant or bench.** This is only tested: on pairs of look-alikes as plants, benches and parents and in carrying over, and on every character in Unicode that has a plainer form.
 
 **Loading without carrying over erases no work without a yes.** It's proved that you have to say yes first, if this tab's trial is your own and has any verdict, retaste reading, pin or strike. The question's counts, which keys mean no, and that nothing is asked when there's no such work are only tested.
 

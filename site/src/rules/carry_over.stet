@@ -1,7 +1,7 @@
 // Sheets get loaded again as the harvest goes on. These match the seedlings of the earlier trial to
 // those of the new one by name, so that the breeder's work isn't lost.
 import ../sheets/marks { unmarked }
-import ../sheets/sheet { name_key }
+import ../sheets/names { name_key }
 import ./choices { Choices, Pair }
 import ./pedigree { Ancestor, Pedigree }
 import ./selection { Places, Selection, Verdict, has_survivor, survives }

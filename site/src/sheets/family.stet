@@ -1,6 +1,7 @@
 // Turns rows of parentage, which may come in any order, into a pedigree.
 import ../rules/pedigree { Ancestor, Parents, Pedigree }
-import ./sheet { ParentRow, Problem, name_key }
+import ./names { name_key }
+import ./sheet { ParentRow, Problem }
 
 // Both maps go by `name_key`. A plant has a position once it's known to be someone's ancestor.
 pub type Family {

@@ -2,7 +2,8 @@
 import ../rules/trial { Bench, Seedling, Trial }
 import ./family { Family }
 import ./intake_notes { founder_notes, gap_notes, left_out_notes }
-import ./sheet { MeasuredRow, Problem, Sheet, name_key }
+import ./names { name_key }
+import ./sheet { MeasuredRow, Problem, Sheet }
 
 pub data Intake { trial: Trial, notes: List<Text> }
 

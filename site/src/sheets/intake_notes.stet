@@ -2,7 +2,7 @@
 import ../rules/measures { Quality }
 import ../rules/trial { Trial }
 import ./family { Family }
-import ./sheet { name_key }
+import ./names { name_key }
 
 // A misspelled parent shows up here.
 pub fn founder_notes(trial: Trial, family: Family) -> List<Text> {

@@ -1,9 +1,8 @@
 // Names match across case and width, and never if they visibly differ in anything else.
-import unicode
 import ../rules/carry_over { dropped_plants }
 import ../rules/trial { Trial }
 import ./intake { assemble }
-import ./sheet { Problem, name_key, read_amount, read_sheet }
+import ./sheet { Problem, read_amount, read_sheet }
 
 // Each list has ways to write one thing, and no two lists have the same thing.
 const look_alikes: List<List<Text>> = [
@@ -98,7 +97,7 @@ fn characters_in(property: Str) -> List<Char> {
 }
 
 // What Unicode's own data calls a wide or a narrow form, or a space of any width.
-fn is_width_form(c: Char) -> Bool {
+fn is_wide_or_narrow(c: Char) -> Bool {
   c is '\u{ff01}'..='\u{ffee}' or unicode.category(c) == :space_separator
 }
 
@@ -107,7 +106,7 @@ fn without_case(text: Str) -> Text { unicode.nfd(unicode.fold_full(unicode.nfd(t
 test "no character in Unicode is taken for a plainer one, unless it's that at another width" {
   misread = characters_in("Assigned").filter(c => {
     (name, plainer) = ("P{c}x", unicode.nfkd("P{c}x"))
-    if name == plainer or is_width_form(c) { return false }
+    if name == plainer or is_wide_or_narrow(c) { return false }
     is_same = without_case(name) == without_case(plainer) and unicode.script(c) != :han
     (name_key(name) == name_key(plainer)) != is_same
   })

@@ -5,7 +5,8 @@ import ../rules/kinship { KinshipTable }
 import ../rules/pedigree { Ancestor, Parents, Pedigree }
 import ../rules/trial { Bench, Seedling }
 import ./intake { assemble }
-import ./sheet { ParentRow, name_key, read_sheet }
+import ./names { name_key }
+import ./sheet { ParentRow, read_sheet }
 
 // Whatever a spreadsheet or a CSV reader might take for more than text.
 const pieces = [

@@ -3,6 +3,7 @@ import csv
 import unicode
 import ../rules/measures { Amount, Quality, Reading }
 import ./marks { unmarked }
+import ./names { name_key }
 
 // What's wrong with the sheets, in words for the breeder.
 pub data Problem { message: Text }
@@ -27,8 +28,8 @@ fn tally<Row: Key + Copy>(rows: [Row]) -> Map<Row, Int> {
   counts
 }
 
-// Names match whatever their case, and whether they're typed at full or half width.
-pub fn name_key(name: Str) -> Text { unicode.name_key(unicode.nfkc(name)) }
+// A title or a gap's mark is read more loosely than a name is, so that … is three dots.
+fn loose_key(text: Str) -> Text { unicode.name_key(unicode.nfkc(text)) }
 
 table Column      | label: Str {
   plant           | "name"
@@ -39,7 +40,7 @@ table Column      | label: Str {
 }
 
 fn column_titled(title: Str) -> Column? {
-  key = name_key(title)
+  key = loose_key(title)
   match key.cut('(').0.trim() {
     "name" | "id" | "plant" | "seedling" | "系統名" | "個体番号" => :plant
     "mother" | "female" | "seed parent" | "母" | "種子親" => :mother
@@ -56,7 +57,7 @@ const gap_words = ["na", "n/a", "#n/a", "nan", "unknown", "不明", "欠測"]
 
 // A gap is a word for one, or has nothing but dashes, dots and question marks.
 fn is_gap(cell: Str) -> Bool {
-  key = name_key(cell)
+  key = loose_key(cell)
   gap_words.has(key) or unicode.trim_where(key, c => is_dash(c) or c is '.' | '?').is_empty()
 }
 
@@ -137,7 +138,7 @@ fn check_columns(columns: [Column?], titles: [Text]) {
 
 // A yield of 0.4 kg would otherwise be read as grams, and rounded to nothing.
 fn check_unit(title: Str, quality: Quality) {
-  key = name_key(title)
+  key = loose_key(title)
   unit = (key.cut('(').1 else return).trim()
   is_right = match quality {
     :sweetness => true

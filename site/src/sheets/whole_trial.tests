@@ -7,8 +7,9 @@ import ../rules/measures { Quality }
 import ../rules/selection { Selection, Verdict }
 import ../rules/trial { Trial }
 import ./intake { assemble }
+import ./names { name_key }
 import ./reports
-import ./sheet { name_key, read_sheet }
+import ./sheet { read_sheet }
 
 const ancestors = 80
 const seedlings = 12
