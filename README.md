@@ -61,6 +61,8 @@ If the open trial has one of these words as a founder, it was saved that way. Lo
 
 Verdicts, retastes, pins and strikes follow a plant's name, whatever its case or width. If the newer sheets lack some seedlings, the dialog counts them and names every kept one before you start. If that would end a founder's line, you're asked first, and "Don't load" changes nothing. A kept plant that ends no line gets only that notice.
 
+While the box to carry over is ticked, the standard is the open trial's, unless you've chosen another in that dialog or the sheets don't have it on any bench. If it will change, the dialog says so and names both. Without the tick, or without that variety, the guess is the plant that's on the most benches.
+
 A retaste is always carried over, even if the newer sheets already count it, as a download's averages do. So a downloaded average of 700 g and a retaste of 800 g come back as 775 g, and not 750 g. Remove the retaste under "Add a reading" if the sheet has it.
 
 A founder that goes only because you corrected some plants' parents brings no question, since those plants never descended from it. That holds even if the correction is a slip, so check the number of founding varieties in the dialog. If the newer sheets leave a founder with only culled descendants, you're asked about those culls, and "Don't cull" puts them back in the queue. No founder is asked about twice, so one that you've already given up goes without a reminder. Nothing is saved until every question is answered.
@@ -174,6 +176,8 @@ Which marks mean a gap, that any other number is read correctly, the ranks, and 
 Which names match is only tested.
 
 **Names that visibly differ in more than case or width are never taken for one plant or bench.** This is only tested: on pairs of look-alikes as plants, benches and parents and in carrying over, and on every character in Unicode that has a plainer form.
+
+**Carrying over never changes the standard without saying so first.** It's proved that the open trial's standard is found if the sheets have a matching name, and that no other name is taken for it. That the dialog then chooses it, or says that it changes, is only tested, on drawn runs of files, ticks and choices.
 
 **Loading without carrying over erases no work without a yes.** It's proved that you have to say yes first, if this tab's trial is your own and has any verdict, retaste reading, pin or strike. The question's counts, which keys mean no, and that nothing is asked when there's no such work are only tested.
 

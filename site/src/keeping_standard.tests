@@ -90,7 +90,7 @@ fn saved_standard(tab: BrowserTab) -> Text {
 
 test "in any order of files, ticks and choices, the standard is as shown, and no change is silent" {
   set_time_limit(120s)
-  tab = open_three()
+  tab = open_three(sheet_with(sheets[0]))
   var rng = random.new(each(1, 2)), open = Variety.std
   for _ in 0..12 {
     earlier = saved_standard(tab)

@@ -60,6 +60,17 @@ fn earlier_ancestors(pedigree: Pedigree, earlier: Pedigree) -> List<Size?> {
   namesakes(pedigree.ancestors.map(it => it.name), earlier.ancestors.map(it => it.name))
 }
 
+// The one of these names that an earlier name is now written as.
+pub fn name_among(names: [Text], earlier: Text) -> Text? {
+  claim if any name in names { name_key(name) == name_key(earlier) } { result is not none }
+  claim if result is some(name) {
+    names.has(name)
+      and (name_key(name) == name_key(earlier) or name_key(name) == name_key(unmarked(earlier)))
+  }
+
+  names[try namesakes(names, [earlier]).find_where(found => found is not none)]
+}
+
 pub fn with_earlier_retastes(take trial: Trial, earlier: Trial) -> Trial {
   spec found = earlier_plants(old trial, earlier)
   claim result.pedigree == (old trial).pedigree and result.benches == (old trial).benches

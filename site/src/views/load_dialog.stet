@@ -2,7 +2,7 @@
 import widgets/dialog { AlertDialog }
 import ../judging
 import ../rules/carry_over {
-  dropped_pins, dropped_plants, earlier_verdicts, with_forgotten_parents,
+  dropped_pins, dropped_plants, earlier_verdicts, name_among, with_forgotten_parents,
 }
 import ../rules/selection { Places }
 import ../rules/trial { Trial }
@@ -41,12 +41,14 @@ pub view LoadDialog(on.close) {
 
   live sheets: List<Sheet> = @chosen.map(file => file.sheet)
   live choices = standard_choices(@sheets)
-  live standard = if @choices.has(@picked_standard) {
-    @picked_standard
+  live open_standard = name_among(@choices, season.trial.standard)
+  live default_standard = if @carries_over and @open_standard is some(name) {
+    name
   } else {
     guess_standard(@sheets) else ""
   }
 
+  live standard = name_among(@choices, @picked_standard) else @default_standard
   live preview = preview_of(@chosen, @standard)
   live places_needed = if @carries_over and @preview is :ready(intake) {
     earlier_verdicts(intake.trial, season.selection).count(verdict => verdict == :kept)
@@ -104,6 +106,12 @@ pub view LoadDialog(on.close) {
         // The sample is replaced without a question, but no pin may go unannounced.
         <p class="alert warning">
           "This erases the sample, with your {words.listed(judging.counted_choices(season.choices))}."
+        </p>
+      }
+      if @carries_over and not @standard.is_empty() and @open_standard != @standard {
+        <p class="alert warning changed-standard" role="status">
+          "This changes the standard from {season.trial.standard} to {@standard}, "
+          "so every lead will be against {@standard}."
         </p>
       }
       if @lacks_places {
