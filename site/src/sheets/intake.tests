@@ -71,6 +71,72 @@ test "sheets that contradict themselves are refused" {
   expect problem_with("S1,A,B", "Std,A") == "There are no seedlings in the measurements."
 }
 
+const listed_twice = "S1 is listed twice, with different parents."
+
+// The cross that these rows give S1, or why they're refused.
+fn cross_from(rows: [(Str, Str)]) -> Text {
+  parentage = rows.map(row => "S1,{row.0},{row.1}").join("\n")
+  trial = (assemble(sheets(parentage, "S1,A"), "Std") catch e { return e.message }).trial
+  trial.pedigree.cross_name(trial.seedlings[0].parents)
+}
+
+fn is_variety(cell: Str) -> Bool { cell is "Aka" | "Beni" | "Cho" }
+
+// A selfing is the mother again, or is read like OP if she isn't named.
+fn spelled_out(row: (Str, Str)) -> [Str; 2] {
+  [row.0, if row.1 != "self" { row.1 } else if is_variety(row.0) { row.0 } else { "OP" }]
+}
+
+fn expected_cross(written: [(Str, Str)]) -> Text {
+  rows = written.map(row => spelled_out(row))
+  for place in 0..2 {
+    cells = rows.map(row => row[place])
+    if cells.any(is_variety) and cells.has("OP") { return listed_twice }
+  }
+
+  crosses = rows.filter(row => row.any(is_variety)).map(row => {
+    row.map(cell => if is_variety(cell) { cell } else { "unknown" }).join(" × ")
+  })
+
+  if Set.of(crosses).size > 1 { listed_twice } else { crosses.first() else "unknown × unknown" }
+}
+
+test "any three rows for one plant, in any order, give it only parents that none of them denies" {
+  var rows = List<(Str, Str)>()
+  for mother in ["Aka", "Cho", "OP", ""] {
+    for father in ["Aka", "Beni", "OP", "不明", "self"] { rows.push((mother, father)) }
+  }
+
+  var misread = List<List<(Str, Str)>>()
+  for a in rows {
+    for b in rows {
+      for c in rows {
+        if cross_from([a, b, c]) != expected_cross([a, b, c]) { misread.push([a, b, c]) }
+      }
+    }
+  }
+
+  expect misread == []
+}
+
+test "each word that's read like OP denies a named parent, and no gap does" {
+  for word in [
+    "0", "０", "op", "ＯＰ", "O.P.", "Open", "open pollinated", "none", "なし", "自然交雑",
+  ] {
+    for row in [(word, ""), ("", word)] {
+      expect cross_from([("Aka", "Beni"), row]) == listed_twice
+    }
+  }
+
+  for gap in ["", "-", "?", "NA", "#N/A", "unknown", "不明", "欠測"] {
+    expect cross_from([("Aka", "Beni"), (gap, gap)]) == "Aka × Beni"
+  }
+}
+
+test "an ancestor's rows have to agree too" {
+  expect problem_with("S2,S1,Cho\nS1,Aka,Beni\nS1,OP,OP", "S2,A") == listed_twice
+}
+
 test "an endless pedigree is refused" {
   chain = List.filled_by(500, i => "S{i},S{i + 1},").join("\n")
   expect problem_with(chain, "S0,A") == "The parentage of S0 goes back too many generations."
