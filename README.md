@@ -55,6 +55,10 @@ If the open trial has one of these as a founder, it was saved that way. Write it
 
 Case and width don't matter, and this holds even if a plant has that name, so such a plant needs another name before it can be a parent. In other columns these words mean nothing special. Any other word is a name, even open-pollinated with a hyphen, so check the founding varieties that the dialog names.
 
+A plant is refused as listed twice with different parents if one of its rows names a parent, and another has 0, OP or a word that's read like it in that place. That includes self under a mother who isn't named. So a new open-pollinated A-01 can't take the parents of last season's A-01, and one of them needs another name.
+
+**A row whose parents are both gaps, such as blanks or 不明, still takes the other row's,** since the sheet can't say whether it's the same plant. "Download parentage" writes an unknown parent as a gap, so last season's open-pollinated plant can take a new namesake's parents too. If your names come round every year, put the year in them.
+
 If the open trial has one of these words as a founder, it was saved that way. Load its sheets again, and carry your verdicts over.
 
 ## Carrying over
@@ -182,6 +186,8 @@ Which names match is only tested.
 **Loading without carrying over erases no work without a yes.** It's proved that you have to say yes first, if this tab's trial is your own and has any verdict, retaste reading, pin or strike. The question's counts, which keys mean no, and that nothing is asked when there's no such work are only tested.
 
 **A tab never changes a selection or a plan that it hasn't shown.** If another tab got there first, it says so and does nothing. This is only tested, and **Settings breaks it:** saving there can undo another tab's places and weights without a word. See REVIEWS.md.
+
+**No plant is given a parent that one of its rows says is unknown.** It's proved that the row that's used for a plant names no parent where any of its rows has OP. Which words are read like OP, that rows which agree are accepted, and tracing the pedigree from those rows are only tested.
 
 **The downloaded parentage is enough for next season.** Seedlings whose parents are in it have the same kinships and founders as with all of this season's parentage. This is only tested, on generated families of 80 ancestors, against a separate model.
 

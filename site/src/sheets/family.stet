@@ -11,14 +11,25 @@ pub type Family {
 }
 
 pub fn Family.new(parentage: [ParentRow]) -> Family {
+  // No plant is given a parent that one of its rows says is unknown.
+  claim if succeeds {
+    every row in parentage {
+      result.rows.get(name_key(row.name)) is some(used)
+        and (row.mother != :unknown or used.mother is not :named(_))
+        and (row.father != :unknown or used.father is not :named(_))
+    }
+  }
+
+  // A plant that's measured twice may have its parents on just one of its rows.
   var rows = Map<Text, ParentRow>()
   for row in parentage {
     edit known = rows.get_or_insert(name_key(row.name), row)
+    if not has_parents(known) { known = row }
+  }
 
-    // A plant that's measured twice may have its parents on just one of its rows.
-    if not has_parents(known) {
-      known = row
-    } else if has_parents(row) and parent_keys(row) != parent_keys(known) {
+  for row in parentage {
+    known = rows.get(name_key(row.name)) else panic("every plant has a row")
+    if contradicts(row, known) {
       fail Problem { message: "{row.name} is listed twice, with different parents." }
     }
   }
@@ -26,10 +37,17 @@ pub fn Family.new(parentage: [ParentRow]) -> Family {
   Family { rows }
 }
 
-fn has_parents(row: ParentRow) -> Bool { row.mother is not none or row.father is not none }
+fn has_parents(row: ParentRow) -> Bool { row.mother is :named(_) or row.father is :named(_) }
 
-fn parent_keys(row: ParentRow) -> (Text, Text) {
-  (name_key(row.mother else ""), name_key(row.father else ""))
+// `known` names a parent if any of the plant's rows does.
+fn contradicts(row: ParentRow, known: ParentRow) -> Bool {
+  if has_parents(row) { return parent_keys(row) != parent_keys(known) }
+  (row.mother == :unknown and known.mother is :named(_))
+    or (row.father == :unknown and known.father is :named(_))
+}
+
+fn parent_keys(row: ParentRow) -> (Text?, Text?) {
+  (row.mother.name().map(name => name_key(name)), row.father.name().map(name => name_key(name)))
 }
 
 pub fn Family.lists(self, name: Str) -> Bool { @rows.has(name_key(name)) }
@@ -59,8 +77,8 @@ pub fn Family.trace(edit self, name: Str, path: [Text] = []) -> Parents fails Pr
 
   row = copy (@rows.get(key) else return Parents {})
   longer = path + [key]
-  mother = @place(row.mother, longer)
-  father = @place(row.father, longer)
+  mother = @place(row.mother.name(), longer)
+  father = @place(row.father.name(), longer)
   Parents { mother, father }
 }
 

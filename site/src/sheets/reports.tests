@@ -43,15 +43,15 @@ fn list_of(siblings: [Text], mother: Str, father: Str, bench: Str) -> Text {
 
 fn expect_read_back(name: Text, mother: Text, father: Text, bench: Text) {
   loaded = read_sheet(list_of([name], mother, father, bench))
-  expect loaded.parentage == [ParentRow { name, mother, father }]
+  expect loaded.parentage == [ParentRow { name, mother: :named(mother), father: :named(father) }]
   expect loaded.measurements.map(row => (row.name, row.bench)) == [(name, bench)]
 
   var selection = Selection(trial_of([name], mother, father, bench), 1)
   expect selection.adopt([:kept], []) == :adopted
   expect read_sheet(parentage_list(selection)).parentage == [
-    ParentRow { name: mother, mother: none, father: none },
-    ParentRow { name: father, mother: none, father: none },
-    ParentRow { name, mother, father },
+    ParentRow { name: mother, mother: :gap, father: :gap },
+    ParentRow { name: father, mother: :gap, father: :gap },
+    ParentRow { name, mother: :named(mother), father: :named(father) },
   ]
 }
 
@@ -83,8 +83,8 @@ test "cousins keep their kinship, whatever their downloaded parents are called" 
   last_season = read_sheet(list_of(sisters, "Beni", "Cho", "A"))
   var this_season = read_sheet("name,bench\nN1,A\nN2,A")
   this_season.parentage = [
-    ParentRow { name: "N1", mother: sisters[0], father: "Dai" },
-    ParentRow { name: "N2", mother: "Wild", father: sisters[1] },
+    ParentRow { name: "N1", mother: :named(sisters[0]), father: :named("Dai") },
+    ParentRow { name: "N2", mother: :named("Wild"), father: :named(sisters[1]) },
   ]
 
   trial = assemble([last_season, this_season], "Std").trial

@@ -8,7 +8,14 @@ import ./names { name_key }
 // What's wrong with the sheets, in words for the breeder.
 pub data Problem { message: Text }
 
-pub data ParentRow { name: Text, mother: Text?, father: Text? }
+// A word such as OP says that the parent is `unknown`, where a `gap` says nothing.
+pub type Parent = named(Text) | unknown | gap
+
+pub fn Parent.name(self) -> Text? {
+  if self is :named(name) { name } else { none }
+}
+
+pub data ParentRow { name: Text, mother: Parent, father: Parent }
 pub data MeasuredRow { name: Text, bench: Text, reading: Reading }
 
 pub data Sheet {
@@ -195,18 +202,22 @@ const selfing_words = ["self", "selfed", "自殖"]
 
 fn parent_row(name: Str, cells: Map<Column, Text>) -> ParentRow {
   (mother, father) = (parent(cells, :mother), parent(cells, :father))
-  if mother is some(word) and means_selfed(word) {
+  if mother is :named(word) and means_selfed(word) {
     fail Problem {
       message: "A mother can't be “{word}”. Give her name, and write “{word}” as the father.",
     }
   }
 
-  ParentRow { name, mother, father: if means_selfed(father else "") { mother } else { father } }
+  if father is :named(word) and means_selfed(word) {
+    return ParentRow { name, mother, father: if mother == :gap { :unknown } else { mother } }
+  }
+
+  ParentRow { name, mother, father }
 }
 
-fn parent(cells: Map<Column, Text>, column: Column) -> Text? {
-  name = try cells.get(column)
-  if unknown_parent_words.has(name_key(name)) { none } else { name }
+fn parent(cells: Map<Column, Text>, column: Column) -> Parent {
+  name = cells.get(column) else return :gap
+  if unknown_parent_words.has(name_key(name)) { :unknown } else { :named(name) }
 }
 
 fn means_selfed(cell: Str) -> Bool { selfing_words.has(name_key(cell)) }

@@ -8,8 +8,8 @@ test "one sheet can have parentage and measurements, in any order of columns" {
     "Yield (g),Name,Father,Mother,Bench,Notes\r\n640,S1,Beni,Aka,A,nice\r\n,Line,0,Aka\r\n,,,\r\n"
   )
   expect sheet.parentage == [
-    ParentRow { name: "S1", mother: "Aka", father: "Beni" },
-    ParentRow { name: "Line", mother: "Aka", father: none },
+    ParentRow { name: "S1", mother: :named("Aka"), father: :named("Beni") },
+    ParentRow { name: "Line", mother: :named("Aka"), father: :unknown },
   ]
   expect sheet.measurements
     == [MeasuredRow { name: "S1", bench: "A", reading: Reading { yield: 640 } }]
@@ -38,7 +38,13 @@ test "a comma in a title doesn't split a sheet that has semicolons" {
 
 test "a parent written as 0 is unknown at either width" {
   expect read_sheet("name,mother,father\nS1,0,０").parentage
-    == [ParentRow { name: "S1", mother: none, father: none }]
+    == [ParentRow { name: "S1", mother: :unknown, father: :unknown }]
+}
+
+test "a file with a gap doesn't have the same rows as one with OP" {
+  op = read_sheet("name,mother,father\nS1,OP,OP")
+  expect op.has_same_rows(read_sheet("name,mother,father\nS1,0,0"))
+  expect not op.has_same_rows(read_sheet("name,mother,father\nS1,,"))
 }
 
 // A word as it's written, in capitals, and in capitals at full width.
@@ -59,10 +65,10 @@ fn spellings(word: Str) -> List<Text> {
 // The word is a plant's name and bench as well, where it means nothing special.
 fn parents_read(word: Str, mother: Str, father: Str) -> (Text?, Text?) {
   sheet = read_sheet("name,mother,father,bench\n{word},Old1,Old2,{word}\nS1,{mother},{father}")
-  expect sheet.parentage[0] == ParentRow { name: word, mother: "Old1", father: "Old2" }
+  expect sheet.parentage[0] == ParentRow { name: word, mother: :named("Old1"), father: :named("Old2") }
   expect sheet.measurements == [MeasuredRow { name: word, bench: word, reading: Reading {} }]
   expect problem_in("name,bench,yield\nS1,A,{word}") == "Line 2: Yield “{word}” isn't a number."
-  (sheet.parentage[1].mother, sheet.parentage[1].father)
+  (sheet.parentage[1].mother.name(), sheet.parentage[1].father.name())
 }
 
 test "each word for selfing makes the father the mother, and is refused for a mother" {
@@ -117,8 +123,8 @@ fn expect_read_as_a_name(word: Str) {
   for name in spellings(word) {
     sheets = name_titles.map(title => read_sheet(sheet_with(name, title)))
     expect sheets[0].parentage[1].name == name and sheets[3].measurements[1].bench == name
-    expect sheets[1].parentage[1] == ParentRow { name: "X", mother: name, father: "X" }
-    expect sheets[2].parentage[1] == ParentRow { name: "X", mother: "X", father: name }
+    expect sheets[1].parentage[1] == ParentRow { name: "X", mother: :named(name), father: :named("X") }
+    expect sheets[2].parentage[1] == ParentRow { name: "X", mother: :named("X"), father: :named(name) }
   }
 }
 
@@ -156,7 +162,7 @@ test "dashes, dots or question marks alone are a gap, but are kept as part of a 
     for count in 1..=3 {
       gap = "{filler}".repeat(count)
       sheet = read_sheet("name,mother,father,bench,yield\nS1,{gap},Line{gap}4,A,{gap}")
-      expect sheet.parentage == [ParentRow { name: "S1", mother: none, father: "Line{gap}4" }]
+      expect sheet.parentage == [ParentRow { name: "S1", mother: :gap, father: :named("Line{gap}4") }]
       expect sheet.measurements[0].reading == Reading {}
     }
   }
@@ -165,7 +171,7 @@ test "dashes, dots or question marks alone are a gap, but are kept as part of a 
 test "a download's apostrophe comes off each name, even in a sheet that it was pasted into" {
   rows = "bench,father,mother,name\n'3-4,'007, '=A1 ,'26-1"
   sheet = read_sheet(rows.replace(",", each(",", ";", "\t")))
-  expect sheet.parentage == [ParentRow { name: "26-1", mother: "=A1", father: "007" }]
+  expect sheet.parentage == [ParentRow { name: "26-1", mother: :named("=A1"), father: :named("007") }]
   expect sheet.measurements == [MeasuredRow { name: "26-1", bench: "3-4", reading: Reading {} }]
 }
 
@@ -184,7 +190,7 @@ test "an apostrophe that no download would have added belongs to the name" {
     "'",
   )
   sheet = read_sheet("name,mother,father,bench\n{name},{name},{name},{name}")
-  expect sheet.parentage == [ParentRow { name, mother: name, father: name }]
+  expect sheet.parentage == [ParentRow { name, mother: :named(name), father: :named(name) }]
   expect sheet.measurements[0].bench == name
 }
 

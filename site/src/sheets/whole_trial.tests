@@ -190,7 +190,7 @@ test "with just the download, next season has the kinships and founders of the w
   expect download.parentage.map(row => number_in(row.name)).sorted() == stock
   for i, row in download.parentage {
     earlier = download.parentage[..i].map(it => it.name)
-    expect [row.mother, row.father].all(parent => parent is not some(name) or earlier.has(name))
+    expect [row.mother, row.father].all(parent => parent is not :named(name) or earlier.has(name))
   }
 }
 
