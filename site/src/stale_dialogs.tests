@@ -1,6 +1,8 @@
 // A tab never overwrites places or weights that it hasn't shown.
-import test_tabs { BrowserTab, open_tab }
+import json
+import test_tabs { BrowserTab, css, open_tab }
 import ./opening { places_filled }
+import ./season { Season }
 import ./seven_seedlings { on_card }
 import ./three_seedlings { choose_files, open_three, three_sheet, toggle_carrying_over }
 
@@ -59,4 +61,102 @@ test "carrying over doesn't undo the places that another tab saved while the dia
   expect tab.is_visible(refusal) and tab.value("Available places") == "6"
   tab.click("Start judging")
   expect not tab.is_visible("Load a trial") and places_filled(tab) == "1 of 6 places filled"
+}
+
+type Form = settings | load | carry_over
+type Change = places | sweetness | firmness | yield | order
+type Timing = heard_before | heard_meanwhile | missed_before | missed_meanwhile
+
+fn saved(tab: BrowserTab) -> Season { json.decode<Season>(tab.stored(:unsent, "season") else "") }
+
+// Saves as another tab would.
+fn store(tab: BrowserTab, state: Season, is_heard: Bool) {
+  tab.store(:unsent, "season", json.encode(state), is_heard: is_heard)
+}
+
+fn changed(take state: Season, change: Change) -> Season {
+  match change {
+    :places => expect state.selection.set_places(6)
+    :sweetness => state.weights.sweetness = 5
+    :firmness => state.weights.firmness = 0
+    :yield => state.weights.yield = 2
+    :order => state.order = :by_bench
+  }
+
+  state
+}
+
+fn open_form(tab: BrowserTab, form: Form) {
+  if form == :settings { return tab.click("Settings") }
+  choose_files(tab, [three_sheet])
+  if form == :carry_over { toggle_carrying_over(tab) }
+}
+
+// The values in a form's fields, which are all that it saves of the places and the weights.
+fn shown_in(tab: BrowserTab, form: Form) -> Text {
+  if form == :settings { shown_settings(tab) } else { tab.value("Available places") }
+}
+
+fn values_of(state: Season, form: Form) -> Text {
+  (places, weights) = (state.selection.places, state.weights)
+  if form != :settings { return "{places}" }
+  "{places} {weights.sweetness} {weights.firmness} {weights.yield}"
+}
+
+test "whatever another tab changes, and whenever, a dialog saves only over values that it showed" {
+  set_time_limit(120s)
+  (form, timing) = (each(Form.all), each(Timing.all))
+  tab = open_three()
+  first = saved(tab)
+  for change in Change.all {
+    store(tab, first, true)
+    theirs = changed(first, change)
+    is_early = timing is :heard_before | :missed_before
+    is_heard = timing is :heard_before | :heard_meanwhile
+    if is_early { store(tab, theirs, is_heard) }
+    open_form(tab, form)
+    shown = shown_in(tab, form)
+    tab.type("Available places", "8")
+    if not is_early { store(tab, theirs, is_heard) }
+    tab.press_in("Available places", "enter")
+    if shown != values_of(theirs, form) {
+      expect saved(tab) == theirs and tab.is_visible(refusal)
+      expect shown_in(tab, form) == values_of(theirs, form)
+      expect tab.count(css(".chosen-files li")) == if form == :settings { 0 } else { 1 }
+      tab.click("Dismiss")
+      tab.type("Available places", "8")
+      tab.press("enter")
+    }
+
+    var wanted = theirs
+    expect wanted.selection.set_places(8)
+    expect saved(tab) == wanted and tab.count(css("dialog")) == 0 and not tab.is_visible(refusal)
+  }
+}
+
+test "a yes to erasing doesn't cover places that another tab saved before or after the question" {
+  set_time_limit(120s)
+  (tab, is_early, is_heard) = (open_three(), each(true, false), each(true, false))
+  on_card(tab, "A1", "Keep")
+  theirs = changed(saved(tab), :places)
+  choose_files(tab, [three_sheet])
+  if is_early { store(tab, theirs, is_heard) }
+  tab.click("Start judging")
+  if not is_early { store(tab, theirs, is_heard) }
+  if not (is_early and is_heard) { tab.click("Erase and load") }
+  expect saved(tab) == theirs and tab.is_visible(refusal) and tab.value("Available places") == "6"
+  for target in ["Start judging", "Erase and load"] { tab.click(target) }
+  expect places_filled(tab) == "0 of 6 places filled"
+}
+
+test "a dialog that missed only a verdict keeps what was typed in it" {
+  set_time_limit(120s)
+  tab = open_three()
+  var theirs = saved(tab)
+  expect theirs.selection.adopt([:kept, :waiting, :waiting], []) == :adopted
+  open_form(tab, each(Form.all))
+  tab.type("Available places", "8")
+  store(tab, theirs, false)
+  tab.press("enter")
+  expect saved(tab) == theirs and tab.is_visible(refusal) and tab.value("Available places") == "8"
 }
