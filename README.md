@@ -102,6 +102,10 @@ Pins and strikes outlast a reload and any change of verdicts, and Ctrl+Z doesn't
 
 A tab that missed another's change to the plan, its limit or its caps says so, and neither changes nor downloads the plan. It then shows the newer one. Other verdicts or weights count as a change to the plan. A tab that missed only a pin or a limit can still judge cards, since that overwrites neither.
 
+## Settings in two tabs
+
+If another tab has changed the places or the weights since Settings filled its fields, Save says so and changes nothing. The dialog then shows all the newer values in place of what you typed, so that you can try again. "Load trial" does the same for the places, and keeps your files chosen. It leaves the weights alone, so a change to those doesn't stop it.
+
 ## The kinship limit
 
 A limit is cut to four decimals and never rounded up, so 0.03125 becomes 0.0312, which the field shows once you press Enter or leave it. That can leave out a pair that's less than 0.0001 under what you typed. After the cut it has to be from 0.0001 to 1. A comma is read as the decimal point, and a fraction such as 1/32 isn't read.
@@ -185,7 +189,9 @@ Which names match is only tested.
 
 **Loading without carrying over erases no work without a yes.** It's proved that you have to say yes first, if this tab's trial is your own and has any verdict, retaste reading, pin or strike. The question's counts, which keys mean no, and that nothing is asked when there's no such work are only tested.
 
-**A tab never changes a selection or a plan that it hasn't shown.** If another tab got there first, it says so and does nothing. This is only tested, and **Settings breaks it:** saving there can undo another tab's places and weights without a word. See REVIEWS.md.
+**A tab never changes a selection or a plan that it hasn't shown.** If another tab got there first, it says so and does nothing. This is only tested.
+
+**A tab never overwrites places or weights that it hasn't shown.** It's proved that Settings changes them only if they're still the ones that it was handed. That those are the ones that its dialog showed, and the same rule for the places in "Load trial", are only tested.
 
 **No plant is given a parent that one of its rows says is unknown.** It's proved that the row that's used for a plant names no parent where any of its rows has OP. Which words are read like OP, that rows which agree are accepted, and tracing the pedigree from those rows are only tested.
 

@@ -108,12 +108,18 @@ pub action start_over() {
   await judge(season.trial.plants(), :waiting, "Cleared all verdicts.")
 }
 
-// Erases the open trial, and begins another. Returns whether it did.
-pub fn start_afresh(fresh: Trial, places: Places) -> Bool {
+// It's `overtaken` if another tab got there first, which the breeder has then been told.
+pub type Loading = loaded | declined | overtaken
+
+// Erases the open trial, and begins another.
+pub fn start_afresh(fresh: Trial, places: Places) -> Loading {
   (seen, chosen) = (copy season.selection, copy season.choices)
   has_work = seen.has_work() or not chosen.is_empty()
-  if not season.is_sample and has_work and not await agrees_to_erase(seen, chosen) { return false }
-  season.begin(seen, chosen, fresh, places)
+  if not season.is_sample and has_work and not await agrees_to_erase(seen, chosen) {
+    return :declined
+  }
+
+  if season.begin(seen, chosen, fresh, places) { :loaded } else { :overtaken }
 }
 
 pub fn agrees_to_erase(seen: Selection, chosen: Choices) -> Bool {
@@ -151,14 +157,14 @@ pub fn counted_choices(chosen: Choices) -> List<Text> {
   counts
 }
 
-// Moves the breeder's work to newer sheets of the same trial. Returns whether it did.
-pub fn carry_over_to(newer: Trial, places: Places) -> Bool {
+// Moves the breeder's work to newer sheets of the same trial.
+pub fn carry_over_to(newer: Trial, places: Places) -> Loading {
   (seen, chosen) = (copy season.selection, copy season.choices)
   lost = dropped_founders(newer, seen)
-  if not lost.is_empty() and not await agrees_to_drop(lost, newer) { return false }
+  if not lost.is_empty() and not await agrees_to_drop(lost, newer) { return :declined }
   culled = culled_founders(newer, seen)
   spared = if culled.is_empty() or await agrees_to_carry_culls(culled, newer) { [] } else { culled }
-  season.renew(seen, chosen, newer, places, spared)
+  if season.renew(seen, chosen, newer, places, spared) { :loaded } else { :overtaken }
 }
 
 // Undo and redo are proposed like any other change, since they too can cull a last descendant or

@@ -23,6 +23,10 @@ pub data Season is Json {
   choices: Choices = Choices(),
 } where choices.are_within(selection.trial.seedlings.size)
 
+pub data Settings { places: Places, weights: Weights }
+
+fn Season.settings(self) -> Settings { Settings { places: @selection.places, weights: @weights } }
+
 // How many times the season has been replaced, by another tab or by loading a trial.
 pub var replacements = 0
 
@@ -37,6 +41,7 @@ pub live selection = @saved.value.selection
 pub live is_sample = @saved.value.is_sample
 pub live is_unreadable = @saved.is_unreadable
 pub live weights = @saved.value.weights
+pub live settings = @saved.value.settings()
 pub live order = @saved.value.order
 pub live cross_rules = @saved.value.cross_rules
 pub live choices = @saved.value.choices
@@ -91,14 +96,26 @@ pub fn adopt(seen: Selection, next: [Verdict], warned_of: [Size]) -> Outcome? {
   change_seen(seen, it => it.selection.adopt(next, warned_of))
 }
 
-// Returns false if more plants are kept than there would be places, and none if another tab has
-// changed the selection. Either way, it changes nothing.
-pub fn configure(places: Places, chosen: Weights) -> Bool? {
-  change_seen(copy @selection, it => {
-    if not it.selection.set_places(places) { return false }
-    it.weights = chosen
-    true
-  })
+// It's `overtaken` if another tab got there first.
+pub type Configured = saved | too_few_places | overtaken
+
+// `shown` has the settings that the breeder started from.
+fn Season.configure(edit self, shown: Settings, chosen: Settings) -> Configured {
+  // Places and weights that weren't shown are never overwritten.
+  claim (result == :overtaken) == ((old self).settings() != shown)
+  claim @settings() == if result == :saved { chosen } else { (old self).settings() }
+
+  if @settings() != shown { return :overtaken }
+  if not @selection.set_places(chosen.places) { return :too_few_places }
+  @weights = chosen.weights
+  :saved
+}
+
+// If another tab has changed the settings or the selection, this says so and changes nothing.
+pub fn configure(shown: Settings, chosen: Settings) -> Configured {
+  outcome = change_seen(copy @selection, it => it.configure(shown, chosen)) else return :overtaken
+  if outcome == :overtaken { report_other_tab() }
+  outcome
 }
 
 pub fn set_order(chosen: QueueOrder) { @saved.change(it => it.order = chosen) }

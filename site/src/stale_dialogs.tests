@@ -149,6 +149,19 @@ test "a yes to erasing doesn't cover places that another tab saved before or aft
   expect places_filled(tab) == "0 of 6 places filled"
 }
 
+test "saying no to erasing changes no field, and the newer places still bring the notice" {
+  set_time_limit(120s)
+  tab = open_three()
+  on_card(tab, "A1", "Keep")
+  choose_files(tab, [three_sheet])
+  tab.click("Start judging")
+  store(tab, changed(saved(tab), :places), true)
+  tab.click("Don't load")
+  expect tab.value("Available places") == "3" and not tab.is_visible(refusal)
+  tab.click("Start judging")
+  expect tab.value("Available places") == "6" and tab.is_visible(refusal)
+}
+
 test "a dialog that missed only a verdict keeps what was typed in it" {
   set_time_limit(120s)
   tab = open_three()

@@ -65,7 +65,8 @@ fn spellings(word: Str) -> List<Text> {
 // The word is a plant's name and bench as well, where it means nothing special.
 fn parents_read(word: Str, mother: Str, father: Str) -> (Text?, Text?) {
   sheet = read_sheet("name,mother,father,bench\n{word},Old1,Old2,{word}\nS1,{mother},{father}")
-  expect sheet.parentage[0] == ParentRow { name: word, mother: :named("Old1"), father: :named("Old2") }
+  expect sheet.parentage[0]
+    == ParentRow { name: word, mother: :named("Old1"), father: :named("Old2") }
   expect sheet.measurements == [MeasuredRow { name: word, bench: word, reading: Reading {} }]
   expect problem_in("name,bench,yield\nS1,A,{word}") == "Line 2: Yield “{word}” isn't a number."
   (sheet.parentage[1].mother.name(), sheet.parentage[1].father.name())
@@ -123,8 +124,10 @@ fn expect_read_as_a_name(word: Str) {
   for name in spellings(word) {
     sheets = name_titles.map(title => read_sheet(sheet_with(name, title)))
     expect sheets[0].parentage[1].name == name and sheets[3].measurements[1].bench == name
-    expect sheets[1].parentage[1] == ParentRow { name: "X", mother: :named(name), father: :named("X") }
-    expect sheets[2].parentage[1] == ParentRow { name: "X", mother: :named("X"), father: :named(name) }
+    expect sheets[1].parentage[1]
+      == ParentRow { name: "X", mother: :named(name), father: :named("X") }
+    expect sheets[2].parentage[1]
+      == ParentRow { name: "X", mother: :named("X"), father: :named(name) }
   }
 }
 
@@ -162,7 +165,8 @@ test "dashes, dots or question marks alone are a gap, but are kept as part of a 
     for count in 1..=3 {
       gap = "{filler}".repeat(count)
       sheet = read_sheet("name,mother,father,bench,yield\nS1,{gap},Line{gap}4,A,{gap}")
-      expect sheet.parentage == [ParentRow { name: "S1", mother: :gap, father: :named("Line{gap}4") }]
+      expect sheet.parentage
+        == [ParentRow { name: "S1", mother: :gap, father: :named("Line{gap}4") }]
       expect sheet.measurements[0].reading == Reading {}
     }
   }
@@ -171,7 +175,8 @@ test "dashes, dots or question marks alone are a gap, but are kept as part of a 
 test "a download's apostrophe comes off each name, even in a sheet that it was pasted into" {
   rows = "bench,father,mother,name\n'3-4,'007, '=A1 ,'26-1"
   sheet = read_sheet(rows.replace(",", each(",", ";", "\t")))
-  expect sheet.parentage == [ParentRow { name: "26-1", mother: :named("=A1"), father: :named("007") }]
+  expect sheet.parentage
+    == [ParentRow { name: "26-1", mother: :named("=A1"), father: :named("007") }]
   expect sheet.measurements == [MeasuredRow { name: "26-1", bench: "3-4", reading: Reading {} }]
 }
 

@@ -39,6 +39,9 @@ pub view LoadDialog(on.close) {
   var places: Places? = season.selection.places
   var carries_over = false
 
+  // The saved places that the field was filled from.
+  var shown_places = season.selection.places
+
   live sheets: List<Sheet> = @chosen.map(file => file.sheet)
   live choices = standard_choices(@sheets)
   live open_standard = name_among(@choices, season.trial.standard)
@@ -57,16 +60,28 @@ pub view LoadDialog(on.close) {
   }
 
   live lacks_places = @places is some(count) and count < @places_needed
+  live has_older_places = season.selection.places != @shown_places
+
+  fn show_newer_places() {
+    @shown_places = season.selection.places
+    @places = @shown_places
+  }
 
   fn start() {
     (:ready(intake), some(count)) = (@preview, @places) else return
-    is_loaded = if @carries_over {
+    if @has_older_places {
+      season.report_other_tab()
+      return show_newer_places()
+    }
+
+    outcome = if @carries_over {
       await judging.carry_over_to(intake.trial, count)
     } else {
       await judging.start_afresh(intake.trial, count)
     }
 
-    if not is_loaded { return }
+    if outcome == :overtaken and @has_older_places { show_newer_places() }
+    if outcome != :loaded { return }
     judging.resume_queue()
     screens.show(:queue)
     await on.close()

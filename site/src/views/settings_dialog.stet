@@ -3,12 +3,21 @@ import widgets/dialog { Dialog }
 import ../judging
 import ../rules/scores { Weight }
 import ../rules/selection { Places }
-import ../season
+import ../season { Settings }
 
 pub view SettingsDialog(on.close) {
+  // The saved settings that the fields were filled from.
+  var shown = season.settings
   var places: Places? = season.selection.places
   var weights = season.weights
   var problem = ""
+
+  fn show_newer() {
+    @shown = season.settings
+    @places = @shown.places
+    @weights = @shown.weights
+    @problem = ""
+  }
 
   fn save() {
     count = @places else return
@@ -17,12 +26,13 @@ pub view SettingsDialog(on.close) {
       return
     }
 
-    has_room = season.configure(count, @weights) else return
-    if has_room {
-      on.close()
-    } else {
-      @problem =
-        "{season.kept.size} plants are kept. Release some before you take their places away."
+    match season.configure(@shown, Settings { places: count, weights: @weights }) {
+      :saved => on.close()
+      :too_few_places => {
+        @problem =
+          "{season.kept.size} plants are kept. Release some before you take their places away."
+      }
+      :overtaken => if season.settings != @shown { show_newer() }
     }
   }
 
