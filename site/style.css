@@ -105,4 +105,5 @@ i.dot { display: inline-block; width: 0.65rem; height: 0.65rem; }
 .wide-dialog { width: 40rem; }
 .drop-zone { padding: 1.25rem; }
 .drop-zone p { max-width: none; }
+.chosen-files small.danger { white-space: normal; }
 .findings ul { margin: 0.5rem 0 0; font-size: 0.85rem; color: var(--muted-foreground); }

@@ -31,6 +31,14 @@ test "a ditto mark or a spreadsheet's error is refused, with its line and its ce
   }
 }
 
+test "on a phone, the refusal isn't cut short" {
+  set_time_limit(120s)
+  tab = open_chosen([with_second_row("A2,#NAME?,Beni,1")])
+  tab.resize(360, 740)
+  expect file_notes(tab) == ["Line 3: The mother is “#NAME?”. Write it out in full."]
+  expect not tab.overflows_horizontally(css(".chosen-files small"))
+}
+
 test "a name that's only like one of those is a founding variety, and #N/A is a gap" {
   set_time_limit(120s)
   (mother, founders) = each(("#12", 5), ("同心", 5), ("#N/A", 4))
