@@ -2,9 +2,9 @@
 import json
 import random
 import test_tabs { BrowserTab, css }
-import ./opening { drop }
+import ./opening { choose_sheets, drop }
 import ./season { Season }
-import ./three_seedlings { choose_files, leads_of, open_three, three_sheet, toggle_carrying_over }
+import ./three_seedlings { leads_of, open_three, three_sheet, toggle_carrying_over }
 
 with test_tabs
 
@@ -26,7 +26,7 @@ fn notice_of(earlier: Str, later: Str) -> Text {
 test "carrying over keeps the standard, though a second check is on more benches" {
   set_time_limit(120s)
   tab = open_three()
-  choose_files(tab, [newer_sheet])
+  choose_sheets(tab, [newer_sheet])
   expect tab.value("Standard variety") == "Chk"
   toggle_carrying_over(tab)
   expect tab.value("Standard variety") == "Std" and notices(tab) == []
@@ -39,7 +39,7 @@ test "the dialog names both standards if another is chosen, or the sheets lack t
   tab = open_three()
   has_std = each(true, false)
   rows = newer_sheet.lines().filter(row => has_std or not row.starts_with("Std"))
-  choose_files(tab, [rows.join("\n")])
+  choose_sheets(tab, [rows.join("\n")])
   toggle_carrying_over(tab)
   if has_std { tab.type("Standard variety", "Chk") }
   expect notices(tab) == [notice_of("Std", "Chk")]
@@ -95,7 +95,7 @@ test "in any order of files, ticks and choices, the standard is as shown, and no
   for _ in 0..12 {
     earlier = saved_standard(tab)
     var checks = sheets[rng.below(sheets.size)], picked: Variety? = none, is_ticked = false
-    choose_files(tab, [sheet_with(checks)])
+    choose_sheets(tab, [sheet_with(checks)])
     var standard: Variety? = none
     for _ in 0..=rng.below(6) {
       match rng.below(5) {
@@ -140,7 +140,7 @@ test "a standard that was saved with a download's apostrophe is still the standa
   saved = tab.stored(:unsent, "season") else ""
   tab.store(:unsent, "season", saved.replace(`"007"`, `"'007"`))
   expect saved_standard(tab) == "'007"
-  choose_files(tab, [newer_sheet.replace("Std", "'007")])
+  choose_sheets(tab, [newer_sheet.replace("Std", "'007")])
   toggle_carrying_over(tab)
   expect tab.value("Standard variety") == "007" and notices(tab) == []
 }
@@ -149,9 +149,9 @@ test "a standard that another tab has changed isn't changed back without a word"
   set_time_limit(120s)
   tab = open_three(three_sheet.replace("Std", "Ref"))
   theirs = tab.stored(:unsent, "season")
-  choose_files(tab, [three_sheet])
+  choose_sheets(tab, [three_sheet])
   tab.click("Start judging")
-  choose_files(tab, [three_sheet])
+  choose_sheets(tab, [three_sheet])
   toggle_carrying_over(tab)
   expect notices(tab) == []
   is_heard = each(true, false)

@@ -1,8 +1,9 @@
 // Names match across case and width alone.
 import test_tabs { css }
+import ./opening { choose_sheets }
 import ./seven_seedlings { on_card }
 import ./three_seedlings {
-  choose_files, file_notes, leads_of, open_chosen, open_three, three_sheet, toggle_carrying_over,
+  file_notes, leads_of, open_chosen, open_three, three_sheet, toggle_carrying_over,
 }
 
 with test_tabs
@@ -41,7 +42,7 @@ test "carrying over doesn't give 26-11's cull to 26-1①" {
   set_time_limit(120s)
   tab = open_three(with_sisters("A1", "26-11"))
   on_card(tab, "26-11", "Cull")
-  choose_files(tab, [with_sisters("A1", "26-1①")])
+  choose_sheets(tab, [with_sisters("A1", "26-1①")])
   toggle_carrying_over(tab)
   expect tab.is_visible("Not kept: 26-11.")
   tab.click("Start judging")

@@ -24,6 +24,11 @@ pub fn drop(tab: BrowserTab, name: Str, contents: [u8]) {
   tab.drop_files(css(".drop-zone"), [name])
 }
 
+pub fn choose_sheets(tab: BrowserTab, sheets: [Text]) {
+  tab.click("Load trial")
+  for i, sheet in sheets { drop(tab, "{i}.csv", sheet) }
+}
+
 pub fn card_name(tab: BrowserTab) -> Text { tab.texts(css(".seedling-name")).join("") }
 
 pub fn places_filled(tab: BrowserTab) -> Text { tab.texts(css(".places")).join("") }

@@ -1,10 +1,10 @@
 // A tab never overwrites places or weights that it hasn't shown.
 import json
 import test_tabs { BrowserTab, css, open_tab }
-import ./opening { places_filled }
+import ./opening { choose_sheets, places_filled }
 import ./season { Season }
 import ./seven_seedlings { on_card }
-import ./three_seedlings { choose_files, open_three, three_sheet, toggle_carrying_over }
+import ./three_seedlings { open_three, three_sheet, toggle_carrying_over }
 
 with test_tabs
 
@@ -53,7 +53,7 @@ test "carrying over doesn't undo the places that another tab saved while the dia
   set_time_limit(120s)
   (tab, other) = (open_three(), open_tab("/"))
   on_card(tab, "A1", "Keep")
-  choose_files(tab, [three_sheet])
+  choose_sheets(tab, [three_sheet])
   toggle_carrying_over(tab)
   save_settings(other, "6", "1")
   tab.click("Start judging")
@@ -88,7 +88,7 @@ fn changed(take state: Season, change: Change) -> Season {
 
 fn open_form(tab: BrowserTab, form: Form) {
   if form == :settings { return tab.click("Settings") }
-  choose_files(tab, [three_sheet])
+  choose_sheets(tab, [three_sheet])
   if form == :carry_over { toggle_carrying_over(tab) }
 }
 
@@ -139,7 +139,7 @@ test "a yes to erasing doesn't cover places that another tab saved before or aft
   (tab, is_early, is_heard) = (open_three(), each(true, false), each(true, false))
   on_card(tab, "A1", "Keep")
   theirs = changed(saved(tab), :places)
-  choose_files(tab, [three_sheet])
+  choose_sheets(tab, [three_sheet])
   if is_early { store(tab, theirs, is_heard) }
   tab.click("Start judging")
   if not is_early { store(tab, theirs, is_heard) }
@@ -153,7 +153,7 @@ test "saying no to erasing changes no field, and the newer places still bring th
   set_time_limit(120s)
   tab = open_three()
   on_card(tab, "A1", "Keep")
-  choose_files(tab, [three_sheet])
+  choose_sheets(tab, [three_sheet])
   tab.click("Start judging")
   store(tab, changed(saved(tab), :places), true)
   tab.click("Don't load")

@@ -1,7 +1,7 @@
 // A sheet of three seedlings on two benches. A1 and A2 are full siblings, which lead by +2.0 and
 // +1.0 °Bx.
 import test_tabs { BrowserTab, css, open_tab }
-import ./opening { drop }
+import ./opening { choose_sheets }
 
 pub const three_sheet = """
   name,mother,father,bench,sweetness,firmness,yield
@@ -12,15 +12,10 @@ pub const three_sheet = """
   Std,,,2,12,2.2,500
   """
 
-pub fn choose_files(tab: BrowserTab, sheets: [Text]) {
-  tab.click("Load trial")
-  for i, sheet in sheets { drop(tab, "{i}.csv", sheet) }
-}
-
 // Fills in the dialog that loads a trial, with three places, up to its last click.
 pub fn open_chosen(sheets: [Text]) -> BrowserTab {
   tab = open_tab("/")
-  choose_files(tab, sheets)
+  choose_sheets(tab, sheets)
   tab.type("Available places", "3")
   tab
 }

@@ -1,6 +1,8 @@
 import test_tabs { BrowserTab, css, open_tab, role }
 import ../cousins { choose, findings, listed_crosses, older_sheet, sheet_of, start_and_keep }
-import ../opening { card_name, downloaded_rows, drop, open_small_trial, places_filled }
+import ../opening {
+  card_name, choose_sheets, downloaded_rows, drop, open_small_trial, places_filled,
+}
 import ../six_seedlings { add_cross, enter, listed_plan }
 
 with test_tabs
@@ -190,11 +192,6 @@ const season_one = """
 
 // N1 and N2 are double first cousins.
 const season_two = "{titles}\nN1,26-1,E-12,1,11,2,500\nN2,26-2,007,2,12,2,500\n{standards}"
-
-fn choose_sheets(tab: BrowserTab, sheets: [Text]) {
-  tab.click("Load trial")
-  for i, sheet in sheets { drop(tab, "{i}.csv", sheet) }
-}
 
 fn download_from(tab: BrowserTab, screen: Str) -> Text {
   for target in [screen, "Download CSV"] { tab.click(target) }
