@@ -55,7 +55,7 @@ If the open trial has one of these as a founder, it was saved that way. Write it
 
 Case and width don't matter, and this holds even if a plant has that name, so such a plant needs another name before it can be a parent. In other columns these words mean nothing special. Any other word is a name, even open-pollinated with a hyphen, so check the founding varieties that the dialog names.
 
-A plant is refused as listed twice with different parents if one of its rows names a parent, and another has 0, OP or a word that's read like it in that place. That includes self under a mother who isn't named. So a new open-pollinated A-01 can't take the parents of last season's A-01, and one of them needs another name.
+The load is refused, and names a plant as listed twice with different parents, if one of its rows names a parent, and another has 0, OP or a word that's read like it in that place. That includes self under a mother who isn't named. So a new open-pollinated A-01 can't take the parents of last season's A-01, and one of them needs another name.
 
 **A row whose parents are both gaps, such as blanks or 不明, still takes the other row's,** since the sheet can't say whether it's the same plant. "Download parentage" writes an unknown parent as a gap, so last season's open-pollinated plant can take a new namesake's parents too. If your names come round every year, put the year in them.
 
@@ -185,13 +185,13 @@ Which names match is only tested.
 
 **Names that visibly differ in more than case or width are never taken for one plant or bench.** This is only tested: on pairs of look-alikes as plants, benches and parents and in carrying over, and on every character in Unicode that has a plainer form.
 
-**Carrying over never changes the standard without saying so first.** It's proved that the open trial's standard is found if the sheets have a matching name, and that no other name is taken for it. That the dialog then chooses it, or says that it changes, is only tested, on drawn runs of files, ticks and choices.
+**Carrying over never changes the standard without saying so first.** It's proved that the open trial's standard is found if the sheets have a matching name, and that no other name is taken for it, apart from the same one without a download's apostrophe. That the dialog then chooses it, or says that it changes, is only tested, on drawn runs of files, ticks and choices.
 
 **Loading without carrying over erases no work without a yes.** It's proved that you have to say yes first, if this tab's trial is your own and has any verdict, retaste reading, pin or strike. The question's counts, which keys mean no, and that nothing is asked when there's no such work are only tested.
 
 **A tab never changes a selection or a plan that it hasn't shown.** If another tab got there first, it says so and does nothing. This is only tested.
 
-**A tab never overwrites places or weights that it hasn't shown.** It's proved that Settings changes them only if they're still the ones that it was handed. That those are the ones that its dialog showed, and the same rule for the places in "Load trial", are only tested.
+**A tab never overwrites places or weights that it hasn't shown.** It's proved that Settings changes them only if they're still the ones that it was handed. That it's handed what its dialog showed is only tested, and so is the same rule for the places in "Load trial".
 
 **No plant is given a parent that one of its rows says is unknown.** It's proved that the row that's used for a plant names no parent where any of its rows has OP. Which words are read like OP, that rows which agree are accepted, and tracing the pedigree from those rows are only tested.
 
@@ -201,7 +201,7 @@ Which names match is only tested.
 
 **Where the proofs stop.** They say nothing of a call that panics, and those about the page rest on Stet's experimental model of one. The founders' shares, and finding the ancestors whose parents were forgotten, are only tested.
 
-**How the rest is tested.** Shuffled and respelled sheets with 80 ancestors are compared with a separate model, for kinship, the pairs that may be crossed and the founders that a cull loses. Leads are compared in the same way, on sheets full of gaps, and so is the plan, on generated pins, strikes and caps. The page tests read the screens back, from trials of four, six and seven seedlings that were worked out by hand.
+**How the rest is tested.** Shuffled and respelled sheets with 80 ancestors are compared with a separate model, for kinship, the pairs that may be crossed and the founders that a cull loses. Leads are compared in the same way, on sheets full of gaps, and so is the plan, on generated pins, strikes and caps. The page tests read the screens back, from trials of three, four, six and seven seedlings that were worked out by hand.
 
 ## Where the brief was silent
 

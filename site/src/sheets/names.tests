@@ -25,6 +25,7 @@ const look_alikes: List<List<Text>> = [
   ["a", "A", "ａ", "Ａ"],
   ["ⓐ", "Ⓐ"],
   ["ª"],
+  ["ß", "SS", "ss"],
   ["TM"],
   ["™"],
   ["e"],
