@@ -1,6 +1,6 @@
 import json
 import test_tabs { css, open_tab }
-import ./opening { card_name, open_small_trial, places_filled }
+import ./page_tests/helpers/opening { card_name, open_small_trial, places_filled }
 import ./rules/selection { Selection }
 import ./rules/small_trial { small_trial }
 import ./season { Season }

@@ -2,9 +2,9 @@
 // H1 is their half sibling. C1 and C2 are siblings too, and G1 was never measured for firmness.
 import json
 import test_tabs { BrowserTab, css, open_tab }
-import ./rules/selection { Selection, Verdict }
-import ./sheets/intake { assemble }
-import ./sheets/sheet { read_sheet }
+import ../../rules/selection { Selection, Verdict }
+import ../../sheets/intake { assemble }
+import ../../sheets/sheet { read_sheet }
 
 pub const six_sheet = """
   name,mother,father,bench,sweetness,firmness,yield

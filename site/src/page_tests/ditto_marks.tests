@@ -1,8 +1,8 @@
 // A ditto mark or a spreadsheet's error is never loaded as a name.
 import test_tabs { css }
-import ./cousins { findings }
-import ./opening { drop }
-import ./three_seedlings { file_notes, open_chosen, three_sheet }
+import ./helpers/cousins { findings }
+import ./helpers/opening { drop }
+import ./helpers/three_seedlings { file_notes, open_chosen, three_sheet }
 
 with test_tabs
 

@@ -1,8 +1,8 @@
 // Names match across case and width alone.
 import test_tabs { css }
-import ./opening { choose_sheets }
-import ./seven_seedlings { on_card }
-import ./three_seedlings {
+import ./helpers/opening { choose_sheets }
+import ./helpers/seven_seedlings { on_card }
+import ./helpers/three_seedlings {
   file_notes, leads_of, open_chosen, open_three, three_sheet, toggle_carrying_over,
 }
 

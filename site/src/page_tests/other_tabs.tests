@@ -1,12 +1,12 @@
 // A tab never changes a selection or a plan that it hasn't shown.
 import json
 import test_tabs { BrowserTab, open_tab, role }
-import ./opening { downloaded_rows, drop, open_small_trial, places_filled }
-import ./rules/measures { Reading }
-import ./rules/selection { Selection }
-import ./rules/small_trial { small_trial }
-import ./season { Season }
-import ./six_seedlings { add_cross, choose_cross, enter, first_plan, listed_plan, open_six }
+import ../rules/measures { Reading }
+import ../rules/selection { Selection }
+import ../rules/small_trial { small_trial }
+import ../season { Season }
+import ./helpers/opening { downloaded_rows, drop, open_small_trial, places_filled }
+import ./helpers/six_seedlings { add_cross, choose_cross, enter, first_plan, listed_plan, open_six }
 
 with test_tabs
 

@@ -1,6 +1,9 @@
+// The keep list, and its two downloads.
 import test_tabs { css, open_tab }
-import ../cousins { choose, findings, listed_crosses, open_cousins, sheet_of, start_and_keep }
-import ../opening { downloaded_rows, open_small_trial }
+import ./helpers/cousins {
+  choose, findings, listed_crosses, open_cousins, sheet_of, start_and_keep,
+}
+import ./helpers/opening { downloaded_rows, open_small_trial }
 
 with test_tabs
 

@@ -1,10 +1,10 @@
 // A tab never overwrites places or weights that it hasn't shown.
 import json
 import test_tabs { BrowserTab, css, open_tab }
-import ./opening { choose_sheets, places_filled }
-import ./season { Season }
-import ./seven_seedlings { on_card }
-import ./three_seedlings { open_three, three_sheet, toggle_carrying_over }
+import ../season { Season }
+import ./helpers/opening { choose_sheets, places_filled }
+import ./helpers/seven_seedlings { on_card }
+import ./helpers/three_seedlings { open_three, three_sheet, toggle_carrying_over }
 
 with test_tabs
 

@@ -2,9 +2,9 @@
 import json
 import random
 import test_tabs { BrowserTab, css }
-import ./opening { choose_sheets, drop }
-import ./season { Season }
-import ./three_seedlings { leads_of, open_three, three_sheet, toggle_carrying_over }
+import ../season { Season }
+import ./helpers/opening { choose_sheets, drop }
+import ./helpers/three_seedlings { leads_of, open_three, three_sheet, toggle_carrying_over }
 
 with test_tabs
 

@@ -1,5 +1,6 @@
+// The bench map, and the list of the founders' descendants.
 import test_tabs { css }
-import ../opening { card_name, open_small_trial, places_filled }
+import ./helpers/opening { card_name, open_small_trial, places_filled }
 
 with test_tabs
 

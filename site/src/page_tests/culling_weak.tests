@@ -1,7 +1,7 @@
 // Culling the weak among the seven seedlings.
 import test_tabs { BrowserTab, css, open_tab }
-import ./seven_seedlings { on_card, open_seven, seven_sheet }
-import ./six_seedlings { add_cross, listed_holds, listed_plan }
+import ./helpers/seven_seedlings { on_card, open_seven, seven_sheet }
+import ./helpers/six_seedlings { add_cross, listed_holds, listed_plan }
 
 with test_tabs
 

@@ -1,5 +1,6 @@
+// Adding and removing a retaste's readings.
 import test_tabs { css, role }
-import ../opening { card_name, open_small_trial }
+import ./helpers/opening { card_name, open_small_trial }
 
 with test_tabs
 

@@ -1,5 +1,6 @@
+// The places, the weights, and clearing the verdicts.
 import test_tabs { css, role }
-import ../opening { card_name, open_small_trial, places_filled }
+import ./helpers/opening { card_name, open_small_trial, places_filled }
 
 with test_tabs
 

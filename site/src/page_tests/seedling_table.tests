@@ -1,5 +1,6 @@
+// The table of all the seedlings, and its download.
 import test_tabs { css, role }
-import ../opening { card_name, downloaded_rows, open_small_trial, places_filled }
+import ./helpers/opening { card_name, downloaded_rows, open_small_trial, places_filled }
 
 with test_tabs
 

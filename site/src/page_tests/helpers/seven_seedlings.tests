@@ -1,10 +1,10 @@
 // Opens the Queue on seven waiting seedlings, on two benches, with three places.
 import json
 import test_tabs { BrowserTab, open_tab }
-import ./rules/selection { Selection }
-import ./season { Season }
-import ./sheets/intake { assemble }
-import ./sheets/sheet { read_sheet }
+import ../../rules/selection { Selection }
+import ../../season { Season }
+import ../../sheets/intake { assemble }
+import ../../sheets/sheet { read_sheet }
 
 pub const seven_sheet = """
   name,mother,father,bench,sweetness,firmness,yield

@@ -1,7 +1,9 @@
 // What loading sheets does to the pins and the strikes.
 import test_tabs { BrowserTab, css, open_tab }
-import ./opening { drop }
-import ./six_seedlings { add_cross, listed_holds, listed_plan, listed_strikes, open_six, six_sheet }
+import ./helpers/opening { drop }
+import ./helpers/six_seedlings {
+  add_cross, listed_holds, listed_plan, listed_strikes, open_six, six_sheet,
+}
 
 with test_tabs
 

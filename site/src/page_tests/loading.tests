@@ -1,9 +1,10 @@
+// Loading a trial from its sheets.
 import test_tabs { BrowserTab, css, open_tab, role }
-import ../cousins { choose, findings, listed_crosses, older_sheet, sheet_of, start_and_keep }
-import ../opening {
+import ./helpers/cousins { choose, findings, listed_crosses, older_sheet, sheet_of, start_and_keep }
+import ./helpers/opening {
   card_name, choose_sheets, downloaded_rows, drop, open_small_trial, places_filled,
 }
-import ../six_seedlings { add_cross, enter, listed_plan }
+import ./helpers/six_seedlings { add_cross, enter, listed_plan }
 
 with test_tabs
 

@@ -1,8 +1,8 @@
 // Planning the crosses of the six seedlings.
 import test_tabs { BrowserTab, css, role, wait }
-import ./opening { downloaded_rows }
-import ./seven_seedlings { on_card, open_seven }
-import ./six_seedlings {
+import ./helpers/opening { downloaded_rows }
+import ./helpers/seven_seedlings { on_card, open_seven }
+import ./helpers/six_seedlings {
   add_cross, choose_cross, enter, first_plan, listed_holds, listed_plan, listed_strikes, open_six,
   reload, six_sheet,
 }

@@ -1,5 +1,6 @@
+// Keeping, culling and retasting, the warning about a founder, and undo.
 import test_tabs { css, open_tab, wait }
-import ./opening { card_name, open_small_trial, places_filled }
+import ./helpers/opening { card_name, open_small_trial, places_filled }
 
 with test_tabs
 

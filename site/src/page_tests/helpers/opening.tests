@@ -2,9 +2,9 @@
 import csv
 import json
 import test_tabs { BrowserTab, css, open_tab }
-import ./rules/selection { Places, Selection, Verdict }
-import ./rules/small_trial { small_trial }
-import ./season { Season }
+import ../../rules/selection { Places, Selection, Verdict }
+import ../../rules/small_trial { small_trial }
+import ../../season { Season }
 
 pub fn open_small_trial(
   verdicts: [Verdict] = [Verdict.waiting; 4],

@@ -1,5 +1,7 @@
-import test_tabs { css, open_tab }
-import ../opening { open_small_trial }
+// What a card says that keeping its seedling does to the stock.
+import test_tabs { css, open_tab, role }
+import ./helpers/opening { open_small_trial }
+import ./helpers/six_seedlings { enter }
 
 with test_tabs
 

@@ -1,7 +1,7 @@
 // Last season's plant doesn't lend its parents to a new one of the same name.
 import test_tabs { css }
-import ./cousins { findings }
-import ./three_seedlings { open_chosen, three_sheet }
+import ./helpers/cousins { findings }
+import ./helpers/three_seedlings { open_chosen, three_sheet }
 
 with test_tabs
 

@@ -1,7 +1,7 @@
 // Carrying the breeder's work over to newer sheets of the small trial.
 import test_tabs { BrowserTab, css, open_tab, role }
-import ./opening { drop, open_small_trial, places_filled }
-import ./rules/selection { Verdict }
+import ../rules/selection { Verdict }
+import ./helpers/opening { drop, open_small_trial, places_filled }
 
 with test_tabs
 

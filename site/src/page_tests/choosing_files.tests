@@ -1,7 +1,8 @@
+// Choosing the files to load, when two have one name.
 import random
 import test_tabs { BrowserTab, css }
-import ../cousins { fill_in, listed_crosses, older_sheet, start_and_keep, trial_sheet }
-import ../opening { drop, open_small_trial }
+import ./helpers/cousins { fill_in, listed_crosses, older_sheet, start_and_keep, trial_sheet }
+import ./helpers/opening { drop, open_small_trial }
 
 with test_tabs
 

@@ -1,9 +1,10 @@
+// The suggested crosses, the kinship limit that they keep to, and their chart.
 import random
 import test_tabs { BrowserTab, css, role, wait }
-import ../cousins { listed_crosses, open_cousins }
-import ../opening { downloaded_rows, open_small_trial }
 import ../rules/kinship { Kinship }
-import ../six_seedlings { enter }
+import ./helpers/cousins { listed_crosses, open_cousins }
+import ./helpers/opening { downloaded_rows, open_small_trial }
+import ./helpers/six_seedlings { enter }
 
 with test_tabs
 

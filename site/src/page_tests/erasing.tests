@@ -1,11 +1,11 @@
 // Loading a trial without carrying over erases the open one.
 import json
 import test_tabs { BrowserTab, css, open_tab }
-import ./cousins { choose, open_cousins, trial_sheet }
-import ./opening { card_name, open_small_trial, places_filled }
-import ./rules/selection { Selection }
-import ./rules/small_trial { small_trial }
-import ./season { Season }
+import ../rules/selection { Selection }
+import ../rules/small_trial { small_trial }
+import ../season { Season }
+import ./helpers/cousins { choose, open_cousins, trial_sheet }
+import ./helpers/opening { card_name, open_small_trial, places_filled }
 
 with test_tabs
 
