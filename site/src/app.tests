@@ -1,6 +1,7 @@
 import json
 import test_tabs { css, open_tab }
-import ./page_tests/helpers/opening { card_name, open_small_trial, places_filled }
+import ./page_tests/helpers/page { card_name, places_filled }
+import ./page_tests/helpers/trials { open_small_trial }
 import ./rules/selection { Selection }
 import ./rules/small_trial { small_trial }
 import ./season { Season }

@@ -1,6 +1,7 @@
 // The bench map, and the list of the founders' descendants.
 import test_tabs { css }
-import ./helpers/opening { card_name, open_small_trial, places_filled }
+import ./helpers/page { card_name, places_filled }
+import ./helpers/trials { open_small_trial }
 
 with test_tabs
 

@@ -1,6 +1,6 @@
 // A card's leads, ranks and score.
 import test_tabs { css }
-import ./helpers/opening { open_small_trial }
+import ./helpers/trials { open_small_trial }
 
 with test_tabs
 

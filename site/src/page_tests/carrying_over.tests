@@ -1,21 +1,21 @@
 // Carrying the breeder's work over to newer sheets of the small trial.
-import test_tabs { BrowserTab, css, open_tab, role }
+import test_tabs { css, open_tab }
 import ../rules/selection { Verdict }
-import ./helpers/opening { drop, open_small_trial, places_filled }
+import ./helpers/load_form { choose_sheets }
+import ./helpers/page { enter, places_filled }
+import ./helpers/trials { open_small_trial }
 
 with test_tabs
 
 // Each row is a seedling and its parents.
-fn choose_newer_sheet(tab: BrowserTab, rows: [Str]) {
+fn newer_sheet(rows: [Str]) -> Text {
   ancestors = "name,mother,father,bench\nLine,Beni,Wild\nAka,,,Sun\nAka,,,Shade"
-  tab.click("Load trial")
-  drop(tab, "newer.csv", "{ancestors}\n{rows.map(row => "{row},Sun").join("\n")}")
-  tab.click(role(:checkbox))
+  "{ancestors}\n{rows.map(row => "{row},Sun").join("\n")}"
 }
 
 test "the plants that the newer sheets lack are named before they're dropped" {
   tab = open_small_trial(verdicts: [:kept, :culled, :kept, :waiting])
-  choose_newer_sheet(tab, ["S3,Aka,Line"])
+  choose_sheets(tab, [newer_sheet(["S3,Aka,Line"])], carries_over: true)
   expect tab.texts(css(".dropped p")) == [
     "The new trial lacks 3 seedlings of the open one, whose verdicts and retastes will be erased.",
     "Kept: S1.",
@@ -27,7 +27,8 @@ test "the plants that the newer sheets lack are named before they're dropped" {
 
 test "a retyped name isn't taken for a missing plant" {
   tab = open_small_trial(verdicts: [:kept, :waiting, :kept, :culled])
-  choose_newer_sheet(tab, ["s1,Aka,Beni", "S2,Aka,Beni", "Ｓ３,Aka,Line", "s４,Line,"])
+  retyped = newer_sheet(["s1,Aka,Beni", "S2,Aka,Beni", "Ｓ３,Aka,Line", "s４,Line,"])
+  choose_sheets(tab, [retyped], carries_over: true)
   expect tab.count(css(".dropped")) == 0
   tab.click("Start judging")
   expect ["s1: Kept", "S2: Waiting", "Ｓ３: Kept", "s４: Culled"].all(pot => tab.is_visible(pot))
@@ -35,10 +36,9 @@ test "a retyped name isn't taken for a missing plant" {
 
 test "sheets that lack an ancestor's parents say so, since its founders would vanish" {
   tab = open_small_trial(verdicts: [:kept, :waiting, :kept, :waiting])
-  tab.click("Load trial")
   seedlings = "S1,Aka,Beni,Sun\nS2,Aka,Beni,Sun\nS3,Aka,Line,Sun\nS4,Line,,Sun"
-  drop(tab, "newer.csv", "name,mother,father,bench\n{seedlings}\nAka,,,Sun\nAka,,,Shade")
-  tab.click(role(:checkbox))
+  sheet = "name,mother,father,bench\n{seedlings}\nAka,,,Sun\nAka,,,Shade"
+  choose_sheets(tab, [sheet], carries_over: true)
   expect tab.texts(css(".forgotten")) == [
     "These sheets lack parents that the open trial has for Line. Add the older parentage, or kinship may come out too low and founders may go unnoticed.",
   ]
@@ -52,7 +52,7 @@ test "dropping a founder's last descendant brings a warning, and declining it ch
   set_time_limit(120s)
   tab = open_small_trial(verdicts: [:kept, :waiting, each(Verdict.kept, :waiting), :culled])
   saved = tab.stored(:unsent, "season")
-  choose_newer_sheet(tab, without_wild)
+  choose_sheets(tab, [newer_sheet(without_wild)], carries_over: true)
   tab.click("Start judging")
   expect tab.is_visible("Lose Wild from the stock?") and tab.is_visible(warning)
   tab.click("Don't load")
@@ -64,7 +64,7 @@ test "dropping a founder's last descendant brings a warning, and declining it ch
 
 test "the warning comes first even if the sheets still have a culled descendant" {
   tab = open_small_trial(verdicts: [:kept, :waiting, :kept, :culled])
-  choose_newer_sheet(tab, without_wild + ["S4,Line,"])
+  choose_sheets(tab, [newer_sheet(without_wild + ["S4,Line,"])], carries_over: true)
   tab.click("Start judging")
   expect tab.is_visible(warning)
   tab.click("Load anyway")
@@ -74,7 +74,7 @@ test "the warning comes first even if the sheets still have a culled descendant"
 
 test "a founder that the breeder has already given up isn't asked about again" {
   tab = open_small_trial(verdicts: [:kept, :waiting, :culled, :culled])
-  choose_newer_sheet(tab, without_wild + ["S3,Aka,Line", "S4,Line,"])
+  choose_sheets(tab, [newer_sheet(without_wild + ["S3,Aka,Line", "S4,Line,"])], carries_over: true)
   tab.click("Start judging")
   expect tab.count(css("dialog")) == 0
   expect tab.is_visible("S3: Culled") and tab.is_visible("S4: Culled")
@@ -82,7 +82,7 @@ test "a founder that the breeder has already given up isn't asked about again" {
 
 test "there's no warning if a new seedling carries the founder on" {
   tab = open_small_trial(verdicts: [:kept, :waiting, :kept, :culled])
-  choose_newer_sheet(tab, without_wild + ["S5,Aka,ＷＩＬＤ"])
+  choose_sheets(tab, [newer_sheet(without_wild + ["S5,Aka,ＷＩＬＤ"])], carries_over: true)
   tab.click("Start judging")
   expect tab.count(css("dialog")) == 0 and tab.is_visible("S5: Waiting")
 }
@@ -90,7 +90,7 @@ test "there's no warning if a new seedling carries the founder on" {
 test "a yes that comes after another tab has judged a card erases nothing" {
   tab = open_small_trial(verdicts: [:kept, :waiting, :kept, :culled])
   other = open_tab("/")
-  choose_newer_sheet(tab, without_wild)
+  choose_sheets(tab, [newer_sheet(without_wild)], carries_over: true)
   tab.click("Start judging")
   other.click("Keep")
   tab.click("Load anyway")
@@ -102,17 +102,16 @@ test "verdicts carry over when the browser's storage is full, and undo can't rea
   tab = open_small_trial()
   tab.click("Keep")
   tab.set_storage_full(true)
-  choose_newer_sheet(tab, ["S5,Aka,Beni", "S3,Aka,Line"])
+  choose_sheets(tab, [newer_sheet(["S5,Aka,Beni", "S3,Aka,Line"])], carries_over: true)
   tab.click("Start judging")
   expect tab.is_visible("S5: Waiting") and tab.is_visible("S3: Kept") and tab.is_disabled("Undo")
 }
 
 test "Enter can't carry over to fewer places than there are kept plants" {
   tab = open_small_trial(verdicts: [:kept, :waiting, :kept, :waiting])
-  choose_newer_sheet(tab, ["S1,Aka,Beni", "S3,Aka,Line"])
+  choose_sheets(tab, [newer_sheet(["S1,Aka,Beni", "S3,Aka,Line"])], carries_over: true)
   for (places, filled) in [("1", "2 of 3 places filled"), ("2", "2 of 2 places filled")] {
-    tab.type("Available places", places)
-    tab.press("enter")
+    enter(tab, "Available places", places)
     expect places_filled(tab) == filled
   }
 }

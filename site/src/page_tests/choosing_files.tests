@@ -1,8 +1,9 @@
 // Choosing the files to load, when two have one name.
 import random
 import test_tabs { BrowserTab, css }
-import ./helpers/cousins { fill_in, listed_crosses, older_sheet, start_and_keep, trial_sheet }
-import ./helpers/opening { drop, open_small_trial }
+import ./helpers/crosses_screen { listed_crosses }
+import ./helpers/load_form { drop, file_notes, start_and_keep }
+import ./helpers/trials { older_sheet, open_small_trial, trial_sheet }
 
 with test_tabs
 
@@ -18,7 +19,8 @@ test "a second parentage.csv takes the first one's place only if the breeder say
   tab = open_picker()
   for sheet in [older_sheet, trial_sheet] { drop(tab, "parentage.csv", sheet) }
   tab.click(answer)
-  fill_in(tab)
+  tab.type("Standard variety", "Std")
+  tab.type("Available places", "5")
   start_and_keep(tab, ["A1", "C1"])
   tab.click("Crosses")
   expect listed_crosses(tab) == ["A1 C1 {kinship}"]
@@ -54,7 +56,7 @@ const contents = [
 ]
 
 fn labels(tab: BrowserTab) -> List<Text> {
-  summaries = tab.texts(css(".chosen-files small"))
+  summaries = file_notes(tab)
   rows = tab.texts(css(".chosen-files li"))
   List.filled_by(rows.size, i => rows[i][..rows[i].size - summaries[i].size].trim())
 }
@@ -85,7 +87,7 @@ test "in any run of choices, rows that were read go only when the breeder says s
     }
 
     expect tab.count(css("dialog")) == 1
-    expect tab.texts(css(".chosen-files small")) == listed.map(it => Text(it.1.summary))
+    expect file_notes(tab) == listed.map(it => Text(it.1.summary))
     shown = labels(tab)
     expect Set.of(shown).size == listed.size
     for i, label in shown { expect label.starts_with(listed[i].0) }

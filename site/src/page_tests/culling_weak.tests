@@ -1,7 +1,8 @@
 // Culling the weak among the seven seedlings.
 import test_tabs { BrowserTab, css, open_tab }
-import ./helpers/seven_seedlings { on_card, open_seven, seven_sheet }
-import ./helpers/six_seedlings { add_cross, listed_holds, listed_plan }
+import ./helpers/crosses_screen { add_cross, listed_holds, listed_plan }
+import ./helpers/page { on_card }
+import ./helpers/trials { open_seven, seven_sheet }
 
 with test_tabs
 

@@ -4,22 +4,23 @@ import test_tabs { BrowserTab, css, open_tab }
 import ../rules/selection { Selection }
 import ../rules/small_trial { small_trial }
 import ../season { Season }
-import ./helpers/cousins { choose, open_cousins, trial_sheet }
-import ./helpers/opening { card_name, open_small_trial, places_filled }
+import ./helpers/load_form { choose_sheets }
+import ./helpers/page { card_name, on_card, places_filled }
+import ./helpers/trials { open_cousins, open_small_trial, trial_sheet }
 
 with test_tabs
 
 const question = "Erase your work on the open trial?"
 
 fn load_by_enter(tab: BrowserTab) {
-  choose(tab, [trial_sheet])
+  choose_sheets(tab, [trial_sheet], standard: "Std", places: 5)
   tab.press_in("Available places", "enter")
 }
 
 test "Enter, and Enter again, erases no verdict" {
   set_time_limit(120s)
   tab = open_cousins(["A1", "C1"])
-  for target in ["A2: Waiting", "Cull"] { tab.click(target) }
+  on_card(tab, "A2", "Cull")
   load_by_enter(tab)
   expect places_filled(tab) == "2 of 5 places filled" and tab.is_visible(question)
   expect tab.has_text(css("dialog"), "2 kept, 1 culled and 0 set aside")
@@ -47,7 +48,7 @@ test "any one piece of work brings the question, and every answer but yes change
   }
 
   saved = tab.stored(:unsent, "season")
-  choose(tab, [trial_sheet])
+  choose_sheets(tab, [trial_sheet], standard: "Std", places: 5)
   for answer in ["Don't load", "escape", "enter", "escape"] {
     tab.click("Start judging")
     expect tab.is_visible(question) and tab.has_text(css("dialog"), counts)
@@ -63,7 +64,7 @@ test "any one piece of work brings the question, and every answer but yes change
 test "a held Enter or a double click doesn't answer the question that it brings up" {
   set_time_limit(120s)
   tab = open_small_trial(verdicts: [:kept, :waiting, :waiting, :waiting])
-  choose(tab, [trial_sheet])
+  choose_sheets(tab, [trial_sheet], standard: "Std", places: 5)
   if each(true, false) {
     tab.key_down("enter")
     for _ in 0..4 { tab.key_repeat("enter") }
@@ -99,7 +100,7 @@ test "a tab that slept on the sample doesn't take the breeder's own trial for it
   expect selection.adopt([:kept, :waiting, :waiting, :waiting], []) == :adopted
   tab = open_tab("/")
   tab.store(:unsent, "season", json.encode(Season { selection, is_sample: true }))
-  choose(tab, [trial_sheet])
+  choose_sheets(tab, [trial_sheet], standard: "Std", places: 5)
   own = json.encode(Season { selection })
   tab.store(:unsent, "season", own, is_heard: false)
   tab.click("Start judging")

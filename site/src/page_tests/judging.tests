@@ -1,6 +1,7 @@
 // Keeping, culling and retasting, the warning about a founder, and undo.
 import test_tabs { css, open_tab, wait }
-import ./helpers/opening { card_name, open_small_trial, places_filled }
+import ./helpers/page { card_name, places_filled }
+import ./helpers/trials { open_small_trial }
 
 with test_tabs
 

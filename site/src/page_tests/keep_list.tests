@@ -1,9 +1,9 @@
 // The keep list, and its two downloads.
 import test_tabs { css, open_tab }
-import ./helpers/cousins {
-  choose, findings, listed_crosses, open_cousins, sheet_of, start_and_keep,
-}
-import ./helpers/opening { downloaded_rows, open_small_trial }
+import ./helpers/crosses_screen { listed_crosses }
+import ./helpers/load_form { choose_sheets, findings, start_and_keep }
+import ./helpers/page { downloaded_rows }
+import ./helpers/trials { open_cousins, open_small_trial, sheet_of }
 
 with test_tabs
 
@@ -73,7 +73,8 @@ test "next season, the parentage alone shows second cousins, and queues no lefto
   tab = open_cousins(["A1", "A2", "C1"])
   for target in ["Keep list", "Download parentage"] { tab.click(target) }
   fresh = open_tab("/", browser: "next season")
-  choose(fresh, [tab.downloads()[0].text(), sheet_of(["X1,A1,Gin", "Y1,C1,Hana"])])
+  sheets = [tab.downloads()[0].text(), sheet_of(["X1,A1,Gin", "Y1,C1,Hana"])]
+  choose_sheets(fresh, sheets, standard: "Std", places: 5)
   expect findings(fresh)[0] == "2 seedlings on 1 bench, from 6 founding varieties."
   start_and_keep(fresh, ["X1", "Y1"])
   expect fresh.count(css(".pot")) == 2

@@ -3,8 +3,9 @@ import json
 import random
 import test_tabs { BrowserTab, css }
 import ../season { Season }
-import ./helpers/opening { choose_sheets, drop }
-import ./helpers/three_seedlings { leads_of, open_three, three_sheet, toggle_carrying_over }
+import ./helpers/load_form { choose_sheets, drop, toggle_carrying_over }
+import ./helpers/page { leads_of }
+import ./helpers/trials { open_three, three_sheet }
 
 with test_tabs
 
@@ -39,8 +40,7 @@ test "the dialog names both standards if another is chosen, or the sheets lack t
   tab = open_three()
   has_std = each(true, false)
   rows = newer_sheet.lines().filter(row => has_std or not row.starts_with("Std"))
-  choose_sheets(tab, [rows.join("\n")])
-  toggle_carrying_over(tab)
+  choose_sheets(tab, [rows.join("\n")], carries_over: true)
   if has_std { tab.type("Standard variety", "Chk") }
   expect notices(tab) == [notice_of("Std", "Chk")]
   tab.click("Start judging")
@@ -140,8 +140,7 @@ test "a standard that was saved with a download's apostrophe is still the standa
   saved = tab.stored(:unsent, "season") else ""
   tab.store(:unsent, "season", saved.replace(`"007"`, `"'007"`))
   expect saved_standard(tab) == "'007"
-  choose_sheets(tab, [newer_sheet.replace("Std", "'007")])
-  toggle_carrying_over(tab)
+  choose_sheets(tab, [newer_sheet.replace("Std", "'007")], carries_over: true)
   expect tab.value("Standard variety") == "007" and notices(tab) == []
 }
 
@@ -151,8 +150,7 @@ test "a standard that another tab has changed isn't changed back without a word"
   theirs = tab.stored(:unsent, "season")
   choose_sheets(tab, [three_sheet])
   tab.click("Start judging")
-  choose_sheets(tab, [three_sheet])
-  toggle_carrying_over(tab)
+  choose_sheets(tab, [three_sheet], carries_over: true)
   expect notices(tab) == []
   is_heard = each(true, false)
   tab.store(:unsent, "season", theirs, is_heard: is_heard)

@@ -1,10 +1,8 @@
 // Names match across case and width alone.
-import test_tabs { css }
-import ./helpers/opening { choose_sheets }
-import ./helpers/seven_seedlings { on_card }
-import ./helpers/three_seedlings {
-  file_notes, leads_of, open_chosen, open_three, three_sheet, toggle_carrying_over,
-}
+import test_tabs { css, open_tab }
+import ./helpers/load_form { choose_sheets, file_notes }
+import ./helpers/page { leads_of, on_card }
+import ./helpers/trials { open_three, three_sheet }
 
 with test_tabs
 
@@ -28,7 +26,8 @@ test "another case, width or encoding of an accent is the same seedling" {
 }
 
 test "a yield with a circled digit is refused" {
-  tab = open_chosen([three_sheet.replace("600", "600①")])
+  tab = open_tab("/")
+  choose_sheets(tab, [three_sheet.replace("600", "600①")], places: 3)
   expect file_notes(tab) == ["Line 2: Yield “600①” isn't a number."]
   expect tab.is_disabled("Start judging")
 }
@@ -42,8 +41,7 @@ test "carrying over doesn't give 26-11's cull to 26-1①" {
   set_time_limit(120s)
   tab = open_three(with_sisters("A1", "26-11"))
   on_card(tab, "26-11", "Cull")
-  choose_sheets(tab, [with_sisters("A1", "26-1①")])
-  toggle_carrying_over(tab)
+  choose_sheets(tab, [with_sisters("A1", "26-1①")], carries_over: true)
   expect tab.is_visible("Not kept: 26-11.")
   tab.click("Start judging")
   expect tab.is_visible("26-1①: Waiting")
@@ -52,7 +50,8 @@ test "carrying over doesn't give 26-11's cull to 26-1①" {
 test "the offspring of 26-1① aren't shown as 26-11's" {
   set_time_limit(120s)
   parentage = "name,mother,father\n26-11,Eve,Fuji"
-  tab = open_chosen([parentage, three_sheet.replace("A1,Aka", "A1,26-1①")])
+  tab = open_tab("/")
+  choose_sheets(tab, [parentage, three_sheet.replace("A1,Aka", "A1,26-1①")], places: 3)
   for target in ["Start judging", "A1: Waiting"] { tab.click(target) }
   expect tab.texts(css(".origin")) == ["26-1① × Beni · Bench 1"]
 }

@@ -1,10 +1,9 @@
 // Loading a trial from its sheets.
 import test_tabs { BrowserTab, css, open_tab, role }
-import ./helpers/cousins { choose, findings, listed_crosses, older_sheet, sheet_of, start_and_keep }
-import ./helpers/opening {
-  card_name, choose_sheets, downloaded_rows, drop, open_small_trial, places_filled,
-}
-import ./helpers/six_seedlings { add_cross, enter, listed_plan }
+import ./helpers/crosses_screen { add_cross, listed_crosses, listed_plan }
+import ./helpers/load_form { choose_sheets, drop, file_notes, findings, start_and_keep }
+import ./helpers/page { card_name, downloaded_rows, enter, places_filled }
+import ./helpers/trials { older_sheet, open_small_trial, sheet_of }
 
 with test_tabs
 
@@ -49,8 +48,7 @@ test "a faulty file blocks the start until it's chosen again, and canceling chan
 
 test "with one bench, the breeder has to name the standard" {
   tab = open_small_trial()
-  tab.click("Load trial")
-  drop(tab, "both.csv", "name,mother,father,bench,yield\nP1,Aka,Beni,1,0\nAka,,,1,500")
+  choose_sheets(tab, ["name,mother,father,bench,yield\nP1,Aka,Beni,1,0\nAka,,,1,500"])
   expect findings(tab) == ["Choose the standard variety."]
   tab.type("Standard variety", "Aka")
   tab.click("Start judging")
@@ -63,7 +61,7 @@ test "Shift JIS is read, and a workbook is turned away" {
   mother_and_father: [u8] = [0x95, 0xea, ',', 0x95, 0x83]
   drop(tab, "p.csv", concat(["name,", mother_and_father, "\nP1,Aka,Beni"]))
   drop(tab, "m.xlsx", ['P', 'K', 3, 4, 0, 0xff])
-  expect tab.texts(css(".chosen-files small"))
+  expect file_notes(tab)
     == ["1 row of parentage.", "It isn't a CSV file. In Excel, save it as “CSV UTF-8”."]
 }
 
@@ -80,21 +78,20 @@ test "the dash that Japanese Excel saves is an unknown parent, and not a foundin
 test "a selfed seedling has its mother's kin twice over" {
   set_time_limit(120s)
   tab = open_small_trial()
-  choose(tab, [older_sheet, sheet_of(["S1,Aka,Self", "C1,Cho,Dai"])])
+  sheets = [older_sheet, sheet_of(["S1,Aka,Self", "C1,Cho,Dai"])]
+  choose_sheets(tab, sheets, standard: "Std", places: 5)
   expect findings(tab)[0] == "2 seedlings on 1 bench, from 3 founding varieties."
   start_and_keep(tab, ["S1", "C1"])
   tab.click("Crosses")
   expect listed_crosses(tab) == []
-  tab.type("Kinship limit", "0.2")
-  tab.press("enter")
+  enter(tab, "Kinship limit", "0.2")
   expect listed_crosses(tab) == ["S1 C1 0.1250"]
 }
 
 test "a mother written as self is refused, with its line" {
   tab = open_small_trial()
-  tab.click("Load trial")
-  drop(tab, "trial.csv", sheet_of(["C1,Cho,Dai", "S1,self,Aka"]))
-  expect tab.texts(css(".chosen-files small"))
+  choose_sheets(tab, [sheet_of(["C1,Cho,Dai", "S1,self,Aka"])])
+  expect file_notes(tab)
     == ["Line 3: A mother can't be “self”. Give her name, and write “self” as the father."]
   expect tab.is_disabled("Start judging")
 }
@@ -102,7 +99,8 @@ test "a mother written as self is refused, with its line" {
 test "an open-pollinated seedling isn't crossed until the box is ticked" {
   set_time_limit(120s)
   tab = open_small_trial()
-  choose(tab, [sheet_of(["N1,Eve,ＯＰ", "N2,Fuji,なし", "A1,Aka,Beni"])])
+  sheet = sheet_of(["N1,Eve,ＯＰ", "N2,Fuji,なし", "A1,Aka,Beni"])
+  choose_sheets(tab, [sheet], standard: "Std", places: 5)
   expect findings(tab)[0] == "3 seedlings on 1 bench, from 4 founding varieties."
   expect findings(tab).has("A parent is unknown: N1, N2.")
   start_and_keep(tab, ["N1", "N2", "A1"])
@@ -132,22 +130,22 @@ test "saved work that can't be read isn't passed over in silence" {
 }
 
 // Next to the small trial, S1 is gone, S5 is new, and S2 turns out to be a child of Rare.
-fn load_corrected_sheet(tab: BrowserTab) {
-  tab.click("Load trial")
-  drop(
-    tab,
-    "all.csv",
-    "name,mother,father,bench,yield\nS5,Aka,Beni,1\nS3,Aka,Beni,1,700\nS4,Aka,Beni,1\nS2,Aka,Rare,2\nAka,,,1,500\nAka,,,2",
-  )
-  tab.click(role(:checkbox))
-}
+const corrected_sheet = """
+  name,mother,father,bench,yield
+  S5,Aka,Beni,1
+  S3,Aka,Beni,1,700
+  S4,Aka,Beni,1
+  S2,Aka,Rare,2
+  Aka,,,1,500
+  Aka,,,2
+  """
 
 test "verdicts and retastes carry over by name, if there are places for them" {
   tab = open_small_trial(verdicts: [:kept, :waiting, :waiting, :kept])
   tab.click("Add a reading")
   tab.type("Yield (g)", "800")
   for target in ["Add this reading", "Keep"] { tab.click(target) }
-  load_corrected_sheet(tab)
+  choose_sheets(tab, [corrected_sheet], carries_over: true)
   tab.type("Available places", "1")
   expect tab.is_disabled("Start judging")
   expect tab.is_visible("The 2 plants that are kept need a place each.")
@@ -160,7 +158,7 @@ test "verdicts and retastes carry over by name, if there are places for them" {
 
 test "a carried cull that now ends a line warns, and declining it keeps the other verdicts" {
   tab = open_small_trial(verdicts: [:waiting, :culled, :kept, :culled])
-  load_corrected_sheet(tab)
+  choose_sheets(tab, [corrected_sheet], carries_over: true)
   tab.click("Start judging")
   expect tab.has_text(css("dialog"), "S2 is the last surviving descendant of Rare.")
   (answer, verdict) = each(("Don't cull", "Waiting"), ("Cull anyway", "Culled"))
@@ -172,7 +170,7 @@ test "a carried cull that now ends a line warns, and declining it keeps the othe
 
 test "no cull is lost if the page is closed while it asks about a carried one" {
   tab = open_small_trial(verdicts: [:waiting, :culled, :kept, :culled])
-  load_corrected_sheet(tab)
+  choose_sheets(tab, [corrected_sheet], carries_over: true)
   tab.click("Start judging")
   expect tab.is_visible("Lose Rare from the stock?")
   tab.reload()
@@ -222,8 +220,7 @@ test "last season's keep list, or rows pasted from it, gives the offspring their
   for target in ["Start judging", "Erase and load", "Keep", "Keep", "Crosses"] { tab.click(target) }
   expect tab.has_text(css(".tally"), "No pair is known to be under the limit.")
   expect tab.count(css(".crosses li")) == 0
-  tab.type("Kinship limit", "0.13")
-  tab.press("enter")
+  enter(tab, "Kinship limit", "0.13")
   expect tab.texts(css(".crosses :is(.link, .kinship)")) == ["N1", "N2", "0.1250"]
 }
 
@@ -263,8 +260,7 @@ test "each ancestor that had more parents in the open trial is named, whoever it
 
 test "verdicts carry over to the downloaded list of seedlings" {
   tab = keep_all_of_season_one()
-  choose_sheets(tab, [download_from(tab, "Seedlings"), "{titles}\n{standards}"])
-  tab.click(role(:checkbox))
+  choose_sheets(tab, [download_from(tab, "Seedlings"), "{titles}\n{standards}"], carries_over: true)
   tab.click("Start judging")
   expect places_filled(tab) == "4 of 4 places filled"
 }
@@ -307,8 +303,7 @@ fn large_sheet() -> Text {
 test "a thousand seedlings with a deep pedigree can be judged, crossed and carried over" {
   set_time_limit(120s)
   tab = open_small_trial(places: 40)
-  tab.click("Load trial")
-  drop(tab, "large.csv", large_sheet())
+  choose_sheets(tab, [large_sheet()])
   tab.click("Start judging")
   for _ in 0..41 { tab.press("k") }
 
@@ -320,8 +315,7 @@ test "a thousand seedlings with a deep pedigree can be judged, crossed and carri
   expect tab.count(css(".crosses li")) == 12
   enter(tab, "Kinship limit", "1")
   for mother in ["P999", "P998"] { add_cross(tab, mother, "P960") }
-  choose_sheets(tab, [large_sheet().replace("P999,", "Q1,").replace("P", "ｐ")])
-  tab.click(css("dialog [type=checkbox]"))
+  choose_sheets(tab, [large_sheet().replace("P999,", "Q1,").replace("P", "ｐ")], carries_over: true)
   expect tab.is_visible("Kept: P999.") and tab.is_visible("This pin will go: P999 × P960.")
   tab.click("Start judging")
   expect places_filled(tab) == "39 of 40 places filled"
@@ -332,8 +326,7 @@ test "a thousand seedlings with a deep pedigree can be judged, crossed and carri
 test "the weak can be culled from a thousand seedlings" {
   set_time_limit(120s)
   tab = open_small_trial()
-  tab.click("Load trial")
-  drop(tab, "large.csv", large_sheet())
+  choose_sheets(tab, [large_sheet()])
   for target in ["Start judging", "Cull the weak"] { tab.click(target) }
   tab.type("Quality", "Yield")
   tab.type("Least lead (g)", "400")

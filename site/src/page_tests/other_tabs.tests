@@ -5,8 +5,10 @@ import ../rules/measures { Reading }
 import ../rules/selection { Selection }
 import ../rules/small_trial { small_trial }
 import ../season { Season }
-import ./helpers/opening { downloaded_rows, drop, open_small_trial, places_filled }
-import ./helpers/six_seedlings { add_cross, choose_cross, enter, first_plan, listed_plan, open_six }
+import ./helpers/crosses_screen { add_cross, choose_cross, listed_plan }
+import ./helpers/load_form { choose_sheets }
+import ./helpers/page { downloaded_rows, enter, places_filled }
+import ./helpers/trials { first_plan, open_six, open_small_trial }
 
 with test_tabs
 
@@ -25,8 +27,7 @@ const sheet = "name,mother,father,bench\nP1,Aka,Beni,1\nStd,,,1\nStd,,,2"
 
 test "a tab that slept on the sample doesn't erase the trial that another has loaded" {
   tab = open_tab("/")
-  tab.click("Load trial")
-  drop(tab, "trial.csv", sheet)
+  choose_sheets(tab, [sheet])
   theirs = json.encode(Season { selection: Selection(small_trial(), 2) })
   tab.store(:unsent, "season", theirs, is_heard: false)
   tab.click("Start judging")
@@ -75,8 +76,7 @@ fn prepare(tab: BrowserTab, command: Command) -> Str {
       "Save"
     }
     :load | :carry_over => {
-      tab.click("Load trial")
-      drop(tab, "trial.csv", sheet.replace("P1,Aka,Beni", "S3,Wild,Beni,1\nS1,Aka,Beni"))
+      choose_sheets(tab, [sheet.replace("P1,Aka,Beni", "S3,Wild,Beni,1\nS1,Aka,Beni")])
       if command == :load {
         tab.click("Start judging")
         return "Erase and load"

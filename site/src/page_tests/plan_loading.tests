@@ -1,18 +1,11 @@
 // What loading sheets does to the pins and the strikes.
 import test_tabs { BrowserTab, css, open_tab }
-import ./helpers/opening { drop }
-import ./helpers/six_seedlings {
-  add_cross, listed_holds, listed_plan, listed_strikes, open_six, six_sheet,
-}
+import ./helpers/crosses_screen { add_cross, listed_holds, listed_plan, listed_strikes }
+import ./helpers/load_form { choose_sheets }
+import ./helpers/page { enter }
+import ./helpers/trials { open_six, six_sheet }
 
 with test_tabs
-
-fn choose_sheet(tab: BrowserTab, sheet: Str, carries_over: Bool) {
-  tab.click("Load trial")
-  drop(tab, "trial.csv", sheet)
-  tab.type("Standard variety", "Std")
-  if carries_over { tab.click(css("dialog [type=checkbox]")) }
-}
 
 fn open_planned() -> BrowserTab {
   tab = open_six()
@@ -34,13 +27,14 @@ test "carrying over takes pins and strikes along by name, and names each pin tha
   set_time_limit(120s)
   tab = open_planned()
   newer = without(six_sheet, "C2").replace("A1,", "a1,")
-  choose_sheet(tab, newer, true)
+  choose_sheets(tab, [newer], standard: "Std", carries_over: true)
   expect tab.is_visible("This pin will go: H1 × C2.")
   for target in ["Start judging", "Crosses"] { tab.click(target) }
   expect listed_plan(tab) == ["C1 × a1*", "a1 × G1", "A2 × C1", "G1 × H1"]
   expect listed_holds(tab) == [] and listed_strikes(tab) == ["A2 × G1"]
 
-  choose_sheet(tab, newer.replace("C1,Cho,Dai", "C1,Cho,Beni"), true)
+  corrected = newer.replace("C1,Cho,Dai", "C1,Cho,Beni")
+  choose_sheets(tab, [corrected], standard: "Std", carries_over: true)
   for target in ["Start judging", "Crosses"] { tab.click(target) }
   expect listed_holds(tab) == ["C1 × a1: Their kinship of 0.1250 is at or over the limit."]
   expect listed_plan(tab) == ["a1 × G1", "C1 × G1", "C1 × H1"]
@@ -50,11 +44,11 @@ test "a strike holds when newer sheets list its plants the other way round" {
   set_time_limit(120s)
   tab = open_planned()
   lines = six_sheet.lines()
-  choose_sheet(tab, "{lines[0]}\n{lines[1..].reversed().join("\n")}", true)
+  backward = "{lines[0]}\n{lines[1..].reversed().join("\n")}"
+  choose_sheets(tab, [backward], standard: "Std", carries_over: true)
   for target in ["Start judging", "Crosses"] { tab.click(target) }
   expect listed_plan(tab) == ["H1 × C2*", "C1 × A1*", "G1 × A1", "C1 × A2"]
-  tab.type("Crosses wanted", "15")
-  tab.press("enter")
+  enter(tab, "Crosses wanted", "15")
   expect listed_plan(tab)[4..] == ["C2 × A2", "H1 × G1"] and listed_strikes(tab) == ["A2 × G1"]
 }
 
@@ -62,7 +56,8 @@ test "a pin that's on hold is named too, and so is one whose plant has become a 
   set_time_limit(120s)
   tab = open_planned()
   clear_verdicts(tab)
-  choose_sheet(tab, without(six_sheet, "C2").replace("A2,Beni", "A2,A1"), true)
+  newer = without(six_sheet, "C2").replace("A2,Beni", "A2,A1")
+  choose_sheets(tab, [newer], standard: "Std", carries_over: true)
   expect tab.is_visible("These pins will go: H1 × C2 and C1 × A1.")
 }
 
@@ -77,7 +72,7 @@ test "pins or strikes alone are work, which isn't erased without a yes" {
   for control in controls.split(',') { tab.press_in(control, "enter") }
   clear_verdicts(tab)
   saved = tab.stored(:unsent, "season")
-  choose_sheet(tab, six_sheet, false)
+  choose_sheets(tab, [six_sheet], standard: "Std")
   tab.click("Start judging")
   expect tab.is_visible(
     "It has 0 kept, 0 culled and 0 set aside, and {counts}. This can't be undone."
@@ -92,7 +87,7 @@ test "the sample goes without a question, but the dialog says that its pins go t
   set_time_limit(120s)
   tab = open_tab("/")
   for target in ["Crosses", "Pin A-08 × A-12"] { tab.click(target) }
-  choose_sheet(tab, six_sheet, false)
+  choose_sheets(tab, [six_sheet], standard: "Std")
   expect tab.is_visible("This erases the sample, with your 1 pin.")
   for target in ["Start judging", "Crosses"] { tab.click(target) }
   expect tab.count(css("dialog")) == 0 and listed_holds(tab) == []
@@ -103,7 +98,7 @@ const refusal = "Another tab changed the plan, so nothing was done."
 test "a yes doesn't cover a pin that another tab made after the question" {
   set_time_limit(120s)
   (tab, other) = (open_six(), open_tab("/"))
-  choose_sheet(tab, six_sheet, false)
+  choose_sheets(tab, [six_sheet], standard: "Std")
   tab.click("Start judging")
   for target in ["Crosses", "Pin A2 × G1"] { other.click(target) }
   tab.click("Erase and load")
@@ -117,7 +112,7 @@ test "a tab that missed a pin doesn't carry over without it, and its verdicts le
   add_cross(tab, "H1", "C2")
   theirs = tab.stored(:unsent, "season")
   tab.store(:unsent, "season", before)
-  choose_sheet(tab, without(six_sheet, "C2"), true)
+  choose_sheets(tab, [without(six_sheet, "C2")], standard: "Std", carries_over: true)
   tab.store(:unsent, "season", theirs, is_heard: false)
   tab.click("Start judging")
   expect tab.stored(:unsent, "season") == theirs and tab.is_visible(refusal)

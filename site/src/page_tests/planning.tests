@@ -1,11 +1,10 @@
 // Planning the crosses of the six seedlings.
 import test_tabs { BrowserTab, css, role, wait }
-import ./helpers/opening { downloaded_rows }
-import ./helpers/seven_seedlings { on_card, open_seven }
-import ./helpers/six_seedlings {
-  add_cross, choose_cross, enter, first_plan, listed_holds, listed_plan, listed_strikes, open_six,
-  reload, six_sheet,
+import ./helpers/crosses_screen {
+  add_cross, choose_cross, listed_holds, listed_plan, listed_strikes, reload_crosses,
 }
+import ./helpers/page { downloaded_rows, enter, on_card }
+import ./helpers/trials { first_plan, open_seven, open_six, six_sheet }
 
 with test_tabs
 
@@ -17,7 +16,7 @@ test "the cap on a pair of families starts blank, is remembered, and can be blan
   enter(tab, families, "1")
   for refused in ["0", "1.5", "many"] {
     enter(tab, families, refused)
-    reload(tab)
+    reload_crosses(tab)
     expect listed_plan(tab) == ["A1 × C1", "A1 × G1", "C1 × G1", "C2 × H1"]
     expect tab.value(families) == "1"
   }
@@ -37,7 +36,7 @@ test "each cross shows its parents' average figures" {
 test "pins come first in the order of pinning, in the list, the chart and the download" {
   tab = open_six()
   for target in ["Pin A2 × G1", "Pin A1 × C1", "Swap A2 × G1"] { tab.click(target) }
-  reload(tab)
+  reload_crosses(tab)
   expect listed_plan(tab) == ["G1 × A2*", "A1 × C1*", "A1 × G1", "A2 × C1"]
   expect tab.texts(css("rect.pinned + .number")) == ["1", "2"]
   expect tab.texts(css("circle.chosen + .number")) == ["3", "4"]
@@ -169,7 +168,7 @@ test "a pin is on hold while a parent isn't kept, and undo touches only the verd
 test "a cross that's struck out stays out, until it's restored or pinned" {
   tab = open_six()
   tab.click("Strike out A1 × C1")
-  reload(tab)
+  reload_crosses(tab)
   expect listed_plan(tab) == ["A1 × G1", "A2 × C1", "A2 × G1", "A1 × C2"]
   expect listed_strikes(tab) == ["A1 × C1"]
   tab.click("Restore A1 × C1")

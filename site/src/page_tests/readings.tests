@@ -1,6 +1,7 @@
 // Adding and removing a retaste's readings.
 import test_tabs { css, role }
-import ./helpers/opening { card_name, open_small_trial }
+import ./helpers/page { card_name }
+import ./helpers/trials { open_small_trial }
 
 with test_tabs
 

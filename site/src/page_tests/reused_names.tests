@@ -1,7 +1,7 @@
 // Last season's plant doesn't lend its parents to a new one of the same name.
-import test_tabs { css }
-import ./helpers/cousins { findings }
-import ./helpers/three_seedlings { open_chosen, three_sheet }
+import test_tabs { css, open_tab }
+import ./helpers/load_form { choose_sheets, findings }
+import ./helpers/trials { three_sheet }
 
 with test_tabs
 
@@ -12,7 +12,8 @@ fn sheet_with(parents: Str) -> Text { "{three_sheet}\nA-01,{parents},1,12,2,500"
 test "a plant that's open pollinated in one file, and has parents in another, is refused" {
   set_time_limit(120s)
   files = [parentage_with("Aka,Beni"), sheet_with(each("OP,OP", "0,0", "自然交雑,"))]
-  tab = open_chosen(if each(true, false) { files } else { files.reversed() })
+  tab = open_tab("/")
+  choose_sheets(tab, if each(true, false) { files } else { files.reversed() }, places: 3)
   expect findings(tab) == ["A-01 is listed twice, with different parents."]
   expect tab.is_disabled("Start judging")
 }
@@ -20,7 +21,8 @@ test "a plant that's open pollinated in one file, and has parents in another, is
 test "a gap gives way to the other row, and so agrees with OP" {
   set_time_limit(120s)
   (older, newer, cross) = each(("Aka,Beni", ",", "Aka × Beni"), ("Eve,", "Eve,OP", "Eve × unknown"))
-  tab = open_chosen([parentage_with(older), sheet_with(newer)])
+  tab = open_tab("/")
+  choose_sheets(tab, [parentage_with(older), sheet_with(newer)], places: 3)
   for target in ["Start judging", "A-01: Waiting"] { tab.click(target) }
   expect tab.texts(css(".origin")) == ["{cross} · Bench 1"]
 }

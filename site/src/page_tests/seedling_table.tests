@@ -1,6 +1,7 @@
 // The table of all the seedlings, and its download.
 import test_tabs { css, role }
-import ./helpers/opening { card_name, downloaded_rows, open_small_trial, places_filled }
+import ./helpers/page { card_name, downloaded_rows, places_filled }
+import ./helpers/trials { open_small_trial }
 
 with test_tabs
 

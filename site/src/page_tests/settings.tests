@@ -1,6 +1,7 @@
 // The places, the weights, and clearing the verdicts.
 import test_tabs { css, role }
-import ./helpers/opening { card_name, open_small_trial, places_filled }
+import ./helpers/page { card_name, places_filled }
+import ./helpers/trials { open_small_trial }
 
 with test_tabs
 

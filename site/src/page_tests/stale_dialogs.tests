@@ -2,9 +2,9 @@
 import json
 import test_tabs { BrowserTab, css, open_tab }
 import ../season { Season }
-import ./helpers/opening { choose_sheets, places_filled }
-import ./helpers/seven_seedlings { on_card }
-import ./helpers/three_seedlings { open_three, three_sheet, toggle_carrying_over }
+import ./helpers/load_form { choose_sheets }
+import ./helpers/page { enter, on_card, places_filled }
+import ./helpers/trials { open_three, three_sheet }
 
 with test_tabs
 
@@ -53,8 +53,7 @@ test "carrying over doesn't undo the places that another tab saved while the dia
   set_time_limit(120s)
   (tab, other) = (open_three(), open_tab("/"))
   on_card(tab, "A1", "Keep")
-  choose_sheets(tab, [three_sheet])
-  toggle_carrying_over(tab)
+  choose_sheets(tab, [three_sheet], carries_over: true)
   save_settings(other, "6", "1")
   tab.click("Start judging")
   expect places_filled(other) == "1 of 6 places filled"
@@ -88,8 +87,7 @@ fn changed(take state: Season, change: Change) -> Season {
 
 fn open_form(tab: BrowserTab, form: Form) {
   if form == :settings { return tab.click("Settings") }
-  choose_sheets(tab, [three_sheet])
-  if form == :carry_over { toggle_carrying_over(tab) }
+  choose_sheets(tab, [three_sheet], carries_over: form == :carry_over)
 }
 
 // The values in a form's fields, which are all that it saves of the places and the weights.
@@ -124,8 +122,7 @@ test "whatever another tab changes, and whenever, a dialog saves only over value
       expect shown_in(tab, form) == values_of(theirs, form)
       expect tab.count(css(".chosen-files li")) == if form == :settings { 0 } else { 1 }
       tab.click("Dismiss")
-      tab.type("Available places", "8")
-      tab.press("enter")
+      enter(tab, "Available places", "8")
     }
 
     var wanted = theirs

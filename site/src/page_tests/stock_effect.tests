@@ -1,7 +1,7 @@
 // What a card says that keeping its seedling does to the stock.
 import test_tabs { css, open_tab, role }
-import ./helpers/opening { open_small_trial }
-import ./helpers/six_seedlings { enter }
+import ./helpers/page { enter }
+import ./helpers/trials { open_small_trial }
 
 with test_tabs
 

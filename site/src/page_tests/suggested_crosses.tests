@@ -2,9 +2,9 @@
 import random
 import test_tabs { BrowserTab, css, role, wait }
 import ../rules/kinship { Kinship }
-import ./helpers/cousins { listed_crosses, open_cousins }
-import ./helpers/opening { downloaded_rows, open_small_trial }
-import ./helpers/six_seedlings { enter }
+import ./helpers/crosses_screen { listed_crosses }
+import ./helpers/page { downloaded_rows, enter }
+import ./helpers/trials { open_cousins, open_small_trial }
 
 with test_tabs
 
