@@ -1,6 +1,6 @@
-import json
 import test_tabs { css, open_tab }
 import ./page_tests/helpers/page { card_name, places_filled }
+import ./page_tests/helpers/saves { store_season }
 import ./page_tests/helpers/trials { open_small_trial }
 import ./rules/selection { Selection }
 import ./rules/small_trial { small_trial }
@@ -43,7 +43,7 @@ test "no screen breaks when another tab loads a smaller trial" {
   tab = open_tab("/")
   tab.click("H-30: Waiting")
   tab.click(each("Queue", "Seedlings", "Keep list", "Crosses"))
-  tab.store(:unsent, "season", json.encode(Season { selection: Selection(small_trial(), 2) }))
+  store_season(tab, Season { selection: Selection(small_trial(), 2) })
   tab.click("Queue")
   expect card_name(tab) == "S3" and places_filled(tab) == "0 of 2 places filled"
 }

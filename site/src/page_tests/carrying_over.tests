@@ -3,6 +3,7 @@ import test_tabs { css, open_tab }
 import ../rules/selection { Verdict }
 import ./helpers/load_form { choose_sheets }
 import ./helpers/page { enter, places_filled }
+import ./helpers/saves { saved_text, selection_notice }
 import ./helpers/trials { open_small_trial }
 
 with test_tabs
@@ -51,15 +52,15 @@ const warning = "S3 is the last surviving descendant of Wild. If you load these 
 test "dropping a founder's last descendant brings a warning, and declining it changes nothing" {
   set_time_limit(120s)
   tab = open_small_trial(verdicts: [:kept, :waiting, each(Verdict.kept, :waiting), :culled])
-  saved = tab.stored(:unsent, "season")
+  saved = saved_text(tab)
   choose_sheets(tab, [newer_sheet(without_wild)], carries_over: true)
   tab.click("Start judging")
   expect tab.is_visible("Lose Wild from the stock?") and tab.is_visible(warning)
   tab.click("Don't load")
-  expect tab.stored(:unsent, "season") == saved
+  expect saved_text(tab) == saved
   for target in ["Start judging", "Load anyway"] { tab.click(target) }
   expect tab.count(css("dialog")) == 0 and tab.count(css(".pot")) == 2
-  expect tab.is_visible("S1: Kept") and tab.stored(:unsent, "season") != saved
+  expect tab.is_visible("S1: Kept") and saved_text(tab) != saved
 }
 
 test "the warning comes first even if the sheets still have a culled descendant" {
@@ -94,7 +95,7 @@ test "a yes that comes after another tab has judged a card erases nothing" {
   tab.click("Start judging")
   other.click("Keep")
   tab.click("Load anyway")
-  expect tab.is_visible("Another tab changed the selection, so nothing was done.")
+  expect tab.is_visible(selection_notice)
   expect places_filled(other) == "3 of 3 places filled"
 }
 

@@ -2,6 +2,7 @@
 import test_tabs { BrowserTab, css, open_tab }
 import ./helpers/crosses_screen { add_cross, listed_holds, listed_plan }
 import ./helpers/page { on_card }
+import ./helpers/saves { saved_text, selection_notice, store_text }
 import ./helpers/trials { open_seven, seven_sheet }
 
 with test_tabs
@@ -58,10 +59,10 @@ test "the list follows the least as it's typed" {
 
 test "Escape or Cancel changes nothing, and it opens again at sweetness and 0" {
   tab = open_dialog()
-  saved = tab.stored(:unsent, "season")
+  saved = saved_text(tab)
   ask_for(tab, each("Sweetness", "Yield"), "-1")
   if each(true, false) { tab.press("escape") } else { tab.click("Cancel") }
-  expect with_verdict(tab, "Waiting").size == 7 and tab.stored(:unsent, "season") == saved
+  expect with_verdict(tab, "Waiting").size == 7 and saved_text(tab) == saved
   tab.click("Cull the weak")
   expect tab.value("Quality") == "sweetness" and tab.value("Least lead (°Bx)") == "0"
 }
@@ -185,13 +186,13 @@ test "the list follows another tab's verdicts, and so does the cull" {
 
 test "a seedling that another tab put back unheard isn't culled until it has been named" {
   tab = open_seven()
-  all_waiting = tab.stored(:unsent, "season")
+  all_waiting = saved_text(tab)
   on_card(tab, "A3", "Cull")
   tab.click("Cull the weak")
-  tab.store(:unsent, "season", all_waiting, is_heard: false)
+  store_text(tab, all_waiting, is_heard: false)
   tab.click("Cull 2 seedlings")
-  expect tab.is_visible("Another tab changed the selection, so nothing was done.")
-  expect tab.stored(:unsent, "season") == all_waiting and named(tab) == ["A4", "A3", "C2"]
+  expect tab.is_visible(selection_notice)
+  expect saved_text(tab) == all_waiting and named(tab) == ["A4", "A3", "C2"]
 }
 
 test "a plant that another tab keeps while the warning is up isn't culled" {

@@ -1,6 +1,7 @@
 // A ditto mark or a spreadsheet's error is never loaded as a name.
 import test_tabs { css, open_tab }
 import ./helpers/load_form { choose_sheets, drop, file_notes, findings }
+import ./helpers/saves { saved_text }
 import ./helpers/trials { three_sheet }
 
 with test_tabs
@@ -62,7 +63,7 @@ test "a column that isn't read may hold anything" {
     choose_sheets(tab, [sheet], places: 3)
     tab.click("Start judging")
     expect tab.count(css(".pot")) == 3
-    tab.stored(:unsent, "season")
+    saved_text(tab)
   })
 
   expect saves[0] == saves[1]

@@ -6,6 +6,7 @@ import ../rules/small_trial { small_trial }
 import ../season { Season }
 import ./helpers/load_form { choose_sheets }
 import ./helpers/page { card_name, on_card, places_filled }
+import ./helpers/saves { saved_text, selection_notice, store_season, store_text }
 import ./helpers/trials { open_cousins, open_small_trial, trial_sheet }
 
 with test_tabs
@@ -47,13 +48,13 @@ test "any one piece of work brings the question, and every answer but yes change
     tab.click("Add this reading")
   }
 
-  saved = tab.stored(:unsent, "season")
+  saved = saved_text(tab)
   choose_sheets(tab, [trial_sheet], standard: "Std", places: 5)
   for answer in ["Don't load", "escape", "enter", "escape"] {
     tab.click("Start judging")
     expect tab.is_visible(question) and tab.has_text(css("dialog"), counts)
     if answer == "Don't load" { tab.click(answer) } else { tab.press(answer) }
-    expect not tab.is_visible(question) and tab.stored(:unsent, "season") == saved
+    expect not tab.is_visible(question) and saved_text(tab) == saved
     expect tab.count(css(".chosen-files li")) == 1
   }
 
@@ -90,7 +91,7 @@ test "a yes doesn't cover a verdict that another tab gave after the question" {
   load_by_enter(tab)
   other.click("Keep")
   tab.click("Erase and load")
-  expect tab.is_visible("Another tab changed the selection, so nothing was done.")
+  expect tab.is_visible(selection_notice)
   expect places_filled(other) == "2 of 3 places filled"
 }
 
@@ -99,10 +100,10 @@ test "a tab that slept on the sample doesn't take the breeder's own trial for it
   var selection = Selection(small_trial(), 3)
   expect selection.adopt([:kept, :waiting, :waiting, :waiting], []) == :adopted
   tab = open_tab("/")
-  tab.store(:unsent, "season", json.encode(Season { selection, is_sample: true }))
+  store_season(tab, Season { selection, is_sample: true })
   choose_sheets(tab, [trial_sheet], standard: "Std", places: 5)
   own = json.encode(Season { selection })
-  tab.store(:unsent, "season", own, is_heard: false)
+  store_text(tab, own, is_heard: false)
   tab.click("Start judging")
-  expect tab.stored(:unsent, "season") == own
+  expect saved_text(tab) == own
 }

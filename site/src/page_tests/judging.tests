@@ -1,6 +1,7 @@
 // Keeping, culling and retasting, the warning about a founder, and undo.
 import test_tabs { css, open_tab, wait }
 import ./helpers/page { card_name, places_filled }
+import ./helpers/saves { saved_text, selection_notice }
 import ./helpers/trials { open_small_trial }
 
 with test_tabs
@@ -50,7 +51,7 @@ test "a warning that's answered after another tab has moved on changes nothing" 
   tab.click("Cull")
   other.click("Keep")
   tab.click("Cull anyway")
-  expect tab.is_visible("Another tab changed the selection, so nothing was done.")
+  expect tab.is_visible(selection_notice)
   expect places_filled(tab) == "2 of 3 places filled"
 }
 
@@ -140,7 +141,7 @@ test "a double click saves just what one click does, wherever something else tak
 
     if not tab.is_visible(target) { tab.click("Add a reading") }
     if is_double { tab.double_click(target) } else { tab.click(target) }
-    saved.push(tab.stored(:unsent, "season"))
+    saved.push(saved_text(tab))
     tab.close()
   }
 

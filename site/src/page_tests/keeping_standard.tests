@@ -1,10 +1,9 @@
 // Carrying over never changes the standard without saying so first.
-import json
 import random
 import test_tabs { BrowserTab, css }
-import ../season { Season }
 import ./helpers/load_form { choose_sheets, drop, toggle_carrying_over }
 import ./helpers/page { leads_of }
+import ./helpers/saves { saved_season, saved_text, store_text }
 import ./helpers/trials { open_three, three_sheet }
 
 with test_tabs
@@ -84,9 +83,7 @@ fn expected_standard(checks: Checks, picked: Variety?, carried: Variety?) -> Var
   if widest is [only] { only.0 } else { none }
 }
 
-fn saved_standard(tab: BrowserTab) -> Text {
-  json.decode<Season>(tab.stored(:unsent, "season") else "").selection.trial.standard
-}
+fn saved_standard(tab: BrowserTab) -> Text { saved_season(tab).selection.trial.standard }
 
 test "in any order of files, ticks and choices, the standard is as shown, and no change is silent" {
   set_time_limit(120s)
@@ -137,8 +134,8 @@ test "in any order of files, ticks and choices, the standard is as shown, and no
 test "a standard that was saved with a download's apostrophe is still the standard" {
   set_time_limit(120s)
   tab = open_three(three_sheet.replace("Std", "007"))
-  saved = tab.stored(:unsent, "season") else ""
-  tab.store(:unsent, "season", saved.replace(`"007"`, `"'007"`))
+  saved = saved_text(tab) else ""
+  store_text(tab, saved.replace(`"007"`, `"'007"`))
   expect saved_standard(tab) == "'007"
   choose_sheets(tab, [newer_sheet.replace("Std", "'007")], carries_over: true)
   expect tab.value("Standard variety") == "007" and notices(tab) == []
@@ -147,13 +144,13 @@ test "a standard that was saved with a download's apostrophe is still the standa
 test "a standard that another tab has changed isn't changed back without a word" {
   set_time_limit(120s)
   tab = open_three(three_sheet.replace("Std", "Ref"))
-  theirs = tab.stored(:unsent, "season")
+  theirs = saved_text(tab)
   choose_sheets(tab, [three_sheet])
   tab.click("Start judging")
   choose_sheets(tab, [three_sheet], carries_over: true)
   expect notices(tab) == []
   is_heard = each(true, false)
-  tab.store(:unsent, "season", theirs, is_heard: is_heard)
+  store_text(tab, theirs, is_heard: is_heard)
   if not is_heard { tab.click("Start judging") }
   expect saved_standard(tab) == "Ref" and notices(tab) == [notice_of("Ref", "Std")]
 }

@@ -3,6 +3,7 @@ import test_tabs { BrowserTab, css, open_tab, role }
 import ./helpers/crosses_screen { add_cross, listed_crosses, listed_plan }
 import ./helpers/load_form { choose_sheets, drop, file_notes, findings, start_and_keep }
 import ./helpers/page { card_name, downloaded_rows, enter, places_filled }
+import ./helpers/saves { store_text, unread_text }
 import ./helpers/trials { older_sheet, open_small_trial, sheet_of }
 
 with test_tabs
@@ -121,12 +122,12 @@ test "the page opens on the sample, whose example files load as they are" {
 
 test "saved work that can't be read isn't passed over in silence" {
   tab = open_tab("/")
-  tab.store(:unsent, "season", "damaged")
+  store_text(tab, "damaged")
   tab.reload()
   expect tab.has_text(css(".notice.danger"), "couldn't be read")
   choose_sheets(tab, [parentage, measurements])
   tab.click("Start judging")
-  expect card_name(tab) == "P1" and tab.stored(:unsent, "season.unread") == "damaged"
+  expect card_name(tab) == "P1" and unread_text(tab) == "damaged"
 }
 
 // Next to the small trial, S1 is gone, S5 is new, and S2 turns out to be a child of Rare.

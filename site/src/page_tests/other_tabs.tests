@@ -8,11 +8,10 @@ import ../season { Season }
 import ./helpers/crosses_screen { add_cross, choose_cross, listed_plan }
 import ./helpers/load_form { choose_sheets }
 import ./helpers/page { downloaded_rows, enter, places_filled }
+import ./helpers/saves { plan_notice, saved_text, selection_notice, store_text }
 import ./helpers/trials { first_plan, open_six, open_small_trial }
 
 with test_tabs
-
-const refusal = "Another tab changed the selection, so nothing was done."
 
 test "clearing the verdicts spares one that another tab gave meanwhile" {
   tab = open_small_trial()
@@ -20,7 +19,7 @@ test "clearing the verdicts spares one that another tab gave meanwhile" {
   for target in ["Settings", "Clear all verdicts"] { tab.click(target) }
   other.click("Keep")
   tab.click("Clear them")
-  expect places_filled(other) == "1 of 3 places filled" and tab.is_visible(refusal)
+  expect places_filled(other) == "1 of 3 places filled" and tab.is_visible(selection_notice)
 }
 
 const sheet = "name,mother,father,bench\nP1,Aka,Beni,1\nStd,,,1\nStd,,,2"
@@ -29,9 +28,9 @@ test "a tab that slept on the sample doesn't erase the trial that another has lo
   tab = open_tab("/")
   choose_sheets(tab, [sheet])
   theirs = json.encode(Season { selection: Selection(small_trial(), 2) })
-  tab.store(:unsent, "season", theirs, is_heard: false)
+  store_text(tab, theirs, is_heard: false)
   tab.click("Start judging")
-  expect tab.stored(:unsent, "season") == theirs
+  expect saved_text(tab) == theirs
   expect tab.is_visible("This erases the open trial and its verdicts, and can't be undone.")
 }
 
@@ -104,12 +103,10 @@ test "no command touches a trial that was loaded while this tab slept" {
   tab = open_small_trial(places: 2)
   tab.click("Keep")
   last_click = prepare(tab, each(Command.all))
-  tab.store(:unsent, "season", other_season(), is_heard: false)
+  store_text(tab, other_season(), is_heard: false)
   tab.click(last_click)
-  expect tab.stored(:unsent, "season") == other_season() and tab.is_visible(refusal)
+  expect saved_text(tab) == other_season() and tab.is_visible(selection_notice)
 }
-
-const plan_refusal = "Another tab changed the plan, so nothing was done."
 
 // A field is given with what to enter in it, and a button with none.
 const plan_changes: List<(Text, Text?)> = [
@@ -132,16 +129,16 @@ test "a tab that missed a change to the plan says so, and neither changes nor do
   set_time_limit(120s)
   tab = open_six()
   for target in ["Pin A2 × G1", "Strike out A1 × G1"] { tab.click(target) }
-  before = tab.stored(:unsent, "season")
+  before = saved_text(tab)
   use(tab, each(plan_changes))
-  (theirs, their_plan) = (tab.stored(:unsent, "season"), listed_plan(tab))
-  expect theirs != before and not tab.is_visible(plan_refusal)
+  (theirs, their_plan) = (saved_text(tab), listed_plan(tab))
+  expect theirs != before and not tab.is_visible(plan_notice)
   for control in plan_changes + [("Download CSV", none)] {
-    tab.store(:unsent, "season", before)
-    tab.store(:unsent, "season", theirs, is_heard: false)
+    store_text(tab, before)
+    store_text(tab, theirs, is_heard: false)
     use(tab, control)
-    expect tab.stored(:unsent, "season") == theirs and tab.downloads().is_empty()
-    expect tab.is_visible(plan_refusal) and listed_plan(tab) == their_plan
+    expect saved_text(tab) == theirs and tab.downloads().is_empty()
+    expect tab.is_visible(plan_notice) and listed_plan(tab) == their_plan
     tab.click("Dismiss")
   }
 }
@@ -151,7 +148,7 @@ test "a tab that heard of another's change to the plan goes on from it" {
   other.click("Crosses")
   enter(other, "Most per parent", "1")
   enter(tab, "Crosses wanted", "2")
-  expect listed_plan(other) == ["A1 × C1", "A2 × G1"] and not tab.is_visible(plan_refusal)
+  expect listed_plan(other) == ["A1 × C1", "A2 × G1"] and not tab.is_visible(plan_notice)
 }
 
 test "a plan that a full storage couldn't save isn't taken for another tab's" {
@@ -160,17 +157,17 @@ test "a plan that a full storage couldn't save isn't taken for another tab's" {
   enter(tab, "Crosses wanted", "10")
   enter(tab, "Most per parent", "10")
   tab.click("Download CSV")
-  expect downloaded_rows(tab)[1..].size == 10 and not tab.is_visible(plan_refusal)
+  expect downloaded_rows(tab)[1..].size == 10 and not tab.is_visible(plan_notice)
 }
 
 test "a cross isn't added under a limit that another tab has since lowered" {
   tab = open_six()
-  theirs = tab.stored(:unsent, "season")
+  theirs = saved_text(tab)
   enter(tab, "Kinship limit", "0.2")
   choose_cross(tab, "H1", "A1")
-  tab.store(:unsent, "season", theirs, is_heard: false)
+  store_text(tab, theirs, is_heard: false)
   tab.click("Pin this cross")
-  expect tab.stored(:unsent, "season") == theirs and tab.is_visible(plan_refusal)
+  expect saved_text(tab) == theirs and tab.is_visible(plan_notice)
   expect tab.is_visible("Their kinship of 0.1250 is at or over the limit.")
 }
 

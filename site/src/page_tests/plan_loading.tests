@@ -3,6 +3,7 @@ import test_tabs { BrowserTab, css, open_tab }
 import ./helpers/crosses_screen { add_cross, listed_holds, listed_plan, listed_strikes }
 import ./helpers/load_form { choose_sheets }
 import ./helpers/page { enter }
+import ./helpers/saves { plan_notice, saved_text, store_text }
 import ./helpers/trials { open_six, six_sheet }
 
 with test_tabs
@@ -71,14 +72,14 @@ test "pins or strikes alone are work, which isn't erased without a yes" {
   )
   for control in controls.split(',') { tab.press_in(control, "enter") }
   clear_verdicts(tab)
-  saved = tab.stored(:unsent, "season")
+  saved = saved_text(tab)
   choose_sheets(tab, [six_sheet], standard: "Std")
   tab.click("Start judging")
   expect tab.is_visible(
     "It has 0 kept, 0 culled and 0 set aside, and {counts}. This can't be undone."
   )
   tab.click("Don't load")
-  expect tab.stored(:unsent, "season") == saved
+  expect saved_text(tab) == saved
   for target in ["Start judging", "Erase and load", "Crosses"] { tab.click(target) }
   expect listed_holds(tab) == [] and listed_strikes(tab) == []
 }
@@ -93,8 +94,6 @@ test "the sample goes without a question, but the dialog says that its pins go t
   expect tab.count(css("dialog")) == 0 and listed_holds(tab) == []
 }
 
-const refusal = "Another tab changed the plan, so nothing was done."
-
 test "a yes doesn't cover a pin that another tab made after the question" {
   set_time_limit(120s)
   (tab, other) = (open_six(), open_tab("/"))
@@ -102,34 +101,34 @@ test "a yes doesn't cover a pin that another tab made after the question" {
   tab.click("Start judging")
   for target in ["Crosses", "Pin A2 × G1"] { other.click(target) }
   tab.click("Erase and load")
-  expect tab.is_visible(refusal) and listed_plan(other)[0] == "A2 × G1*"
+  expect tab.is_visible(plan_notice) and listed_plan(other)[0] == "A2 × G1*"
 }
 
 test "a tab that missed a pin doesn't carry over without it, and its verdicts leave it alone" {
   set_time_limit(120s)
   tab = open_six()
-  before = tab.stored(:unsent, "season")
+  before = saved_text(tab)
   add_cross(tab, "H1", "C2")
-  theirs = tab.stored(:unsent, "season")
-  tab.store(:unsent, "season", before)
+  theirs = saved_text(tab)
+  store_text(tab, before)
   choose_sheets(tab, [without(six_sheet, "C2")], standard: "Std", carries_over: true)
-  tab.store(:unsent, "season", theirs, is_heard: false)
+  store_text(tab, theirs, is_heard: false)
   tab.click("Start judging")
-  expect tab.stored(:unsent, "season") == theirs and tab.is_visible(refusal)
+  expect saved_text(tab) == theirs and tab.is_visible(plan_notice)
   expect tab.is_visible("This pin will go: H1 × C2.")
 
   for target in ["Cancel", "Queue", "A2: Kept"] { tab.click(target) }
-  tab.store(:unsent, "season", before)
-  tab.store(:unsent, "season", theirs, is_heard: false)
+  store_text(tab, before)
+  store_text(tab, theirs, is_heard: false)
   for target in ["Cull", "Crosses"] { tab.click(target) }
   expect listed_plan(tab)[0] == "H1 × C2*" and tab.is_visible("5 of 6 places filled")
 }
 
 test "a saved pin of a plant that isn't there, or a pair that's saved twice, isn't believed" {
   tab = open_planned()
-  saved = tab.stored(:unsent, "season") else ""
+  saved = saved_text(tab) else ""
   damaged = each(`{"mother":6,"father":3}`, `{"mother":0,"father":2}`, `{"mother":4,"father":1}`)
-  tab.store(:unsent, "season", saved.replace(`{"mother":5,"father":3}`, damaged))
+  store_text(tab, saved.replace(`{"mother":5,"father":3}`, damaged))
   tab.reload()
   expect tab.has_text(css(".notice"), "couldn't be read")
 }

@@ -8,6 +8,7 @@ import ../../sheets/intake { assemble }
 import ../../sheets/sheet { read_sheet }
 import ./crosses_screen { reload_crosses }
 import ./load_form { choose_sheets, start_and_keep }
+import ./saves { open_saved, store_text }
 
 // Each row is a seedling and its parents. They all measure the same, on one bench.
 pub fn sheet_of(rows: [Str]) -> Text {
@@ -22,10 +23,7 @@ pub fn open_small_trial(
 ) -> BrowserTab {
   var selection = Selection(small_trial(), places)
   expect selection.adopt(verdicts, [0, 1, 2]) == :adopted
-  tab = open_tab("/")
-  tab.store(:unsent, "season", json.encode(Season { selection }))
-  tab.reload()
-  tab
+  open_saved(Season { selection })
 }
 
 // A1 and A2 are full siblings, which lead by +2.0 and +1.0 °Bx.
@@ -81,7 +79,7 @@ pub fn open_six(sheet: Str = six_sheet) -> BrowserTab {
   expect selection.adopt([Verdict.kept; 6], []) == :adopted
   rules = `{"limit":0.125,"most_crosses":4,"most_per_parent":2,"allows_unknown_parents":false}`
   tab = open_tab("/")
-  tab.store(:unsent, "season", "\{\"selection\":{json.encode(selection)},\"cross_rules\":{rules}}")
+  store_text(tab, "\{\"selection\":{json.encode(selection)},\"cross_rules\":{rules}}")
   reload_crosses(tab)
   tab
 }
@@ -101,9 +99,5 @@ pub const seven_sheet = """
 
 // Opens the Queue with all seven waiting, and three places.
 pub fn open_seven(sheet: Str = seven_sheet) -> BrowserTab {
-  selection = Selection(assemble([read_sheet(sheet)], "Std").trial, 3)
-  tab = open_tab("/")
-  tab.store(:unsent, "season", json.encode(Season { selection }))
-  tab.reload()
-  tab
+  open_saved(Season { selection: Selection(assemble([read_sheet(sheet)], "Std").trial, 3) })
 }
