@@ -1,3 +1,4 @@
+// What has to hold on every screen. The tests of each subject are in page_tests/.
 import test_tabs { css, open_tab }
 import ./page_tests/helpers/page { card_name, places_filled }
 import ./page_tests/helpers/saves { store_season }
@@ -46,15 +47,6 @@ test "no screen breaks when another tab loads a smaller trial" {
   store_season(tab, Season { selection: Selection(small_trial(), 2) })
   tab.click("Queue")
   expect card_name(tab) == "S3" and places_filled(tab) == "0 of 2 places filled"
-}
-
-test "when the browser's storage is full, the page says so and the judging goes on" {
-  tab = open_small_trial()
-  tab.set_storage_full(true)
-  tab.click("Keep")
-  tab.click("Keep")
-  expect places_filled(tab) == "2 of 3 places filled"
-  expect tab.screen().contains("save")
 }
 
 test "random use never breaks the page" {

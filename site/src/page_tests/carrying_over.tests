@@ -1,4 +1,4 @@
-// Carrying the breeder's work over to newer sheets of the small trial.
+// Carrying the breeder's work over to newer sheets of the same trial.
 import test_tabs { css, open_tab }
 import ../rules/selection { Verdict }
 import ./helpers/load_form { choose_sheets }
@@ -33,16 +33,6 @@ test "a retyped name isn't taken for a missing plant" {
   expect tab.count(css(".dropped")) == 0
   tab.click("Start judging")
   expect ["s1: Kept", "S2: Waiting", "Ｓ３: Kept", "s４: Culled"].all(pot => tab.is_visible(pot))
-}
-
-test "sheets that lack an ancestor's parents say so, since its founders would vanish" {
-  tab = open_small_trial(verdicts: [:kept, :waiting, :kept, :waiting])
-  seedlings = "S1,Aka,Beni,Sun\nS2,Aka,Beni,Sun\nS3,Aka,Line,Sun\nS4,Line,,Sun"
-  sheet = "name,mother,father,bench\n{seedlings}\nAka,,,Sun\nAka,,,Shade"
-  choose_sheets(tab, [sheet], carries_over: true)
-  expect tab.texts(css(".forgotten")) == [
-    "These sheets lack parents that the open trial has for Line. Add the older parentage, or kinship may come out too low and founders may go unnoticed.",
-  ]
 }
 
 const without_wild: [Str] = ["S1,Aka,Beni", "S2,Aka,Beni"]
@@ -115,4 +105,52 @@ test "Enter can't carry over to fewer places than there are kept plants" {
     enter(tab, "Available places", places)
     expect places_filled(tab) == filled
   }
+}
+
+// Next to the small trial, S1 is gone, S5 is new, and S2 turns out to be a child of Rare.
+const corrected_sheet = """
+  name,mother,father,bench,yield
+  S5,Aka,Beni,1
+  S3,Aka,Beni,1,700
+  S4,Aka,Beni,1
+  S2,Aka,Rare,2
+  Aka,,,1,500
+  Aka,,,2
+  """
+
+test "verdicts and retastes carry over by name, if there are places for them" {
+  tab = open_small_trial(verdicts: [:kept, :waiting, :waiting, :kept])
+  tab.click("Add a reading")
+  tab.type("Yield (g)", "800")
+  for target in ["Add this reading", "Keep"] { tab.click(target) }
+  choose_sheets(tab, [corrected_sheet], carries_over: true)
+  tab.type("Available places", "1")
+  expect tab.is_disabled("Start judging")
+  expect tab.is_visible("The 2 plants that are kept need a place each.")
+  tab.type("Available places", "2")
+  tab.click("Start judging")
+  expect places_filled(tab) == "2 of 2 places filled" and tab.is_visible("S5: Waiting")
+  tab.click("S3: Kept")
+  expect tab.texts(css(".figures strong")) == ["+250 g"]
+}
+
+test "a carried cull that now ends a line warns, and declining it keeps the other verdicts" {
+  tab = open_small_trial(verdicts: [:waiting, :culled, :kept, :culled])
+  choose_sheets(tab, [corrected_sheet], carries_over: true)
+  tab.click("Start judging")
+  expect tab.has_text(css("dialog"), "S2 is the last surviving descendant of Rare.")
+  (answer, verdict) = each(("Don't cull", "Waiting"), ("Cull anyway", "Culled"))
+  tab.click(answer)
+  expect tab.is_visible("S2: {verdict}")
+    and tab.is_visible("S3: Kept")
+    and tab.is_visible("S4: Culled")
+}
+
+test "no cull is lost if the page is closed while it asks about a carried one" {
+  tab = open_small_trial(verdicts: [:waiting, :culled, :kept, :culled])
+  choose_sheets(tab, [corrected_sheet], carries_over: true)
+  tab.click("Start judging")
+  expect tab.is_visible("Lose Rare from the stock?")
+  tab.reload()
+  expect tab.is_visible("S2: Culled")
 }

@@ -10,10 +10,14 @@ import ./crosses_screen { reload_crosses }
 import ./load_form { choose_sheets, start_and_keep }
 import ./saves { open_saved, store_text }
 
+// The first line of a sheet with every column, and the rows of a standard on two benches.
+pub const titles = "name,mother,father,bench,sweetness,firmness,yield"
+pub const standards = "Std,,,1,10,2,400\nStd,,,2,10,2,400"
+
 // Each row is a seedling and its parents. They all measure the same, on one bench.
 pub fn sheet_of(rows: [Str]) -> Text {
   seedlings = rows.map(row => "{row},1,11,2,500").join("\n")
-  "name,mother,father,bench,sweetness,firmness,yield\n{seedlings}\nStd,,,1,10,2,400"
+  "{titles}\n{seedlings}\nStd,,,1,10,2,400"
 }
 
 // Opens the Queue on the four seedlings of rules/small_trial.tests.
@@ -25,6 +29,12 @@ pub fn open_small_trial(
   expect selection.adopt(verdicts, [0, 1, 2]) == :adopted
   open_saved(Season { selection })
 }
+
+// P1 and P2 are full siblings, and their mother is the standard.
+pub const two_parentage = "name,mother,father\nP1,Aka,Beni\nP2,Aka,Beni\nAka,,"
+
+pub const two_measurements =
+  "name,bench,sweetness,firmness,yield\nAka,1,10,2,500\nAka,2,12,2,500\nP1,1,11,2,500\nP2,2,12.5,2,"
 
 // A1 and A2 are full siblings, which lead by +2.0 and +1.0 °Bx.
 pub const three_sheet = """
