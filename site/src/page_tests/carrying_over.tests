@@ -2,9 +2,9 @@
 import test_tabs { css, open_tab }
 import ../rules/selection { Verdict }
 import ./helpers/load_form { choose_sheets }
-import ./helpers/page { enter, places_filled }
+import ./helpers/page { enter, on_card, places_filled }
 import ./helpers/saves { saved_text, selection_notice }
-import ./helpers/trials { open_small_trial }
+import ./helpers/trials { open_small_trial, open_three, three_sheet }
 
 with test_tabs
 
@@ -153,4 +153,15 @@ test "no cull is lost if the page is closed while it asks about a carried one" {
   expect tab.is_visible("Lose Rare from the stock?")
   tab.reload()
   expect tab.is_visible("S2: Culled")
+}
+
+test "the newer sheets' readings replace the earlier ones, and a retaste is averaged with them" {
+  set_time_limit(120s)
+  tab = open_three()
+  on_card(tab, "A1", "Keep")
+  for target in ["A1: Kept", "Add a reading"] { tab.click(target) }
+  enter(tab, "Sweetness (°Bx)", "13")
+  choose_sheets(tab, [three_sheet.replace("12.0", "10.0")], carries_over: true)
+  for target in ["Start judging", "A1: Kept"] { tab.click(target) }
+  expect tab.texts(css(".figures strong"))[0] == "+1.5 °Bx"
 }

@@ -1,9 +1,10 @@
-// Choosing the files to load, when two have one name.
+// Choosing two files that have one name, or rows for the same plants.
 import random
-import test_tabs { BrowserTab, css }
+import test_tabs { BrowserTab, css, open_tab }
 import ./helpers/crosses_screen { listed_crosses }
-import ./helpers/load_form { drop, file_notes, start_and_keep }
-import ./helpers/trials { older_sheet, open_small_trial, trial_sheet }
+import ./helpers/load_form { choose_sheets, drop, file_notes, start_and_keep }
+import ./helpers/page { leads_of }
+import ./helpers/trials { older_sheet, open_small_trial, three_sheet, trial_sheet }
 
 with test_tabs
 
@@ -107,4 +108,11 @@ test "files of one name that come faster than the answers are each asked about" 
   // Enter takes the answer that loses nothing, and the last copy then has the same rows.
   tab.press("enter")
   expect labels(tab) == ["p.csv", "p.csv (2)", "q.csv"] and tab.count(css("dialog")) == 1
+}
+
+test "a corrected sheet that's chosen beside the old one, under another name, is averaged with it" {
+  tab = open_tab("/")
+  choose_sheets(tab, [three_sheet, three_sheet.replace("12.0", "10.0")], places: 3)
+  tab.click("Start judging")
+  expect leads_of(tab, "A1")[0] == "+1.0 °Bx"
 }

@@ -43,7 +43,7 @@ test "on a phone, the refusal isn't cut short" {
 
 test "a name that's only like one of those is a founding variety, and #N/A is a gap" {
   set_time_limit(120s)
-  (mother, founders) = each(("#12", 5), ("同心", 5), ("#N/A", 4))
+  (mother, founders) = each(("#12", 5), ("同心", 5), ("”", 5), ("々", 5), ("仝", 5), ("#N/A", 4))
   tab = open_tab("/")
   choose_sheets(tab, [with_second_row("A2,{mother},Beni,1")], places: 3)
   expect findings(tab)[0] == "3 seedlings on 2 benches, from {founders} founding varieties."

@@ -1,8 +1,8 @@
 // Keeping, culling and retasting, the warning about a founder, and undo.
 import test_tabs { css, open_tab, wait }
-import ./helpers/page { card_name, places_filled }
+import ./helpers/page { card_name, on_card, places_filled }
 import ./helpers/saves { saved_text, selection_notice }
-import ./helpers/trials { open_small_trial }
+import ./helpers/trials { open_small_trial, open_three }
 
 with test_tabs
 
@@ -73,6 +73,15 @@ test "undo brings a card back, and redo judges it again" {
   expect card_name(tab) == "S3" and places_filled(tab) == "0 of 3 places filled"
   tab.click("Redo")
   expect tab.is_visible("S3: Kept")
+}
+
+test "Ctrl+Z frees a place, and Ctrl+Shift+Z fills it again" {
+  tab = open_three(places: 1)
+  on_card(tab, "A1", "Keep")
+  tab.press("ctrl+z")
+  expect places_filled(tab) == "0 of 1 place filled"
+  tab.press("ctrl+shift+z")
+  expect places_filled(tab) == "1 of 1 place filled"
 }
 
 test "an undo that would cull a last descendant warns, and stays on offer if it's declined" {

@@ -1,9 +1,10 @@
-// A trial of a thousand seedlings.
+// Trials with many seedlings, or many kept plants.
 import test_tabs { css }
 import ./helpers/crosses_screen { add_cross, listed_plan }
 import ./helpers/load_form { choose_sheets }
 import ./helpers/page { card_name, enter, places_filled }
-import ./helpers/trials { open_small_trial }
+import ./helpers/saves { saved_season, store_season }
+import ./helpers/trials { open_small_trial, open_three, three_sheet }
 
 with test_tabs
 
@@ -54,4 +55,21 @@ test "the weak can be culled from a thousand seedlings" {
   expect tab.texts(css(".weaklings span")) == List.filled_by(900, i => "P{i}")
   tab.click("Cull 900 seedlings")
   expect tab.is_visible("100 left to judge")
+}
+
+test "the kinship chart can be zoomed from 31 kept plants, and has room for 100" {
+  set_time_limit(120s)
+  rows = List.filled_by(98, i => "N{i + 1},M{i + 1},F{i + 1},1,11,2,400")
+  tab = open_three("{three_sheet}\n{rows.join("\n")}", places: 101)
+  (kept, is_zoomable, has_room) =
+    each((30, false, true), (31, true, true), (100, true, true), (101, false, false))
+  var state = saved_season(tab)
+  verdicts = state.selection.verdicts_with(state.selection.trial.plants()[..kept], :kept)
+  expect state.selection.adopt(verdicts, []) == :adopted
+  store_season(tab, state)
+  tab.click("Crosses")
+  expect tab.is_visible("Zoom in") == is_zoomable
+  expect tab.count(css("svg[role=img]")) == if has_room { 1 } else { 0 }
+  expect tab.is_visible("The chart has room for 100 plants.") != has_room
+  expect listed_plan(tab).size == 12
 }

@@ -1,8 +1,10 @@
 // Loading a trial from its sheets.
 import test_tabs { css, open_tab }
 import ./helpers/load_form { choose_sheets, drop, file_notes, findings }
-import ./helpers/page { card_name, places_filled }
-import ./helpers/trials { open_small_trial, two_measurements, two_parentage }
+import ./helpers/page { card_name, download_from, places_filled }
+import ./helpers/trials {
+  open_small_trial, open_three, three_sheet, titles, two_measurements, two_parentage,
+}
 
 with test_tabs
 
@@ -76,4 +78,30 @@ test "the page opens on the sample, whose example files load as they are" {
   for file in tab.downloads() { drop(tab, file.name, file.body) }
   tab.click("Start judging")
   expect tab.count(css(".notice")) == 0 and tab.is_visible("240 left to judge")
+}
+
+test "a sheet gives the same seedlings under the columns' other titles" {
+  set_time_limit(120s)
+  others = each(
+    "個体番号,種子親,花粉親,ベンチ,糖度,硬度,収量",
+    "id,female,male,bench,brix,firmness,yield",
+    "seedling,seed parent,pollen parent,bench,sweetness,firmness,yield",
+  )
+  usual = download_from(open_three(), "Seedlings")
+  expect usual.lines().size == 4
+  expect download_from(open_three(three_sheet.replace(titles, others)), "Seedlings") == usual
+}
+
+test "a file is summed up, with the columns that aren't read" {
+  tab = open_tab("/")
+  choose_sheets(tab, [three_sheet.replace(titles, "{titles},notes")])
+  expect file_notes(tab)
+    == ["5 rows of parentage and 5 rows of measurements. Columns not read: notes."]
+}
+
+test "a file of just the titles can't be loaded" {
+  tab = open_tab("/")
+  choose_sheets(tab, [titles])
+  expect file_notes(tab) == ["It has no rows."] and findings(tab) == ["Add the parentage too."]
+  expect tab.is_disabled("Start judging")
 }

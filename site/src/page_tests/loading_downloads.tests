@@ -1,7 +1,7 @@
 // Loading what the page has downloaded, as next season's parentage or as the same trial.
 import test_tabs { BrowserTab, css }
 import ./helpers/load_form { choose_sheets, findings }
-import ./helpers/page { card_name, downloaded_rows, enter, places_filled }
+import ./helpers/page { card_name, download_from, downloaded_rows, enter, places_filled }
 import ./helpers/trials { open_small_trial, standards, titles }
 
 with test_tabs
@@ -17,11 +17,6 @@ const season_one = """
 
 // N1 and N2 are double first cousins.
 const season_two = "{titles}\nN1,26-1,E-12,1,11,2,500\nN2,26-2,007,2,12,2,500\n{standards}"
-
-fn download_from(tab: BrowserTab, screen: Str) -> Text {
-  for target in [screen, "Download CSV"] { tab.click(target) }
-  tab.downloads().last()?.text() else panic("nothing was downloaded")
-}
 
 fn keep_all_of_season_one() -> BrowserTab {
   tab = open_small_trial(places: 4)

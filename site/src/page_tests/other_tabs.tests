@@ -7,9 +7,9 @@ import ../rules/small_trial { small_trial }
 import ../season { Season }
 import ./helpers/crosses_screen { add_cross, choose_cross, listed_plan }
 import ./helpers/load_form { choose_sheets }
-import ./helpers/page { downloaded_rows, enter, places_filled }
+import ./helpers/page { downloaded_rows, enter, on_card, places_filled }
 import ./helpers/saves { plan_notice, saved_text, selection_notice, store_text }
-import ./helpers/trials { first_plan, open_six, open_small_trial }
+import ./helpers/trials { first_plan, open_six, open_small_trial, open_three }
 
 with test_tabs
 
@@ -20,6 +20,40 @@ test "clearing the verdicts spares one that another tab gave meanwhile" {
   other.click("Keep")
   tab.click("Clear them")
   expect places_filled(other) == "1 of 3 places filled" and tab.is_visible(selection_notice)
+}
+
+// One tab has filled its one place, and the other is ready to change the queue's order.
+fn open_two_tabs() -> (BrowserTab, BrowserTab) {
+  tab = open_three(places: 1)
+  on_card(tab, "A1", "Keep")
+  (tab, open_tab("/"))
+}
+
+fn reorder(tab: BrowserTab) { tab.type("Order of the queue", "Bench by bench") }
+
+test "another tab's change of the queue's order ends Undo" {
+  (tab, other) = open_two_tabs()
+  expect tab.is_enabled("Undo")
+  reorder(other)
+  expect tab.is_disabled("Undo")
+}
+
+test "another tab's change of the queue's order stops the cull of the rest" {
+  (tab, other) = open_two_tabs()
+  tab.click("Cull the rest")
+  reorder(other)
+  tab.click("Cull them")
+  expect tab.is_visible(selection_notice) and tab.is_visible("2 left to judge")
+}
+
+test "another tab's change of the queue's order doesn't stop the cull of the weak" {
+  (tab, other) = open_two_tabs()
+  tab.click("Cull the weak")
+  tab.type("Quality", "Yield")
+  tab.type("Least lead (g)", "1")
+  reorder(other)
+  tab.click("Cull 1 seedling")
+  expect not tab.is_visible(selection_notice) and tab.is_visible("1 left to judge")
 }
 
 const sheet = "name,mother,father,bench\nP1,Aka,Beni,1\nStd,,,1\nStd,,,2"

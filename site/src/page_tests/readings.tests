@@ -1,7 +1,7 @@
 // Adding and removing a retaste's readings.
 import test_tabs { css, role }
-import ./helpers/page { card_name }
-import ./helpers/trials { open_small_trial }
+import ./helpers/page { card_name, enter, on_card }
+import ./helpers/trials { open_small_trial, open_three }
 
 with test_tabs
 
@@ -36,4 +36,14 @@ test "a blank or mistyped reading isn't saved, and a half-filled one is dropped 
   expect tab.texts(css(".figures strong")) == ["+2.0 °Bx"]
   tab.click("Add a reading")
   expect tab.value("Sweetness (°Bx)") == ""
+}
+
+test "a reading can't have a decimal comma" {
+  tab = open_three()
+  on_card(tab, "A1", "Keep")
+  for target in ["A1: Kept", "Add a reading"] { tab.click(target) }
+  enter(tab, "Sweetness (°Bx)", "10,5")
+  expect tab.texts(role(:alert)) == ["Sweetness “10,5” isn't a number."]
+  enter(tab, "Sweetness (°Bx)", "13")
+  expect tab.texts(css(".figures strong"))[0] == "+2.5 °Bx"
 }

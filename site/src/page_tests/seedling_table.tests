@@ -1,7 +1,7 @@
 // The table of all the seedlings, and its download.
-import test_tabs { css, role }
+import test_tabs { css, role, wait }
 import ./helpers/page { card_name, downloaded_rows, places_filled }
-import ./helpers/trials { open_small_trial }
+import ./helpers/trials { open_small_trial, open_three }
 
 with test_tabs
 
@@ -40,4 +40,13 @@ test "every verdict can be downloaded" {
   tab.click("Download CSV")
   verdicts = downloaded_rows(tab).map(line => "{line.cut_last(',').1 else ""}")
   expect verdicts == ["verdict", "To retaste", "Kept", "Culled", "Waiting"]
+}
+
+test "the download has just the seedlings that a search found" {
+  tab = open_three()
+  tab.click("Seedlings")
+  tab.type(css("[type=search]"), "Cho")
+  wait(1s)
+  tab.click("Download CSV")
+  expect downloaded_rows(tab)[1..].map(row => "{row.cut(',').0}") == ["C1"]
 }

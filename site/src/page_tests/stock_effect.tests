@@ -1,7 +1,7 @@
 // What a card says that keeping its seedling does to the stock.
 import test_tabs { css, open_tab, role }
-import ./helpers/page { enter }
-import ./helpers/trials { open_small_trial }
+import ./helpers/page { enter, on_card }
+import ./helpers/trials { open_small_trial, open_three, three_sheet }
 
 with test_tabs
 
@@ -74,4 +74,22 @@ test "each kept plant's card spells out all that hovering tells of it" {
   }
 
   expect pairs.size == 8 * 7 and pairs.sorted() == squares.sorted()
+}
+
+test "a full sibling of the one kept plant changes nothing, and an unrelated one doubles the breadth" {
+  tab = open_three()
+  on_card(tab, "A1", "Keep")
+  tab.click("A2: Waiting")
+  expect tab.texts(css(".effect, .breadth"))
+    == ["Leaves the ancestry as broad as it was", "Effective founders: 2.00 → 2.00"]
+  tab.click("C1: Waiting")
+  expect tab.texts(css(".effect, .breadth, .relatives"))
+    == ["Broadens the stock's ancestry", "Effective founders: 2.00 → 4.00", "None is related"]
+}
+
+test "a seedling with no known parent is said to neither narrow nor broaden the stock" {
+  tab = open_three(three_sheet.replace("Cho,Dai", ","))
+  on_card(tab, "A1", "Keep")
+  tab.click("C1: Waiting")
+  expect tab.texts(css(".effect")) == ["Its ancestry is unknown"]
 }

@@ -28,3 +28,9 @@ pub fn downloaded_rows(tab: BrowserTab) -> List<Text> {
   text = tab.downloads().last()?.text() else panic("nothing was downloaded")
   csv.rows(text, ',').map(row => row.join(","))
 }
+
+// Presses a screen's "Download CSV", and returns the file.
+pub fn download_from(tab: BrowserTab, screen: Str) -> Text {
+  for target in [screen, "Download CSV"] { tab.click(target) }
+  tab.downloads().last()?.text() else panic("nothing was downloaded")
+}

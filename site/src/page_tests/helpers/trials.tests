@@ -46,10 +46,9 @@ pub const three_sheet = """
   Std,,,2,12,2.2,500
   """
 
-// Loads the sheet with three places.
-pub fn open_three(sheet: Str = three_sheet) -> BrowserTab {
+pub fn open_three(sheet: Str = three_sheet, places: Places = 3) -> BrowserTab {
   tab = open_tab("/")
-  choose_sheets(tab, [sheet], places: 3)
+  choose_sheets(tab, [sheet], places: places)
   tab.click("Start judging")
   tab
 }
