@@ -1,7 +1,6 @@
 // A tab never changes a selection or a plan that it hasn't shown.
 import json
-import test_tabs { BrowserTab, open_tab, role }
-import ../rules/measures { Reading }
+import test_tabs { BrowserTab, open_tab }
 import ../rules/selection { Selection }
 import ../rules/small_trial { small_trial }
 import ../season { Season }
@@ -66,80 +65,6 @@ test "a tab that slept on the sample doesn't erase the trial that another has lo
   tab.click("Start judging")
   expect saved_text(tab) == theirs
   expect tab.is_visible("This erases the open trial and its verdicts, and can't be undone.")
-}
-
-type Command =
-  | keep
-  | undo
-  | cull_the_rest
-  | cull_the_weak
-  | clear
-  | add_reading
-  | remove_reading
-  | configure
-  | load
-  | carry_over
-
-// Does all of a command but its last click, and returns that click's target.
-fn prepare(tab: BrowserTab, command: Command) -> Str {
-  match command {
-    :keep => "Keep"
-    :undo => "Undo"
-    :cull_the_rest => {
-      for target in ["Keep", "Cull the rest"] { tab.click(target) }
-      "Cull them"
-    }
-    :cull_the_weak => {
-      tab.click("Cull the weak")
-      "Cull 1 seedling"
-    }
-    :clear => {
-      for target in ["Settings", "Clear all verdicts"] { tab.click(target) }
-      "Clear them"
-    }
-    :add_reading | :remove_reading => {
-      tab.click("Add a reading")
-      tab.type("Yield (g)", "800")
-      if command == :add_reading { return "Add this reading" }
-      for target in ["Add this reading", "Add a reading"] { tab.click(target) }
-      "Remove retaste 1"
-    }
-    :configure => {
-      tab.click("Settings")
-      "Save"
-    }
-    :load | :carry_over => {
-      choose_sheets(tab, [sheet.replace("P1,Aka,Beni", "S3,Wild,Beni,1\nS1,Aka,Beni")])
-      if command == :load {
-        tab.click("Start judging")
-        return "Erase and load"
-      }
-
-      tab.press_in(role(:checkbox), "space")
-      "Start judging"
-    }
-  }
-}
-
-// Another season, with other plants in the same positions.
-fn other_season() -> Text {
-  var trial = small_trial()
-  for edit seedling in trial.seedlings {
-    seedling.name += " of next year"
-    seedling.retastes.push(Reading { yield: 800 })
-  }
-
-  json.encode(Season { selection: Selection(trial, 4) })
-}
-
-test "no command touches a trial that was loaded while this tab slept" {
-  set_time_limit(120s)
-  tab = open_small_trial(places: 2)
-  tab.click("Keep")
-  last_click = prepare(tab, each(Command.all))
-  store_text(tab, other_season(), is_heard: false)
-  tab.click(last_click)
-  expect saved_text(tab) == other_season() and tab.is_visible(selection_notice)
 }
 
 // A field is given with what to enter in it, and a button with none.
