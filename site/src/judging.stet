@@ -2,6 +2,7 @@
 import extra/undo { History }
 import widgets/dialog
 import ./founder_warning { agrees_to_carry_culls, agrees_to_drop, agrees_to_lose }
+import ./guards { Ending, Guard }
 import ./notices
 import ./rules/carry_over { culled_founders, dropped_founders }
 import ./rules/choices { Choices }
@@ -65,61 +66,45 @@ pub action cull_the_rest() {
   skip if running
 
   rest = season.queue.size.with_noun("seedling", "seedlings")
-  (plants, replacements) = (copy season.queue, season.replacements)
-  if not await dialog.confirm(
-    "Cull the remaining {rest}?",
-    accept: "Cull them",
-    is_destructive: true,
-  ) {
-    return
+  plants = copy season.queue
+  if await confirm_for_many("Cull the remaining {rest}?", "Cull them") == :done {
+    await judge(plants, :culled, "Culled {rest}.")
   }
-
-  if season.replacements != replacements { return season.report_other_tab() }
-  await judge(plants, :culled, "Culled {rest}.")
-}
-
-// Culls the seedlings that fall short in `seen`, which is the selection that the dialog last drew.
-// Returns whether it did.
-pub fn cull_the_weak(seen: Selection, quality: Quality, least: Int) -> Bool {
-  if seen != season.selection {
-    season.report_other_tab()
-    return false
-  }
-
-  next = with_weak_culled(seen, quality, least)
-  await take_step(next, "Culled {seen.changed_by(next).size.with_noun("seedling", "seedlings")}.")
 }
 
 pub action start_over() {
   skip if running
 
   detail = "Every seedling goes back in the queue."
-  replacements = season.replacements
-  if not await dialog.confirm(
-    "Clear all verdicts?",
-    detail: detail,
-    accept: "Clear them",
-    is_destructive: true,
-  ) {
-    return
+  if await confirm_for_many("Clear all verdicts?", "Clear them", detail: detail) == :done {
+    await judge(season.trial.plants(), :waiting, "Cleared all verdicts.")
   }
-
-  if season.replacements != replacements { return season.report_other_tab() }
-  await judge(season.trial.plants(), :waiting, "Cleared all verdicts.")
 }
 
-// It's `overtaken` if another tab got there first, which the breeder has then been told.
-pub type Loading = loaded | declined | overtaken
+// Asks about a verdict on seedlings that the question doesn't name. So a yes counts only if nothing
+// at all has changed meanwhile.
+fn confirm_for_many(question: Str, accept: Str, detail: Str = "") -> Ending {
+  guard = Guard.everything(season.replacements)
+  is_agreed = await dialog.confirm(question, detail: detail, accept: accept, is_destructive: true)
+  if is_agreed { season.check([guard]) } else { :refused }
+}
+
+// Culls the seedlings that fall short in `seen`, which is the selection that the dialog last drew.
+pub fn cull_the_weak(seen: Selection, quality: Quality, least: Int) -> Ending {
+  if season.check([season.selection_guard(seen)]) == :overtaken { return :overtaken }
+  next = with_weak_culled(seen, quality, least)
+  await take_step(next, "Culled {seen.changed_by(next).size.with_noun("seedling", "seedlings")}.")
+}
 
 // Erases the open trial, and begins another.
-pub fn start_afresh(fresh: Trial, places: Places) -> Loading {
+pub fn start_afresh(fresh: Trial, places: Places) -> Ending {
   (seen, chosen) = (copy season.selection, copy season.choices)
   has_work = seen.has_work() or not chosen.is_empty()
   if not season.is_sample and has_work and not await agrees_to_erase(seen, chosen) {
-    return :declined
+    return :refused
   }
 
-  if season.begin(seen, chosen, fresh, places) { :loaded } else { :overtaken }
+  season.begin(seen, chosen, fresh, places)
 }
 
 pub fn agrees_to_erase(seen: Selection, chosen: Choices) -> Bool {
@@ -158,13 +143,13 @@ pub fn counted_choices(chosen: Choices) -> List<Text> {
 }
 
 // Moves the breeder's work to newer sheets of the same trial.
-pub fn carry_over_to(newer: Trial, places: Places) -> Loading {
+pub fn carry_over_to(newer: Trial, places: Places) -> Ending {
   (seen, chosen) = (copy season.selection, copy season.choices)
   lost = dropped_founders(newer, seen)
-  if not lost.is_empty() and not await agrees_to_drop(lost, newer) { return :declined }
+  if not lost.is_empty() and not await agrees_to_drop(lost, newer) { return :refused }
   culled = culled_founders(newer, seen)
   spared = if culled.is_empty() or await agrees_to_carry_culls(culled, newer) { [] } else { culled }
-  if season.renew(seen, chosen, newer, places, spared) { :loaded } else { :overtaken }
+  season.renew(seen, chosen, newer, places, spared)
 }
 
 // Undo and redo are proposed like any other change, since they too can cull a last descendant or
@@ -185,7 +170,7 @@ pub action redo() {
 
 fn travel(steps: History<List<Verdict>>, next: [Verdict], description: Str) {
   changed = season.selection.changed_by(next)
-  if not await propose(next) { return }
+  if await propose(next) != :done { return }
   @history = steps
   @last_change = description
   if changed is [plant] { open_card(plant) } else { resume_queue() }
@@ -195,28 +180,30 @@ fn judge(plants: [Size], verdict: Verdict, description: Str) {
   _ = await take_step(season.selection.verdicts_with(plants, verdict), description)
 }
 
-// Changes the verdicts in a way that one undo takes back. Returns whether it did.
-fn take_step(next: [Verdict], description: Str) -> Bool {
+// Changes the verdicts in a way that one undo takes back.
+fn take_step(next: [Verdict], description: Str) -> Ending {
   earlier = copy season.selection.verdicts
-  if next == earlier or not await propose(next) { return false }
-  @history.record(earlier)
-  @last_change = description
-  resume_queue()
-  true
-}
-
-// Every change to the open trial's verdicts comes through here. Returns whether it was made.
-fn propose(next: [Verdict]) -> Bool {
-  seen = copy season.selection
-  lost = seen.founders_lost_by(next)
-  if not lost.is_empty() and not await agrees_to_lose(lost, next) { return false }
-
-  outcome = season.adopt(seen, next, lost) else return false
-  match outcome {
-    :adopted => return true
-    :no_place => notices.warn("Every place is taken. Release a kept plant first.")
-    :needs_warning => panic("the warning named every founder that would be lost")
+  if next == earlier { return :refused }
+  ending = await propose(next)
+  if ending == :done {
+    @history.record(earlier)
+    @last_change = description
+    resume_queue()
   }
 
-  false
+  ending
+}
+
+// Every change to the open trial's verdicts comes through here.
+fn propose(next: [Verdict]) -> Ending {
+  seen = copy season.selection
+  lost = seen.founders_lost_by(next)
+  if not lost.is_empty() and not await agrees_to_lose(lost, next) { return :refused }
+
+  ending = season.adopt(seen, next, lost)
+  if ending == :refused {
+    notices.warn("Every place is taken. Release a kept plant first.")
+  }
+
+  ending
 }

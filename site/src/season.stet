@@ -1,6 +1,7 @@
 // What the page keeps in the browser, and the figures that follow from it.
 import json { Json }
 import storage
+import ./guards { Ending, Guard, objection }
 import ./notices
 import ./rules/ancestry { Ancestry, Mix }
 import ./rules/carry_over { carried_choices, carried_over }
@@ -9,7 +10,7 @@ import ./rules/crosses { CrossRules }
 import ./rules/kinship { Kinship, KinshipTable }
 import ./rules/scores { Weights, score_all }
 import ./rules/queue { QueueOrder, line_up }
-import ./rules/selection { Outcome, Places, Selection, Verdict }
+import ./rules/selection { Places, Selection, Verdict }
 import ./rules/trial { Trial }
 import ./sheets/sample
 import ./rules/measures { Reading }
@@ -25,7 +26,9 @@ pub data Season is Json {
 
 pub data Settings { places: Places, weights: Weights }
 
-fn Season.settings(self) -> Settings { Settings { places: @selection.places, weights: @weights } }
+pub fn Season.settings(self) -> Settings {
+  Settings { places: @selection.places, weights: @weights }
+}
 
 // How many times the season has been replaced, by another tab or by loading a trial.
 pub var replacements = 0
@@ -72,123 +75,121 @@ pub fn average_kinship(plants: [Size]) -> Kinship? {
   @kinships.average_within(@trial.parents_of(plants))
 }
 
-// Every change to the selection comes through here. `seen` is the one that the breeder was shown.
-// If another tab has changed it since, this says so, changes nothing and returns none.
-fn change_seen<R: Owned>(seen: Selection, make_change: pure fn(edit Season) -> R) -> R? {
-  was_sample = @is_sample
-  outcome = @saved.change(it => {
-    if it.selection == seen and it.is_sample == was_sample {
-      some(make_change(edit it))
-    } else {
-      none
-    }
+pub fn selection_guard(take seen: Selection) -> Guard { :selection(seen, @is_sample) }
+
+fn plan_guard() -> Guard { :plan(@saved.value) }
+
+// Compares the guards with what this tab has heard.
+pub fn check(guards: [Guard]) -> Ending {
+  if objection(guards, @saved.value, @replacements) is some(notice) { return give_way(notice) }
+  :done
+}
+
+type Attempt = made(Ending) | stopped(notice: Text)
+
+// Makes a change to the newest saved season, unless one of the guards is broken there.
+fn change(guards: [Guard], make_change: pure fn(edit Season) -> Ending) -> Ending {
+  heard = @replacements
+  attempt = @saved.change(it => {
+    if objection(guards, it, heard) is some(notice) { return Attempt.stopped(notice) }
+    Attempt.made(make_change(edit it))
   })
 
-  if outcome is none { report_other_tab() }
-  outcome
+  match attempt {
+    :made(ending) => ending
+    :stopped(notice) => give_way(notice)
+  }
 }
 
-pub fn report_other_tab() {
-  notices.warn("Another tab changed the selection, so nothing was done.")
+fn give_way(notice: Str) -> Ending {
+  notices.warn(notice)
+  :overtaken
 }
 
-pub fn adopt(seen: Selection, next: [Verdict], warned_of: [Size]) -> Outcome? {
-  change_seen(seen, it => it.selection.adopt(next, warned_of))
+// It's refused if there's no place for a plant that `next` keeps.
+pub fn adopt(take seen: Selection, next: [Verdict], warned_of: [Size]) -> Ending {
+  change([selection_guard(seen)], it => match it.selection.adopt(next, warned_of) {
+    :adopted => :done
+    :no_place => :refused
+    :needs_warning => panic("the warning named every founder that would be lost")
+  })
 }
 
-// It's `overtaken` if another tab got there first.
-pub type Configured = saved | too_few_places | overtaken
+// `shown` has the settings that the breeder started from. It's refused if more plants are kept than
+// there would be places.
+pub fn configure(shown: Settings, chosen: Settings) -> Ending {
+  change([selection_guard(@selection), :settings(shown)], it => it.configure(shown, chosen))
+}
 
-// `shown` has the settings that the breeder started from.
-fn Season.configure(edit self, shown: Settings, chosen: Settings) -> Configured {
+fn Season.configure(edit self, shown: Settings, chosen: Settings) -> Ending {
   // Places and weights that weren't shown are never overwritten.
-  claim (result == :overtaken) == ((old self).settings() != shown)
-  claim @settings() == if result == :saved { chosen } else { (old self).settings() }
+  proved require @settings() == shown
+  claim result != :overtaken
+  claim @settings() == if result == :done { chosen } else { shown }
 
-  if @settings() != shown { return :overtaken }
-  if not @selection.set_places(chosen.places) { return :too_few_places }
+  if not @selection.set_places(chosen.places) { return :refused }
   @weights = chosen.weights
-  :saved
-}
-
-// If another tab has changed the settings or the selection, this says so and changes nothing.
-pub fn configure(shown: Settings, chosen: Settings) -> Configured {
-  outcome = change_seen(copy @selection, it => it.configure(shown, chosen)) else return :overtaken
-  if outcome == :overtaken { report_other_tab() }
-  outcome
+  :done
 }
 
 pub fn set_order(chosen: QueueOrder) { @saved.change(it => it.order = chosen) }
 
-// Returns whether the reading was saved.
-pub fn add_retaste(plant: Size, reading: Reading) -> Bool {
-  change_seen(copy @selection, it => it.selection.add_retaste(plant, reading)) is not none
-}
-
-pub fn remove_retaste(plant: Size, reading: Reading) {
-  _ = change_seen(copy @selection, it => it.selection.remove_retaste(plant, reading))
-}
-
-fn Season.has_plan_of(self, other: Season) -> Bool {
-  @selection == other.selection
-    and @weights == other.weights
-    and @cross_rules == other.cross_rules
-    and @choices == other.choices
-}
-
-// If another tab has changed what the plan is made from, this says so, changes nothing and returns
-// false.
-fn change_plan(make_change: pure fn(edit Season)) -> ignorable Bool {
-  seen = copy @saved.value
-  is_as_seen = @saved.change(it => {
-    if not it.has_plan_of(seen) { return false }
-    make_change(edit it)
-    true
+pub fn add_retaste(plant: Size, reading: Reading) -> Ending {
+  change([selection_guard(@selection)], it => {
+    it.selection.add_retaste(plant, reading)
+    :done
   })
-
-  if not is_as_seen { report_other_plan() }
-  is_as_seen
 }
 
-// Whether the plan that this tab has shown is still the saved one. If it isn't, this says so.
-pub fn confirm_plan() -> Bool {
-  seen = copy @saved.value
+pub fn remove_retaste(plant: Size, reading: Reading) -> ignorable Ending {
+  change([selection_guard(@selection)], it => {
+    it.selection.remove_retaste(plant, reading)
+    :done
+  })
+}
+
+// A download changes nothing, so this reads the storage to find a change that the tab slept
+// through.
+pub fn check_plan() -> Ending {
+  guard = plan_guard()
   @saved.read_again()
-  is_as_seen = @saved.value.has_plan_of(seen)
-  if not is_as_seen { report_other_plan() }
-  is_as_seen
+  check([guard])
 }
 
-fn report_other_plan() {
-  notices.warn("Another tab changed the plan, so nothing was done.")
+fn change_plan(make_change: pure fn(edit Season)) -> Ending {
+  change([plan_guard()], it => {
+    make_change(edit it)
+    :done
+  })
 }
 
-pub fn set_cross_rules(rules: CrossRules) { change_plan(it => it.cross_rules = rules) }
+pub fn set_cross_rules(rules: CrossRules) -> ignorable Ending {
+  change_plan(it => it.cross_rules = rules)
+}
 
-// Returns whether the pin was saved.
-pub fn pin(pair: Pair) -> Bool { change_plan(it => it.choices.pin(pair)) }
+pub fn pin(pair: Pair) -> Ending { change_plan(it => it.choices.pin(pair)) }
 
-pub fn unpin(pair: Pair) { change_plan(it => it.choices.unpin(pair)) }
+pub fn unpin(pair: Pair) -> ignorable Ending { change_plan(it => it.choices.unpin(pair)) }
 
-pub fn swap(pair: Pair) { change_plan(it => it.choices.swap(pair)) }
+pub fn swap(pair: Pair) -> ignorable Ending { change_plan(it => it.choices.swap(pair)) }
 
-pub fn strike(pair: Pair) { change_plan(it => it.choices.strike(pair)) }
+pub fn strike(pair: Pair) -> ignorable Ending { change_plan(it => it.choices.strike(pair)) }
 
-pub fn restore(pair: Pair) { change_plan(it => it.choices.restore(pair)) }
+pub fn restore(pair: Pair) -> ignorable Ending { change_plan(it => it.choices.restore(pair)) }
 
-// Erases the open trial, and returns whether it did.
-pub fn begin(seen: Selection, chosen: Choices, fresh: Trial, places: Places) -> Bool {
+// Erases the open trial.
+pub fn begin(seen: Selection, chosen: Choices, fresh: Trial, places: Places) -> Ending {
   replace_selection(seen, chosen, Selection(fresh, places), Choices())
 }
 
-// Swaps in newer sheets of the trial, with the breeder's work on them. Returns whether it did.
+// Swaps in newer sheets of the trial, with the breeder's work on them.
 pub fn renew(
   seen: Selection,
   chosen: Choices,
   newer: Trial,
   places: Places,
   spared: [Size],
-) -> Bool {
+) -> Ending {
   next = carried_over(newer, seen, places, spared)
     else panic("the dialog asks for a place for each kept plant")
   replace_selection(seen, chosen, next, carried_choices(newer, seen.trial, chosen))
@@ -201,13 +202,12 @@ fn replace_selection(
   chosen: Choices,
   next: Selection,
   next_choices: Choices,
-) -> Bool {
-  is_as_seen = change_seen(seen, it => {
-    if it.choices != chosen { return false }
+) -> Ending {
+  ending = change([selection_guard(seen), :choices(chosen)], it => {
     it = Season { ..it, selection: next, choices: next_choices, is_sample: false }
-    true
-  }) else return false
+    :done
+  })
 
-  if is_as_seen { @replacements += 1 } else { report_other_plan() }
-  is_as_seen
+  if ending == :done { @replacements += 1 }
+  ending
 }

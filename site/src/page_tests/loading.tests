@@ -2,7 +2,9 @@
 import test_tabs { css, open_tab }
 import ./helpers/load_form { choose_sheets, drop, file_notes, findings }
 import ./helpers/page { card_name, download_from, places_filled }
-import ./helpers/trials { open_small_trial, open_three, three_sheet, titles, two_measurements, two_parentage }
+import ./helpers/trials {
+  open_small_trial, open_three, three_sheet, titles, two_measurements, two_parentage,
+}
 
 with test_tabs
 

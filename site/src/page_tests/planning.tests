@@ -1,6 +1,8 @@
 // Planning the crosses of the six seedlings.
 import test_tabs { BrowserTab, css, role, wait }
-import ./helpers/crosses_screen { add_cross, choose_cross, listed_holds, listed_plan, listed_strikes, reload_crosses }
+import ./helpers/crosses_screen {
+  add_cross, choose_cross, listed_holds, listed_plan, listed_strikes, reload_crosses,
+}
 import ./helpers/page { downloaded_rows, enter, on_card }
 import ./helpers/trials { first_plan, open_seven, open_six, six_sheet }
 

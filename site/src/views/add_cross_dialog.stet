@@ -19,7 +19,7 @@ pub view AddCrossDialog(rules: CrossRules?, on.close) {
   }
 
   fn add() {
-    if @pair is some(pair) and @obstacle is none and season.pin(pair) { on.close() }
+    if @pair is some(pair) and @obstacle is none and season.pin(pair) == :done { on.close() }
   }
 
   <Dialog aria-label="A new cross" on.close={on.close()}>

@@ -33,7 +33,7 @@ pub view CrossesScreen() {
   }
 
   fn download() {
-    if not season.confirm_plan() { return }
+    if season.check_plan() == :overtaken { return }
     download_csv("crosses.csv", reports.cross_list(season.trial, season.scores, @plan))
   }
 

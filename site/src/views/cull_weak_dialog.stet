@@ -40,7 +40,8 @@ view CullForm(seen: Selection, quality: Quality, least: Int?, children: view(), 
   live named: List<Weakling> = least.map(lead => falling_short(seen, quality, lead)) else []
 
   fn cull() {
-    if least is some(lead) and await judging.cull_the_weak(seen, quality, lead) { await on.close() }
+    lead = least else return
+    if await judging.cull_the_weak(seen, quality, lead) == :done { await on.close() }
   }
 
   <form on.submit={await cull()}>

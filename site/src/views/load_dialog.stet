@@ -69,11 +69,7 @@ pub view LoadDialog(on.close) {
 
   fn start() {
     (:ready(intake), some(count)) = (@preview, @places) else return
-    if @has_older_places {
-      season.report_other_tab()
-      return show_newer_places()
-    }
-
+    if season.check([:places(@shown_places)]) == :overtaken { return show_newer_places() }
     outcome = if @carries_over {
       await judging.carry_over_to(intake.trial, count)
     } else {
@@ -81,7 +77,7 @@ pub view LoadDialog(on.close) {
     }
 
     if outcome == :overtaken and @has_older_places { show_newer_places() }
-    if outcome != :loaded { return }
+    if outcome != :done { return }
     judging.resume_queue()
     screens.show(:queue)
     await on.close()

@@ -14,7 +14,7 @@ import ./mix_bar { MixBar }
 pub view PlanList(plan: Plan) {
   fn pin(pair: Pair) {
     position = plan.pinned.size
-    if season.pin(pair) { focus_row(".crosses", position) }
+    if season.pin(pair) == :done { focus_row(".crosses", position) }
   }
 
   <ol class="crosses">

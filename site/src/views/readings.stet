@@ -16,7 +16,7 @@ pub view ReadingsDialog(plant: Size, on.close) {
       return
     }
 
-    if season.add_retaste(plant, reading) { on.close() }
+    if season.add_retaste(plant, reading) == :done { on.close() }
   }
 
   <Dialog aria-label="Readings" on.close={on.close()}>

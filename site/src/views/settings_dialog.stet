@@ -27,8 +27,8 @@ pub view SettingsDialog(on.close) {
     }
 
     match season.configure(@shown, Settings { places: count, weights: @weights }) {
-      :saved => on.close()
-      :too_few_places => {
+      :done => on.close()
+      :refused => {
         @problem =
           "{season.kept.size} plants are kept. Release some before you take their places away."
       }
