@@ -4,7 +4,7 @@ import widgets/tabs
 import widgets/toasts
 import ./commands
 import ./founder_warning { agrees_to_carry_culls, agrees_to_drop, agrees_to_lose }
-import ./judging { agrees_to_erase }
+import ./loading { agrees_to_erase }
 import ./rules/carry_over { culled_founders, dropped_founders }
 import ./rules/selection { Selection }
 import ./screens { Screen }

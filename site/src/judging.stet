@@ -1,18 +1,14 @@
 // The card that's up, and the breeder's verdicts on it.
 import extra/undo { History }
 import widgets/dialog
-import ./founder_warning { agrees_to_carry_culls, agrees_to_drop, agrees_to_lose }
+import ./founder_warning { agrees_to_lose }
 import ./guards { Ending, Guard }
 import ./notices
-import ./rules/carry_over { culled_founders, dropped_founders }
-import ./rules/choices { Choices }
 import ./rules/measures { Quality }
 import ./rules/queue { next_retaste }
-import ./rules/selection { Places, Selection, Verdict }
-import ./rules/trial { Trial }
+import ./rules/selection { Selection, Verdict }
 import ./rules/weak { with_weak_culled }
 import ./season
-import ./words
 
 // A card that was opened out of turn. It goes by name, since another tab may load another trial.
 var opened: Text? = none
@@ -94,62 +90,6 @@ pub fn cull_the_weak(seen: Selection, quality: Quality, least: Int) -> Ending {
   if season.check([season.selection_guard(seen)]) == :overtaken { return :overtaken }
   next = with_weak_culled(seen, quality, least)
   await take_step(next, "Culled {seen.changed_by(next).size.with_noun("seedling", "seedlings")}.")
-}
-
-// Erases the open trial, and begins another.
-pub fn start_afresh(fresh: Trial, places: Places) -> Ending {
-  (seen, chosen) = (copy season.selection, copy season.choices)
-  has_work = seen.has_work() or not chosen.is_empty()
-  if not season.is_sample and has_work and not await agrees_to_erase(seen, chosen) {
-    return :refused
-  }
-
-  season.begin(seen, chosen, fresh, places)
-}
-
-pub fn agrees_to_erase(seen: Selection, chosen: Choices) -> Bool {
-  claim if result { dialog.confirm returned true }
-
-  culled = seen.verdicts.count(verdict => verdict == :culled)
-  set_aside = seen.verdicts.count(verdict => verdict is :retaste(_))
-  readings = seen.trial.seedlings.sum(seedling => seedling.retastes.size)
-  var work = "{seen.kept().size} kept, {culled} culled and {set_aside} set aside"
-  var others = counted_choices(chosen)
-  if readings > 0 {
-    others.insert(0, readings.with_noun("retaste reading", "retaste readings"))
-  }
-
-  if not others.is_empty() { work += ", and {words.listed(others)}" }
-
-  await dialog.confirm(
-    "Erase your work on the open trial?",
-    detail: "It has {work}. This can't be undone.",
-    accept: "Erase and load",
-    decline: "Don't load",
-    is_destructive: true,
-  )
-}
-
-// As in "2 pins" and "1 struck-out cross". A kind that there's none of is left out.
-pub fn counted_choices(chosen: Choices) -> List<Text> {
-  (pins, strikes) = (chosen.pins.size, chosen.strikes.size)
-  var counts = List<Text>()
-  if pins > 0 { counts.push(pins.with_noun("pin", "pins")) }
-  if strikes > 0 {
-    counts.push(strikes.with_noun("struck-out cross", "struck-out crosses"))
-  }
-
-  counts
-}
-
-// Moves the breeder's work to newer sheets of the same trial.
-pub fn carry_over_to(newer: Trial, places: Places) -> Ending {
-  (seen, chosen) = (copy season.selection, copy season.choices)
-  lost = dropped_founders(newer, seen)
-  if not lost.is_empty() and not await agrees_to_drop(lost, newer) { return :refused }
-  culled = culled_founders(newer, seen)
-  spared = if culled.is_empty() or await agrees_to_carry_culls(culled, newer) { [] } else { culled }
-  season.renew(seen, chosen, newer, places, spared)
 }
 
 // Undo and redo are proposed like any other change, since they too can cull a last descendant or

@@ -1,37 +1,15 @@
 // The dialog in which a breeder's own sheets become the trial.
 import widgets/dialog { AlertDialog }
 import ../judging
-import ../rules/carry_over {
-  dropped_pins, dropped_plants, earlier_verdicts, name_among, with_forgotten_parents,
-}
+import ../loading
 import ../rules/selection { Places }
-import ../rules/trial { Trial }
 import ../screens
 import ../season
-import ../sheets/intake { Intake, assemble, guess_standard, standard_choices }
+import ../sheets/intake { Intake }
+import ../sheets/preview { Preview }
 import ../sheets/sheet { Sheet }
-import ../words
+import ./load_warnings { ChangedStandard, Dropped, ErasedSample, ErasedTrial, ForgottenParents }
 import ./sheet_picker { ChosenFile, SheetPicker }
-
-type Preview = incomplete(Text) | faulty(Text) | ready(Intake)
-
-fn preview_of(chosen: [ChosenFile], standard: Str) -> Preview {
-  sheets = chosen.map(file => file.sheet)
-  if chosen.any(file => file.problem is not none) {
-    return :faulty("Correct or remove the file that can't be read.")
-  }
-
-  if sheets.all(sheet => sheet.parentage.is_empty()) {
-    return :incomplete("Add the parentage too.")
-  }
-
-  if sheets.all(sheet => sheet.measurements.is_empty()) {
-    return :incomplete("Add the measurements too.")
-  }
-
-  if standard.is_empty() { return :incomplete("Choose the standard variety.") }
-  :ready(assemble(sheets, standard) catch e { return :faulty(e.message) })
-}
 
 pub view LoadDialog(on.close) {
   var chosen = List<ChosenFile>()
@@ -43,24 +21,9 @@ pub view LoadDialog(on.close) {
   var shown_places = season.selection.places
 
   live sheets: List<Sheet> = @chosen.map(file => file.sheet)
-  live choices = standard_choices(@sheets)
-  live open_standard = name_among(@choices, season.trial.standard)
-  live default_standard = if @carries_over and @open_standard is some(name) {
-    name
-  } else {
-    guess_standard(@sheets) else ""
-  }
-
-  live standard = name_among(@choices, @picked_standard) else @default_standard
-  live preview = preview_of(@chosen, @standard)
-  live places_needed = if @carries_over and @preview is :ready(intake) {
-    earlier_verdicts(intake.trial, season.selection).count(verdict => verdict == :kept)
-  } else {
-    0
-  }
-
-  live lacks_places = @places is some(count) and count < @places_needed
-  live has_older_places = season.selection.places != @shown_places
+  live has_faulty_file = @chosen.any(file => file.problem is not none)
+  live draft = loading.draft(@sheets, @has_faulty_file, @picked_standard, @carries_over)
+  live lacks_places = @places is some(count) and count < @draft.places_needed
 
   fn show_newer_places() {
     @shown_places = season.selection.places
@@ -68,19 +31,16 @@ pub view LoadDialog(on.close) {
   }
 
   fn start() {
-    (:ready(intake), some(count)) = (@preview, @places) else return
-    if season.check([:places(@shown_places)]) == :overtaken { return show_newer_places() }
-    outcome = if @carries_over {
-      await judging.carry_over_to(intake.trial, count)
-    } else {
-      await judging.start_afresh(intake.trial, count)
+    (:ready(intake), some(count)) = (@draft.preview, @places) else return
+    match await loading.load(intake.trial, count, @shown_places, @carries_over) {
+      :done => {
+        judging.resume_queue()
+        screens.show(:queue)
+        await on.close()
+      }
+      :refused => return
+      :overtaken => if season.selection.places != @shown_places { show_newer_places() }
     }
-
-    if outcome == :overtaken and @has_older_places { show_newer_places() }
-    if outcome != :done { return }
-    judging.resume_queue()
-    screens.show(:queue)
-    await on.close()
   }
 
   <AlertDialog class="wide-dialog" aria-label="Load a trial" on.close={on.close()}>
@@ -91,46 +51,31 @@ pub view LoadDialog(on.close) {
         <label>
           "Standard variety"
           <select
-            disabled={@choices.is_empty()}
-            value={@standard}
+            disabled={@draft.possible_standards.is_empty()}
+            value={@draft.standard}
             on.change={@picked_standard = value}
           >
             <option value="">"Choose one"</option>
-            for name in @choices { <option value={name}>{name}</option> }
+            for name in @draft.possible_standards { <option value={name}>{name}</option> }
           </select>
         </label>
         <label>"Available places" <input required inputmode="numeric" value={edit @places}/></label>
       </div>
-      if not @chosen.is_empty() { <Findings preview={@preview}/> }
-      if not season.is_sample {
-        if @preview is :ready(intake) { <ForgottenParents trial={intake.trial}/> }
-        <label>
-          <input type="checkbox" checked={edit @carries_over}/>
-          "It's the same trial, so carry over my verdicts, retastes, pins and strikes by name"
-        </label>
-        if not @carries_over {
-          <p class="warning">"This erases the open trial and its verdicts, and can't be undone."</p>
-        } else if @preview is :ready(intake) {
-          <Dropped trial={intake.trial}/>
-        }
-      } else if not season.choices.is_empty() {
-        // The sample is replaced without a question, but no pin may go unannounced.
-        <p class="alert warning">
-          "This erases the sample, with your {words.listed(judging.counted_choices(season.choices))}."
-        </p>
+      if not @chosen.is_empty() { <Findings preview={@draft.preview}/> }
+      if season.is_sample {
+        <ErasedSample/>
+      } else {
+        <CarryingOver preview={@draft.preview} is_ticked={edit @carries_over}/>
       }
-      if @carries_over and not @standard.is_empty() and @open_standard != @standard {
-        <p class="alert warning changed-standard" role="status">
-          "This changes the standard from {season.trial.standard} to {@standard}, "
-          "so every lead will be against {@standard}."
-        </p>
-      }
+      if @draft.changes_standard { <ChangedStandard standard={@draft.standard}/> }
       if @lacks_places {
-        <p class="alert danger">"The {@places_needed} plants that are kept need a place each."</p>
+        <p class="alert danger">
+          "The {@draft.places_needed} plants that are kept need a place each."
+        </p>
       }
       <footer>
         <button type="button" on.click={on.close()}>"Cancel"</button>
-        <button class="primary" disabled={@preview is not :ready(_) or @lacks_places}>
+        <button class="primary" disabled={@draft.preview is not :ready(_) or @lacks_places}>
           "Start judging"
         </button>
       </footer>
@@ -157,46 +102,16 @@ view Findings(preview: Preview) {
   </div>
 }
 
-// This applies to next season's trial too, whose parents are the open one's seedlings.
-view ForgottenParents(trial: Trial) {
-  live names = with_forgotten_parents(trial.pedigree, season.trial).map(ancestor => ancestor.name)
-
-  if not @names.is_empty() {
-    <p class="alert warning forgotten" role="status">
-      "These sheets lack parents that the open trial has for {words.listed(@names)}. "
-      "Add the older parentage, or kinship may come out too low and founders may go unnoticed."
-    </p>
-  }
-}
-
-// The plants that carrying over to this trial would drop. Every kept one is named, and so is
-// every pin that goes with them.
-view Dropped(trial: Trial) {
-  live plants = dropped_plants(trial, season.trial)
-  live kept = @plants.filter(plant => season.kept.has(plant))
-  live others = @plants.filter(plant => not season.kept.has(plant))
-  live pins = dropped_pins(trial, season.trial, season.choices).map(pin => season.cross_name(pin))
-
-  if not @plants.is_empty() {
-    <div class="alert warning dropped" role="status">
-      <div>
-        <p>
-          "The new trial lacks {@plants.size.with_noun("seedling", "seedlings")} of the open one, whose verdicts and retastes will be erased."
-        </p>
-        if not @kept.is_empty() {
-          <p><b>"Kept: {words.listed(@kept.map(plant => season.name(plant)))}."</b></p>
-        }
-        if not @others.is_empty() {
-          <p>"Not kept: {words.listed(@others.map(plant => season.name(plant)), most: 6)}."</p>
-        }
-        if not @pins.is_empty() {
-          <p>
-            <b>
-              "{if @pins.size == 1 { "This pin" } else { "These pins" }} will go: {words.listed(@pins)}."
-            </b>
-          </p>
-        }
-      </div>
-    </div>
+// The box to carry over, and what the breeder's open trial would lose with or without it.
+view CarryingOver(preview: Preview, edit is_ticked: Bool) {
+  if preview is :ready(intake) { <ForgottenParents trial={intake.trial}/> }
+  <label>
+    <input type="checkbox" checked={edit @is_ticked}/>
+    "It's the same trial, so carry over my verdicts, retastes, pins and strikes by name"
+  </label>
+  if not @is_ticked {
+    <ErasedTrial/>
+  } else if preview is :ready(intake) {
+    <Dropped trial={intake.trial}/>
   }
 }
