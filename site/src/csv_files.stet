@@ -1,6 +1,6 @@
 // Gets CSV files into and out of the browser.
 import browser
-import ./sheets/sheet { Problem }
+import ./sheets/problem { Problem }
 
 // Japanese Excel saves a CSV as Shift JIS, so that's tried for a file that isn't UTF-8.
 pub fn read_csv(file: File) -> Text {

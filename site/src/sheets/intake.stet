@@ -3,7 +3,8 @@ import ../rules/trial { Bench, Seedling, Trial }
 import ./family { Family }
 import ./intake_notes { founder_notes, gap_notes, left_out_notes }
 import ./names { name_key }
-import ./sheet { MeasuredRow, Problem, Sheet }
+import ./problem { Problem }
+import ./sheet { MeasuredRow, Sheet }
 
 pub data Intake { trial: Trial, notes: List<Text> }
 

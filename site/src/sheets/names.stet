@@ -1,4 +1,4 @@
-// When two names are the same name.
+// When two names are the same name, and the looser match for the words that a sheet may use.
 import unicode
 
 // Names match across case and width, spaces at the ends, and the ways to encode an accent. NFKC on
@@ -15,6 +15,9 @@ pub fn name_key(name: Str) -> Text {
 
   unicode.name_key(plain)
 }
+
+// A title or a gap's mark is read more loosely than a name is, so that … is three dots.
+pub fn loose_key(text: Str) -> Text { unicode.name_key(unicode.nfkc(text)) }
 
 fn is_old_kanji(c: Char) -> Bool { c is '\u{f900}'..='\u{faff}' | '\u{2f800}'..='\u{2fa1f}' }
 

@@ -1,8 +1,10 @@
 // Names match across case and width, and never if they visibly differ in anything else.
+import ../numbers/measurement { read_amount }
 import ../rules/carry_over { dropped_plants }
 import ../rules/trial { Trial }
 import ./intake { assemble }
-import ./sheet { Problem, read_amount, read_sheet }
+import ./problem { Problem }
+import ./sheet { read_sheet }
 
 // Each list has ways to write one thing, and no two lists have the same thing.
 const look_alikes: List<List<Text>> = [

@@ -1,12 +1,12 @@
 // Reads one CSV file. Its columns say whether it has parentage, measurements or both.
 import csv
 import unicode
-import ../rules/measures { Amount, Quality, Reading }
+import ../numbers/measurement { read_amount }
+import ../rules/measures { Quality, Reading }
+import ./gaps { is_gap }
 import ./marks { unmarked }
-import ./names { name_key }
-
-// What's wrong with the sheets, in words for the breeder.
-pub data Problem { message: Text }
+import ./names { loose_key, name_key }
+import ./problem { Problem }
 
 // A word such as OP says that the parent is `unknown`, where a `gap` says nothing.
 pub type Parent = named(Text) | unknown | gap
@@ -35,9 +35,6 @@ fn tally<Row: Key + Copy>(rows: [Row]) -> Map<Row, Int> {
   counts
 }
 
-// A title or a gap's mark is read more loosely than a name is, so that … is three dots.
-fn loose_key(text: Str) -> Text { unicode.name_key(unicode.nfkc(text)) }
-
 table Column      | label: Str {
   plant           | "name"
   mother          | "mother"
@@ -58,19 +55,6 @@ fn column_titled(title: Str) -> Column? {
     "yield" | "収量" => :amount(:yield)
     else => none
   }
-}
-
-const gap_words = ["na", "n/a", "#n/a", "nan", "unknown", "不明", "欠測"]
-
-// A gap is a word for one, or has nothing but dashes, dots and question marks.
-fn is_gap(cell: Str) -> Bool {
-  key = loose_key(cell)
-  gap_words.has(key) or unicode.trim_where(key, c => is_dash(c) or c is '.' | '?').is_empty()
-}
-
-// Japanese input also offers a minus, a long vowel and a ruled line as dashes.
-fn is_dash(c: Char) -> Bool {
-  unicode.category(c) == :dash_punctuation or c is '−' | 'ー' | '─' | '━'
 }
 
 pub fn read_sheet(text: Str) -> Sheet {
@@ -235,32 +219,4 @@ fn measured_row(name: Str, cells: Map<Column, Text>) -> MeasuredRow? {
   }
 
   none
-}
-
-// Reads a cell or a typed field. A gap is none, and anything else has to be a possible amount.
-pub fn read_amount(text: Str, quality: Quality) -> Amount? {
-  claim if is_gap(text) { succeeds and result is none }
-  claim if succeeds and not is_gap(text) { result is not none }
-
-  // Only a yield can be zero. For the others, a zero could only stand for a gap.
-  claim if succeeds and quality != :yield { result != 0 }
-
-  // Nothing that was measured is rounded away to nothing.
-  claim if succeeds and result == 0 { name_key(text).to_float() == 0.0 }
-
-  if is_gap(text) { return none }
-  number = name_key(text).to_float()
-    else fail Problem { message: "{quality.label} “{text}” isn't a number." }
-  steps = (number * F64(10.pow(quality.decimals))).round().to_int()
-  if steps is some(amount) and number >= 0.0 and quality.least <= amount <= quality.most {
-    if amount == 0 and number != 0.0 {
-      fail Problem {
-        message: "{quality.label} {text} would be read as {quality.with_unit(0)}. Check its unit.",
-      }
-    }
-
-    return Amount(amount)
-  }
-
-  fail Problem { message: "{quality.label} can't be {text}. Leave it blank if it wasn't measured." }
 }

@@ -203,28 +203,9 @@ test "an amount with an apostrophe isn't a number" {
   expect problem_in("name,bench,yield\nS1,A,'007") == "Line 2: Yield “'007” isn't a number."
 }
 
-test "a gap is missing, and only a written zero is zero" {
-  expect read_amount(each("", " ", "NA", "n/a", "-", "?", "欠測"), :yield) is none
-  expect read_amount("0", :yield) == 0
-}
-
-test "an impossible amount is refused" {
-  expect read_amount(
-    each("0", "-9", "101", "inf", "1e99", "sweet", "11,2"),
-    :sweetness,
-  ) fails Problem { .. }
-  expect read_amount("-0.2", :yield) fails Problem { .. }
-}
-
 test "a yield in kilograms isn't rounded to a real zero, even if its column gives no unit" {
   expect problem_in("name,bench,yield\nS1,A,0.42")
     == "Line 2: Yield 0.42 would be read as 0 g. Check its unit."
-}
-
-test "an amount reads back as it's shown" (amount: Amount, quality: Quality) {
-  if quality.least <= amount <= quality.most {
-    expect read_amount(quality.number(amount), quality) == amount
-  }
 }
 
 test "a problem says where it is" {

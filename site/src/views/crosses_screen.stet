@@ -3,7 +3,7 @@ import icons { Icon }
 import ../csv_files { download_csv }
 import ../rules/crosses { CrossRules, allowed }
 import ../rules/plan { Plan, draw_up, exceeded_caps }
-import ../rules/typed_limit { read_limit }
+import ../numbers/typed_limit { read_limit }
 import ../season
 import ../sheets/reports
 import ../words

@@ -3,7 +3,7 @@ import widgets/dialog { Dialog }
 import ../judging
 import ../rules/measures { Quality }
 import ../rules/selection { Selection }
-import ../rules/typed_least { read_least }
+import ../numbers/typed_least { read_least }
 import ../rules/weak { Weakling, count_without_lead, falling_short }
 import ../season
 

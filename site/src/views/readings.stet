@@ -2,9 +2,10 @@
 import icons { Icon }
 import widgets/dialog { Dialog }
 import ../commands { is_first_click }
+import ../numbers/measurement { read_amount }
 import ../rules/measures { Quality, Reading }
 import ../season
-import ../sheets/sheet { Problem, read_amount }
+import ../sheets/problem { Problem }
 
 pub view ReadingsDialog(plant: Size, on.close) {
   var typed: List<Text> = ["", "", ""]

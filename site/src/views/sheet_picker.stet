@@ -4,8 +4,9 @@ import uploads { DropZone, FileButton }
 import widgets/dialog { AlertDialog }
 import ../commands { is_first_click }
 import ../csv_files { download_csv, read_csv }
+import ../sheets/problem { Problem }
 import ../sheets/sample
-import ../sheets/sheet { Problem, Sheet, read_sheet }
+import ../sheets/sheet { Sheet, read_sheet }
 import ../words
 
 // `number` tells apart the files that have one name.

@@ -1,6 +1,7 @@
-// Reads the least lead that the breeder will accept, as it's typed.
-import ./measures { Quality }
-import ./typed_limit { in_plain_digits }
+// Reads the least lead that the breeder will accept, as it's typed. The three readers in this
+// folder accept different things on purpose, as readers.tests shows.
+import ../rules/measures { Quality }
+import ./digits { in_plain_digits }
 
 // The answer counts in the quality's last decimal, as a lead does. Anything finer is refused, since
 // rounding it would change which seedlings are culled.

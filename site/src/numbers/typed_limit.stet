@@ -1,7 +1,8 @@
-// Reads the kinship limit as the breeder types it.
-import unicode
-import ./crosses { Limit }
-import ./kinship { Kinship }
+// Reads the kinship limit as the breeder types it. The three readers in this folder accept
+// different things on purpose, as readers.tests shows.
+import ../rules/crosses { Limit }
+import ../rules/kinship { Kinship }
+import ./digits { in_plain_digits }
 
 // Digits past the fourth decimal are dropped from the text itself, since a float could round up.
 pub fn read_limit(typed: Str) -> Limit? {
@@ -17,18 +18,4 @@ pub fn read_limit(typed: Str) -> Limit? {
   }
 
   Limit.of(try Kinship.read(try cut.utf8()))
-}
-
-// A keyboard may give full-width digits, or those and the decimal mark of another language.
-pub fn in_plain_digits(typed: Str) -> Text {
-  var text = ""
-  for c in unicode.trim(typed).chars {
-    text += match c {
-      '．' | ',' | '，' | '٫' => "."
-      'E' => "e"
-      else => if unicode.digit_value(c) is some(digit) { "{digit}" } else { "{c}" }
-    }
-  }
-
-  text
 }
