@@ -1,8 +1,8 @@
 // Turns rows of parentage, which may come in any order, into a pedigree.
 import ../rules/pedigree { Ancestor, Parents, Pedigree }
 import ./names { name_key }
+import ./parents { ParentRow }
 import ./problem { Problem }
-import ./sheet { ParentRow }
 
 // Both maps go by `name_key`. A plant has a position once it's known to be someone's ancestor.
 pub type Family {

@@ -6,7 +6,8 @@ import ../rules/pedigree { Ancestor, Parents, Pedigree }
 import ../rules/trial { Bench, Seedling }
 import ./intake { assemble }
 import ./names { name_key }
-import ./sheet { ParentRow, read_sheet }
+import ./parents { ParentRow }
+import ./sheet { read_sheet }
 
 // Whatever a spreadsheet or a CSV reader might take for more than text.
 const pieces = [
