@@ -7,7 +7,7 @@ import ./rules/choices { Choices }
 import ./rules/selection { Places, Selection }
 import ./rules/trial { Trial }
 import ./season
-import ./sheets/intake { guess_standard, standard_choices }
+import ./sheets/intake { guess_standard, possible_standards_in }
 import ./sheets/preview { preview_of }
 import ./sheets/sheet { Sheet }
 import ./words
@@ -15,7 +15,7 @@ import ./words
 // What loading would give, as the dialog's fields stand. `picked_standard` is empty until the
 // breeder picks one.
 pub helper draft(sheets: [Sheet], has_faulty_file: Bool, picked_standard: Str, carries_over: Bool) {
-  pub live possible_standards = standard_choices(sheets)
+  pub live possible_standards = possible_standards_in(sheets)
 
   // The open trial's standard, as these sheets spell it.
   live open_standard = name_among(@possible_standards, season.trial.standard)

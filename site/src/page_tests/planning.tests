@@ -39,7 +39,7 @@ test "pins come first in the order of pinning, in the list, the chart and the do
   reload_crosses(tab)
   expect listed_plan(tab) == ["G1 × A2*", "A1 × C1*", "A1 × G1", "A2 × C1"]
   expect tab.texts(css("rect.pinned + .number")) == ["1", "2"]
-  expect tab.texts(css("circle.chosen + .number")) == ["3", "4"]
+  expect tab.texts(css("circle.suggested + .number")) == ["3", "4"]
   tab.click("Download CSV")
   expect downloaded_rows(tab)[1] == "G1,A2,0.0000,1.5,,60,51.7,Pinned"
   for target in ["Unpin G1 × A2", "Unpin A1 × C1"] { tab.click(target) }
@@ -148,7 +148,7 @@ test "a pin is on hold while the limit is too low for it" {
   enter(tab, "Kinship limit", "0.125")
   expect listed_holds(tab) == ["H1 × A1: Their kinship of 0.1250 is at or over the limit."]
   expect listed_plan(tab) == first_plan
-  expect tab.count(css("rect.pinned")) == 0 and tab.count(css("circle.chosen")) == 4
+  expect tab.count(css("rect.pinned")) == 0 and tab.count(css("circle.suggested")) == 4
   expect downloaded_plan(tab).map(row => Text(row[..5])) == ["A1,C1", "A1,G1", "A2,C1", "A2,G1"]
   enter(tab, "Kinship limit", "0.2")
   expect listed_plan(tab)[0] == "H1 × A1*" and listed_holds(tab) == []

@@ -171,8 +171,8 @@ test "the chart colors each pair, and marks a cross where its plants meet" {
   expect ["over", "under", "doubtful"].map(kind => tab.count(css("rect.{kind}"))) == [2, 4, 6]
 
   // S1 has the first column, and S3 the third row.
-  expect tab.attribute(css("circle.chosen"), "cx") == "74"
-  expect tab.attribute(css("circle.chosen"), "cy") == "114"
+  expect tab.attribute(css("circle.suggested"), "cx") == "74"
+  expect tab.attribute(css("circle.suggested"), "cy") == "114"
 }
 
 test "with nothing kept, the screen says what to do" {

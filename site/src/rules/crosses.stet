@@ -93,12 +93,12 @@ pub spec fn is_least_related_first(crosses: [Cross]) -> Bool {
 // this one's parents or its pair of families.
 pub spec fn is_crowded_out(
   cross: Cross,
-  chosen: [Cross],
+  suggested: [Cross],
   pinned: [Cross],
   trial: Trial,
   rules: CrossRules,
 ) -> Bool {
-  ahead = chosen.filter(other => other.kinship <= cross.kinship)
+  ahead = suggested.filter(other => other.kinship <= cross.kinship)
   families = families_of(trial, cross.mother, cross.father)
   pinned.size + ahead.size >= rules.most_crosses
     or uses(pinned, cross.mother) + uses(ahead, cross.mother) >= rules.most_per_parent
@@ -209,12 +209,12 @@ pub fn suggest(
     }
   }
 
-  // Pairs are compared by their plants' places, since a plant with no score has nothing to add up.
-  var places = List.filled(scores.size, 0)
-  for place, plant in best_first(selection.kept(), scores) { places[plant] = place }
+  // Pairs are compared by their plants' ranks, since a plant with no score has nothing to add up.
+  var ranks = List.filled(scores.size, 0)
+  for rank, plant in best_first(selection.kept(), scores) { ranks[plant] = rank }
   var candidates = allowed(selection, table, rules)
   candidates.retain(cross => not choices.cover(cross.pair()))
-  candidates.sort_by(cross => (cross.kinship, places[cross.mother] + places[cross.father]))
+  candidates.sort_by(cross => (cross.kinship, ranks[cross.mother] + ranks[cross.father]))
   share_out(candidates, pinned, selection.trial, rules)
 }
 
@@ -230,26 +230,26 @@ fn share_out(candidates: [Cross], pinned: [Cross], trial: Trial, rules: CrossRul
   claim if pinned.is_empty() { result.first() == candidates.first() }
   claim keeps_to_caps(result, pinned, trial, rules)
 
-  var chosen = List<Cross>()
+  var suggested = List<Cross>()
   for at, cross in candidates {
-    invariant every other in chosen { candidates[..at].has(other) }
+    invariant every other in suggested { candidates[..at].has(other) }
     invariant every other in candidates[..at] {
-      chosen.has(other) or is_crowded_out(other, chosen, pinned, trial, rules)
+      suggested.has(other) or is_crowded_out(other, suggested, pinned, trial, rules)
     }
 
-    if pinned.size + chosen.size >= rules.most_crosses { break }
-    mother_uses = times_used(pinned, cross.mother) + times_used(chosen, cross.mother)
-    father_uses = times_used(pinned, cross.father) + times_used(chosen, cross.father)
+    if pinned.size + suggested.size >= rules.most_crosses { break }
+    mother_uses = times_used(pinned, cross.mother) + times_used(suggested, cross.mother)
+    father_uses = times_used(pinned, cross.father) + times_used(suggested, cross.father)
     if max(mother_uses, father_uses) >= rules.most_per_parent { continue }
     if rules.most_per_families is some(most)
-        and times_paired(pinned, trial, cross) + times_paired(chosen, trial, cross) >= most {
+        and times_paired(pinned, trial, cross) + times_paired(suggested, trial, cross) >= most {
       continue
     }
 
-    chosen.push(cross)
+    suggested.push(cross)
   }
 
-  chosen
+  suggested
 }
 
 pub fn times_used(crosses: [Cross], plant: Size) -> Int {

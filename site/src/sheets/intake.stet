@@ -1,15 +1,15 @@
 // Puts the sheets together as a trial, and says what the breeder should know about it.
 import ../rules/trial { Bench, Seedling, Trial }
-import ./family { Family }
 import ./intake_notes { founder_notes, gap_notes, left_out_notes }
 import ./names { name_key }
+import ./parentage { Parentage }
 import ./problem { Problem }
 import ./sheet { MeasuredRow, Sheet }
 
 pub data Intake { trial: Trial, notes: List<Text> }
 
 // Every plant that was measured. Those on the most benches come first, as the likeliest standards.
-pub fn standard_choices(sheets: [Sheet]) -> List<Text> {
+pub fn possible_standards_in(sheets: [Sheet]) -> List<Text> {
   rows_by_plant(sheets).values().sorted_by(rows => -count_benches(rows)).map(rows => rows[0].name)
 }
 
@@ -33,22 +33,23 @@ fn rows_by_plant(sheets: [Sheet]) -> Map<Text, List<MeasuredRow>> {
 fn count_benches(rows: [MeasuredRow]) -> Int { Set.of(rows.map(row => name_key(row.bench))).size }
 
 pub fn assemble(sheets: [Sheet], standard: Str) -> Intake fails Problem {
-  var family = Family(sheets.flat_map(sheet => sheet.parentage))
+  var parentage = Parentage(sheets.flat_map(sheet => sheet.parentage))
   benches = benches_of(sheets, standard)
   plants = rows_by_plant(sheets)
   var seedlings = List<Seedling>()
   for key, rows in plants {
-    is_check_variety = count_benches(rows) > 1 and not family.has_parents_for(key)
+    is_check_variety = count_benches(rows) > 1 and not parentage.has_parents_for(key)
     if key == name_key(standard) or is_check_variety { continue }
-    seedlings.push(seedling_from(rows, benches.keys(), edit family))
+    seedlings.push(seedling_from(rows, benches.keys(), edit parentage))
   }
 
   // A parent that's grown beside its offspring isn't up for selection.
-  seedlings.retain(seedling => not family.is_ancestor(seedling.name))
+  seedlings.retain(seedling => not parentage.is_ancestor(seedling.name))
   check_seedlings(seedlings, plants)
-  trial = Trial { standard, pedigree: family.pedigree(), benches: benches.values(), seedlings }
+  trial = Trial { standard, pedigree: parentage.pedigree(), benches: benches.values(), seedlings }
   measured = plants.values().map(rows => rows[0].name)
-  notes = founder_notes(trial, family) + left_out_notes(trial, family, measured) + gap_notes(trial)
+  notes =
+    founder_notes(trial, parentage) + left_out_notes(trial, parentage, measured) + gap_notes(trial)
   Intake { trial, notes }
 }
 
@@ -62,17 +63,17 @@ fn benches_of(sheets: [Sheet], standard: Str) -> Map<Text, Bench> {
   benches
 }
 
-fn seedling_from(rows: [MeasuredRow], bench_keys: [Text], edit family: Family) -> Seedling {
+fn seedling_from(rows: [MeasuredRow], bench_keys: [Text], edit parentage: Parentage) -> Seedling {
   name = rows[0].name
 
   // A misspelled name would otherwise hide a founder's last descendant.
-  if not family.lists(name) {
+  if not parentage.lists(name) {
     fail Problem {
       message: "{name} isn't in the parentage. Add it, with blank parents if they're unknown.",
     }
   }
 
-  parents = family.trace(name) catch TooDeep(_) {
+  parents = parentage.trace(name) catch TooDeep(_) {
     fail Problem { message: "The parentage of {name} goes back too many generations." }
   }
 

@@ -18,7 +18,7 @@ test "rows come in any order and any case, and repeats are averaged" {
     "s1,A,10,2,500\nStd,A,9,2,500\nＳ１,a,12,,\nSTD,B,5,2,500",
   )
   expect guess_standard(both) == "Std"
-  expect standard_choices(both) == ["Std", "s1"]
+  expect possible_standards_in(both) == ["Std", "s1"]
   Intake { trial, notes } = assemble(both, "Std")
   expect trial.seedlings.size == 1 and notes == []
   expect trial.pedigree.cross_name(trial.seedlings[0].parents) == "Line × Aka"

@@ -1,23 +1,23 @@
 // What the breeder is told about a trial before it's loaded.
 import ../rules/measures { Quality }
 import ../rules/trial { Trial }
-import ./family { Family }
 import ./names { name_key }
+import ./parentage { Parentage }
 
 // A misspelled parent shows up here.
-pub fn founder_notes(trial: Trial, family: Family) -> List<Text> {
+pub fn founder_notes(trial: Trial, parentage: Parentage) -> List<Text> {
   names = trial.pedigree.ancestors.map(ancestor => ancestor.name)
-  unlisted = names.filter(name => not family.lists(name))
+  unlisted = names.filter(name => not parentage.lists(name))
   note("Named only as a parent, so taken as a founding variety", unlisted, most: unlisted.size)
 }
 
 // `measured` names every plant that's on a bench.
-pub fn left_out_notes(trial: Trial, family: Family, measured: [Text]) -> List<Text> {
+pub fn left_out_notes(trial: Trial, parentage: Parentage, measured: [Text]) -> List<Text> {
   used = Set.of(trial.seedlings.map(it => name_key(it.name)) + [name_key(trial.standard)])
   others = measured.filter(name => not used.has(name_key(name)))
   benched = Set.of(measured.map(name => name_key(name)))
-  unbenched = family.bred_plants().filter(name => {
-    not family.is_ancestor(name) and not benched.has(name_key(name))
+  unbenched = parentage.bred_plants().filter(name => {
+    not parentage.is_ancestor(name) and not benched.has(name_key(name))
   })
 
   note("Left out, as a parent or a second check variety", others, most: others.size)

@@ -17,21 +17,21 @@ const benches = 3
 
 // The model numbers the ancestors, oldest first, and then the seedlings. Each plant has a list of
 // its known parents.
-type Family = List<List<Size>>
+type FamilyTree = List<List<Size>>
 
 // With a short reach, the parents are recent, which gives dozens of generations of inbreeding.
-fn made_up_family(edit rng: Rng) -> Family {
+fn made_up_tree(edit rng: Rng) -> FamilyTree {
   reach = [3, 10, ancestors][rng.below(3)]
-  var family = Family()
+  var tree = FamilyTree()
   for plant in 0..ancestors + seedlings {
     older = min(plant, ancestors)
     known = if plant < 4 { 0 } else if rng.chance(0.15) { rng.below(2) } else { 2 }
     var parents = List<Size>()
     for _ in 0..known { parents.push(older - 1 - rng.below(min(older, reach))) }
-    family.push(parents)
+    tree.push(parents)
   }
 
-  family
+  tree
 }
 
 fn spelled(edit rng: Rng, plant: Int) -> Text { "{["P", "p", "Ｐ", " ｐ"][rng.below(4)]}{plant}" }
@@ -48,9 +48,9 @@ const unknown_parents = [
 const selfings = ["self", "Ｓｅｌｆ", "SELFED", "自殖"]
 const gaps = ["", " ", "-", "－", "NA", "#N/A", "欠測"]
 
-fn parentage_of(family: Family, edit rng: Rng) -> Text {
+fn parentage_of(tree: FamilyTree, edit rng: Rng) -> Text {
   var rows = List<Text>()
-  for plant, parents in family {
+  for plant, parents in tree {
     var cells = List<Text>()
     for parent in parents { cells.push(spelled(edit rng, parent)) }
     while cells.size < 2 { cells.push(unknown_parents[rng.below(unknown_parents.size)]) }
@@ -64,10 +64,10 @@ fn parentage_of(family: Family, edit rng: Rng) -> Text {
   "name,mother,father\n{rows.join("\n")}"
 }
 
-fn load(family: Family, edit rng: Rng) -> Trial {
+fn load(tree: FamilyTree, edit rng: Rng) -> Trial {
   potted = List.filled_by(seedlings, i => "P{ancestors + i},A").join("\n")
   assemble(
-    [read_sheet(parentage_of(family, edit rng)), read_sheet("name,bench\n{potted}")],
+    [read_sheet(parentage_of(tree, edit rng)), read_sheet("name,bench\n{potted}")],
     "Std",
   ).trial
 }
@@ -76,11 +76,11 @@ fn load(family: Family, edit rng: Rng) -> Trial {
 // its own, and two plants are related by the shares of it that they both inherit.
 data Inheritance { shares: List<List<F64>> = [], variation: List<F64> = [] }
 
-fn Inheritance.new(family: Family) -> Inheritance {
+fn Inheritance.new(tree: FamilyTree) -> Inheritance {
   var model = Inheritance {}
-  for plant, parents in family {
+  for plant, parents in tree {
     model.variation.push(0.5 - parents.sum(parent => model.kinship(parent, parent)) / 4.0)
-    model.shares.push(List.filled_by(family.size, source => {
+    model.shares.push(List.filled_by(tree.size, source => {
       if source == plant { 1.0 } else { parents.sum(parent => model.shares[parent][source]) / 2.0 }
     }))
   }
@@ -98,8 +98,8 @@ test "every pair has the kinship that the sheets give it, and is crossed only if
   seed: u64,
 ) {
   var rng = random.new(seed)
-  family = made_up_family(edit rng)
-  (trial, model) = (load(family, edit rng), Inheritance(family))
+  tree = made_up_tree(edit rng)
+  (trial, model) = (load(tree, edit rng), Inheritance(tree))
   table = KinshipTable(trial.pedigree)
   var fitting = List<(Size, Size)>()
   for a in trial.plants() {
@@ -109,7 +109,7 @@ test "every pair has the kinship that the sheets give it, and is crossed only if
 
       // The page may round up by a billionth before it cuts to four decimals.
       expect -1e-5 <= exact * 10_000.0 - F64(shown.units) < 1.0
-      if exact < 0.25 and family[ancestors + a].size == 2 and family[ancestors + b].size == 2 {
+      if exact < 0.25 and tree[ancestors + a].size == 2 and tree[ancestors + b].size == 2 {
         fitting.push((a, b))
       }
     }
@@ -123,13 +123,13 @@ test "every pair has the kinship that the sheets give it, and is crossed only if
 
 test "each cull loses just the founders that the sheets say it does" (seed: u64) {
   var rng = random.new(seed)
-  family = made_up_family(edit rng)
-  (trial, model) = (load(family, edit rng), Inheritance(family))
+  tree = made_up_tree(edit rng)
+  (trial, model) = (load(tree, edit rng), Inheritance(tree))
   var selection = Selection(trial, 1)
   for plant in 0..seedlings {
     (own, later) = (model.shares[ancestors + plant], model.shares[ancestors + plant + 1..])
     var ended = List<Size>()
-    for founder, parents in family[..ancestors] {
+    for founder, parents in tree[..ancestors] {
       if parents.is_empty() and own[founder] > 0.0 and later.all(shares => shares[founder] == 0.0) {
         ended.push(founder)
       }
@@ -146,7 +146,7 @@ test "with just the download, next season has the kinships and founders of the w
   seed: u64,
 ) {
   var rng = random.new(seed)
-  var family = made_up_family(edit rng), selection = Selection(load(family, edit rng), seedlings)
+  var tree = made_up_tree(edit rng), selection = Selection(load(tree, edit rng), seedlings)
   var verdicts = List<Verdict>()
   for _ in 0..seedlings {
     verdicts.push([Verdict.kept, :culled, :waiting][rng.below(3)])
@@ -155,23 +155,23 @@ test "with just the download, next season has the kinships and founders of the w
   expect selection.adopt(verdicts, selection.trial.pedigree.founders()) == :adopted
 
   // Any kept plant may be a parent, and so may any ancestor, even of a seedling that was culled.
-  shares = Inheritance(family).shares
-  stock = List.filled_by(family.size, plant => Size(plant)).filter(plant => {
+  shares = Inheritance(tree).shares
+  stock = List.filled_by(tree.size, plant => Size(plant)).filter(plant => {
     if plant >= ancestors { return verdicts[plant - ancestors] == :kept }
     shares[ancestors..].any(own => own[plant] > 0.0)
   })
 
-  first = family.size
+  first = tree.size
   var sheet = "name,mother,father,bench"
   for plant in first..first + seedlings {
     (mother, father) =
       (stock[rng.below(stock.size)], stock[stock.size - 1 - rng.below(stock.size) / 4])
-    family.push([mother, father])
+    tree.push([mother, father])
     sheet += "\nP{plant},P{mother},P{father},A"
   }
 
   download = read_sheet(reports.parentage_list(selection))
-  (trial, model) = (assemble([download, read_sheet(sheet)], "Std").trial, Inheritance(family))
+  (trial, model) = (assemble([download, read_sheet(sheet)], "Std").trial, Inheritance(tree))
   expect trial.seedlings.map(it => number_in(it.name)) == List.filled_by(seedlings, i => first + i)
   table = KinshipTable(trial.pedigree)
   for a in trial.plants() {
@@ -182,7 +182,7 @@ test "with just the download, next season has the kinships and founders of the w
   }
 
   founders = stock.filter(plant => {
-    family[plant].is_empty() and model.shares[first..].any(own => own[plant] > 0.0)
+    tree[plant].is_empty() and model.shares[first..].any(own => own[plant] > 0.0)
   })
 
   expect trial.pedigree.founders().map(it => number_in(trial.pedigree.name(it))).sorted()

@@ -19,7 +19,7 @@ rect, circle { fill: var(--square); }
 }
 
 .pinned { --square: var(--foreground); }
-.chosen { --square: var(--primary); border-radius: 50%; }
+.suggested { --square: var(--primary); border-radius: 50%; }
 .under { --square: light-dark(#cde7cf, #27452f); }
 .over { --square: var(--berry); }
 .doubtful { --square: var(--accent); }

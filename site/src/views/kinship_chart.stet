@@ -34,7 +34,7 @@ pub view KinshipChart(rules: CrossRules?, plan: Plan) {
       }
       <p class="legend">
         <span><i class="key pinned"></i>"Pinned"</span>
-        <span><i class="key chosen"></i>"Suggested"</span>
+        <span><i class="key suggested"></i>"Suggested"</span>
         <span><i class="key under"></i>"Under the limit"</span>
         <span><i class="key over"></i>"At or over it, and stronger for closer kin"</span>
         <span><i class="key doubtful"></i>"Left out for an unknown parent"</span>
@@ -69,7 +69,7 @@ view Grid(plants: [Size], rules: CrossRules, plan: Plan) {
       if plan.status(i) == :pinned {
         <rect class="pinned" x={x - 9} y={y - 9} width="18" height="18" rx="3"/>
       } else {
-        <circle class="chosen" cx={x} cy={y} r="9"/>
+        <circle class="suggested" cx={x} cy={y} r="9"/>
       }
       <text class="number" x={x} y={y}>"{i + 1}"</text>
     }

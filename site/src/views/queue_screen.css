@@ -1,7 +1,7 @@
 .deck { display: grid; grid-template-columns: minmax(0, 1fr); gap: 0.6rem; align-content: start; }
 .queue-progress select { width: auto; }
 
-.choices {
+.verdict-buttons {
   position: sticky;
   bottom: 0;
   display: grid;
@@ -11,9 +11,9 @@
   background: var(--paper);
 }
 
-.choices > button { height: 3.2rem; font-size: 1.1rem; font-weight: 600; }
+.verdict-buttons > button { height: 3.2rem; font-size: 1.1rem; font-weight: 600; }
 
-.choices kbd {
+.verdict-buttons kbd {
   margin-inline-start: 0.4rem;
   border: 1px solid;
   background: none;

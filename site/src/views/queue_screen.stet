@@ -19,7 +19,7 @@ pub view QueueScreen() {
       if judging.current is some(plant) {
         if season.queue.first() != plant { <OutOfTurn plant={plant}/> }
         <Card key={season.name(plant)} plant={plant}/>
-        <Choices plant={plant}/>
+        <VerdictButtons plant={plant}/>
       } else {
         <Finished/>
       }
@@ -106,10 +106,10 @@ view Progress() {
   if @is_culling { <CullWeakDialog on.close={@is_culling = false}/> }
 }
 
-view Choices(plant: Size) {
+view VerdictButtons(plant: Size) {
   live verdict = season.selection.verdicts[plant]
 
-  <div class="choices">
+  <div class="verdict-buttons">
     <button
       class="cull"
       aria-label="Cull"

@@ -5,16 +5,16 @@ import ./parents { ParentRow }
 import ./problem { Problem }
 
 // Both maps go by `name_key`. A plant has a position once it's known to be someone's ancestor.
-pub type Family {
+pub type Parentage {
   rows: Map<Text, ParentRow>,
   positions: Map<Text, Size> = Map(),
   ancestors: List<Ancestor> = [],
 }
 
-pub fn Family.new(parentage: [ParentRow]) -> Family {
+pub fn Parentage.new(listed: [ParentRow]) -> Parentage {
   // No plant is given a parent that one of its rows says is unknown.
   claim if succeeds {
-    every row in parentage {
+    every row in listed {
       result.rows.get(name_key(row.name)) is some(used)
         and (row.mother != :unknown or used.mother is not :named(_))
         and (row.father != :unknown or used.father is not :named(_))
@@ -23,19 +23,19 @@ pub fn Family.new(parentage: [ParentRow]) -> Family {
 
   // A plant that's measured twice may have its parents on just one of its rows.
   var rows = Map<Text, ParentRow>()
-  for row in parentage {
+  for row in listed {
     edit known = rows.get_or_insert(name_key(row.name), row)
     if not has_parents(known) { known = row }
   }
 
-  for row in parentage {
+  for row in listed {
     known = rows.get(name_key(row.name)) else panic("every plant has a row")
     if contradicts(row, known) {
       fail Problem { message: "{row.name} is listed twice, with different parents." }
     }
   }
 
-  Family { rows }
+  Parentage { rows }
 }
 
 fn has_parents(row: ParentRow) -> Bool { row.mother is :named(_) or row.father is :named(_) }
@@ -51,24 +51,24 @@ fn parent_keys(row: ParentRow) -> (Text?, Text?) {
   (row.mother.name().map(name => name_key(name)), row.father.name().map(name => name_key(name)))
 }
 
-pub fn Family.lists(self, name: Str) -> Bool { @rows.has(name_key(name)) }
+pub fn Parentage.lists(self, name: Str) -> Bool { @rows.has(name_key(name)) }
 
-pub fn Family.has_parents_for(self, name: Str) -> Bool {
+pub fn Parentage.has_parents_for(self, name: Str) -> Bool {
   @rows.get(name_key(name)) is some(row) and has_parents(row)
 }
 
 // The names of the plants that have a recorded parent.
-pub fn Family.bred_plants(self) -> List<Text> {
+pub fn Parentage.bred_plants(self) -> List<Text> {
   @rows.values().filter(has_parents).map(row => row.name)
 }
 
-pub fn Family.is_ancestor(self, name: Str) -> Bool { @positions.has(name_key(name)) }
+pub fn Parentage.is_ancestor(self, name: Str) -> Bool { @positions.has(name_key(name)) }
 
-pub fn Family.pedigree(self) -> Pedigree { Pedigree { ancestors: @ancestors } }
+pub fn Parentage.pedigree(self) -> Pedigree { Pedigree { ancestors: @ancestors } }
 
 // Adds all of a plant's ancestors to the pedigree, and returns where its parents are. `path` has
 // the descendants that led here.
-pub fn Family.trace(edit self, name: Str, path: [Text] = []) -> Parents fails Problem | TooDeep {
+pub fn Parentage.trace(edit self, name: Str, path: [Text] = []) -> Parents fails Problem | TooDeep {
   max_depth 400
 
   key = name_key(name)
@@ -83,7 +83,7 @@ pub fn Family.trace(edit self, name: Str, path: [Text] = []) -> Parents fails Pr
   Parents { mother, father }
 }
 
-fn Family.place(edit self, parent: Text?, path: [Text]) -> Size? fails Problem | TooDeep {
+fn Parentage.place(edit self, parent: Text?, path: [Text]) -> Size? fails Problem | TooDeep {
   name = try parent
   key = name_key(name)
   if @positions.get(key) is some(position) { return position }
