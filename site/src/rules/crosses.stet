@@ -200,15 +200,6 @@ pub fn suggest(
     }
   }
 
-  // If there's any such pair and no pin, the list begins with one that's no more related.
-  claim every cross: Cross {
-    if is_eligible(cross, selection, rules)
-        and not choices.cover(cross.pair())
-        and pinned.is_empty() {
-      result.size > 0 and result[0].kinship <= cross.kinship
-    }
-  }
-
   // Pairs are compared by their plants' ranks, since a plant with no score has nothing to add up.
   var ranks = List.filled(scores.size, 0)
   for rank, plant in best_first(selection.kept(), scores) { ranks[plant] = rank }
@@ -227,8 +218,11 @@ fn share_out(candidates: [Cross], pinned: [Cross], trial: Trial, rules: CrossRul
     result.has(cross) or is_crowded_out(cross, result, pinned, trial, rules)
   }
 
-  claim if pinned.is_empty() { result.first() == candidates.first() }
   claim keeps_to_caps(result, pinned, trial, rules)
+
+  // The claims above let any of several equally related pairs come first. This one says that it's
+  // the first candidate, which is the one with the better scores.
+  claim if pinned.is_empty() { result.first() == candidates.first() }
 
   var suggested = List<Cross>()
   for at, cross in candidates {

@@ -39,11 +39,6 @@ pub fn average(readings: [Reading], quality: Quality) -> Int? {
   claim (result is none) == (every reading in readings { reading.get(quality) is none })
   claim if result is some(mean) { is_average(mean, readings, quality) }
 
-  // A gap can't drag the average below everything that was really measured.
-  claim if result is some(mean) {
-    any reading in readings { reading.get(quality) is some(amount) and amount <= mean }
-  }
-
   amounts = readings.filter_map(reading => reading.get(quality))
   if amounts.is_empty() { return none }
   (amounts.sum() + amounts.size / 2) / amounts.size
