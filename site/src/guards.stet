@@ -5,7 +5,8 @@
 // Give a new command a guard for each part that it overwrites, or that the breeder decided by.
 //
 // `season.change` compares with the storage as it saves, so it also finds a change that this tab
-// slept through. `season.check` saves nothing, and suits a command that has more to ask first.
+// slept through. `season.check` compares with what this tab has heard, and stops a command before
+// it asks a further question. It's never enough for a command that saves.
 //
 //   Command                              Checked first   As it's saved
 //   A verdict, undo or redo                              selection
